@@ -1,0 +1,18 @@
+// Who may do what. Everyone who is signed in works for the one hospital group, and may read all of
+// its data.
+import server/http
+import server/verbs
+
+// Each role includes those before it. A member's rank is saved, so don't renumber them.
+pub table Role | rank: Int {
+  buyer        | 0
+  manager      | manager_rank
+  admin        | 2
+}
+
+const manager_rank = 1
+
+pub type Buyer = http.SignedIn<Text>
+pub type Manager = verbs.HasRole<Text, manager_rank>
+
+pub fn may_edit_catalog(rank: Int) -> Bool { rank >= manager_rank }
