@@ -14,5 +14,10 @@ const manager_rank = 1
 
 pub type Buyer = http.SignedIn<Text>
 pub type Manager = verbs.HasRole<Text, manager_rank>
+pub type Admin = http.Staff<Text>
+
+pub fn role_of(rank: Int) -> Role {
+  Role.all.first_where(role => role.rank == rank) else panic("members only get a Role's rank")
+}
 
 pub fn may_edit_catalog(rank: Int) -> Bool { rank >= manager_rank }

@@ -1,7 +1,8 @@
 // These tests run the real server on a simulated network, disk and clock.
+import json
 import server/access_test { Customer }
 import server/request_search
-import server/scenarios { TestClient, anonymous, as_user, kill, start }
+import server/scenarios { Reply, TestClient, anonymous, as_user, kill, start }
 
 with scenarios
 
@@ -12,6 +13,16 @@ fn with_server(scene: fn()) {
 fn log_in(name: Str) -> TestClient {
   as_user(name)
     .with_login(anonymous().post("/login", "name={name}&password=a+long+password", :form))
+}
+
+fn add_person(by: TestClient, name: Str, role: Str) -> Reply {
+  person = json.object().put("name", name).put("password", "a long password").put("role", role)
+  by.post("/people", person.finish())
+}
+
+fn hire(name: Str, role: Str) -> TestClient {
+  expect add_person(log_in("ada"), name, role).status() == 201
+  log_in(name)
 }
 
 test "a hospital is added, renamed, and survives a crash" {
@@ -29,9 +40,42 @@ test "a hospital is added, renamed, and survives a crash" {
   })
 }
 
+test "only the admin adds people, and a buyer can't change the catalog" {
+  with_server(() => {
+    (mia, bo) = (hire("mia", "manager"), hire("bo", "buyer"))
+    expect add_person(mia, "eve", "buyer").status() == 403
+    expect add_person(anonymous(), "eve", "buyer").status() == 401
+    expect add_person(log_in("ada"), "eve", "admin").status() == 400
+
+    expect mia.put("/catalog/hospitals/north", `{"name":"North"}`).status() == 201
+    expect bo.put("/catalog/hospitals/north", `{"name":"Mine"}`).status() == 403
+    expect bo.get("/catalog/hospitals/north").text_at("name") == "North"
+  })
+}
+
+test "a new password ends the old sessions, and so does being removed" {
+  with_server(() => {
+    (ada, bo) = (log_in("ada"), hire("bo", "buyer"))
+    passwords = `{"old_password":"a long password","password":"only bo knows this"}`
+    renewed = as_user("bo").with_login(bo.put("/me/password", passwords))
+    expect bo.get("/people").status() == 401 and renewed.get("/people").status() == 403
+
+    people = ada.get("/people")
+    expect people.text_at("items.1.role") == "buyer"
+    expect ada.delete("/people/{people.text_at("items.1.id")}").status() == 204
+    expect renewed.get("/people").status() == 401
+  })
+}
+
 // The next two tests find each route by themselves. If they can't make a request work, send that
 // route one here.
-fn set_up_people(_name: Str) -> Customer { Customer { people: [log_in("ada")] } }
+fn set_up_people(name: Str) -> Customer {
+  (admin, manager, buyer) = (log_in("ada"), hire("{name}-m", "manager"), hire("{name}-b", "buyer"))
+  Customer {
+    people: [admin, manager, buyer],
+    refused: [(buyer, "PUT DELETE /catalog/*"), (buyer, "/people/*"), (manager, "/people/*")],
+  }
+}
 
 test "each route keeps out those who may not use it" {
   set_time_limit(5m)
