@@ -5,27 +5,81 @@ import server/http { Request, Response }
 import server/store
 import server/verbs { Verbs }
 import ./access { Buyer, Manager }
-import ./catalog { Code, Hospital }
+import ./catalog { Code, Item, Named, Product }
+import ./paging { Wanted }
+import ./references
 import ./state { database }
 
+// allow(mass-assignment): a manager writes the whole of each row.
 pub fn add_routes(edit router: http.Router<Text>) {
+  router.read("GET /catalog/:kind", list)
   router.read("GET /catalog/:kind/:id", show)
-
-  // allow(mass-assignment): a manager writes the whole row.
+  router.write("DELETE /catalog/:kind/:id", remove)
   router.write("PUT /catalog/hospitals/:id", put_hospital)
+  router.write("PUT /catalog/suppliers/:id", put_supplier)
+  router.write("PUT /catalog/categories/:id", put_category)
+  router.write("PUT /catalog/items/:id", put_item)
+  router.write("PUT /catalog/products/:id", put_product)
 }
 
-type Kind = | hospitals
+type Kind = hospitals | suppliers | categories | items | products
 Kind is Json
+
+fn list(_: Buyer, request: Request, kind: Kind, wanted: Wanted) -> Response {
+  database.read(request, state => match kind {
+    :hospitals => paging.page(state.hospitals.all(), wanted)
+    :suppliers => paging.page(state.suppliers.all(), wanted)
+    :categories => paging.page(state.categories.all(), wanted)
+    :items => paging.page(state.items.all(), wanted)
+    :products => paging.page(state.products.all(), wanted)
+  })
+}
 
 fn show(_: Buyer, request: Request, kind: Kind, id: Str) -> Response {
   database.read(request, state => match kind {
     :hospitals => http.json_of(200, error.found(state.hospitals.get(id)))
+    :suppliers => http.json_of(200, error.found(state.suppliers.get(id)))
+    :categories => http.json_of(200, error.found(state.categories.get(id)))
+    :items => http.json_of(200, error.found(state.items.get(id)))
+    :products => http.json_of(200, error.found(state.products.get(id)))
   })
 }
 
-fn put_hospital(manager: Manager, request: Request, id: Str, hospital: Hospital) -> Response {
+// `State.rules` refuses this for a row that another refers to.
+fn remove(manager: Manager, request: Request, kind: Kind, id: Str) -> Response {
+  database.write(request, manager.caller, (state, _) => match kind {
+    :hospitals => remove_from(edit state.hospitals, id)
+    :suppliers => remove_from(edit state.suppliers, id)
+    :categories => remove_from(edit state.categories, id)
+    :items => remove_from(edit state.items, id)
+    :products => remove_from(edit state.products, id)
+  })
+}
+
+fn put_hospital(manager: Manager, request: Request, id: Str, hospital: Named) -> Response {
   database.write(request, manager.caller, (state, _) => put(edit state.hospitals, id, hospital))
+}
+
+fn put_supplier(manager: Manager, request: Request, id: Str, supplier: Named) -> Response {
+  database.write(request, manager.caller, (state, _) => put(edit state.suppliers, id, supplier))
+}
+
+fn put_category(manager: Manager, request: Request, id: Str, category: Named) -> Response {
+  database.write(request, manager.caller, (state, _) => put(edit state.categories, id, category))
+}
+
+fn put_item(manager: Manager, request: Request, id: Str, item: Item) -> Response {
+  database.write(request, manager.caller, (state, _) => {
+    references.check_item(state, item)
+    put(edit state.items, id, item)
+  })
+}
+
+fn put_product(manager: Manager, request: Request, id: Str, product: Product) -> Response {
+  database.write(request, manager.caller, (state, _) => {
+    references.check_product(state, product)
+    put(edit state.products, id, product)
+  })
 }
 
 fn put<Row: Json + Copy + Owned, By: store.Indexes<Text, Row>>(
@@ -37,4 +91,13 @@ fn put<Row: Json + Copy + Owned, By: store.Indexes<Text, Row>>(
   is_new = not rows.has(code)
   rows.put(code, row)
   http.json_of(if is_new { 201 } else { 200 }, row)
+}
+
+fn remove_from<Row: Copy + Owned, By: store.Indexes<Text, Row>>(
+  edit rows: store.Table<Text, Row, store.InMemory, By>,
+  id: Str,
+) -> Response {
+  if not rows.has(id) { fail error.not_found() }
+  rows.remove(id)
+  http.empty(204)
 }

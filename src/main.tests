@@ -3,6 +3,7 @@ import json
 import server/access_test { Customer }
 import server/request_search
 import server/scenarios { Reply, TestClient, anonymous, as_user, kill, start }
+import ./sample
 
 with scenarios
 
@@ -23,6 +24,12 @@ fn add_person(by: TestClient, name: Str, role: Str) -> Reply {
 fn hire(name: Str, role: Str) -> TestClient {
   expect add_person(log_in("ada"), name, role).status() == 201
   log_in(name)
+}
+
+fn enter_sample(manager: TestClient) {
+  for (kind, id, row) in sample.rows {
+    expect manager.put("/catalog/{kind}/{id}", row).status() is 200 | 201
+  }
 }
 
 test "a hospital is added, renamed, and survives a crash" {
@@ -67,10 +74,41 @@ test "a new password ends the old sessions, and so does being removed" {
   })
 }
 
+test "products are listed in pages" {
+  with_server(() => {
+    ada = log_in("ada")
+    enter_sample(ada)
+    first = ada.get("/catalog/products?limit=2")
+    expect first.int_at("items.size") == 2 and first.text_at("items.0.id") == "acme-glove"
+    last = ada.get("/catalog/products?limit=2&from={first.text_at("next")}")
+    expect last.int_at("items.0.usable_units") == 190 and last.json_at("next") == "null"
+  })
+}
+
+test "a row can only refer to rows that exist" {
+  with_server(() => {
+    ada = log_in("ada")
+    item = `{"name":"Mask","category":"masks"}`
+    product = `{"name":"M","item":"mask","supplier":"cox","pack_size":10,"usable_units":9}`
+    expect ada.put("/catalog/items/mask", item).text_at("field") == "category"
+    expect ada.put("/catalog/products/m", product).text_at("field") == "item"
+    expect ada.put("/catalog/categories/masks", `{"name":"Masks"}`).status() == 201
+    expect ada.put("/catalog/items/mask", item).status() == 201
+    expect ada.put("/catalog/products/m", product).text_at("field") == "supplier"
+    expect ada.put("/catalog/products/m", product.replace("9", each("0", "11"))).status() == 400
+
+    expect ada.delete("/catalog/categories/masks").status() == 409
+    expect ada.delete("/catalog/items/mask").status() == 204
+    expect ada.delete("/catalog/categories/masks").status() == 204
+    expect ada.delete("/catalog/categories/masks").status() == 404
+  })
+}
+
 // The next two tests find each route by themselves. If they can't make a request work, send that
 // route one here.
 fn set_up_people(name: Str) -> Customer {
   (admin, manager, buyer) = (log_in("ada"), hire("{name}-m", "manager"), hire("{name}-b", "buyer"))
+  enter_sample(manager)
   Customer {
     people: [admin, manager, buyer],
     refused: [(buyer, "PUT DELETE /catalog/*"), (buyer, "/people/*"), (manager, "/people/*")],

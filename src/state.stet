@@ -2,10 +2,34 @@
 import server/saved_state { Tx }
 import server/store
 import ./access
-import ./catalog { Hospital }
+import ./catalog { Item, Named, Product }
 
-pub type State { pub hospitals: store.Table<Text, Hospital> = store.Table(max_rows: 200) }
+// A row's key is the Code that a manager gave it.
+pub type State {
+  pub hospitals: store.Table<Text, Named> = store.Table(max_rows: 200),
+  pub suppliers: store.Table<Text, Named> = store.Table(max_rows: 20_000),
+  pub categories: store.Table<Text, Named> = store.Table(max_rows: 20_000),
+  pub items: store.Table<Text, Item, store.InMemory, ItemIndexes> = store.Table(max_rows: 20_000),
+  pub products: store.Table<Text, Product, store.InMemory, ProductIndexes> =
+    store.Table(max_rows: 20_000),
+}
+
 pub State is store.Tables
+
+pub data ItemIndexes { category: store.Index<Text> }
+
+pub ItemIndexes is store.Indexes<Text, Item> {
+  fn add_keys(edit self, _id: Text, item: Item) { @category.add(item.category) }
+}
+
+pub data ProductIndexes { item: store.Index<Text>, supplier: store.Index<Text> }
+
+pub ProductIndexes is store.Indexes<Text, Product> {
+  fn add_keys(edit self, _id: Text, product: Product) {
+    @item.add(product.item)
+    @supplier.add(product.supplier)
+  }
+}
 
 pub const database = saved_state.Database<State>.new()
 
@@ -14,12 +38,40 @@ pub State is saved_state.Stored {
 
   fn rules(before: State, after: State, edit tx: Tx) {
     // A new table won't compile until it's listed here. Give it a rule, or write `name: _`.
-    State { hospitals } = after
+    State { hospitals, suppliers, categories, items, products } = after
 
     same_catalog = hospitals.all_changes(before.hospitals, (_, _, _) => false)
+      and suppliers.all_changes(before.suppliers, (_, _, _) => false)
+      and categories.all_changes(before.categories, (_, _, _) => false)
+      and items.all_changes(before.items, (_, _, _) => false)
+      and products.all_changes(before.products, (_, _, _) => false)
     tx.guard_rule(
       "only a manager changes the catalog",
       same_catalog or access.may_edit_catalog(tx.role),
     )
+
+    tx.guard_rule(
+      "a row that's in use isn't removed",
+      keeps_rows_in_use(before, after),
+      message: "Something still refers to this, so change or remove that first.",
+    )
   }
+}
+
+fn keeps_rows_in_use(before: State, after: State) -> Bool {
+  State { suppliers, categories, items, products, .. } = after
+
+  keeps_suppliers = suppliers.all_changes(before.suppliers, (id, _, _) => {
+    suppliers.has(id) or products.count_by(it => it.supplier, id) == 0
+  })
+
+  keeps_categories = categories.all_changes(before.categories, (id, _, _) => {
+    categories.has(id) or items.count_by(it => it.category, id) == 0
+  })
+
+  keeps_items = items.all_changes(before.items, (id, _, _) => {
+    items.has(id) or products.count_by(it => it.item, id) == 0
+  })
+
+  keeps_suppliers and keeps_categories and keeps_items
 }

@@ -1,6 +1,7 @@
 // These tests break each rule in `State.rules` on purpose. The routes never do, so nothing else
 // would notice if a rule were weakened or removed.
 import ./access { Role }
+import ./sample
 
 fn is_allowed(before: State, role: Role, make_edit: fn(edit State)) -> Bool {
   var after = copy before, tx = saved_state.fake_tx("ann", Moment.epoch(), role.rank)
@@ -10,8 +11,29 @@ fn is_allowed(before: State, role: Role, make_edit: fn(edit State)) -> Bool {
 }
 
 test "only a manager changes the catalog" {
-  role = each(Role.all)
-  allowed =
-    is_allowed(State {}, role, state => state.hospitals.put("new", Hospital { name: "New" }))
-  expect allowed == (role is not :buyer)
+  (group, role) = (sample.group(), each(Role.all))
+  may = role is not :buyer
+  expect may
+    == is_allowed(group, role, state => _ = state.hospitals.update("west", row => row.name = "X"))
+  expect may
+    == is_allowed(group, role, state => _ = state.suppliers.update("acme", row => row.name = "X"))
+  expect may == is_allowed(
+    group,
+    role,
+    state => _ = state.categories.update("gloves", row => row.name = "X"),
+  )
+  expect may
+    == is_allowed(group, role, state => _ = state.items.update("glove", row => row.name = "X"))
+  expect may == is_allowed(
+    group,
+    role,
+    state => _ = state.products.update("acme-glove", row => row.name = "X"),
+  )
+}
+
+test "a row that's in use isn't removed" {
+  group = sample.group()
+  expect not is_allowed(group, :manager, state => state.suppliers.remove("bolt"))
+  expect not is_allowed(group, :manager, state => state.categories.remove("syringes"))
+  expect not is_allowed(group, :manager, state => state.items.remove("syringe"))
 }

@@ -1,0 +1,48 @@
+// A small group for tests. Acme sells it gloves and syringes, and Bolt offers a cheaper glove.
+import json
+import ./catalog { Item, Named, Product }
+import ./state { State }
+
+// Each row's kind, id and JSON, in an order in which they can be saved.
+pub const rows: List<(Text, Text, Text)> = [
+  ("hospitals", "north", `{"name":"North"}`),
+  ("hospitals", "south", `{"name":"South"}`),
+  ("hospitals", "west", `{"name":"West"}`),
+  ("suppliers", "acme", `{"name":"Acme"}`),
+  ("suppliers", "bolt", `{"name":"Bolt"}`),
+  ("categories", "gloves", `{"name":"Gloves"}`),
+  ("categories", "syringes", `{"name":"Syringes"}`),
+  ("items", "glove", `{"name":"Exam glove","category":"gloves"}`),
+  ("items", "syringe", `{"name":"10 ml syringe","category":"syringes"}`),
+  (
+    "products",
+    "acme-glove",
+    `{"name":"A1","item":"glove","supplier":"acme","pack_size":100,"usable_units":100}`,
+  ),
+  (
+    "products",
+    "bolt-glove",
+    `{"name":"B1","item":"glove","supplier":"bolt","pack_size":200,"usable_units":190}`,
+  ),
+  (
+    "products",
+    "acme-syringe",
+    `{"name":"A2","item":"syringe","supplier":"acme","pack_size":50,"usable_units":50}`,
+  ),
+]
+
+pub fn group() -> State {
+  var state = State {}
+  for (kind, id, row) in rows {
+    match kind {
+      "hospitals" => state.hospitals.put(id, json.decode<Named>(row))
+      "suppliers" => state.suppliers.put(id, json.decode<Named>(row))
+      "categories" => state.categories.put(id, json.decode<Named>(row))
+      "items" => state.items.put(id, json.decode<Item>(row))
+      "products" => state.products.put(id, json.decode<Product>(row))
+      else => panic("there's no such table")
+    }
+  }
+
+  state
+}
