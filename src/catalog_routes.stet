@@ -6,6 +6,7 @@ import server/store
 import server/verbs { Verbs }
 import ./access { Buyer, Manager }
 import ./catalog { Code, Item, Named, Product }
+import ./contract { Contract }
 import ./paging { Wanted }
 import ./references
 import ./state { database }
@@ -20,9 +21,10 @@ pub fn add_routes(edit router: http.Router<Text>) {
   router.write("PUT /catalog/categories/:id", put_category)
   router.write("PUT /catalog/items/:id", put_item)
   router.write("PUT /catalog/products/:id", put_product)
+  router.write("PUT /catalog/contracts/:id", put_contract)
 }
 
-type Kind = hospitals | suppliers | categories | items | products
+type Kind = hospitals | suppliers | categories | items | products | contracts
 Kind is Json
 
 fn list(_: Buyer, request: Request, kind: Kind, wanted: Wanted) -> Response {
@@ -32,6 +34,7 @@ fn list(_: Buyer, request: Request, kind: Kind, wanted: Wanted) -> Response {
     :categories => paging.page(state.categories.all(), wanted)
     :items => paging.page(state.items.all(), wanted)
     :products => paging.page(state.products.all(), wanted)
+    :contracts => paging.page(state.contracts.all(), wanted)
   })
 }
 
@@ -42,6 +45,7 @@ fn show(_: Buyer, request: Request, kind: Kind, id: Str) -> Response {
     :categories => http.json_of(200, error.found(state.categories.get(id)))
     :items => http.json_of(200, error.found(state.items.get(id)))
     :products => http.json_of(200, error.found(state.products.get(id)))
+    :contracts => http.json_of(200, error.found(state.contracts.get(id)))
   })
 }
 
@@ -53,6 +57,7 @@ fn remove(manager: Manager, request: Request, kind: Kind, id: Str) -> Response {
     :categories => remove_from(edit state.categories, id)
     :items => remove_from(edit state.items, id)
     :products => remove_from(edit state.products, id)
+    :contracts => remove_from(edit state.contracts, id)
   })
 }
 
@@ -77,8 +82,15 @@ fn put_item(manager: Manager, request: Request, id: Str, item: Item) -> Response
 
 fn put_product(manager: Manager, request: Request, id: Str, product: Product) -> Response {
   database.write(request, manager.caller, (state, _) => {
-    references.check_product(state, product)
+    references.check_product(state, id, product)
     put(edit state.products, id, product)
+  })
+}
+
+fn put_contract(manager: Manager, request: Request, id: Str, terms: Contract) -> Response {
+  database.write(request, manager.caller, (state, _) => {
+    references.check_contract(state, id, terms)
+    put(edit state.contracts, id, terms)
   })
 }
 

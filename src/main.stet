@@ -16,7 +16,10 @@ import ./state { database }
 
 fn add_routes(edit router: http.Router<Text>) {
   accounts.add_routes(edit router)
-  catalog_routes.add_routes(edit router)
+  router.with(http.Options { max_body: 1 << 20 }, group => {
+    catalog_routes.add_routes(edit group)
+  })
+
   router.health("/healthz", () => true)
 }
 

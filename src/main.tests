@@ -1,5 +1,6 @@
 // These tests run the real server on a simulated network, disk and clock.
 import json
+import tasks
 import server/access_test { Customer }
 import server/request_search
 import server/scenarios { Reply, TestClient, anonymous, as_user, kill, start }
@@ -101,6 +102,40 @@ test "a row can only refer to rows that exist" {
     expect ada.delete("/catalog/items/mask").status() == 204
     expect ada.delete("/catalog/categories/masks").status() == 204
     expect ada.delete("/catalog/categories/masks").status() == 404
+  })
+}
+
+test "a contract keeps its products with its supplier until it's removed" {
+  with_server(() => {
+    ada = log_in("ada")
+    enter_sample(ada)
+    terms = ada.get("/catalog/contracts/bolt-gloves")
+    expect terms.json_at("tiers.1.prices") == `{"bolt-glove":14.00}`
+    expect ada.put("/catalog/contracts/twin", terms.body).text_at("error") == "priced_twice"
+
+    moved = ada.get("/catalog/products/bolt-glove").body.replace("bolt", "acme")
+    expect ada.put("/catalog/products/bolt-glove", moved).status() == 422
+    expect ada.delete("/catalog/products/bolt-glove").status() == 409
+    expect ada.delete("/catalog/contracts/bolt-gloves").status() == 204
+    expect ada.put("/catalog/products/bolt-glove", moved).status() == 200
+  })
+}
+
+test "when one manager prices a product as another removes it, only one of them succeeds" {
+  with_server(() => {
+    (ada, mia) = (log_in("ada"), hire("mia", "manager"))
+    enter_sample(ada)
+    terms = ada.get("/catalog/contracts/bolt-gloves").body
+    expect ada.delete("/catalog/contracts/bolt-gloves").status() == 204
+    statuses = simulate(only: [], () => tasks.map_index(2, i => {
+      if i == 0 {
+        return ada.put("/catalog/contracts/bolt-gloves", terms).status()
+      }
+
+      mia.delete("/catalog/products/bolt-glove").status()
+    }))
+
+    expect statuses == [201, 409] or statuses == [422, 204]
   })
 }
 

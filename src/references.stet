@@ -1,5 +1,6 @@
 // Tests that a row fits with those already stored, so that a refusal can name the field at fault.
 import ./catalog { Item, Product }
+import ./contract { Condition, Contract }
 import ./refusal
 import ./state { State }
 
@@ -7,7 +8,54 @@ pub fn check_item(state: State, item: Item) {
   if not state.categories.has(item.category) { fail refusal.unknown("category") }
 }
 
-pub fn check_product(state: State, product: Product) {
+pub fn check_product(state: State, id: Str, product: Product) {
   if not state.items.has(product.item) { fail refusal.unknown("item") }
   if not state.suppliers.has(product.supplier) { fail refusal.unknown("supplier") }
+
+  changes_supplier = state.products.get(id) is some(saved) and saved.supplier != product.supplier
+  if changes_supplier and state.contracts.count_by(it => it.named, id) > 0 {
+    fail refusal.at("supplier", "wrong_supplier", "can't change while a contract names the product")
+  }
+}
+
+pub fn check_contract(state: State, id: Str, terms: Contract) {
+  terms.check_terms()
+  if not state.suppliers.has(terms.supplier) { fail refusal.unknown("supplier") }
+
+  for product in terms.products() {
+    field = "tiers[0].prices.{product}"
+    check_sold_by(state, terms.supplier, product, field)
+    if state.contracts.all_with_key(it => it.priced, product).keys().any(other => other != id) {
+      fail refusal.at(field, "priced_twice", "is already priced by another contract")
+    }
+  }
+
+  for at, tier in terms.tiers {
+    check_conditions(state, terms.supplier, tier.conditions, "tiers[{at}]")
+  }
+
+  for at, rebate in terms.rebates {
+    check_conditions(state, terms.supplier, rebate.conditions, "rebates[{at}]")
+  }
+}
+
+fn check_conditions(state: State, supplier: Str, conditions: [Condition], parent: Str) {
+  for at, condition in conditions {
+    field = "{parent}.conditions[{at}]"
+    match condition {
+      :volume(volume) => for product in volume.products {
+        check_sold_by(state, supplier, product, "{field}.products.{product}")
+      }
+      :share(share) => if not state.categories.has(share.category) {
+        fail refusal.unknown("{field}.category")
+      }
+    }
+  }
+}
+
+fn check_sold_by(state: State, supplier: Str, id: Str, field: Str) {
+  product = state.products.get(id) else fail refusal.unknown(field)
+  if product.supplier != supplier {
+    fail refusal.at(field, "wrong_supplier", "is another supplier's product")
+  }
 }

@@ -1,7 +1,24 @@
 // A small group for tests. Acme sells it gloves and syringes, and Bolt offers a cheaper glove.
 import json
 import ./catalog { Item, Named, Product }
+import ./contract { Contract }
 import ./state { State }
+
+const acme_gloves = `{"name":"Acme gloves","supplier":"acme","tiers":[`
+  + `{"name":"List","conditions":[],"prices":{"acme-glove":10.00}},`
+  + `{"name":"Bulk","prices":{"acme-glove":9.00},"conditions":[`
+  + `{"type":"volume","products":["acme-glove"],"min_units":800000}]}]}`
+
+const bolt_gloves = `{"name":"Bolt gloves","supplier":"bolt","tiers":[`
+  + `{"name":"List","conditions":[],"prices":{"bolt-glove":15.00}},`
+  + `{"name":"Partner","prices":{"bolt-glove":14.00},"conditions":[`
+  + `{"type":"share","category":"gloves","min_percent":25}]}]}`
+
+const acme_syringes = `{"name":"Acme syringes","supplier":"acme",`
+  + `"tiers":[{"name":"List","conditions":[],"prices":{"acme-syringe":12.50}}],`
+  + `"rebates":[{"name":"Loyalty","percent":8,"products":["acme-syringe"],"conditions":[`
+  + `{"type":"share","category":"gloves","min_percent":80},`
+  + `{"type":"volume","products":["acme-syringe"],"min_units":300000}]}]}`
 
 // Each row's kind, id and JSON, in an order in which they can be saved.
 pub const rows: List<(Text, Text, Text)> = [
@@ -29,6 +46,9 @@ pub const rows: List<(Text, Text, Text)> = [
     "acme-syringe",
     `{"name":"A2","item":"syringe","supplier":"acme","pack_size":50,"usable_units":50}`,
   ),
+  ("contracts", "acme-gloves", acme_gloves),
+  ("contracts", "bolt-gloves", bolt_gloves),
+  ("contracts", "acme-syringes", acme_syringes),
 ]
 
 pub fn group() -> State {
@@ -40,6 +60,7 @@ pub fn group() -> State {
       "categories" => state.categories.put(id, json.decode<Named>(row))
       "items" => state.items.put(id, json.decode<Item>(row))
       "products" => state.products.put(id, json.decode<Product>(row))
+      "contracts" => state.contracts.put(id, json.decode<Contract>(row))
       else => panic("there's no such table")
     }
   }

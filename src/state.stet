@@ -3,6 +3,7 @@ import server/saved_state { Tx }
 import server/store
 import ./access
 import ./catalog { Item, Named, Product }
+import ./contract { Contract }
 
 // A row's key is the Code that a manager gave it.
 pub type State {
@@ -12,6 +13,8 @@ pub type State {
   pub items: store.Table<Text, Item, store.InMemory, ItemIndexes> = store.Table(max_rows: 20_000),
   pub products: store.Table<Text, Product, store.InMemory, ProductIndexes> =
     store.Table(max_rows: 20_000),
+  pub contracts: store.Table<Text, Contract, store.InMemory, ContractIndexes> =
+    store.Table(max_rows: 2_000),
 }
 
 pub State is store.Tables
@@ -31,6 +34,31 @@ pub ProductIndexes is store.Indexes<Text, Product> {
   }
 }
 
+// `priced` has the products that a contract prices, and `named` also has those in its conditions.
+pub data ContractIndexes {
+  supplier: store.Index<Text>,
+  priced: store.Index<Text>,
+  named: store.Index<Text>,
+  category: store.Index<Text>,
+}
+
+pub ContractIndexes is store.Indexes<Text, Contract> {
+  fn add_keys(edit self, _id: Text, terms: Contract) {
+    @supplier.add(terms.supplier)
+    for product in terms.products() {
+      @priced.add_unique(product)
+      @named.add(product)
+    }
+
+    for condition in terms.conditions() {
+      match condition {
+        :volume(volume) => for product in volume.products { @named.add(product) }
+        :share(share) => @category.add(share.category)
+      }
+    }
+  }
+}
+
 pub const database = saved_state.Database<State>.new()
 
 pub State is saved_state.Stored {
@@ -38,13 +66,14 @@ pub State is saved_state.Stored {
 
   fn rules(before: State, after: State, edit tx: Tx) {
     // A new table won't compile until it's listed here. Give it a rule, or write `name: _`.
-    State { hospitals, suppliers, categories, items, products } = after
+    State { hospitals, suppliers, categories, items, products, contracts } = after
 
     same_catalog = hospitals.all_changes(before.hospitals, (_, _, _) => false)
       and suppliers.all_changes(before.suppliers, (_, _, _) => false)
       and categories.all_changes(before.categories, (_, _, _) => false)
       and items.all_changes(before.items, (_, _, _) => false)
       and products.all_changes(before.products, (_, _, _) => false)
+      and contracts.all_changes(before.contracts, (_, _, _) => false)
     tx.guard_rule(
       "only a manager changes the catalog",
       same_catalog or access.may_edit_catalog(tx.role),
@@ -59,19 +88,25 @@ pub State is saved_state.Stored {
 }
 
 fn keeps_rows_in_use(before: State, after: State) -> Bool {
-  State { suppliers, categories, items, products, .. } = after
+  State { suppliers, categories, items, products, contracts, .. } = after
 
   keeps_suppliers = suppliers.all_changes(before.suppliers, (id, _, _) => {
-    suppliers.has(id) or products.count_by(it => it.supplier, id) == 0
+    suppliers.has(id)
+      or products.count_by(it => it.supplier, id) + contracts.count_by(it => it.supplier, id) == 0
   })
 
   keeps_categories = categories.all_changes(before.categories, (id, _, _) => {
-    categories.has(id) or items.count_by(it => it.category, id) == 0
+    categories.has(id)
+      or items.count_by(it => it.category, id) + contracts.count_by(it => it.category, id) == 0
   })
 
   keeps_items = items.all_changes(before.items, (id, _, _) => {
     items.has(id) or products.count_by(it => it.item, id) == 0
   })
 
-  keeps_suppliers and keeps_categories and keeps_items
+  keeps_products = products.all_changes(before.products, (id, _, _) => {
+    products.has(id) or contracts.count_by(it => it.named, id) == 0
+  })
+
+  keeps_suppliers and keeps_categories and keeps_items and keeps_products
 }

@@ -29,6 +29,7 @@ test "only a manager changes the catalog" {
     role,
     state => _ = state.products.update("acme-glove", row => row.name = "X"),
   )
+  expect may == is_allowed(group, role, state => state.contracts.remove("bolt-gloves"))
 }
 
 test "a row that's in use isn't removed" {
@@ -36,4 +37,5 @@ test "a row that's in use isn't removed" {
   expect not is_allowed(group, :manager, state => state.suppliers.remove("bolt"))
   expect not is_allowed(group, :manager, state => state.categories.remove("syringes"))
   expect not is_allowed(group, :manager, state => state.items.remove("syringe"))
+  expect not is_allowed(group, :manager, state => state.products.remove("bolt-glove"))
 }

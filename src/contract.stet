@@ -1,0 +1,84 @@
+// The terms that the group has agreed with one supplier.
+import json { Json }
+import ./catalog { Code, Name }
+import ./refusal
+
+pub type Money = Decimal(2)
+pub type PackPrice = Money where 0 <= it <= 1_000_000
+
+pub type Percentage = Decimal(2)
+pub type Percent = Percentage where 0 < it <= 100
+
+// The group buys at least this many usable units of these products together. They may be on
+// another of the supplier's contracts, which is how one contract is linked to another.
+pub data Volume { products: Products, min_units: MinUnits }
+pub type MinUnits = Int where 1 <= it <= 1_000_000_000_000
+pub type Products = Set<Code> where it.size >= 1, "can't be empty"
+
+// At least this much of the usable units that the group buys in a category are the supplier's.
+pub data Share { category: Code, min_percent: Percent }
+
+pub type Condition = volume(Volume) | share(Share)
+pub Condition is Json { tag = :member("type") }
+
+pub type Conditions = List<Condition> where it.size <= 10
+
+// `prices` is the price of a pack of each product.
+pub data Tier { name: Name, conditions: Conditions, prices: Map<Code, PackPrice> }
+
+// A percentage of what the group spends on `products`, at the prices of its tier.
+pub data Rebate { name: Name, conditions: Conditions, percent: Percent, products: Products }
+
+pub type Tiers = List<Tier> where 1 <= it.size <= 10
+pub type Rebates = List<Rebate> where it.size <= 10
+
+// The tiers go from dearest to cheapest.
+pub data Contract is Json { name: Name, supplier: Code, tiers: Tiers, rebates: Rebates = [] }
+
+pub fn Contract.products(self) -> List<Code> { @tiers[0].prices.keys() }
+
+pub fn Contract.conditions(self) -> List<Condition> {
+  @tiers.flat_map(tier => tier.conditions) + @rebates.flat_map(rebate => rebate.conditions)
+}
+
+// Fails unless the terms agree with each other. references.stet tests them against the catalog.
+pub fn Contract.check_terms(self) {
+  base = @tiers[0]
+  if not base.conditions.is_empty() {
+    fail refusal.at("tiers[0].conditions", "bad_terms", "must be empty, so that some tier applies")
+  }
+
+  for at in 1..@tiers.size {
+    check_next_tier(@tiers[at - 1], @tiers[at], "tiers[{at}].prices")
+  }
+
+  var rebated = Map<Code, Percentage>()
+  for at, rebate in @rebates {
+    for product in rebate.products {
+      field = "rebates[{at}].products.{product}"
+      if not base.prices.has(product) { fail refusal.at(field, "bad_terms", "has no price here") }
+
+      edit total = rebated.get_or_insert(product, 0)
+      total += rebate.percent
+      if total > 100 {
+        fail refusal.at(field, "bad_terms", "has rebates of over 100% in all")
+      }
+    }
+  }
+}
+
+fn check_next_tier(previous: Tier, tier: Tier, field: Str) {
+  for product, earlier_price in previous.prices {
+    price = tier.prices.get(product)
+      else fail refusal.at("{field}.{product}", "bad_terms", "is needed in every tier")
+    if price > earlier_price {
+      fail refusal.at("{field}.{product}", "bad_terms", "can't be higher than in the tier before")
+    }
+  }
+
+  for product, _ in tier.prices {
+    if not previous.prices.has(product) {
+      fail refusal.at("{field}.{product}", "bad_terms", "isn't in the tier before")
+    }
+  }
+}

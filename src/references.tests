@@ -1,0 +1,60 @@
+import error
+import json
+import ./sample
+
+// Returns the field for which a sample contract is refused, once its JSON has been edited.
+fn refused_field(id: Str, text: Str, replacement: Str) -> Text? {
+  group = sample.group()
+  saved = json.encode(error.found(group.contracts.get(id)))
+  expect saved.contains(text)
+  check_contract(
+    group,
+    id,
+    json.decode<Contract>(saved.replace(text, replacement)),
+  ) catch error.Error(e) {
+    return error.field_of(e)
+  }
+
+  none
+}
+
+test "a contract can be saved again" {
+  expect refused_field(each("acme-gloves", "acme-syringes", "bolt-gloves"), "List", "Base") is none
+}
+
+test "tiers start with no conditions, price the same products and never get dearer" {
+  always = `[{"type":"share","category":"gloves","min_percent":1}]`
+  expect refused_field("bolt-gloves", `"conditions":[]`, `"conditions":` + always)
+    == "tiers[0].conditions"
+  expect refused_field("acme-gloves", "9.00", "10.00") is none
+  expect refused_field("acme-gloves", "9.00", "10.01") == "tiers[1].prices.acme-glove"
+  expect refused_field("acme-gloves", `"acme-glove":9.00`, "") == "tiers[1].prices.acme-glove"
+  expect refused_field("acme-gloves", "9.00", `9,"extra":1`) == "tiers[1].prices.extra"
+}
+
+test "a rebate is on the contract's own products, and gives back no more than they cost" {
+  expect refused_field("acme-syringes", `["acme-syringe"]}`, `["acme-glove"]}`)
+    == "rebates[0].products.acme-glove"
+
+  another =
+    `"rebates":[{"name":"More","conditions":[],"percent":92.01,"products":["acme-syringe"]},`
+  expect refused_field("acme-syringes", `"rebates":[`, another)
+    == "rebates[1].products.acme-syringe"
+  expect refused_field("acme-syringes", `"rebates":[`, another.replace(".01", "")) is none
+}
+
+test "a contract names only what's in the catalog, and only its supplier's products" {
+  expect refused_field("bolt-gloves", `"bolt"`, `"cox"`) == "supplier"
+  expect refused_field("bolt-gloves", `"bolt"`, `"acme"`) == "tiers[0].prices.bolt-glove"
+  expect refused_field("bolt-gloves", "bolt-glove", "mask") == "tiers[0].prices.mask"
+  expect refused_field("acme-gloves", `["acme-glove"]`, `["bolt-glove"]`)
+    == "tiers[1].conditions[0].products.bolt-glove"
+  expect refused_field("acme-syringes", `"gloves"`, `"masks"`)
+    == "rebates[0].conditions[0].category"
+}
+
+test "a product is priced by one contract, but may count toward another" {
+  expect refused_field("acme-syringes", "acme-syringe", "acme-glove")
+    == "tiers[0].prices.acme-glove"
+  expect refused_field("acme-gloves", `["acme-glove"]`, `["acme-syringe"]`) is none
+}
