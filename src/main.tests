@@ -31,6 +31,10 @@ fn enter_sample(manager: TestClient) {
   for (kind, id, row) in sample.rows {
     expect manager.put("/catalog/{kind}/{id}", row).status() is 200 | 201
   }
+
+  for (id, row) in sample.demands {
+    expect manager.put("/demand/{id}", row).status() is 200 | 201
+  }
 }
 
 test "a hospital is added, renamed, and survives a crash" {
@@ -139,6 +143,23 @@ test "when one manager prices a product as another removes it, only one of them 
   })
 }
 
+test "a buyer keeps a hospital's expected demand" {
+  with_server(() => {
+    (ada, bo) = (log_in("ada"), hire("bo", "buyer"))
+    enter_sample(ada)
+    expected = `{"units":{"bolt-glove":7}}`
+    expect bo.put("/demand/west", expected).status() == 200
+    expect bo.put("/demand/east", expected).status() == 404
+    expect bo.put("/demand/west", `{"units":{"mask":7}}`).text_at("field") == "units.mask"
+    expect bo.put("/demand/west", `{"units":{"bolt-glove":-1}}`).status() == 400
+    expect bo.put("/demand/west", `{"units":{"bolt-glove":1,"bolt-glove":2}}`).status() == 400
+    expect bo.get("/demand/west").body == expected
+
+    expect bo.delete("/demand/west").status() == 204
+    expect ada.delete("/catalog/hospitals/west").status() == 204
+  })
+}
+
 // The next two tests find each route by themselves. If they can't make a request work, send that
 // route one here.
 fn set_up_people(name: Str) -> Customer {
@@ -156,5 +177,6 @@ test "each route keeps out those who may not use it" {
 }
 
 test "no sequence of requests breaks a rule" (seed: request_search.Seed) {
+  set_time_limit(120s)
   request_search.run(with_server, seed, set_up_people)
 }

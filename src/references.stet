@@ -1,6 +1,7 @@
 // Tests that a row fits with those already stored, so that a refusal can name the field at fault.
 import ./catalog { Item, Product }
 import ./contract { Condition, Contract }
+import ./demand { UnitsByProduct }
 import ./refusal
 import ./state { State }
 
@@ -57,5 +58,11 @@ fn check_sold_by(state: State, supplier: Str, id: Str, field: Str) {
   product = state.products.get(id) else fail refusal.unknown(field)
   if product.supplier != supplier {
     fail refusal.at(field, "wrong_supplier", "is another supplier's product")
+  }
+}
+
+pub fn check_units(state: State, units: UnitsByProduct, field: Str) {
+  for product, _ in units {
+    if not state.products.has(product) { fail refusal.unknown("{field}.{product}") }
   }
 }

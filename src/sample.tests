@@ -2,6 +2,7 @@
 import json
 import ./catalog { Item, Named, Product }
 import ./contract { Contract }
+import ./demand { Demand }
 import ./state { State }
 
 const acme_gloves = `{"name":"Acme gloves","supplier":"acme","tiers":[`
@@ -51,6 +52,12 @@ pub const rows: List<(Text, Text, Text)> = [
   ("contracts", "acme-syringes", acme_syringes),
 ]
 
+pub const demands: List<(Text, Text)> = [
+  ("north", `{"units":{"acme-glove":600000,"acme-syringe":200000}}`),
+  ("south", `{"units":{"acme-glove":300000,"acme-syringe":150000}}`),
+  ("west", `{"units":{"acme-glove":100000,"acme-syringe":50000}}`),
+]
+
 pub fn group() -> State {
   var state = State {}
   for (kind, id, row) in rows {
@@ -65,5 +72,6 @@ pub fn group() -> State {
     }
   }
 
+  for (id, row) in demands { state.demands.put(id, json.decode<Demand>(row)) }
   state
 }

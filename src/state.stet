@@ -4,6 +4,7 @@ import server/store
 import ./access
 import ./catalog { Item, Named, Product }
 import ./contract { Contract }
+import ./demand { Demand }
 
 // A row's key is the Code that a manager gave it.
 pub type State {
@@ -15,6 +16,7 @@ pub type State {
     store.Table(max_rows: 20_000),
   pub contracts: store.Table<Text, Contract, store.InMemory, ContractIndexes> =
     store.Table(max_rows: 2_000),
+  pub demands: store.Table<Text, Demand> = store.Table(),  // by hospital
 }
 
 pub State is store.Tables
@@ -66,7 +68,7 @@ pub State is saved_state.Stored {
 
   fn rules(before: State, after: State, edit tx: Tx) {
     // A new table won't compile until it's listed here. Give it a rule, or write `name: _`.
-    State { hospitals, suppliers, categories, items, products, contracts } = after
+    State { hospitals, suppliers, categories, items, products, contracts, demands: _ } = after
 
     same_catalog = hospitals.all_changes(before.hospitals, (_, _, _) => false)
       and suppliers.all_changes(before.suppliers, (_, _, _) => false)
@@ -88,7 +90,11 @@ pub State is saved_state.Stored {
 }
 
 fn keeps_rows_in_use(before: State, after: State) -> Bool {
-  State { suppliers, categories, items, products, contracts, .. } = after
+  State { hospitals, suppliers, categories, items, products, contracts, demands } = after
+
+  keeps_hospitals = hospitals.all_changes(before.hospitals, (id, _, _) => {
+    hospitals.has(id) or not demands.has(id)
+  })
 
   keeps_suppliers = suppliers.all_changes(before.suppliers, (id, _, _) => {
     suppliers.has(id)
@@ -105,8 +111,17 @@ fn keeps_rows_in_use(before: State, after: State) -> Bool {
   })
 
   keeps_products = products.all_changes(before.products, (id, _, _) => {
-    products.has(id) or contracts.count_by(it => it.named, id) == 0
+    products.has(id) or not after.uses_product(id)
   })
 
-  keeps_suppliers and keeps_categories and keeps_items and keeps_products
+  keeps_hospitals and keeps_suppliers and keeps_categories and keeps_items and keeps_products
+}
+
+// Demand has no index by product, which would be as large as the demand itself.
+fn State.uses_product(self, id: Str) -> Bool {
+  for row in @demands.all() {
+    if row.value().units.has(id) { return true }
+  }
+
+  @contracts.count_by(it => it.named, id) > 0
 }

@@ -38,4 +38,9 @@ test "a row that's in use isn't removed" {
   expect not is_allowed(group, :manager, state => state.categories.remove("syringes"))
   expect not is_allowed(group, :manager, state => state.items.remove("syringe"))
   expect not is_allowed(group, :manager, state => state.products.remove("bolt-glove"))
+  expect not is_allowed(group, :manager, state => state.hospitals.remove("west"))
+  expect not is_allowed(group, :manager, state => {
+    state.contracts.remove("acme-syringes")
+    state.products.remove("acme-syringe")
+  })
 }
