@@ -1,0 +1,57 @@
+// What a rebate pays the group, and each hospital's share of that.
+import ./catalog { Code }
+import ./contract { Money, Rebate }
+import ./threshold { Volumes }
+
+pub type Spend = Money where it >= 0
+
+// `shares` has an amount for each hospital.
+pub type Payout { pub readonly amount: Money, pub readonly shares: List<Money> }
+  claim @shares.sum(share => share.units) == @amount.units
+
+// `spends` is what each hospital spends on the rebate's products. The rebate is rounded once, for
+// the whole group, as the supplier would pay it.
+pub fn pay(terms: Rebate, supplier: Code, volumes: Volumes, spends: [Spend]) -> Payout {
+  spec is_earned = threshold.all_hold(terms.conditions, supplier, volumes)
+  spec spent_cents = spends.sum(spend => spend.units)
+  claim if not is_earned { result.amount == 0 }
+  claim if is_earned {
+    -5_000 < result.amount.units * 10_000 - spent_cents * terms.percent.units <= 5_000
+  }
+
+  // The group never gets back more than it paid.
+  claim 0 <= result.amount.units <= spent_cents
+
+  if not threshold.are_met(terms.conditions, supplier, volumes) { return share_out(0, spends) }
+
+  cents = spends.sum(spend => spend.units).mul_div(terms.percent.units, 10_000, :half_up)
+    else panic("a rebate is no more than the spend")
+  share_out(Money.units(cents), spends)
+}
+
+fn share_out(amount: Spend, spends: [Spend]) -> Payout {
+  claim result.amount == amount and result.shares.size == spends.size
+
+  // Each share is less than a cent from its exact proportion.
+  spec spent_cents = spends.sum(spend => spend.units)
+  claim if amount > 0 {
+    every at in 0..spends.size {
+      -spent_cents
+        < result.shares[at].units * spent_cents - amount.units * spends[at].units
+        < spent_cents
+    }
+  }
+
+  // No hospital pays toward a rebate, or shares in one on products that it doesn't buy.
+  claim every at in 0..spends.size {
+    result.shares[at] >= 0 and if spends[at] == 0 { result.shares[at] == 0 }
+  }
+
+  if amount == 0 {
+    return Payout { amount, shares: List.filled(spends.size, Money(0)) }
+  }
+
+  shares = Money(amount).split_by_weights(spends.map(spend => spend.units))
+    else panic("there's no rebate unless something was spent")
+  Payout { amount, shares }
+}
