@@ -1,7 +1,8 @@
-// Tests that a row fits with those already stored, so that a refusal can name the field at fault.
+// Tests that a request fits with what's stored, so that a refusal can name the field at fault.
 import ./catalog { Item, Product }
 import ./contract { Condition, Contract }
 import ./demand { UnitsByProduct }
+import ./proposal { Proposal, Switch }
 import ./refusal
 import ./state { State }
 
@@ -65,4 +66,42 @@ pub fn check_units(state: State, units: UnitsByProduct, field: Str) {
   for product, _ in units {
     if not state.products.has(product) { fail refusal.unknown("{field}.{product}") }
   }
+}
+
+pub fn check_proposal(state: State, proposed: Proposal) {
+  for hospital, units in proposed.demand {
+    if not state.hospitals.has(hospital) { fail refusal.unknown("demand.{hospital}") }
+    check_units(state, units, "demand.{hospital}")
+  }
+
+  var switched = Set<(Text, Text)>()
+  for at, switch in proposed.switches {
+    check_switch(state, switch, "switches[{at}]")
+    for hospital in switch.hospitals {
+      field = "switches[{at}].hospitals.{hospital}"
+      if not state.hospitals.has(hospital) { fail refusal.unknown(field) }
+      if switched.has((hospital, switch.from)) {
+        fail refusal.at(field, "switched_twice", "already switches from that product")
+      }
+
+      switched.add((hospital, switch.from))
+    }
+  }
+}
+
+fn check_switch(state: State, switch: Switch, field: Str) {
+  from = priced_product(state, switch.from, "{field}.from")
+  to = priced_product(state, switch.to, "{field}.to")
+  if switch.from == switch.to or from.item != to.item {
+    fail refusal.at("{field}.to", "not_equivalent", "must be another product of the same item")
+  }
+}
+
+fn priced_product(state: State, id: Str, field: Str) -> Product {
+  product = state.products.get(id) else fail refusal.unknown(field)
+  if state.contracts.count_by(it => it.priced, id) == 0 {
+    fail refusal.at(field, "no_price", "isn't priced by any contract")
+  }
+
+  product
 }

@@ -58,3 +58,39 @@ test "a product is priced by one contract, but may count toward another" {
     == "tiers[0].prices.acme-glove"
   expect refused_field("acme-gloves", `["acme-glove"]`, `["acme-syringe"]`) is none
 }
+
+fn refusal_of(group: State, text: Str, replacement: Str) -> Text? {
+  check_proposal(
+    group,
+    json.decode<Proposal>(sample.south_to_bolt.replace(text, replacement)),
+  ) catch error.Error(e) {
+    return e.public_message()
+  }
+
+  none
+}
+
+test "a switch is between two priced products of one item, at hospitals of the group" {
+  var group = sample.group()
+  expect refusal_of(group, "south", "north") is none
+  expect refusal_of(group, "south", "east") == "switches[0].hospitals.east: isn't in the catalog"
+  expect refusal_of(group, "acme-glove", "mask") == "switches[0].from: isn't in the catalog"
+  expect refusal_of(group, "bolt-glove", each("acme-syringe", "acme-glove"))
+    == "switches[0].to: must be another product of the same item"
+
+  group.contracts.remove("bolt-gloves")
+  expect refusal_of(group, "south", "north") == "switches[0].to: isn't priced by any contract"
+}
+
+test "a hospital can't switch the same product twice" {
+  again = `},{"hospitals":["west","south"],"from":"acme-glove","to":"bolt-glove"}]`
+  expect refusal_of(sample.group(), "}]", again)
+    == "switches[1].hospitals.south: already switches from that product"
+}
+
+test "submitted demand is for hospitals and products in the catalog" {
+  group = sample.group()
+  expect refusal_of(group, "]}", `],"demand":{"east":{}}}`) == "demand.east: isn't in the catalog"
+  expect refusal_of(group, "]}", `],"demand":{"west":{"mask":1}}}`)
+    == "demand.west.mask: isn't in the catalog"
+}

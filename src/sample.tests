@@ -58,6 +58,9 @@ pub const demands: List<(Text, Text)> = [
   ("west", `{"units":{"acme-glove":100000,"acme-syringe":50000}}`),
 ]
 
+pub const south_to_bolt = `{"name":"Cheaper gloves",`
+  + `"switches":[{"hospitals":["south"],"from":"acme-glove","to":"bolt-glove"}]}`
+
 pub fn group() -> State {
   var state = State {}
   for (kind, id, row) in rows {

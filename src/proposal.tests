@@ -1,0 +1,35 @@
+fn needs_of(text: Str) -> Needs { json.decode<Needs>(text) }
+
+fn proposing(switches: [(Str, Str)]) -> Proposal {
+  listed = switches.map(
+    ((from, to)) => json.object()
+      .put("hospitals", ["north"])
+      .put("from", from)
+      .put("to", to)
+      .finish()
+  )
+  json.decode<Proposal>(
+    `{"name":"T","demand":{"north":{"a":5,"c":0}},"switches":[` + listed.join(",") + "]}"
+  )
+}
+
+test "submitted demand replaces only the figures that it names" {
+  stored = json.decode<UnitsByProduct>(`{"a":1,"b":2,"c":3}`)
+  proposal = proposing([("a", "b")])
+  expect proposal.needs_before("north", stored) == needs_of(`{"a":5,"b":2,"c":0}`)
+  expect proposal.needs_before("south", stored) == needs_of(`{"a":1,"b":2,"c":3}`)
+}
+
+test "moved demand joins what's there, and only at the hospitals named" {
+  before = needs_of(`{"a":1,"b":2}`)
+  expect proposing([("a", "b")]).needs_after("north", before) == needs_of(`{"b":3}`)
+  expect proposing([("a", "b")]).needs_after("south", before) == before
+}
+
+test "switches happen at once, in whatever order they're listed" {
+  before = needs_of(`{"a":1,"b":2}`)
+  chain = proposing(each([("a", "b"), ("b", "c")], [("b", "c"), ("a", "b")]))
+  expect chain.needs_after("north", before) == needs_of(`{"b":1,"c":2}`)
+  expect proposing([("a", "b"), ("b", "a")]).needs_after("north", before)
+    == needs_of(`{"a":2,"b":1}`)
+}
