@@ -44,3 +44,13 @@ pub fn Proposal.needs_after(self, hospital: Str, before: Needs) -> Needs {
 
   after
 }
+
+pub fn Proposal.switched_products(self) -> Set<Text> {
+  var products = Set<Text>()
+  for switch in @switches {
+    products.add(switch.from)
+    products.add(switch.to)
+  }
+
+  products
+}
