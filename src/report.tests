@@ -1,0 +1,33 @@
+import error
+import ./proposal { Proposal }
+import ./sample
+
+fn report_on(body: Str) -> Report { of(trial.run(sample.group(), json.decode<Proposal>(body))) }
+
+fn change(before: Money, after: Money) -> Compared<Money> { Compared { before, after } }
+
+// South pays 1,579 * 14.00 for gloves in place of 3,000 * 9.00. The other 7,000 packs go up by
+// 1.00, and 8% of 100,000.00 in syringes is forfeited.
+test "a cheaper glove saves one hospital money, and costs the group more" {
+  found = report_on(sample.south_to_bolt)
+  expect found.total
+    == Costs { spend: change(190_000, 192_106), rebates: change(8_000, 0), net_change: 10_106 }
+  expect found.hospitals.map((id, paid) => "{id} {paid.net_change}")
+    == ["north 10000.00", "south -1894.00", "west 2000.00"]
+  expect found.contracts.map((id, part) => "{id} {part.costs.net_change} {part.tier.after}")
+    == ["acme-gloves -20000.00 List", "acme-syringes 8000.00 List", "bolt-gloves 22106.00 Partner"]
+
+  loyalty = error.found(found.contracts.get("acme-syringes")).rebates[0]
+  expect loyalty.shares.values() == [change(4_000, 0), change(3_000, 0), change(1_000, 0)]
+}
+
+// West pays 527 * 15.00 in place of 1,000 * 9.00.
+test "a switch that stays within the margins saves money" {
+  expect report_on(sample.south_to_bolt.replace("south", "west")).total.net_change == -1_095
+}
+
+test "submitted demand counts on both sides of the switch" {
+  body = sample.south_to_bolt.replace("]}", `],"demand":{"north":{"acme-glove":2000000}}}`)
+  expect report_on(body).total
+    == Costs { spend: change(316_000, 312_685), rebates: change(8_000, 8_000), net_change: -3_315 }
+}
