@@ -14,12 +14,14 @@ import ./accounts
 import ./catalog_routes
 import ./demand_routes
 import ./state { database }
+import ./trial_routes
 
 fn add_routes(edit router: http.Router<Text>) {
   accounts.add_routes(edit router)
   router.with(http.Options { max_body: 1 << 20 }, group => {
     catalog_routes.add_routes(edit group)
     demand_routes.add_routes(edit group)
+    trial_routes.add_routes(edit group)
   })
 
   router.health("/healthz", () => true)

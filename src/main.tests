@@ -160,11 +160,68 @@ test "a buyer keeps a hospital's expected demand" {
   })
 }
 
+test "a trial is kept as it was answered, and a new one uses the new prices" {
+  with_server(() => {
+    (ada, bo, cy) = (log_in("ada"), hire("bo", "buyer"), hire("cy", "buyer"))
+    enter_sample(ada)
+    first = bo.post("/trials", sample.south_to_bolt)
+    expect first.status() == 201 and first.text_at("author_name") == "bo"
+    expect first.json_at("net_change") == "10106.00"
+
+    cheaper = ada.get("/catalog/contracts/bolt-gloves").body.replace("14.00", "4.00")
+    expect ada.put("/catalog/contracts/bolt-gloves", cheaper).status() == 200
+    expect cy.post("/trials", sample.south_to_bolt).json_at("net_change") == "-5684.00"
+    expect bo.get("/trials").text_at("items.0.author_name") == "cy"
+
+    id = first.text_at("id")
+    expect cy.get("/trials/{id}").body == first.body
+    expect cy.delete("/trials/{id}").status() == 403
+    expect each(ada, bo).delete("/trials/{id}").status() == 204
+    expect bo.get("/trials/{id}").status() == 404
+  })
+}
+
+fn try_switch(buyer: TestClient, key: Int) -> Reply {
+  buyer.with_header("idempotency-key", "key-{key}").post("/trials", sample.south_to_bolt)
+}
+
+test "a retry gets its trial even if the switch can no longer be priced" {
+  with_server(() => {
+    ada = log_in("ada")
+    enter_sample(ada)
+    first = try_switch(ada, 1)
+    expect ada.delete("/catalog/contracts/bolt-gloves").status() == 204
+    expect try_switch(ada, 1).body == first.body
+
+    refused = try_switch(ada, 2)
+    expect refused.status() == 422 and refused.text_at("field") == "switches[0].to"
+  })
+}
+
+test "whatever fails, an acknowledged trial is kept and a retry doesn't save it twice" {
+  set_time_limit(120s)
+  with_server(() => {
+    ada = log_in("ada")
+    enter_sample(ada)
+    replies = simulate(() => tasks.map_index(3, i => try_switch(ada, i)))
+    for reply in replies {
+      if reply.end is :status(201) {
+        expect ada.get("/trials/{reply.text_at("id")}").body == reply.body
+      }
+    }
+
+    retries = tasks.map_index(3, i => try_switch(ada, i))
+    expect retries.all(reply => reply.status() == 201)
+    expect ada.get("/trials").int_at("items.size") == 3
+  })
+}
+
 // The next two tests find each route by themselves. If they can't make a request work, send that
 // route one here.
 fn set_up_people(name: Str) -> Customer {
   (admin, manager, buyer) = (log_in("ada"), hire("{name}-m", "manager"), hire("{name}-b", "buyer"))
   enter_sample(manager)
+  expect buyer.post("/trials", sample.south_to_bolt.replace("Cheaper", name)).status() == 201
   Customer {
     people: [admin, manager, buyer],
     refused: [(buyer, "PUT DELETE /catalog/*"), (buyer, "/people/*"), (manager, "/people/*")],

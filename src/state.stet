@@ -1,12 +1,21 @@
 // The stored data, and the rules that every change to it follows.
+import json { Json }
 import server/saved_state { Tx }
 import server/store
 import ./access
 import ./catalog { Item, Named, Product }
-import ./contract { Contract }
+import ./contract { Contract, Money }
 import ./demand { Demand }
 
-// A row's key is the Code that a manager gave it.
+pub data TrialSummary is Json {
+  name: Text,
+  author_id: Text,
+  author_name: Text,
+  created_at: Moment,
+  net_change: Money,
+}
+
+// A catalog row's key is the Code that a manager gave it.
 pub type State {
   pub hospitals: store.Table<Text, Named> = store.Table(max_rows: 200),
   pub suppliers: store.Table<Text, Named> = store.Table(max_rows: 20_000),
@@ -17,6 +26,9 @@ pub type State {
   pub contracts: store.Table<Text, Contract, store.InMemory, ContractIndexes> =
     store.Table(max_rows: 2_000),
   pub demands: store.Table<Text, Demand> = store.Table(),  // by hospital
+  pub trials: store.Table<Text, TrialSummary, store.InMemory, TrialIndexes> = store.Table(),
+  // Each trial's JSON, just as it was first sent.
+  pub trial_bodies: store.Table<Text, Text> = store.Table(),
 }
 
 pub State is store.Tables
@@ -61,6 +73,12 @@ pub ContractIndexes is store.Indexes<Text, Contract> {
   }
 }
 
+pub data TrialIndexes { author_id: store.Index<Text> }
+
+pub TrialIndexes is store.Indexes<Text, TrialSummary> {
+  fn add_keys(edit self, _id: Text, summary: TrialSummary) { @author_id.add(summary.author_id) }
+}
+
 pub const database = saved_state.Database<State>.new()
 
 pub State is saved_state.Stored {
@@ -68,7 +86,17 @@ pub State is saved_state.Stored {
 
   fn rules(before: State, after: State, edit tx: Tx) {
     // A new table won't compile until it's listed here. Give it a rule, or write `name: _`.
-    State { hospitals, suppliers, categories, items, products, contracts, demands: _ } = after
+    State {
+      hospitals,
+      suppliers,
+      categories,
+      items,
+      products,
+      contracts,
+      demands: _,
+      trials,
+      trial_bodies,
+    } = after
 
     same_catalog = hospitals.all_changes(before.hospitals, (_, _, _) => false)
       and suppliers.all_changes(before.suppliers, (_, _, _) => false)
@@ -76,21 +104,34 @@ pub State is saved_state.Stored {
       and items.all_changes(before.items, (_, _, _) => false)
       and products.all_changes(before.products, (_, _, _) => false)
       and contracts.all_changes(before.contracts, (_, _, _) => false)
-    tx.guard_rule(
-      "only a manager changes the catalog",
-      same_catalog or access.may_edit_catalog(tx.role),
-    )
+    tx.guard_rule("only a manager changes the catalog", same_catalog or access.may_edit_catalog(tx))
 
     tx.guard_rule(
       "a row that's in use isn't removed",
       keeps_rows_in_use(before, after),
       message: "Something still refers to this, so change or remove that first.",
     )
+
+    trials_are_fixed = trials.all_changes(
+      before.trials,
+      (_, was, now) => was is none or now is none,
+    ) and trial_bodies.all_changes(before.trial_bodies, (_, was, now) => was is none or now is none)
+    tx.guard_rule("a saved trial never changes", trials_are_fixed)
+
+    may_remove =
+      trials.all_old_rows(before.trials, row => access.may_remove_trial(tx, row.author_id))
+    tx.guard_rule("only its author or a manager removes a trial", may_remove)
+
+    tx.guard_rule(
+      "a member has at most 1,000 trials",
+      trials.count_by(it => it.author_id, tx.user_id) <= 1_000,
+      message: "You have 1,000 saved trials, so remove one first.",
+    )
   }
 }
 
 fn keeps_rows_in_use(before: State, after: State) -> Bool {
-  State { hospitals, suppliers, categories, items, products, contracts, demands } = after
+  State { hospitals, suppliers, categories, items, products, contracts, demands, .. } = after
 
   keeps_hospitals = hospitals.all_changes(before.hospitals, (id, _, _) => {
     hospitals.has(id) or not demands.has(id)

@@ -44,3 +44,37 @@ test "a row that's in use isn't removed" {
     state.products.remove("acme-syringe")
   })
 }
+
+fn add_trial(edit state: State, author: Str, number: Int) {
+  summary = TrialSummary {
+    name: "T",
+    author_id: author,
+    author_name: author,
+    created_at: Moment.epoch(),
+    net_change: 0,
+  }
+
+  state.trials.put("{author}{number}", summary)
+  state.trial_bodies.put("{author}{number}", `{}`)
+}
+
+test "a saved trial never changes, and only its author or a manager removes it" {
+  var saved = State {}
+  for author in ["ann", "bo"] { add_trial(edit saved, author, 1) }
+  expect not is_allowed(saved, :admin, state => state.trial_bodies.put("ann1", "[]"))
+  expect not is_allowed(
+    saved,
+    :admin,
+    state => _ = state.trials.update("ann1", row => row.net_change = 1),
+  )
+  expect is_allowed(saved, :buyer, state => state.trials.remove("ann1"))
+  expect not is_allowed(saved, :buyer, state => state.trials.remove("bo1"))
+  expect is_allowed(saved, :manager, state => state.trials.remove("bo1"))
+}
+
+test "a member has at most 1,000 trials" {
+  count = each(1_000, 1_001)
+  allowed =
+    is_allowed(State {}, :buyer, state => for i in 0..count { add_trial(edit state, "ann", i) })
+  expect allowed == (count == 1_000)
+}
