@@ -1,32 +1,71 @@
 // A trial's result, in the form that a buyer is sent.
+import format { Flat }
 import json { Json }
 import ./contract { Money }
 import ./costs { Costs }
+import ./standing { Standing, Status }
 import ./trial { Compared, Repriced, Trial }
 
 // Every amount covers the affected contracts alone. The maps are keyed by id.
 pub data Report is Json {
   total: Costs,
+  gained: List<Term>,
+  lost: List<Term>,
   hospitals: Map<Text, Costs>,
   contracts: Map<Text, ContractReport>,
 }
 
+pub type TermKind = tier | rebate
+pub data Term { contract: Text, kind: TermKind, name: Text }
+
+// `tier` names the one whose prices apply.
 pub data ContractReport {
   name: Text,
   costs: Costs,
   tier: Compared<Text>,
+  tiers: List<Standing>,
   rebates: List<RebateReport>,
 }
 
 // `shares` leaves out a hospital that gets nothing either way.
-pub data RebateReport { name: Text, amount: Compared<Money>, shares: Map<Text, Compared<Money>> }
+pub data RebateReport {
+  standing: Flat<Standing>,
+  amount: Compared<Money>,
+  shares: Map<Text, Compared<Money>>,
+}
 
 pub fn of(tried: Trial) -> Report {
   var hospitals = Map<Text, Costs>(), contracts = Map<Text, ContractReport>()
   for at, id in tried.hospitals { hospitals[id] = costs.of_hospital(tried.contracts, at) }
   for repriced in tried.contracts { contracts[repriced.id] = of_contract(tried, repriced) }
 
-  Report { total: costs.of_group(tried.contracts), hospitals, contracts }
+  Report {
+    total: costs.of_group(tried.contracts),
+    gained: terms_with(:gained, contracts),
+    lost: terms_with(:lost, contracts),
+    hospitals,
+    contracts,
+  }
+}
+
+fn terms_with(status: Status, contracts: Map<Text, ContractReport>) -> List<Term> {
+  var terms = List<Term>()
+  for id, part in contracts {
+    for tier in part.tiers {
+      if tier.status == status {
+        terms.push(Term { contract: id, kind: :tier, name: tier.name })
+      }
+    }
+
+    for rebate in part.rebates {
+      offer = rebate.standing.value
+      if offer.status == status {
+        terms.push(Term { contract: id, kind: :rebate, name: offer.name })
+      }
+    }
+  }
+
+  terms
 }
 
 fn of_contract(tried: Trial, repriced: Repriced) -> ContractReport {
@@ -35,6 +74,9 @@ fn of_contract(tried: Trial, repriced: Repriced) -> ContractReport {
     name: terms.name,
     costs: costs.of_group([repriced]),
     tier: Compared { before: terms.tiers[before.tier].name, after: terms.tiers[after.tier].name },
+    tiers: terms.tiers.map(
+      tier => standing.of(tier.name, tier.conditions, terms.supplier, tried.bought)
+    ),
     rebates: List.filled_by(terms.rebates.size, at => of_rebate(tried, repriced, at)),
   }
 }
@@ -49,7 +91,9 @@ fn of_rebate(tried: Trial, repriced: Repriced, at: Size) -> RebateReport {
   }
 
   RebateReport {
-    name: offer.name,
+    standing: Flat(
+      standing.of(offer.name, offer.conditions, repriced.terms.supplier, tried.bought)
+    ),
     amount: Compared { before: before.amount, after: after.amount },
     shares,
   }

@@ -31,3 +31,28 @@ test "submitted demand counts on both sides of the switch" {
   expect report_on(body).total
     == Costs { spend: change(316_000, 312_685), rebates: change(8_000, 8_000), net_change: -3_315 }
 }
+
+test "the report names the tiers and rebates that are gained and lost" {
+  found = report_on(sample.south_to_bolt)
+  expect found.gained == [Term { contract: "bolt-gloves", kind: :tier, name: "Partner" }]
+  expect found.lost == [
+    Term { contract: "acme-gloves", kind: :tier, name: "Bulk" },
+    Term { contract: "acme-syringes", kind: :rebate, name: "Loyalty" },
+  ]
+}
+
+test "each threshold shows its margin before and after the switch" {
+  found = report_on(sample.south_to_bolt)
+  loyalty = error.found(found.contracts.get("acme-syringes")).rebates[0].standing.value
+  (share, volume) = (loyalty.thresholds[0], loyalty.thresholds[1])
+  expect share.before.margin_units == 200_000 and share.before.share_percent == 100
+  expect volume.after.margin_units == 100_000 and volume.after.share_percent is none
+
+  // Bolt's last pack has 10 gloves to spare, so the group now buys 1,000,010.
+  expect share.after == standing.Position {
+    units: 700_000,
+    needed_units: 800_008,
+    margin_units: -100_008,
+    share_percent: 69.99,
+  }
+}
