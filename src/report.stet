@@ -3,7 +3,9 @@ import format { Flat }
 import json { Json }
 import ./contract { Money }
 import ./costs { Costs }
+import ./missing_demand { MissingDemand }
 import ./standing { Standing, Status }
+import ./state { State }
 import ./trial { Compared, Repriced, Trial }
 
 // Every amount covers the affected contracts alone. The maps are keyed by id.
@@ -11,6 +13,7 @@ pub data Report is Json {
   total: Costs,
   gained: List<Term>,
   lost: List<Term>,
+  missing_demand: MissingDemand,
   hospitals: Map<Text, Costs>,
   contracts: Map<Text, ContractReport>,
 }
@@ -34,7 +37,7 @@ pub data RebateReport {
   shares: Map<Text, Compared<Money>>,
 }
 
-pub fn of(tried: Trial) -> Report {
+pub fn of(state: State, tried: Trial) -> Report {
   var hospitals = Map<Text, Costs>(), contracts = Map<Text, ContractReport>()
   for at, id in tried.hospitals { hospitals[id] = costs.of_hospital(tried.contracts, at) }
   for repriced in tried.contracts { contracts[repriced.id] = of_contract(tried, repriced) }
@@ -43,6 +46,7 @@ pub fn of(tried: Trial) -> Report {
     total: costs.of_group(tried.contracts),
     gained: terms_with(:gained, contracts),
     lost: terms_with(:lost, contracts),
+    missing_demand: missing_demand.of(state, tried),
     hospitals,
     contracts,
   }

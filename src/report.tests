@@ -1,8 +1,12 @@
 import error
+import ./catalog { Item }
 import ./proposal { Proposal }
 import ./sample
 
-fn report_on(body: Str) -> Report { of(trial.run(sample.group(), json.decode<Proposal>(body))) }
+fn report_on(body: Str) -> Report {
+  group = sample.group()
+  of(group, trial.run(group, json.decode<Proposal>(body)))
+}
 
 fn change(before: Money, after: Money) -> Compared<Money> { Compared { before, after } }
 
@@ -55,4 +59,16 @@ test "each threshold shows its margin before and after the switch" {
     margin_units: -100_008,
     share_percent: 69.99,
   }
+}
+
+test "a lost rebate isn't passed off as free when its demand was never entered" {
+  expect report_on(sample.south_to_bolt).missing_demand
+    == MissingDemand { hospitals: [], items: [] }
+
+  var group = sample.group()
+  group.demands.clear()
+  group.items.put("mask", Item { name: "Unrelated", category: "masks" })
+  body = sample.south_to_bolt.replace("]}", `],"demand":{"south":{"acme-glove":300000}}}`)
+  expect of(group, trial.run(group, json.decode<Proposal>(body))).missing_demand
+    == MissingDemand { hospitals: ["north", "west"], items: ["syringe"] }
 }

@@ -41,7 +41,7 @@ fn create(buyer: Buyer, request: Request, proposed: Proposal) -> Response {
 }
 
 fn answer_to(state: State, proposed: Proposal) -> Answer {
-  found = report.of(trial.run(state, proposed))
+  found = report.of(state, trial.run(state, proposed))
   Answer { net_change: found.total.net_change, report: json.encode_raw(found) }
 }
 
