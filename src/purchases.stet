@@ -39,3 +39,9 @@ pub fn Purchases.add_hospital(
 }
 
 pub fn Purchases.orders_of(self, product: Str) -> [Order] { @orders.get(product) else return [] }
+
+pub fn Purchases.packs_by_hospital(self, product: Str) -> List<Int> {
+  var packs = List.filled(@hospital_count, 0)
+  for order in @orders_of(product) { packs[order.hospital] = order.packs }
+  packs
+}

@@ -28,7 +28,10 @@ pub data ContractReport {
   tier: Compared<Text>,
   tiers: List<Standing>,
   rebates: List<RebateReport>,
+  changed_orders: List<ChangedOrder>,
 }
+
+pub data ChangedOrder { hospital: Text, product: Text, packs: Compared<Int> }
 
 // `shares` leaves out a hospital that gets nothing either way.
 pub data RebateReport {
@@ -82,6 +85,7 @@ fn of_contract(tried: Trial, repriced: Repriced) -> ContractReport {
       tier => standing.of(tier.name, tier.conditions, terms.supplier, tried.bought)
     ),
     rebates: List.filled_by(terms.rebates.size, at => of_rebate(tried, repriced, at)),
+    changed_orders: terms.products().flat_map(product => changed_orders(tried, product)),
   }
 }
 
@@ -101,4 +105,20 @@ fn of_rebate(tried: Trial, repriced: Repriced, at: Size) -> RebateReport {
     amount: Compared { before: before.amount, after: after.amount },
     shares,
   }
+}
+
+fn changed_orders(tried: Trial, product: Str) -> List<ChangedOrder> {
+  before = tried.bought.before.packs_by_hospital(product)
+  after = tried.bought.after.packs_by_hospital(product)
+  var changed = List<ChangedOrder>()
+  for at, hospital in tried.hospitals {
+    if before[at] == after[at] { continue }
+    changed.push(ChangedOrder {
+      hospital,
+      product,
+      packs: Compared { before: before[at], after: after[at] },
+    })
+  }
+
+  changed
 }

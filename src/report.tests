@@ -72,3 +72,19 @@ test "a lost rebate isn't passed off as free when its demand was never entered" 
   expect of(group, trial.run(group, json.decode<Proposal>(body))).missing_demand
     == MissingDemand { hospitals: ["north", "west"], items: ["syringe"] }
 }
+
+test "each contract lists the orders that change, in whole packs" {
+  orders = report_on(sample.south_to_bolt).contracts.values().flat_map(part => part.changed_orders)
+  expect orders == [
+    ChangedOrder {
+      hospital: "south",
+      product: "acme-glove",
+      packs: Compared { before: 3_000, after: 0 },
+    },
+    ChangedOrder {
+      hospital: "south",
+      product: "bolt-glove",
+      packs: Compared { before: 0, after: 1_579 },
+    },
+  ]
+}
