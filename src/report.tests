@@ -1,6 +1,9 @@
 import error
+import random
 import ./catalog { Item }
+import ./model
 import ./proposal { Proposal }
+import ./random_group
 import ./sample
 
 fn report_on(body: Str) -> Report {
@@ -87,4 +90,36 @@ test "each contract lists the orders that change, in whole packs" {
       packs: Compared { before: 0, after: 1_579 },
     },
   ]
+}
+
+fn names_of(terms: [Term]) -> Set<Text> { Set.of(terms.map(term => "{term.contract} {term.name}")) }
+
+test "a report agrees with pricing every contract the plain way" (seed: Int) {
+  var rng = random.new(seed)
+  for _ in 0..10 {
+    (group, proposed) = (random_group.group(edit rng), random_group.proposal(edit rng))
+    found = of(group, trial.run(group, proposed))
+    before = model.year(group, proposed, is_switched: false)
+    after = model.year(group, proposed, is_switched: true)
+
+    expect found.total.net_change.units == after.cost() - before.cost()
+    expect names_of(found.gained) == after.earned.difference(before.earned)
+    expect names_of(found.lost) == before.earned.difference(after.earned)
+    for id, paid in found.hospitals {
+      extra =
+        error.found(after.spend_by_hospital.get(id)) - error.found(before.spend_by_hospital.get(id))
+      expect (paid.spend.after - paid.spend.before).units == extra
+    }
+
+    expect_parts_to_add_up(found)
+  }
+}
+
+fn expect_parts_to_add_up(found: Report) {
+  expect found.hospitals.values().sum(paid => paid.net_change) == found.total.net_change
+  expect found.contracts.values().sum(part => part.costs.net_change) == found.total.net_change
+  for rebate in found.contracts.values().flat_map(part => part.rebates) {
+    expect rebate.shares.values().sum(share => share.before) == rebate.amount.before
+    expect rebate.shares.values().sum(share => share.after) == rebate.amount.after
+  }
 }

@@ -1,0 +1,115 @@
+// Makes up small groups and switches. The numbers are small so that switches often cross a
+// threshold, or land right on one.
+import random { Rng }
+import ./catalog { Code, Item, Named, Product }
+import ./contract { Condition, Contract, Money, PackPrice, Percentage, Rebate, Share, Tier, Volume }
+import ./demand { Demand, Units }
+import ./proposal { Proposal, Switch }
+import ./state { State }
+
+const hospitals: List<Code> = ["h0", "h1", "h2"]
+
+// There are three suppliers, and each sells each of three items. Two items share a category.
+fn product_id(supplier: Int, item: Int) -> Code { "s{supplier}-i{item}" }
+
+pub fn group(edit rng: Rng) -> State {
+  var state = State {}
+  for item in 0..3 {
+    state.items.put("i{item}", Item { name: "Item", category: "c{item % 2}" })
+    for supplier in 0..3 {
+      product = Product {
+        name: "Product",
+        item: "i{item}",
+        supplier: "s{supplier}",
+        pack_size: 8,
+        usable_units: 1 + rng.below(8),
+      }
+
+      state.products.put(product_id(supplier, item), product)
+    }
+  }
+
+  for supplier in 0..3 {
+    own = products_of(supplier)
+    state.contracts.put("s{supplier}-a", terms(edit rng, supplier, own[..2]))
+    state.contracts.put("s{supplier}-b", terms(edit rng, supplier, own[2..]))
+  }
+
+  for id in hospitals {
+    state.hospitals.put(id, Named { name: "Hospital" })
+    if rng.below(6) > 0 {
+      state.demands.put(id, Demand { units: some_units(edit rng, 8) })
+    }
+  }
+
+  state
+}
+
+pub fn proposal(edit rng: Rng) -> Proposal {
+  var switches = List<Switch>(), submitted = Map<Code, demand.UnitsByProduct>()
+  for id in hospitals { submitted[id] = some_units(edit rng, 1) }
+
+  for _ in 0..=rng.below(3) {
+    (supplier, item) = (rng.below(3), rng.below(3))
+    from = product_id(supplier, item)
+    if switches.any(switch => switch.from == from) { continue }
+
+    to = product_id((supplier + 1 + rng.below(2)) % 3, item)
+    switching = some_of(edit rng, hospitals)
+    switches.push(Switch { hospitals: switching, from, to })
+
+    // A switch that moves nothing would be refused.
+    submitted.get_or_insert(switching.keys()[0], Map())[from] = 1 + rng.below(30)
+  }
+
+  Proposal { name: "Trial", demand: submitted, switches }
+}
+
+fn products_of(supplier: Int) -> List<Code> {
+  List.filled_by(3, item => product_id(supplier, item))
+}
+
+fn some_of(edit rng: Rng, ids: [Code]) -> Set<Code> {
+  var shuffled = copy ids
+  rng.shuffle(edit shuffled)
+  Set.of(shuffled[..1 + rng.below(ids.size)])
+}
+
+fn some_units(edit rng: Rng, count: Int) -> Map<Code, Units> {
+  var units = Map<Code, Units>()
+  for _ in 0..count {
+    units[product_id(rng.below(3), rng.below(3))] = rng.below(30)
+  }
+
+  units
+}
+
+fn terms(edit rng: Rng, supplier: Int, products: [Code]) -> Contract {
+  var tiers = List<Tier>(), rebates = List<Rebate>()
+  for at in 0..=rng.below(3) {
+    var prices = Map<Code, PackPrice>()
+    for id in products { prices[id] = Money.units(300 * (2 - at) + rng.below(300)) }
+    conditions: List<Condition> = if at == 0 { [] } else { some_conditions(edit rng, supplier) }
+    tiers.push(Tier { name: "t{at}", conditions, prices })
+  }
+
+  for at in 0..rng.below(3) {
+    rebates.push(Rebate {
+      name: "r{at}",
+      conditions: some_conditions(edit rng, supplier),
+      percent: Percentage.units(1 + rng.below(5_000)),
+      products: some_of(edit rng, products),
+    })
+  }
+
+  Contract { name: "Contract", supplier: "s{supplier}", tiers, rebates }
+}
+
+fn some_conditions(edit rng: Rng, supplier: Int) -> List<Condition> {
+  List.filled_by(rng.below(3), _ => if rng.below(2) == 0 {
+    products = some_of(edit rng, products_of(supplier))
+    :volume(Volume { products, min_units: 1 + rng.below(80) })
+  } else {
+    :share(Share { category: "c{rng.below(2)}", min_percent: Percentage(5 + 5 * rng.below(12)) })
+  })
+}
