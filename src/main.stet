@@ -18,9 +18,14 @@ import ./trial_routes
 
 fn add_routes(edit router: http.Router<Text>) {
   accounts.add_routes(edit router)
-  router.with(http.Options { max_body: 1 << 20 }, group => {
+  router.with(http.Options { max_body: 1 << 20, cpu: 1s }, group => {
     catalog_routes.add_routes(edit group)
     demand_routes.add_routes(edit group)
+  })
+
+  // A trial for the largest group takes a second or two, and shouldn't fail when the server is
+  // busy.
+  router.with(http.Options { max_body: 1 << 20, cpu: 15s }, group => {
     trial_routes.add_routes(edit group)
   })
 

@@ -4,6 +4,7 @@ import json { Json }
 import ./contract { Money }
 import ./costs { Costs }
 import ./missing_demand { MissingDemand }
+import ./refusal
 import ./standing { Standing, Status }
 import ./state { State }
 import ./trial { Compared, Repriced, Trial }
@@ -41,6 +42,8 @@ pub data RebateReport {
 }
 
 pub fn of(state: State, tried: Trial) -> Report {
+  check_size(tried)
+
   var hospitals = Map<Text, Costs>(), contracts = Map<Text, ContractReport>()
   for at, id in tried.hospitals { hospitals[id] = costs.of_hospital(tried.contracts, at) }
   for repriced in tried.contracts { contracts[repriced.id] = of_contract(tried, repriced) }
@@ -53,6 +56,25 @@ pub fn of(state: State, tried: Trial) -> Report {
     hospitals,
     contracts,
   }
+}
+
+// This keeps a report within the memory of one request.
+const max_lines = 100_000
+
+fn check_size(tried: Trial) {
+  if tried.contracts.sum(repriced => line_count(tried, repriced)) > max_lines {
+    fail refusal.at("switches", "too_large", "would make a report of over {max_lines} lines")
+  }
+}
+
+// A line is a tier, a rebate, a threshold, a product in a threshold, a share or a changed order.
+fn line_count(tried: Trial, repriced: Repriced) -> Int {
+  terms = repriced.terms
+  terms.tiers.size
+    + terms.conditions()
+      .sum(condition => if condition is :volume(volume) { 1 + volume.products.size } else { 1 })
+    + List.filled_by(terms.rebates.size, at => 1 + shares_of(tried, repriced, at).size).sum()
+    + terms.products().sum(product => changed_orders(tried, product).size)
 }
 
 fn terms_with(status: Status, contracts: Map<Text, ContractReport>) -> List<Term> {
@@ -92,19 +114,24 @@ fn of_contract(tried: Trial, repriced: Repriced) -> ContractReport {
 fn of_rebate(tried: Trial, repriced: Repriced, at: Size) -> RebateReport {
   offer = repriced.terms.rebates[at]
   (before, after) = (repriced.before.payouts[at], repriced.after.payouts[at])
+  RebateReport {
+    standing: Flat(
+      standing.of(offer.name, offer.conditions, repriced.terms.supplier, tried.bought)
+    ),
+    amount: Compared { before: before.amount, after: after.amount },
+    shares: shares_of(tried, repriced, at),
+  }
+}
+
+fn shares_of(tried: Trial, repriced: Repriced, at: Size) -> Map<Text, Compared<Money>> {
+  (before, after) = (repriced.before.payouts[at], repriced.after.payouts[at])
   var shares = Map<Text, Compared<Money>>()
   for hospital, id in tried.hospitals {
     share = Compared { before: before.shares[hospital], after: after.shares[hospital] }
     if share.before != 0 or share.after != 0 { shares[id] = share }
   }
 
-  RebateReport {
-    standing: Flat(
-      standing.of(offer.name, offer.conditions, repriced.terms.supplier, tried.bought)
-    ),
-    amount: Compared { before: before.amount, after: after.amount },
-    shares,
-  }
+  shares
 }
 
 fn changed_orders(tried: Trial, product: Str) -> List<ChangedOrder> {

@@ -1,0 +1,119 @@
+#!/usr/bin/env python3
+"""Fills the built server to its limits, and checks the answers to the largest trials."""
+import http.client
+import json
+import os
+import subprocess
+import time
+from concurrent.futures import ThreadPoolExecutor
+from decimal import Decimal
+
+HOSPITALS, ITEMS, NEEDED_ITEMS, ITEMS_PER_CONTRACT = 200, 10_000, 5_000, 10
+LOGIN = {"name": "ann", "password": "a long password"}
+headers = {"Content-Type": "application/json"}
+
+
+def call(method, path, body=None, status=201):
+    connection = http.client.HTTPConnection("127.0.0.1", int(os.environ["PORT"]), timeout=120)
+    connection.request(method, path, body and json.dumps(body), headers)
+    response = connection.getresponse()
+    text = response.read()
+    connection.close()
+    assert response.status == status, (method, path, response.status, text[:300])
+    return text
+
+
+def put_all(prefix, rows):
+    with ThreadPoolExecutor(8) as pool:
+        list(pool.map(lambda row: len(call("PUT", f"{prefix}/{row[0]}", row[1])), rows))
+
+
+def code(kind, number):
+    return f"{kind}-{number}-".ljust(64, "x")
+
+
+def contract(supplier, first):
+    products = [code(supplier, i) for i in range(first, first + ITEMS_PER_CONTRACT)]
+    share = {"type": "share", "category": code("category", first), "min_percent": 80}
+    conditions = [share] + [{"type": "volume", "products": products[:1], "min_units": 1}] * 9
+    tiers = [
+        {"name": f"T{n}", "conditions": conditions if n else [], "prices": dict.fromkeys(products, 19 - n)}
+        for n in range(10)
+    ]
+    percent = 2 if supplier == "acme" else 1
+    rebate = {"name": "R", "conditions": conditions, "percent": percent, "products": products}
+    return {"name": "C", "supplier": supplier, "tiers": tiers, "rebates": [rebate] * 10}
+
+
+def fill():
+    named, suppliers = {"name": "n" * 200}, ["acme", "bolt"]
+    pack = {**named, "pack_size": 1_000_000, "usable_units": 1_000_000}
+    firsts = range(0, ITEMS, ITEMS_PER_CONTRACT)
+    put_all("/catalog/suppliers", [(s, named) for s in suppliers])
+    put_all("/catalog/hospitals", [(code("hospital", h), named) for h in range(HOSPITALS)])
+    put_all("/catalog/categories", [(code("category", i), named) for i in firsts])
+    put_all("/catalog/items", [
+        (code("item", i), {**named, "category": code("category", i - i % ITEMS_PER_CONTRACT)})
+        for i in range(ITEMS)
+    ])
+    put_all("/catalog/products", [
+        (code(s, i), {**pack, "item": code("item", i), "supplier": s})
+        for s in suppliers for i in range(ITEMS)
+    ])
+    put_all("/catalog/contracts", [(code(s, i), contract(s, i)) for s in suppliers for i in firsts])
+    demand = {"units": {code("acme", i): 1_000_000_000 for i in range(NEEDED_ITEMS)}}
+    put_all("/demand", [(code("hospital", h), demand) for h in range(HOSPITALS)])
+    call("PUT", "/catalog/hospitals/one-more", named, 507)
+    call("DELETE", f"/catalog/products/{code('bolt', 0)}", status=409)
+
+
+def try_switch(hospital_count, item_count, status):
+    hospitals = [code("hospital", h) for h in range(hospital_count)]
+    switches = [
+        {"hospitals": hospitals, "from": code("acme", i), "to": code("bolt", i)}
+        for i in range(item_count)
+    ]
+    began = time.monotonic()
+    text = call("POST", "/trials", {"name": "Large", "switches": switches}, status)
+    print(f"{item_count} switches: {len(text)} bytes in {time.monotonic() - began:.1f} s")
+    return json.loads(text, parse_float=Decimal)
+
+
+def check_trials():
+    # Each hospital buys 1,000 packs of an item at 10.00, and gets back 10% in place of 20%.
+    for item_count in [10, 70]:
+        trial = try_switch(HOSPITALS, item_count, 201)
+        assert trial["net_change"] == HOSPITALS * item_count * 1_000, trial["net_change"]
+        saved = call("GET", f"/trials/{trial['id']}", status=200)
+        assert json.loads(saved, parse_float=Decimal) == trial
+
+    # One hospital alone earns nothing from Bolt, so it pays 19.00 in place of a net 8.00.
+    with ThreadPoolExecutor(3) as pool:
+        for trial in pool.map(lambda _: try_switch(1, 350, 201), range(3)):
+            assert trial["net_change"] == 350 * 11_000, trial["net_change"]
+
+    # About as many switches as fit in a request.
+    assert try_switch(1, 4_000, 422)["error"] == "too_large"
+
+
+def check_largest_contract():
+    terms = contract("bolt", 0)
+    products = [code("bolt", i) for i in range(ITEMS)]
+    terms["tiers"][1]["conditions"] = [
+        {"type": "volume", "products": products[:count], "min_units": 1} for count in [ITEMS, 4_500]
+    ]
+    call("PUT", f"/catalog/contracts/{code('bolt', 0)}", terms, 200)
+    assert json.loads(call("GET", "/catalog/contracts?limit=200", status=200))["next"]
+    assert try_switch(HOSPITALS, 10, 201)["net_change"] == HOSPITALS * 10 * 1_000
+
+
+settings = {**os.environ, "ADMIN_NAME": LOGIN["name"], "ADMIN_PASSWORD": LOGIN["password"]}
+with subprocess.Popen([os.environ["PROGRAM"]], env=settings, stdout=subprocess.PIPE) as server:
+    try:
+        assert server.stdout.readline(), "the server didn't start"
+        headers["Authorization"] = "Bearer " + json.loads(call("POST", "/login", LOGIN, 200))["token"]
+        fill()
+        check_trials()
+        check_largest_contract()
+    finally:
+        server.kill()
