@@ -216,12 +216,32 @@ test "whatever fails, an acknowledged trial is kept and a retry doesn't save it 
   })
 }
 
+// A contract with every kind of term, for the last two tests to copy.
+const bundle = `{"name":"Bundle","supplier":"acme","tiers":[`
+  + `{"name":"List","conditions":[],"prices":{"small":10,"large":12}},`
+  + `{"name":"Bulk","prices":{"small":9,"large":11},"conditions":[`
+  + `{"type":"share","category":"gloves","min_percent":80},`
+  + `{"type":"volume","products":["small","large"],"min_units":2}]}],`
+  + `"rebates":[{"name":"Both","percent":1,"products":["small","large"],"conditions":[`
+  + `{"type":"share","category":"gloves","min_percent":80},`
+  + `{"type":"volume","products":["small","large"],"min_units":2}]}]}`
+
+fn enter_bundle(manager: TestClient) {
+  glove = manager.get("/catalog/products/acme-glove").body
+  for id in ["small", "large"] {
+    expect manager.put("/catalog/products/{id}", glove).status() is 200 | 201
+  }
+
+  expect manager.put("/catalog/contracts/bundle", bundle).status() is 200 | 201
+}
+
 // The next two tests find each route by themselves. If they can't make a request work, send that
 // route one here.
 fn set_up_people(name: Str) -> Customer {
   (admin, manager, buyer) = (log_in("ada"), hire("{name}-m", "manager"), hire("{name}-b", "buyer"))
   enter_sample(manager)
   expect buyer.post("/trials", sample.south_to_bolt.replace("Cheaper", name)).status() == 201
+  enter_bundle(manager)
   Customer {
     people: [admin, manager, buyer],
     refused: [(buyer, "PUT DELETE /catalog/*"), (buyer, "/people/*"), (manager, "/people/*")],
@@ -234,6 +254,6 @@ test "each route keeps out those who may not use it" {
 }
 
 test "no sequence of requests breaks a rule" (seed: request_search.Seed) {
-  set_time_limit(120s)
+  set_time_limit(5m)
   request_search.run(with_server, seed, set_up_people)
 }
