@@ -25,3 +25,33 @@ SPEC.md is silent on these. Each has the answer that the service gives today.
 6. A switch moves demand only to an equivalent product, only at the hospitals that it names, and
    no usable unit of demand is lost or added.
 7. Only our own people see our prices, and a buyer can't change them.
+
+## Other rules
+
+- A contract's first tier has no conditions. Each later one prices the same products, and none of
+  them higher.
+- A product is priced by at most one contract. To try a rival offer for it, enter another product.
+- A contract prices and counts only its own supplier's products. A condition may count those on the
+  supplier's other contracts.
+- Demand for a product with no contract counts toward conditions, but can't be switched from or to.
+- Each hospital rounds up to whole packs of each product by itself, and the spare units count toward
+  thresholds. A margin is in units bought, so moving just that much *demand* can still cross it.
+- A threshold that's reached exactly is met. No share of a category is met if nothing is bought in it.
+- A rebate is a percentage of the spend at the tier's prices, with half a cent rounded up. Rebates
+  add together, to at most 100% on a product, so enter "2%, or 3% above that" as 2% and a further 1%.
+- Spare cents go to the shares that rounding took most from, and in a tie to the first hospital by id.
+- A trial's switches happen at once, so demand moves only once. A switch is refused if none of its
+  hospitals needs the product, or if one of them already switches that product.
+- A trial changes neither contracts nor stored demand, and keeps its answer when they change.
+- Removing a person keeps their trials. For a forgotten password, remove them and add them again.
+  For a lost admin, start the server with a new `ADMIN_NAME`.
+- A retry with an idempotency key gets 409 `already_done` if the first reply was over 1 MiB.
+- All money is in one currency, with two decimal places.
+- An id is 1 to 64 of `a-z`, `0-9`, `-` and `_`, and a name is at most 200 bytes.
+- The server holds 200 hospitals, 2,000 contracts and 20,000 of each other kind (507 past that),
+  and 1,000 trials for each person (409).
+- A body is at most 1 MiB. A contract has up to 10 tiers and 10 rebates, each with up to 10
+  conditions. A hospital's demand has up to 5,000 products, and a billion units of each. A pack has
+  up to a million units and costs up to a million, and a volume threshold is up to a trillion.
+- A trial is refused as `too_large` if its contracts' spend at first-tier prices is over a trillion,
+  or its report would have over 100,000 lines, such as thresholds, shares and orders.
