@@ -242,6 +242,9 @@ fn set_up_people(name: Str) -> Customer {
   enter_sample(manager)
   expect buyer.post("/trials", sample.south_to_bolt.replace("Cheaper", name)).status() == 201
   enter_bundle(manager)
+  expect manager.put("/catalog/hospitals/spare", `{"name":"Spare"}`).status() == 201
+  expect manager.delete("/catalog/hospitals/spare").status() == 204
+
   Customer {
     people: [admin, manager, buyer],
     refused: [(buyer, "PUT DELETE /catalog/*"), (buyer, "/people/*"), (manager, "/people/*")],
