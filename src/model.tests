@@ -1,43 +1,119 @@
 // A slow, plain way to price all of a group's contracts, from the words of SPEC.md and NOTES.md. It
 // calls none of the service's functions, and has no idea of an affected contract.
-import ./contract { Condition, Contract }
+import ./contract { Condition, Contract, Tier }
 import ./proposal { Proposal }
 import ./state { State }
 
-data Line { hospital: Text, product: Text, supplier: Text, category: Text, packs: Int, units: Int }
-
-// Amounts are in cents, and `earned` has the contract and name of each tier and rebate.
-pub data Year {
-  spend_by_hospital: Map<Text, Int> = Map(),
-  rebates: Int = 0,
-  earned: Set<Text> = Set(),
+pub data Line {
+  hospital: Text,
+  product: Text,
+  supplier: Text,
+  category: Text,
+  packs: Int,
+  units: Int,
 }
 
-pub fn Year.cost(self) -> Int { @spend_by_hospital.values().sum() - @rebates }
+// An amount for each hospital, by its id.
+pub type Cents = Map<Text, Int>
+
+// What happens under one contract. `tier` names the one in force, and `shares` is by rebate.
+pub data Account { tier: Text, spends: Cents, shares: Map<Text, Cents> }
+
+pub fn Account.cost(self) -> Int {
+  @spends.values().sum() - @shares.values().sum(shares => shares.values().sum())
+}
+
+// `lines` has one for each hospital and product, and `accounts` one for each contract. `earned` has
+// the contract and name of each tier and rebate.
+pub data Year { lines: List<Line>, accounts: Map<Text, Account> = Map(), earned: Set<Text> = Set() }
+
+pub fn Year.cost(self) -> Int { @accounts.values().sum(account => account.cost()) }
+
+pub fn Year.spend_of(self, hospital: Str) -> Int {
+  @accounts.values().sum(account => account.spends[hospital])
+}
+
+pub fn Year.rebates_of(self, hospital: Str) -> Int {
+  @accounts.values().sum(account => account.shares.values().sum(shares => shares[hospital]))
+}
 
 pub fn year(state: State, proposed: Proposal, is_switched: Bool) -> Year {
   lines = lines_bought(state, proposed, is_switched)
-  var found = Year {}
+  var found = Year { lines }
   for (id, terms) in state.contracts.all().to_list() {
     tiers = terms.tiers.filter(tier => tier.conditions.all(c => holds(c, terms, lines)))
     for tier in tiers { found.earned.add("{id} {tier.name}") }
 
-    prices = tiers[tiers.size - 1].prices
-    for line in lines {
-      cents = prices.get(line.product)?.units else 0
-      found.spend_by_hospital.get_or_insert(line.hospital, 0) += cents * line.packs
+    tier = tiers[tiers.size - 1]
+    var account = Account {
+      tier: tier.name,
+      spends: spends_on(lines, tier, _ => true),
+      shares: Map(),
     }
 
     for rebate in terms.rebates {
-      if not rebate.conditions.all(c => holds(c, terms, lines)) { continue }
-      found.earned.add("{id} {rebate.name}")
-      rebated = lines.filter(line => rebate.products.has(line.product))
-      spend = rebated.sum(line => (prices.get(line.product)?.units else 0) * line.packs)
-      found.rebates += (spend * rebate.percent.units + 5_000) / 10_000
+      is_earned = rebate.conditions.all(c => holds(c, terms, lines))
+      if is_earned { found.earned.add("{id} {rebate.name}") }
+
+      spends = spends_on(lines, tier, product => is_earned and rebate.products.has(product))
+      cents = (spends.values().sum() * rebate.percent.units + 5_000) / 10_000
+      account.shares[rebate.name] = shared_out(cents, spends)
     }
+
+    found.accounts[id] = account
   }
 
   found
+}
+
+fn spends_on(lines: [Line], tier: Tier, counts: fn(Str) -> Bool) -> Cents {
+  var spends: Cents = Map()
+  for line in lines {
+    price = if counts(line.product) { tier.prices.get(line.product)?.units else 0 } else { 0 }
+    spends.get_or_insert(line.hospital, 0) += price * line.packs
+  }
+
+  spends
+}
+
+// Each share is rounded down. Then each spare cent goes to the hospital that's furthest short of
+// its exact share, or in a tie to the first by id.
+fn shared_out(cents: Int, spends: Cents) -> Cents {
+  total = max(spends.values().sum(), 1)
+  var shares: Cents = Map()
+  for id, spend in spends { shares[id] = cents * spend / total }
+
+  while shares.values().sum() < cents {
+    next = spends.keys().sorted_by(id => (shares[id] * total - cents * spends[id], id))[0]
+    shares[next] += 1
+  }
+
+  shares
+}
+
+// The units that count toward a condition, and the fewest that would meet it.
+pub data Progress { units: Int, needed_units: Int, share_hundredths: Int? }
+
+pub fn progress(condition: Condition, terms: Contract, lines: [Line]) -> Progress {
+  match condition {
+    :volume(volume) => Progress {
+      units: lines.filter(line => volume.products.has(line.product)).sum(line => line.units),
+      needed_units: volume.min_units,
+      share_hundredths: none,
+    }
+    :share(share) => {
+      in_category = lines.filter(line => line.category == share.category)
+      total = in_category.sum(line => line.units)
+      if total == 0 {
+        return Progress { units: 0, needed_units: 1, share_hundredths: none }
+      }
+
+      units = in_category.filter(line => line.supplier == terms.supplier).sum(line => line.units)
+      var needed_units = 0
+      while needed_units * 10_000 / total < share.min_percent.units { needed_units += 1 }
+      Progress { units, needed_units, share_hundredths: units * 10_000 / total }
+    }
+  }
 }
 
 fn holds(condition: Condition, terms: Contract, lines: [Line]) -> Bool {

@@ -1,7 +1,8 @@
 import error
 import random
 import ./catalog { Item }
-import ./model
+import ./contract { Condition, Contract, Percentage }
+import ./model { Account, Year }
 import ./proposal { Proposal }
 import ./random_group
 import ./sample
@@ -105,14 +106,84 @@ test "a report agrees with pricing every contract the plain way" (seed: Int) {
     expect found.total.net_change.units == after.cost() - before.cost()
     expect names_of(found.gained) == after.earned.difference(before.earned)
     expect names_of(found.lost) == before.earned.difference(after.earned)
+    expect found.hospitals.keys() == group.hospitals.all().keys()
     for id, paid in found.hospitals {
-      extra =
-        error.found(after.spend_by_hospital.get(id)) - error.found(before.spend_by_hospital.get(id))
-      expect (paid.spend.after - paid.spend.before).units == extra
+      expect (paid.spend.after - paid.spend.before).units
+        == after.spend_of(id) - before.spend_of(id)
+      expect (paid.rebates.after - paid.rebates.before).units
+        == after.rebates_of(id) - before.rebates_of(id)
+    }
+
+    years = Compared { before, after }
+    for (id, terms) in group.contracts.all().to_list() {
+      accounts = Compared { before: before.accounts[id], after: after.accounts[id] }
+      if found.contracts.get(id) is some(part) {
+        expect_amounts(part, accounts)
+        expect_thresholds(part, terms, years)
+        expect part.changed_orders.sorted_by(order => (order.hospital, order.product))
+          == orders_that_differ(terms, years)
+      } else {
+        expect accounts.before == accounts.after and orders_that_differ(terms, years).is_empty()
+      }
     }
 
     expect_parts_to_add_up(found)
   }
+}
+
+fn cents(before: Int, after: Int) -> Compared<Money> {
+  change(Money.units(before), Money.units(after))
+}
+
+fn expect_amounts(part: ContractReport, accounts: Compared<Account>) {
+  Compared { before, after } = accounts
+  expect part.tier == Compared { before: before.tier, after: after.tier }
+  expect part.costs.spend == cents(before.spends.values().sum(), after.spends.values().sum())
+  expect part.costs.net_change.units == after.cost() - before.cost()
+  expect part.rebates.map(rebate => rebate.standing.value.name) == before.shares.keys()
+  for rebate in part.rebates {
+    name = rebate.standing.value.name
+    var shares = Map<Text, Compared<Money>>()
+    for hospital, was in before.shares[name] {
+      now = after.shares[name][hospital]
+      if was + now > 0 { shares[hospital] = cents(was, now) }
+    }
+
+    expect rebate.shares == shares
+  }
+}
+
+fn expect_thresholds(part: ContractReport, terms: Contract, years: Compared<Year>) {
+  standings = part.tiers + part.rebates.map(rebate => rebate.standing.value)
+  expect standings.map(found => found.thresholds.map(threshold => threshold.condition))
+    == terms.tiers.map(tier => tier.conditions) + terms.rebates.map(rebate => rebate.conditions)
+
+  for threshold in standings.flat_map(found => found.thresholds) {
+    expect threshold.before == position_in(years.before, threshold.condition, terms)
+    expect threshold.after == position_in(years.after, threshold.condition, terms)
+  }
+}
+
+fn position_in(year: Year, condition: Condition, terms: Contract) -> standing.Position {
+  progress = model.progress(condition, terms, year.lines)
+  standing.Position {
+    units: progress.units,
+    needed_units: progress.needed_units,
+    margin_units: progress.units - progress.needed_units,
+    share_percent: progress.share_hundredths.map(hundredths => Percentage.units(hundredths)),
+  }
+}
+
+fn orders_that_differ(terms: Contract, years: Compared<Year>) -> List<ChangedOrder> {
+  var orders = List<ChangedOrder>()
+  for at, line in years.before.lines {
+    packs = Compared { before: line.packs, after: years.after.lines[at].packs }
+    if terms.tiers[0].prices.has(line.product) and packs.before != packs.after {
+      orders.push(ChangedOrder { hospital: line.hospital, product: line.product, packs })
+    }
+  }
+
+  orders
 }
 
 fn expect_parts_to_add_up(found: Report) {
