@@ -7,14 +7,19 @@ import ./demand { Demand, Units }
 import ./proposal { Proposal, Switch }
 import ./state { State }
 
-const hospitals: List<Code> = ["h0", "h1", "h2"]
+// They're not added in the order of their ids.
+const hospitals: List<Code> = ["h2", "h10", "h1"]
 
-// There are three suppliers, and each sells each of three items. Two items share a category.
+// There are three suppliers, and each sells each of four items, in two categories. No contract
+// prices the last item's products, which only count toward conditions.
+const item_count = 4
+const priced_count = 3
+
 fn product_id(supplier: Int, item: Int) -> Code { "s{supplier}-i{item}" }
 
 pub fn group(edit rng: Rng) -> State {
   var state = State {}
-  for item in 0..3 {
+  for item in 0..item_count {
     state.items.put("i{item}", Item { name: "Item", category: "c{item % 2}" })
     for supplier in 0..3 {
       product = Product {
@@ -32,13 +37,13 @@ pub fn group(edit rng: Rng) -> State {
   for supplier in 0..3 {
     own = products_of(supplier)
     state.contracts.put("s{supplier}-a", terms(edit rng, supplier, own[..2]))
-    state.contracts.put("s{supplier}-b", terms(edit rng, supplier, own[2..]))
+    state.contracts.put("s{supplier}-b", terms(edit rng, supplier, own[2..priced_count]))
   }
 
   for id in hospitals {
     state.hospitals.put(id, Named { name: "Hospital" })
     if rng.below(6) > 0 {
-      state.demands.put(id, Demand { units: some_units(edit rng, 8) })
+      state.demands.put(id, Demand { units: some_units(edit rng, 10) })
     }
   }
 
@@ -50,12 +55,14 @@ pub fn proposal(edit rng: Rng) -> Proposal {
   for id in hospitals { submitted[id] = some_units(edit rng, 1) }
 
   for _ in 0..=rng.below(3) {
-    (supplier, item) = (rng.below(3), rng.below(3))
+    (supplier, item) = (rng.below(3), rng.below(priced_count))
     from = product_id(supplier, item)
-    if switches.any(switch => switch.from == from) { continue }
-
     to = product_id((supplier + 1 + rng.below(2)) % 3, item)
     switching = some_of(edit rng, hospitals)
+    if switches.any(switch => switch.from == from and switch.hospitals.has_any(switching)) {
+      continue
+    }
+
     switches.push(Switch { hospitals: switching, from, to })
 
     // A switch that moves nothing would be refused.
@@ -66,7 +73,7 @@ pub fn proposal(edit rng: Rng) -> Proposal {
 }
 
 fn products_of(supplier: Int) -> List<Code> {
-  List.filled_by(3, item => product_id(supplier, item))
+  List.filled_by(item_count, item => product_id(supplier, item))
 }
 
 fn some_of(edit rng: Rng, ids: [Code]) -> Set<Code> {
@@ -78,7 +85,7 @@ fn some_of(edit rng: Rng, ids: [Code]) -> Set<Code> {
 fn some_units(edit rng: Rng, count: Int) -> Map<Code, Units> {
   var units = Map<Code, Units>()
   for _ in 0..count {
-    units[product_id(rng.below(3), rng.below(3))] = rng.below(30)
+    units[product_id(rng.below(3), rng.below(item_count))] = rng.below(30)
   }
 
   units

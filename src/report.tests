@@ -1,7 +1,8 @@
 import error
 import random
-import ./catalog { Item }
+import ./catalog { Item, Named }
 import ./contract { Condition, Contract, Percentage }
+import ./demand { Demand }
 import ./model { Account, Year }
 import ./proposal { Proposal }
 import ./random_group
@@ -91,6 +92,36 @@ test "each contract lists the orders that change, in whole packs" {
       packs: Compared { before: 0, after: 1_579 },
     },
   ]
+}
+
+// Each spends 12.50 on syringes, and 0.05% of the total is two cents.
+test "a tied cent goes to the first hospital by id, whatever its name or when it was added" {
+  var group = sample.group()
+  group.hospitals.put("east", Named { name: "Zenith" })
+  for id in ["west", "south", "east"] {
+    group.demands.put(id, json.decode<Demand>(`{"units":{"acme-glove":100,"acme-syringe":50}}`))
+  }
+
+  group.demands.remove("north")
+  expect group.contracts.update("acme-syringes", terms => {
+    terms.rebates[0].percent = 0.05
+    _ = terms.rebates[0].conditions.pop()
+  })
+
+  found = of(group, trial.run(group, json.decode<Proposal>(sample.south_to_bolt)))
+  expect found.contracts["acme-syringes"].rebates[0].shares.map(
+    (id, share) => "{id} {share.before}"
+  ) == ["east 0.01", "south 0.01"]
+}
+
+test "a product with no contract counts toward a share, and adds nothing to the spend" {
+  var group = sample.group()
+  group.products.put("loose-glove", error.found(group.products.get("bolt-glove")))
+
+  // With these, Acme has 1,000,000 of 1,250,040 gloves, which is just short of 80%.
+  body = sample.south_to_bolt.replace("]}", `],"demand":{"west":{"loose-glove":250001}}}`)
+  total = of(group, trial.run(group, json.decode<Proposal>(body))).total
+  expect total.spend.before == 190_000 and total.rebates.before == 0
 }
 
 fn names_of(terms: [Term]) -> Set<Text> { Set.of(terms.map(term => "{term.contract} {term.name}")) }
