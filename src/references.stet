@@ -1,8 +1,8 @@
 // Tests that a request fits with what's stored, so that a refusal can name the field at fault.
-import ./catalog { Item, Product }
+import ./catalog { Code, Item, Product }
 import ./contract { Condition, Contract }
 import ./demand { UnitsByProduct }
-import ./proposal { Proposal, Switch }
+import ./proposal { Proposal, Switch, replacement }
 import ./refusal
 import ./state { State }
 
@@ -68,7 +68,23 @@ pub fn check_units(state: State, units: UnitsByProduct, field: Str) {
   }
 }
 
+// Each switch is carried out at all of its hospitals, and demand stays with the same item.
+pub spec fn are_sound(switches: [Switch], state: State) -> Bool {
+  (every switch in switches {
+    every hospital in switch.hospitals { replacement(switches, hospital, switch.from) == switch.to }
+  })
+    and every hospital: Text {
+      every product: Text {
+        item_of(state, replacement(switches, hospital, product)) == item_of(state, product)
+      }
+    }
+}
+
+spec fn item_of(state: State, product: Text) -> Code? { state.products.row(product)?.item }
+
 pub fn check_proposal(state: State, proposed: Proposal) {
+  claim if succeeds { are_sound(proposed.switches, state) }
+
   for hospital, units in proposed.demand {
     if not state.hospitals.has(hospital) { fail refusal.unknown("demand.{hospital}") }
     check_units(state, units, "demand.{hospital}")
@@ -76,16 +92,38 @@ pub fn check_proposal(state: State, proposed: Proposal) {
 
   var switched = Set<(Text, Text)>()
   for at, switch in proposed.switches {
-    check_switch(state, switch, "switches[{at}]")
-    for hospital in switch.hospitals {
-      field = "switches[{at}].hospitals.{hospital}"
-      if not state.hospitals.has(hospital) { fail refusal.unknown(field) }
-      if switched.has((hospital, switch.from)) {
-        fail refusal.at(field, "switched_twice", "already switches from that product")
-      }
+    spec done = proposed.switches[..at]
 
-      switched.add((hospital, switch.from))
+    invariant every earlier in done { item_of(state, earlier.from) == item_of(state, earlier.to) }
+    invariant every earlier in done {
+      every hospital in earlier.hospitals {
+        switched.has((hospital, earlier.from))
+          and replacement(done, hospital, earlier.from) == earlier.to
+      }
     }
+
+    check_switch(state, switch, "switches[{at}]")
+    check_hospitals(state, switch, edit switched, "switches[{at}]")
+  }
+}
+
+// `switched` has each hospital and product that the switches so far move demand from.
+fn check_hospitals(state: State, switch: Switch, edit switched: Set<(Text, Text)>, parent: Str) {
+  claim every pair in old switched { switched.has(pair) }
+  claim if succeeds {
+    every hospital in switch.hospitals {
+      switched.has((hospital, switch.from)) and not (old switched).has((hospital, switch.from))
+    }
+  }
+
+  for hospital in switch.hospitals {
+    field = "{parent}.hospitals.{hospital}"
+    if not state.hospitals.has(hospital) { fail refusal.unknown(field) }
+    if switched.has((hospital, switch.from)) {
+      fail refusal.at(field, "switched_twice", "already switches from that product")
+    }
+
+    switched.add((hospital, switch.from))
   }
 }
 
