@@ -4,13 +4,16 @@ import ./sample
 // Each hospital needs some of Acme's gloves, Bolt's gloves and Acme's syringes.
 fn sample_bill(id: Str, hospitals: [(Size, Size, Size)]) -> Bill {
   group = sample.group()
-  products = group.products.all().to_map()
-  categories: Map<Text, Text> = Map.of_pairs([("glove", "gloves"), ("syringe", "syringes")])
-  var bought = Purchases()
+  goods = purchases.Goods {
+    products: group.products.all().to_map(),
+    categories_by_item: Map.of_pairs([("glove", "gloves"), ("syringe", "syringes")]),
+  }
+
+  var bought = Purchases(goods)
   for (acme, bolt, syringes) in hospitals {
     needs: purchases.Needs =
       Map.of_pairs([("acme-glove", acme), ("bolt-glove", bolt), ("acme-syringe", syringes)])
-    bought.add_hospital(needs, products, categories)
+    bought.add_hospital(needs, goods)
   }
 
   bill(error.found(group.contracts.get(id)), bought)

@@ -18,10 +18,15 @@ pub data Proposal is Json {
   switches: Switches,
 }
 
-pub fn Proposal.needs_before(self, hospital: Str, stored: UnitsByProduct) -> Needs {
-  claim every product: Code {
-    result.get(product) == (@demand.get(hospital)?.get(product) else stored.get(product))
+// `needs` has each figure that was submitted for the hospital, and otherwise the stored one.
+pub spec fn Proposal.expects(self, hospital: Str, stored: UnitsByProduct, needs: Needs) -> Bool {
+  every product: Text {
+    needs.get(product) == (@demand.get(hospital)?.get(product) else stored.get(product))
   }
+}
+
+pub fn Proposal.needs_before(self, hospital: Str, stored: UnitsByProduct) -> Needs {
+  claim @expects(hospital, stored, result)
 
   var needs: Needs = Map()
   for product, units in stored { needs[product] = units }
@@ -58,13 +63,17 @@ pub spec fn units_ending_at(
   })
 }
 
-// The switches happen at once, so demand that one moves to a product isn't moved on by another.
-pub fn Proposal.needs_after(self, hospital: Str, before: Needs) -> Needs {
-  claim every product: Text {
-    (result.get(product) else 0)
+// `after` is what the switches make of the hospital's needs. They happen at once, so demand that
+// one moves to a product isn't moved on by another.
+pub spec fn Proposal.moves(self, hospital: Str, before: Needs, after: Needs) -> Bool {
+  every product: Text {
+    (after.get(product) else 0)
       == units_ending_at(product, before.entry_list(), @switches, hospital)
   }
+}
 
+pub fn Proposal.needs_after(self, hospital: Str, before: Needs) -> Needs {
+  claim @moves(hospital, before, result)
   claim result.values().sum() == before.values().sum()
 
   replacements = @replacements_at(hospital)

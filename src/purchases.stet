@@ -5,43 +5,178 @@ import ./threshold { Volumes }
 // The usable units that one hospital needs of each product.
 pub type Needs = Map<Text, Size>
 
+// The products that can be bought, and each item's category.
+pub data Goods { products: Map<Text, Product>, categories_by_item: Map<Text, Text> }
+
 // `hospital` counts from 0, in the order that hospitals were added.
 pub data Order { hospital: Size, packs: Size }
 
+// `needs` has each hospital's, in the same order.
 pub type Purchases {
   pub readonly hospital_count: Size,
   pub readonly volumes: Volumes,
   orders: Map<Text, List<Order>>,
+  pub readonly needs: ProofOnly<List<Needs>>,
+  pub readonly goods: ProofOnly<Goods>,
+}
+  claim @needs.size == @hospital_count
+
+  // Each hospital orders the packs that it needs, and no others.
+  claim every product: Text {
+    every hospital in 0..@hospital_count {
+      packs_in(@orders.get(product) else [], hospital)
+        == @goods.packs_for(product, @needs[hospital].get(product) else 0)
+    }
+  }
+  claim every product: Text {
+    every order in @orders.get(product) else [] { order.hospital < @hospital_count }
+  }
+
+  // The volumes are the usable units in those packs.
+  claim every scope: Scope {
+    volume_of(scope, @volumes)
+      == @needs.sum(needs => @goods.units_bought(scope, needs.entry_list()))
+  }
+
+// What a volume is added up over.
+spec type Scope = product(Text) | category(Text) | category_and_supplier(Text, Text)
+
+spec fn volume_of(scope: Scope, volumes: Volumes) -> Int {
+  match scope {
+    :product(id) => volumes.by_product.get(id) else 0
+    :category(id) => volumes.by_category.get(id) else 0
+    :category_and_supplier(id, supplier) =>
+      volumes.by_category_and_supplier.get((id, supplier)) else 0
+  }
 }
 
-pub fn Purchases.new() -> Purchases {
-  Purchases { hospital_count: 0, volumes: Volumes {}, orders: Map() }
+spec fn Goods.is_in(self, scope: Scope, id: Text) -> Bool {
+  product = @products.get(id) else return false
+  category = @categories_by_item.get(product.item) else return false
+  match scope {
+    :product(wanted) => id == wanted
+    :category(wanted) => category == wanted
+    :category_and_supplier(wanted, supplier) => category == wanted and product.supplier == supplier
+  }
+}
+
+pub spec fn Goods.pack_units(self, id: Text) -> Int {
+  claim result >= 1
+
+  @products.get(id)?.usable_units else 1
+}
+
+pub spec fn Goods.packs_for(self, id: Text, units: Int) -> Int {
+  opaque
+
+  // They're enough, and one pack fewer wouldn't be.
+  claim (result - 1) * @pack_units(id) < units <= result * @pack_units(id)
+
+  units.ceil_div(@pack_units(id))
+}
+
+spec fn Goods.units_bought(self, scope: Scope, needs: [MapEntry<Text, Size>]) -> Int {
+  needs.sum(need => if @is_in(scope, need.key) {
+    @packs_for(need.key, need.value) * @pack_units(need.key)
+  } else {
+    0
+  })
+}
+
+pub spec fn packs_in(orders: [Order], hospital: Int) -> Int {
+  orders.sum(order => if order.hospital == hospital { order.packs } else { 0 })
+}
+
+pub spec fn Purchases.packs(self, product: Text, hospital: Int) -> Int {
+  packs_in(@orders.get(product) else [], hospital)
+}
+
+pub fn Purchases.new(goods: Goods) -> Purchases {
+  claim result.hospital_count == 0 and identical(result.goods, goods)
+
+  Purchases {
+    hospital_count: 0,
+    volumes: Volumes {},
+    orders: Map(),
+    needs: proof_only([]),
+    goods: proof_only(goods),
+  }
 }
 
 // Hospitals don't share packs, and the spare units in a last pack count toward thresholds too.
-pub fn Purchases.add_hospital(
-  edit self,
-  needs: Needs,
-  products: Map<Text, Product>,
-  categories_by_item: Map<Text, Text>,
-) {
-  for id, units in needs {
-    if units == 0 { continue }
+pub fn Purchases.add_hospital(edit self, needs: Needs, goods: Goods) {
+  proved require identical(goods, @goods)
+  claim identical(@needs, old @needs + [needs]) and identical(@goods, old @goods)
 
-    product = products.get(id) else panic("demand is only for products in the catalog")
-    category = categories_by_item.get(product.item) else panic("an item that's in use is kept")
-    packs = product.packs_for(units)
-    @orders.get_or_insert(id, []).push(Order { hospital: @hospital_count, packs })
-    @volumes.add(id, category, product.supplier, packs * product.usable_units)
+  order_packs(edit @orders, edit @volumes, @hospital_count, needs, goods)
+  @hospital_count += 1
+  @needs = proof_only(@needs + [needs])
+}
+
+fn order_packs(
+  edit orders: Map<Text, List<Order>>,
+  edit volumes: Volumes,
+  hospital: Size,
+  needs: Needs,
+  goods: Goods,
+) {
+  claim every id: Text {
+    is_ordered(
+      orders.get(id) else [],
+      (old orders).get(id) else [],
+      hospital,
+      goods.packs_for(id, needs.get(id) else 0),
+    )
   }
 
-  @hospital_count += 1
+  claim every scope: Scope {
+    volume_of(scope, volumes)
+      == volume_of(scope, old volumes) + goods.units_bought(scope, needs.entry_list())
+  }
+
+  for id, units in needs {
+    spec done = needs.entry_list()[..needs.size - _rest.size()]
+
+    invariant every other: Text {
+      is_ordered(
+        orders.get(other) else [],
+        (old orders).get(other) else [],
+        hospital,
+        if _rest.has(other) { 0 } else { goods.packs_for(other, needs.get(other) else 0) },
+      )
+    }
+
+    invariant every scope: Scope {
+      volume_of(scope, volumes) == volume_of(scope, old volumes) + goods.units_bought(scope, done)
+    }
+
+    if units == 0 { continue }
+
+    product = goods.products.get(id) else panic("demand is only for products in the catalog")
+    category =
+      goods.categories_by_item.get(product.item) else panic("an item that's in use is kept")
+    packs = product.packs_for(units)
+    prove packs == goods.packs_for(id, units)
+    orders.get_or_insert(id, []).push(Order { hospital, packs })
+    volumes.add(id, category, product.supplier, packs * product.usable_units)
+  }
+}
+
+spec fn is_ordered(now: [Order], was: [Order], hospital: Int, packs: Int) -> Bool {
+  if packs == 0 { return now == was }
+  now.last() is some(last)
+    and last.hospital == hospital
+    and last.packs == packs
+    and now == was + [last]
 }
 
 pub fn Purchases.orders_of(self, product: Str) -> [Order] { @orders.get(product) else return [] }
 
 pub fn Purchases.packs_by_hospital(self, product: Str) -> List<Int> {
+  claim result.size == @hospital_count
+  claim every hospital, packs in result { packs == @packs(product, hospital) }
+
   var packs = List.filled(@hospital_count, 0)
-  for order in @orders_of(product) { packs[order.hospital] = order.packs }
+  for order in @orders_of(product) { packs[order.hospital] += order.packs }
   packs
 }

@@ -4,7 +4,7 @@ import ./catalog { Product }
 import ./contract { Contract }
 import ./pricing { Bill }
 import ./proposal { Proposal, Switch }
-import ./purchases { Purchases }
+import ./purchases { Goods, Purchases }
 import ./references
 import ./refusal
 import ./state { State }
@@ -18,6 +18,17 @@ pub data Repriced { id: Text, terms: Contract, before: Bill, after: Bill }
 pub data Trial { hospitals: List<Text>, bought: Compared<Purchases>, contracts: List<Repriced> }
 
 pub fn run(state: State, proposed: Proposal) -> Trial {
+  claim if succeeds {
+    every id: Text {
+      result.hospitals.has(id) == (state.hospitals.row(id) is not none)
+    }
+  }
+
+  claim if succeeds { references.are_sound(proposed.switches, state) }
+  claim if succeeds {
+    follows_demand(result.bought, state, result.hospitals, proposed)
+  }
+
   references.check_proposal(state, proposed)
   hospitals = state.hospitals.all().keys()
   bought = buy(state, hospitals, proposed)
@@ -46,19 +57,57 @@ pub fn run(state: State, proposed: Proposal) -> Trial {
   Trial { hospitals, bought, contracts }
 }
 
-fn buy(state: State, hospitals: [Text], proposed: Proposal) -> Compared<Purchases> {
-  products = state.products.all().to_map()
-  var categories = Map<Text, Text>()
-  for row in state.items.all() { categories[row.key()] = row.value().category }
+// Both sides buy from the catalog as it stands. The first buys what each hospital expects to use,
+// and the second what the switches make of that.
+spec fn follows_demand(
+  bought: Compared<Purchases>,
+  state: State,
+  hospitals: [Text],
+  proposed: Proposal,
+) -> Bool {
+  is_catalog(bought.before.goods, state)
+    and identical(bought.after.goods, bought.before.goods)
+    and bought.before.needs.size == hospitals.size
+    and bought.after.needs.size == hospitals.size
+    and every at, hospital in hospitals {
+      proposed.expects(
+        hospital,
+        state.demands.row(hospital)?.units else Map(),
+        bought.before.needs[at],
+      ) and proposed.moves(hospital, bought.before.needs[at], bought.after.needs[at])
+    }
+}
 
-  var before = Purchases(), after = Purchases()
-  for hospital in hospitals {
+spec fn is_catalog(goods: Goods, state: State) -> Bool {
+  every id: Text {
+    goods.products.get(id) == state.products.row(id)
+      and goods.categories_by_item.get(id) == state.items.row(id)?.category
+  }
+}
+
+fn buy(state: State, hospitals: [Text], proposed: Proposal) -> Compared<Purchases> {
+  claim follows_demand(result, state, hospitals, proposed)
+
+  goods = goods_in(state)
+  var before = Purchases(goods), after = Purchases(goods)
+  for at, hospital in hospitals {
+    invariant identical(before.goods, goods)
+    invariant follows_demand(Compared { before, after }, state, hospitals[..at], proposed)
+
     needs = proposed.needs_before(hospital, state.demands.get(hospital)?.units else Map())
-    before.add_hospital(needs, products, categories)
-    after.add_hospital(proposed.needs_after(hospital, needs), products, categories)
+    before.add_hospital(needs, goods)
+    after.add_hospital(proposed.needs_after(hospital, needs), goods)
   }
 
   Compared { before, after }
+}
+
+fn goods_in(state: State) -> Goods {
+  claim is_catalog(result, state)
+
+  var categories_by_item = Map<Text, Text>()
+  for row in state.items.all() { categories_by_item[row.key()] = row.value().category }
+  Goods { products: state.products.all().to_map(), categories_by_item }
 }
 
 // Comparing the readings also catches a switch between two rivals that changes this supplier's
