@@ -29,12 +29,17 @@ pub fn Proposal.needs_before(self, hospital: Str, stored: UnitsByProduct) -> Nee
   claim @expects(hospital, stored, result)
 
   var needs: Needs = Map()
-  for product, units in stored { needs[product] = units }
-  if @demand.get(hospital) is some(submitted) {
-    for product, units in submitted { needs[product] = units }
+  set_each(edit needs, stored)
+  if @demand.get(hospital) is some(submitted) { set_each(edit needs, submitted) }
+  needs
+}
+
+fn set_each(edit needs: Needs, figures: UnitsByProduct) {
+  claim every product: Text {
+    needs.get(product) == (figures.get(product) else (old needs).get(product))
   }
 
-  needs
+  for product, units in figures { needs[product] = units }
 }
 
 // The product that a hospital buys in place of this one, which is the same one unless a switch
