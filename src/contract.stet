@@ -41,8 +41,18 @@ pub fn Contract.conditions(self) -> List<Condition> {
   @tiers.flat_map(tier => tier.conditions) + @rebates.flat_map(rebate => rebate.conditions)
 }
 
+// What the proofs of pricing rely on: some tier always applies, and a rebate is only paid on the
+// contract's own products.
+pub spec fn Contract.is_sound(self) -> Bool {
+  @tiers[0].conditions.is_empty() and every rebate in @rebates {
+    every product in rebate.products { @tiers[0].prices.has(product) }
+  }
+}
+
 // Fails unless the terms agree with each other. references.stet tests them against the catalog.
 pub fn Contract.check_terms(self) {
+  claim if succeeds { @is_sound() }
+
   base = @tiers[0]
   if not base.conditions.is_empty() {
     fail refusal.at("tiers[0].conditions", "bad_terms", "must be empty, so that some tier applies")

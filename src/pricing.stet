@@ -3,15 +3,28 @@ import ./catalog { Code }
 import ./contract { Contract, PackPrice, Rebate, Tier }
 import ./purchases { Order, Purchases, packs_in }
 import ./rebate { Payout, Spend, in_cents }
-import ./threshold { Volumes, all_hold }
+import ./threshold { Volumes, all_hold, holds_after_losing }
 
 // `tier` is a position in the contract's tiers. `spends` has an amount for each hospital, and
 // `payouts` has one for each of the contract's rebates.
 pub data Bill { tier: Size, spends: List<Spend>, payouts: List<Payout> }
 
+pub spec fn Bill.net_cents(self) -> Int {
+  in_cents(@spends).sum() - @payouts.sum(payout => payout.amount.units)
+}
+
+// What a contract costs the group, once its rebates are paid.
+pub spec fn net_cents(terms: Contract, bought: Purchases) -> Int {
+  opaque
+  tier = terms.tiers[best_tier(terms, bought.volumes, terms.tiers.size - 1)]
+  cents_spent(terms.products(), tier, bought).sum()
+    - terms.rebates.sum(offer => cents_back(offer, terms.supplier, tier, bought))
+}
+
 pub fn bill(terms: Contract, bought: Purchases) -> Bill {
   spec named_tier = terms.tiers[result.tier]
   claim is_best_earned(result.tier, terms, bought.volumes)
+  claim result.net_cents() == net_cents(terms, bought)
   claim in_cents(result.spends) == cents_spent(terms.products(), named_tier, bought)
   claim result.payouts.size == terms.rebates.size
   claim every at, payout in result.payouts {
@@ -52,9 +65,28 @@ spec fn is_paid(
   tier: Tier,
   bought: Purchases,
 ) -> Bool {
-  spent = cents_spent(offer.products.keys(), tier, bought)
-  payout.amount.units == rebate.cents_due(offer, supplier, bought.volumes, spent.sum())
-    and payout.is_shared_by(spent)
+  payout.amount.units == cents_back(offer, supplier, tier, bought)
+    and payout.is_shared_by(cents_spent(offer.products.keys(), tier, bought))
+}
+
+spec fn cents_back(offer: Rebate, supplier: Code, tier: Tier, bought: Purchases) -> Int {
+  spent = cents_spent(offer.products.keys(), tier, bought).sum()
+  rebate.cents_due(offer, supplier, bought.volumes, spent)
+}
+
+spec fn best_tier(terms: Contract, volumes: Volumes, highest: Int) -> Int {
+  require 0 <= highest < terms.tiers.size
+  claim 0 <= result <= highest
+  claim result == 0 or all_hold(terms.tiers[result].conditions, terms.supplier, volumes)
+  claim every later in result + 1..highest + 1 {
+    not all_hold(terms.tiers[later].conditions, terms.supplier, volumes)
+  }
+
+  if highest == 0 or all_hold(terms.tiers[highest].conditions, terms.supplier, volumes) {
+    return highest
+  }
+
+  best_tier(terms, volumes, highest - 1)
 }
 
 // The first tier has no conditions, which `Contract.check_terms` sees to.
@@ -104,5 +136,54 @@ fn add_orders(edit spends: [Spend], price: PackPrice, orders: [Order]) {
     }
 
     spends[order.hospital] += price * order.packs
+  }
+}
+
+// The same packs are bought under the contract, and the same conditions hold.
+pub spec fn is_untouched(terms: Contract, before: Purchases, after: Purchases) -> Bool {
+  before.hospital_count == after.hospital_count
+    and (every product in terms.products() { before.has_same_packs(after, product) })
+    and every condition in terms.conditions() {
+      holds_after_losing(condition, terms.supplier, before.volumes, 0)
+        == holds_after_losing(condition, terms.supplier, after.volumes, 0)
+    }
+}
+
+pub proof fn untouched_costs_the_same(terms: Contract, before: Purchases, after: Purchases) {
+  require terms.is_sound(), is_untouched(terms, before, after)
+  claim net_cents(terms, before) == net_cents(terms, after)
+
+  prove every tier in terms.tiers {
+    all_hold(tier.conditions, terms.supplier, before.volumes)
+      == all_hold(tier.conditions, terms.supplier, after.volumes)
+  }
+
+  spec at = best_tier(terms, before.volumes, terms.tiers.size - 1)
+  prove at == best_tier(terms, after.volumes, terms.tiers.size - 1)
+  spec tier = terms.tiers[at]
+  same_packs_cost_the_same(terms.products(), tier, before, after)
+  prove every offer in terms.rebates {
+    cents_back(offer, terms.supplier, tier, before)
+      == cents_back(offer, terms.supplier, tier, after)
+  } by {
+    prove all_hold(offer.conditions, terms.supplier, before.volumes)
+      == all_hold(offer.conditions, terms.supplier, after.volumes)
+    same_packs_cost_the_same(offer.products.keys(), tier, before, after)
+  }
+}
+
+proof fn same_packs_cost_the_same(
+  products: [Code],
+  tier: Tier,
+  before: Purchases,
+  after: Purchases,
+) {
+  require before.hospital_count == after.hospital_count
+  require every product in products { before.has_same_packs(after, product) }
+  claim cents_spent(products, tier, before) == cents_spent(products, tier, after)
+
+  prove every hospital in 0..before.hospital_count {
+    cents_spent_by(hospital, products, tier, before)
+      == cents_spent_by(hospital, products, tier, after)
   }
 }

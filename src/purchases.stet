@@ -91,6 +91,12 @@ pub spec fn Purchases.packs(self, product: Text, hospital: Int) -> Int {
   packs_in(@orders.get(product) else [], hospital)
 }
 
+pub spec fn Purchases.has_same_packs(self, other: Purchases, product: Text) -> Bool {
+  every hospital in 0..@hospital_count {
+    @packs(product, hospital) == other.packs(product, hospital)
+  }
+}
+
 pub fn Purchases.new(goods: Goods) -> Purchases {
   claim result.hospital_count == 0 and identical(result.goods, goods)
 

@@ -33,6 +33,12 @@ pub type State {
 
 pub State is store.Tables
 
+pub spec fn State.has_sound_contracts(self) -> Bool {
+  every id: Text {
+    if @contracts.row(id) is some(terms) { terms.is_sound() }
+  }
+}
+
 pub data ItemIndexes { category: store.Index<Text> }
 
 pub ItemIndexes is store.Indexes<Text, Item> {

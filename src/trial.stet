@@ -17,6 +17,13 @@ pub data Repriced { id: Text, terms: Contract, before: Bill, after: Bill }
 // Orders and bills refer to a hospital by its position in `hospitals`.
 pub data Trial { hospitals: List<Text>, bought: Compared<Purchases>, contracts: List<Repriced> }
 
+pub spec fn Repriced.change_cents(self) -> Int { @after.net_cents() - @before.net_cents() }
+
+// How much more the group pays under one contract.
+spec fn change_cents(terms: Contract, bought: Compared<Purchases>) -> Int {
+  pricing.net_cents(terms, bought.after) - pricing.net_cents(terms, bought.before)
+}
+
 pub fn run(state: State, proposed: Proposal) -> Trial {
   claim if succeeds {
     every id: Text {
@@ -29,6 +36,12 @@ pub fn run(state: State, proposed: Proposal) -> Trial {
     follows_demand(result.bought, state, result.hospitals, proposed)
   }
 
+  // The contracts that are repriced account for the change under all of the group's contracts.
+  claim if succeeds and state.has_sound_contracts() {
+    result.contracts.sum(repriced => repriced.change_cents())
+      == state.contracts.entries().sum(row => change_cents(row.1, result.bought))
+  }
+
   references.check_proposal(state, proposed)
   hospitals = state.hospitals.all().keys()
   bought = buy(state, hospitals, proposed)
@@ -39,22 +52,21 @@ pub fn run(state: State, proposed: Proposal) -> Trial {
     }
   }
 
-  switched = proposed.switched_products()
-  var affected = List<(Text, Contract)>()
-  for row in state.contracts.all() {
-    if is_affected(row.value(), switched, bought) { affected.push((row.key(), row.value())) }
-  }
-
+  affected = affected_contracts(state, proposed.switched_products(), bought)
   check_spend(affected, bought.before)
   check_spend(affected, bought.after)
-  contracts = affected.map(((id, terms)) => Repriced {
+  Trial { hospitals, bought, contracts: affected.map(((id, terms)) => reprice(id, terms, bought)) }
+}
+
+fn reprice(id: Str, terms: Contract, bought: Compared<Purchases>) -> Repriced {
+  claim result.change_cents() == change_cents(terms, bought)
+
+  Repriced {
     id,
     terms,
     before: pricing.bill(terms, bought.before),
     after: pricing.bill(terms, bought.after),
-  })
-
-  Trial { hospitals, bought, contracts }
+  }
 }
 
 // Both sides buy from the catalog as it stands. The first buys what each hospital expects to use,
@@ -110,9 +122,46 @@ fn goods_in(state: State) -> Goods {
   Goods { products: state.products.all().to_map(), categories_by_item }
 }
 
+spec fn differs_only_in(switched: Set<Text>, bought: Compared<Purchases>) -> Bool {
+  bought.before.hospital_count == bought.after.hospital_count and every product: Text {
+    switched.has(product) or bought.before.has_same_packs(bought.after, product)
+  }
+}
+
+fn affected_contracts(
+  state: State,
+  switched: Set<Text>,
+  bought: Compared<Purchases>,
+) -> List<(Text, Contract)> {
+  proved require differs_only_in(switched, bought)
+  claim if state.has_sound_contracts() {
+    result.sum(row => change_cents(row.1, bought))
+      == state.contracts.entries().sum(row => change_cents(row.1, bought))
+  }
+
+  var affected = List<(Text, Contract)>()
+  for at, id in state.contracts.all().keys() {
+    invariant if state.has_sound_contracts() {
+      affected.sum(row => change_cents(row.1, bought))
+        == state.contracts.entries()[..at].sum(row => change_cents(row.1, bought))
+    }
+
+    terms = state.contracts.get(id) else panic("the id came from this table")
+    prove identical(terms, state.contracts.entries()[at].1)
+    if is_affected(terms, switched, bought) { affected.push((id, terms)) }
+  }
+
+  affected
+}
+
 // Comparing the readings also catches a switch between two rivals that changes this supplier's
 // share, as it does when their packs round up differently.
 fn is_affected(terms: Contract, switched: Set<Text>, bought: Compared<Purchases>) -> Bool {
+  proved require differs_only_in(switched, bought)
+  claim if not result and terms.is_sound() { change_cents(terms, bought) == 0 } by {
+    pricing.untouched_costs_the_same(terms, bought.before, bought.after)
+  }
+
   terms.products().any(product => switched.has(product)) or terms.conditions().any(condition => {
     threshold.measure(condition, terms.supplier, bought.before.volumes)
       != threshold.measure(condition, terms.supplier, bought.after.volumes)
