@@ -7,13 +7,21 @@ import ./trial { Compared, Repriced }
 pub data Costs { spend: Compared<Money>, rebates: Compared<Money>, net_change: Money }
 
 pub fn of_group(contracts: [Repriced]) -> Costs {
+  claim result.net_change.units == contracts.sum(repriced => repriced.change_cents())
+
   net(
     spend: add_up(contracts, bill => bill.spends.sum(spend => Money(spend))),
     rebates: add_up(contracts, bill => bill.payouts.sum(payout => payout.amount)),
   )
 }
 
+pub spec fn change_cents_of(hospital: Int, contracts: [Repriced]) -> Int {
+  contracts.sum(repriced => repriced.change_cents_of(hospital))
+}
+
 pub fn of_hospital(contracts: [Repriced], hospital: Size) -> Costs {
+  claim result.net_change.units == change_cents_of(hospital, contracts)
+
   net(
     spend: add_up(contracts, bill => bill.spends[hospital]),
     rebates: add_up(contracts, bill => bill.payouts.sum(payout => payout.shares[hospital])),
@@ -30,4 +38,27 @@ fn add_up(contracts: [Repriced], amount: fn(Bill) -> Money) -> Compared<Money> {
 fn net(spend: Compared<Money>, rebates: Compared<Money>) -> Costs {
   net_change = (spend.after - rebates.after) - (spend.before - rebates.before)
   Costs { spend, rebates, net_change }
+}
+
+pub proof fn hospitals_make_up_the_group(contracts: [Repriced], hospital_count: Size) {
+  require every repriced in contracts { repriced.is_for(hospital_count) }
+
+  spec hospitals = range_list(0, hospital_count)
+  claim hospitals.sum(hospital => change_cents_of(hospital, contracts))
+    == contracts.sum(repriced => repriced.change_cents())
+
+  prove every repriced in contracts {
+    repriced.change_cents() == hospitals.sum(hospital => repriced.change_cents_of(hospital))
+  } by {
+    pricing.hospitals_make_up_a_bill(repriced.before)
+    pricing.hospitals_make_up_a_bill(repriced.after)
+  }
+
+  sum_by_rows_or_columns(
+    contracts,
+    hospitals,
+    (repriced, hospital) => repriced.change_cents_of(hospital),
+    repriced => repriced.change_cents(),
+    hospital => change_cents_of(hospital, contracts),
+  )
 }

@@ -7,10 +7,38 @@ import ./threshold { Volumes, all_hold, holds_after_losing }
 
 // `tier` is a position in the contract's tiers. `spends` has an amount for each hospital, and
 // `payouts` has one for each of the contract's rebates.
-pub data Bill { tier: Size, spends: List<Spend>, payouts: List<Payout> }
+pub type Bill {
+  pub readonly tier: Size,
+  pub readonly spends: List<Spend>,
+  pub readonly payouts: List<Payout>,
+}
+  claim every payout in @payouts { payout.shares.size == @spends.size }
 
 pub spec fn Bill.net_cents(self) -> Int {
   in_cents(@spends).sum() - @payouts.sum(payout => payout.amount.units)
+}
+
+pub spec fn Bill.net_cents_of(self, hospital: Int) -> Int {
+  (@spends.get(hospital)?.units else 0)
+    - @payouts.sum(payout => payout.shares.get(hospital)?.units else 0)
+}
+
+pub proof fn hospitals_make_up_a_bill(billed: Bill) {
+  claim range_list(0, billed.spends.size).sum(hospital => billed.net_cents_of(hospital))
+    == billed.net_cents()
+
+  spec hospitals = range_list(0, billed.spends.size)
+  prove every payout in billed.payouts {
+    payout.amount.units == hospitals.sum(hospital => payout.shares.get(hospital)?.units else 0)
+  }
+
+  sum_by_rows_or_columns(
+    billed.payouts,
+    hospitals,
+    (payout, hospital) => payout.shares.get(hospital)?.units else 0,
+    payout => payout.amount.units,
+    hospital => billed.payouts.sum(payout => payout.shares.get(hospital)?.units else 0),
+  )
 }
 
 // What a contract costs the group, once its rebates are paid.

@@ -42,10 +42,19 @@ pub data RebateReport {
 }
 
 pub fn of(state: State, tried: Trial) -> Report {
+  claim if succeeds {
+    result.total.net_change.units == tried.contracts.sum(repriced => repriced.change_cents())
+      and result.total.net_change.units
+        == result.hospitals.values().sum(paid => paid.net_change.units)
+  }
+
+  claim if succeeds {
+    has_own_changes(result.hospitals, tried.hospitals, tried.contracts)
+  }
+
   check_size(tried)
 
-  var hospitals = Map<Text, Costs>(), contracts = Map<Text, ContractReport>()
-  for at, id in tried.hospitals { hospitals[id] = costs.of_hospital(tried.contracts, at) }
+  var contracts = Map<Text, ContractReport>()
   for repriced in tried.contracts { contracts[repriced.id] = of_contract(tried, repriced) }
 
   Report {
@@ -53,9 +62,36 @@ pub fn of(state: State, tried: Trial) -> Report {
     gained: terms_with(:gained, contracts),
     lost: terms_with(:lost, contracts),
     missing_demand: missing_demand.of(state, tried),
-    hospitals,
+    hospitals: costs_by_hospital(tried),
     contracts,
   }
+}
+
+// Each hospital's change is under its own id.
+spec fn has_own_changes(by_id: Map<Text, Costs>, hospitals: [Text], contracts: [Repriced]) -> Bool {
+  every at, id in hospitals {
+    by_id.get(id) is some(paid) and paid.net_change.units == costs.change_cents_of(at, contracts)
+  }
+}
+
+fn costs_by_hospital(tried: Trial) -> Map<Text, Costs> {
+  claim has_own_changes(result, tried.hospitals, tried.contracts)
+  claim result.values().sum(paid => paid.net_change.units)
+      == tried.contracts.sum(repriced => repriced.change_cents()) by {
+    costs.hospitals_make_up_the_group(tried.contracts, tried.hospitals.size)
+  }
+
+  var hospitals = Map<Text, Costs>()
+  for at, id in tried.hospitals {
+    invariant every key, _ in hospitals { tried.hospitals[..at].has(key) }
+    invariant has_own_changes(hospitals, tried.hospitals[..at], tried.contracts)
+    invariant hospitals.values().sum(paid => paid.net_change.units)
+      == range_list(0, at).sum(hospital => costs.change_cents_of(hospital, tried.contracts))
+
+    hospitals[id] = costs.of_hospital(tried.contracts, at)
+  }
+
+  hospitals
 }
 
 // This keeps a report within the memory of one request.
@@ -98,6 +134,8 @@ fn terms_with(status: Status, contracts: Map<Text, ContractReport>) -> List<Term
 }
 
 fn of_contract(tried: Trial, repriced: Repriced) -> ContractReport {
+  claim result.costs.net_change.units == repriced.change_cents()
+
   Repriced { terms, before, after, .. } = repriced
   ContractReport {
     name: terms.name,

@@ -15,13 +15,32 @@ pub data Compared<T> { before: T, after: T }
 pub data Repriced { id: Text, terms: Contract, before: Bill, after: Bill }
 
 // Orders and bills refer to a hospital by its position in `hospitals`.
-pub data Trial { hospitals: List<Text>, bought: Compared<Purchases>, contracts: List<Repriced> }
+pub type Trial {
+  pub readonly hospitals: List<Text>,
+  pub readonly bought: Compared<Purchases>,
+  pub readonly contracts: List<Repriced>,
+}
+  claim every at, id in @hospitals { not @hospitals[..at].has(id) }
+  claim every repriced in @contracts { repriced.is_for(@hospitals.size) }
+
+pub spec fn Repriced.is_for(self, hospital_count: Int) -> Bool {
+  @before.spends.size == hospital_count and @after.spends.size == hospital_count
+}
+
+pub spec fn Repriced.change_cents_of(self, hospital: Int) -> Int {
+  @after.net_cents_of(hospital) - @before.net_cents_of(hospital)
+}
 
 pub spec fn Repriced.change_cents(self) -> Int { @after.net_cents() - @before.net_cents() }
 
 // How much more the group pays under one contract.
 spec fn change_cents(terms: Contract, bought: Compared<Purchases>) -> Int {
   pricing.net_cents(terms, bought.after) - pricing.net_cents(terms, bought.before)
+}
+
+// The same for all of the group's contracts, whether or not they seem to be affected.
+pub spec fn whole_change_cents(state: State, bought: Compared<Purchases>) -> Int {
+  state.contracts.entries().sum(row => change_cents(row.1, bought))
 }
 
 pub fn run(state: State, proposed: Proposal) -> Trial {
@@ -39,7 +58,7 @@ pub fn run(state: State, proposed: Proposal) -> Trial {
   // The contracts that are repriced account for the change under all of the group's contracts.
   claim if succeeds and state.has_sound_contracts() {
     result.contracts.sum(repriced => repriced.change_cents())
-      == state.contracts.entries().sum(row => change_cents(row.1, result.bought))
+      == whole_change_cents(state, result.bought)
   }
 
   references.check_proposal(state, proposed)
@@ -60,6 +79,8 @@ pub fn run(state: State, proposed: Proposal) -> Trial {
 
 fn reprice(id: Str, terms: Contract, bought: Compared<Purchases>) -> Repriced {
   claim result.change_cents() == change_cents(terms, bought)
+  claim result.before.spends.size == bought.before.hospital_count
+  claim result.after.spends.size == bought.after.hospital_count
 
   Repriced {
     id,
@@ -135,8 +156,7 @@ fn affected_contracts(
 ) -> List<(Text, Contract)> {
   proved require differs_only_in(switched, bought)
   claim if state.has_sound_contracts() {
-    result.sum(row => change_cents(row.1, bought))
-      == state.contracts.entries().sum(row => change_cents(row.1, bought))
+    result.sum(row => change_cents(row.1, bought)) == whole_change_cents(state, bought)
   }
 
   var affected = List<(Text, Contract)>()

@@ -41,6 +41,13 @@ fn create(buyer: Buyer, request: Request, proposed: Proposal) -> Response {
 }
 
 fn answer_to(state: State, proposed: Proposal) -> Answer {
+  // The figure that a buyer acts on is the change under every one of the group's contracts.
+  claim if succeeds and state.has_sound_contracts() {
+    if trial.run(state, proposed) returns tried {
+      result.net_change.units == trial.whole_change_cents(state, tried.bought)
+    }
+  }
+
   found = report.of(state, trial.run(state, proposed))
   Answer { net_change: found.total.net_change, report: json.encode_raw(found) }
 }
