@@ -4,6 +4,7 @@ import json { Json }
 import ./contract { Money }
 import ./costs { Costs }
 import ./missing_demand { MissingDemand }
+import ./rebate { Payout }
 import ./refusal
 import ./standing { Standing, Status }
 import ./state { State }
@@ -39,6 +40,11 @@ pub data RebateReport {
   standing: Flat<Standing>,
   amount: Compared<Money>,
   shares: Map<Text, Compared<Money>>,
+}
+
+spec fn RebateReport.adds_up(self) -> Bool {
+  @shares.values().sum(share => share.before.units) == @amount.before.units
+    and @shares.values().sum(share => share.after.units) == @amount.after.units
 }
 
 pub fn of(state: State, tried: Trial) -> Report {
@@ -135,6 +141,9 @@ fn terms_with(status: Status, contracts: Map<Text, ContractReport>) -> List<Term
 
 fn of_contract(tried: Trial, repriced: Repriced) -> ContractReport {
   claim result.costs.net_change.units == repriced.change_cents()
+  claim if repriced.is_for(tried.hospitals.size) {
+    every offer in result.rebates { offer.adds_up() }
+  }
 
   Repriced { terms, before, after, .. } = repriced
   ContractReport {
@@ -150,6 +159,8 @@ fn of_contract(tried: Trial, repriced: Repriced) -> ContractReport {
 }
 
 fn of_rebate(tried: Trial, repriced: Repriced, at: Size) -> RebateReport {
+  claim if repriced.is_for(tried.hospitals.size) { result.adds_up() }
+
   offer = repriced.terms.rebates[at]
   (before, after) = (repriced.before.payouts[at], repriced.after.payouts[at])
   RebateReport {
@@ -161,10 +172,38 @@ fn of_rebate(tried: Trial, repriced: Repriced, at: Size) -> RebateReport {
   }
 }
 
+// Each hospital's share is under its own id.
+spec fn has_own_shares(
+  by_id: Map<Text, Compared<Money>>,
+  hospitals: [Text],
+  before: Payout,
+  after: Payout,
+) -> Bool {
+  every at, id in hospitals {
+    before.shares.get(at) == (by_id.get(id)?.before else 0)
+      and after.shares.get(at) == (by_id.get(id)?.after else 0)
+  }
+}
+
 fn shares_of(tried: Trial, repriced: Repriced, at: Size) -> Map<Text, Compared<Money>> {
+  spec was = repriced.before.payouts[at]
+  spec now = repriced.after.payouts[at]
+  claim has_own_shares(result, tried.hospitals, was, now)
+  claim if repriced.is_for(tried.hospitals.size) {
+    result.values().sum(share => share.before.units) == was.amount.units
+      and result.values().sum(share => share.after.units) == now.amount.units
+  }
+
   (before, after) = (repriced.before.payouts[at], repriced.after.payouts[at])
   var shares = Map<Text, Compared<Money>>()
   for hospital, id in tried.hospitals {
+    invariant every key, _ in shares { tried.hospitals[..hospital].has(key) }
+    invariant has_own_shares(shares, tried.hospitals[..hospital], before, after)
+    invariant shares.values().sum(share => share.before.units)
+      == before.shares[..hospital].sum(share => share.units)
+    invariant shares.values().sum(share => share.after.units)
+      == after.shares[..hospital].sum(share => share.units)
+
     share = Compared { before: before.shares[hospital], after: after.shares[hospital] }
     if share.before != 0 or share.after != 0 { shares[id] = share }
   }
