@@ -9,7 +9,7 @@ import ./catalog { Code, Item, Named, Product }
 import ./contract { Contract }
 import ./paging { Wanted }
 import ./references
-import ./state { database }
+import ./state { database, State }
 
 // allow(mass-assignment): a manager writes the whole of each row.
 pub fn add_routes(edit router: http.Router<Text>) {
@@ -51,7 +51,7 @@ fn show(_: Buyer, request: Request, kind: Kind, id: Str) -> Response {
 
 // `State.rules` refuses this for a row that another refers to.
 fn remove(manager: Manager, request: Request, kind: Kind, id: Str) -> Response {
-  database.write(request, manager.caller, (state, _) => match kind {
+  change(manager, request, state => match kind {
     :hospitals => remove_from(edit state.hospitals, id)
     :suppliers => remove_from(edit state.suppliers, id)
     :categories => remove_from(edit state.categories, id)
@@ -62,35 +62,47 @@ fn remove(manager: Manager, request: Request, kind: Kind, id: Str) -> Response {
 }
 
 fn put_hospital(manager: Manager, request: Request, id: Str, hospital: Named) -> Response {
-  database.write(request, manager.caller, (state, _) => put(edit state.hospitals, id, hospital))
+  change(manager, request, state => put(edit state.hospitals, id, hospital))
 }
 
 fn put_supplier(manager: Manager, request: Request, id: Str, supplier: Named) -> Response {
-  database.write(request, manager.caller, (state, _) => put(edit state.suppliers, id, supplier))
+  change(manager, request, state => put(edit state.suppliers, id, supplier))
 }
 
 fn put_category(manager: Manager, request: Request, id: Str, category: Named) -> Response {
-  database.write(request, manager.caller, (state, _) => put(edit state.categories, id, category))
+  change(manager, request, state => put(edit state.categories, id, category))
 }
 
 fn put_item(manager: Manager, request: Request, id: Str, item: Item) -> Response {
-  database.write(request, manager.caller, (state, _) => {
+  change(manager, request, state => {
     references.check_item(state, item)
     put(edit state.items, id, item)
   })
 }
 
 fn put_product(manager: Manager, request: Request, id: Str, product: Product) -> Response {
-  database.write(request, manager.caller, (state, _) => {
+  change(manager, request, state => {
     references.check_product(state, id, product)
     put(edit state.products, id, product)
   })
 }
 
 fn put_contract(manager: Manager, request: Request, id: Str, terms: Contract) -> Response {
-  database.write(request, manager.caller, (state, _) => {
+  change(manager, request, state => {
     references.check_contract(state, id, terms)
     put(edit state.contracts, id, terms)
+  })
+}
+
+// A proof can't see that a Manager has the role, so this tests it again inside the change.
+fn change(
+  manager: Manager,
+  request: Request,
+  apply: fn(edit State) -> Response fails error.Error,
+) -> Response {
+  database.write(request, manager.caller, (state, tx) => {
+    if not access.may_edit_catalog(tx) { fail error.forbidden() }
+    apply(edit state)
   })
 }
 

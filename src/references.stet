@@ -21,6 +21,8 @@ pub fn check_product(state: State, id: Str, product: Product) {
 }
 
 pub fn check_contract(state: State, id: Str, terms: Contract) {
+  claim if succeeds { terms.is_sound() }
+
   terms.check_terms()
   if not state.suppliers.has(terms.supplier) { fail refusal.unknown("supplier") }
 

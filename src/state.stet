@@ -39,6 +39,8 @@ pub spec fn State.has_sound_contracts(self) -> Bool {
   }
 }
 
+pub proof fn starts_with_sound_contracts() { claim State {}.has_sound_contracts() }
+
 pub data ItemIndexes { category: store.Index<Text> }
 
 pub ItemIndexes is store.Indexes<Text, Item> {
@@ -110,7 +112,11 @@ pub State is saved_state.Stored {
       and items.all_changes(before.items, (_, _, _) => false)
       and products.all_changes(before.products, (_, _, _) => false)
       and contracts.all_changes(before.contracts, (_, _, _) => false)
-    tx.guard_rule("only a manager changes the catalog", same_catalog or access.may_edit_catalog(tx))
+    kept_catalog = tx.keeps_rule(
+      "only a manager changes the catalog",
+      same_catalog or access.may_edit_catalog(tx),
+    )
+    proved require kept_catalog
 
     tx.guard_rule(
       "a row that's in use isn't removed",
@@ -122,17 +128,24 @@ pub State is saved_state.Stored {
       before.trials,
       (_, was, now) => was is none or now is none,
     ) and trial_bodies.all_changes(before.trial_bodies, (_, was, now) => was is none or now is none)
-    tx.guard_rule("a saved trial never changes", trials_are_fixed)
+    kept_trials_are_fixed = tx.keeps_rule("a saved trial never changes", trials_are_fixed)
+    proved require kept_trials_are_fixed
 
     may_remove =
       trials.all_old_rows(before.trials, row => access.may_remove_trial(tx, row.author_id))
-    tx.guard_rule("only its author or a manager removes a trial", may_remove)
+    kept_may_remove = tx.keeps_rule("only its author or a manager removes a trial", may_remove)
+    proved require kept_may_remove
 
     tx.guard_rule(
       "a member has at most 1,000 trials",
       trials.count_by(it => it.author_id, tx.user_id) <= 1_000,
       message: "You have 1,000 saved trials, so remove one first.",
     )
+
+    // The proof of the net change relies on this. It's left out for tests that break a rule.
+    if not tx.skips_proof {
+      proved require if before.has_sound_contracts() { after.has_sound_contracts() }
+    }
   }
 }
 
