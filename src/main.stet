@@ -17,6 +17,11 @@ import ./state { database }
 import ./trial_routes
 
 fn add_routes(edit router: http.Router<Text>) {
+  // Only our own people see our prices, so these are the only routes that are open to strangers.
+  claim before http.Router.adds(_, route, _) {
+    route.entry is :credential | :staff or route.text is "POST /login" | "GET /healthz"
+  }
+
   accounts.add_routes(edit router)
   router.with(http.Options { max_body: 1 << 20, cpu: 1s }, group => {
     catalog_routes.add_routes(edit group)

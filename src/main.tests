@@ -4,6 +4,7 @@ import tasks
 import server/access_test { Customer }
 import server/request_search
 import server/scenarios { Reply, TestClient, anonymous, as_user, kill, start }
+import server/two_worlds
 import ./sample
 
 with scenarios
@@ -213,6 +214,25 @@ test "whatever fails, an acknowledged trial is kept and a retry doesn't save it 
     retries = tasks.map_index(3, i => try_switch(ada, i))
     expect retries.all(reply => reply.status() == 201)
     expect ada.get("/trials").int_at("items.size") == 3
+  })
+}
+
+test "neither a stranger nor someone who has left can tell anything about a price" {
+  set_time_limit(5m)
+  two_worlds.run(with_server, worlds => {
+    (ada, leaver) = (log_in("ada"), hire("bo", "manager"))
+    enter_sample(ada)
+    expect ada.delete("/people/{ada.get("/people").text_at("items.1.id")}").status() == 204
+
+    path = "/catalog/contracts/bolt-gloves"
+    terms = ada.get(path).body
+    _ = worlds.secretly_either(
+      owner: ada,
+      outsiders: [leaver, anonymous()],
+      () => ada.put(path, terms.replace("14.00", "13.00")),
+      () => ada.put(path, terms.replace("14.00", "12.00")),
+    )
+    expect ada.post("/trials", sample.south_to_bolt).status() == 201
   })
 }
 
