@@ -70,16 +70,24 @@ pub fn check_units(state: State, units: UnitsByProduct, field: Str) {
   }
 }
 
-// Each switch is carried out at all of its hospitals, and demand stays with the same item.
+// Each switch is carried out at all of its hospitals, between products that have a price, since one
+// with none would look free. Demand stays with the same item.
 pub spec fn are_sound(switches: [Switch], state: State) -> Bool {
-  (every switch in switches {
+  are_priced = every switch in switches {
+    state.has_price_for(switch.from) and state.has_price_for(switch.to)
+  }
+
+  are_carried_out = every switch in switches {
     every hospital in switch.hospitals { replacement(switches, hospital, switch.from) == switch.to }
-  })
-    and every hospital: Text {
-      every product: Text {
-        item_of(state, replacement(switches, hospital, product)) == item_of(state, product)
-      }
+  }
+
+  keep_items = every hospital: Text {
+    every product: Text {
+      item_of(state, replacement(switches, hospital, product)) == item_of(state, product)
     }
+  }
+
+  are_priced and are_carried_out and keep_items
 }
 
 spec fn item_of(state: State, product: Text) -> Code? { state.products.row(product)?.item }
@@ -138,6 +146,8 @@ fn check_switch(state: State, switch: Switch, field: Str) {
 }
 
 fn priced_product(state: State, id: Str, field: Str) -> Product {
+  claim if succeeds { state.products.row(id) == result and state.has_price_for(id) }
+
   product = state.products.get(id) else fail refusal.unknown(field)
   if state.contracts.count_by(it => it.priced, id) == 0 {
     fail refusal.at(field, "no_price", "isn't priced by any contract")

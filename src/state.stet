@@ -39,6 +39,12 @@ pub spec fn State.has_sound_contracts(self) -> Bool {
   }
 }
 
+pub spec fn State.has_price_for(self, product: Text) -> Bool {
+  any id: Text {
+    @contracts.row(id) is some(terms) and terms.tiers[0].prices.has(product)
+  }
+}
+
 pub proof fn starts_with_sound_contracts() { claim State {}.has_sound_contracts() }
 
 pub data ItemIndexes { category: store.Index<Text> }
@@ -66,10 +72,27 @@ pub data ContractIndexes {
 
 pub ContractIndexes is store.Indexes<Text, Contract> {
   fn add_keys(edit self, _id: Text, terms: Contract) {
+    claim every product: Text {
+      @priced.has(product) == ((old @priced).has(product) or terms.tiers[0].prices.has(product))
+    }
+
     @supplier.add(terms.supplier)
+    spec products = terms.products()
+    spec var count = 0
     for product in terms.products() {
+      invariant 0 <= count <= products.size
+      invariant every key: Text {
+        @priced.has(key)
+          == ((old @priced).has(key) or any done in products[..count] { done == key })
+      }
+
+      spec count += 1
       @priced.add_unique(product)
       @named.add(product)
+    }
+
+    prove every key: Text {
+      terms.tiers[0].prices.has(key) == any product in products { product == key }
     }
 
     for condition in terms.conditions() {
