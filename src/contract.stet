@@ -35,7 +35,12 @@ pub type Rebates = List<Rebate> where it.size <= 10
 // The tiers go from dearest to cheapest.
 pub data Contract is Json { name: Name, supplier: Code, tiers: Tiers, rebates: Rebates = [] }
 
-pub fn Contract.products(self) -> List<Code> { @tiers[0].prices.keys() }
+pub fn Contract.products(self) -> List<Code> {
+  // The pricing and its claims both call this, so only this claim would notice a mistake in it.
+  claim is_permutation(result, @tiers[0].prices.keys())
+
+  @tiers[0].prices.keys()
+}
 
 pub fn Contract.conditions(self) -> List<Condition> {
   @tiers.flat_map(tier => tier.conditions) + @rebates.flat_map(rebate => rebate.conditions)

@@ -49,16 +49,20 @@ pub spec fn net_cents(terms: Contract, bought: Purchases) -> Int {
     - terms.rebates.sum(offer => cents_back(offer, terms.supplier, tier, bought))
 }
 
-pub fn bill(terms: Contract, bought: Purchases) -> Bill {
-  spec named_tier = terms.tiers[result.tier]
-  claim is_best_earned(result.tier, terms, bought.volumes)
-  claim result.net_cents() == net_cents(terms, bought)
-  claim in_cents(result.spends) == cents_spent(terms.products(), named_tier, bought)
-  claim result.payouts.size == terms.rebates.size
-  claim every at, payout in result.payouts {
-    is_paid(payout, terms.rebates[at], terms.supplier, named_tier, bought)
-  }
+// It names the best tier that's earned, and every amount is at that tier's prices.
+pub spec fn Bill.is_right(self, terms: Contract, bought: Purchases) -> Bool {
+  if not is_best_earned(@tier, terms, bought.volumes) { return false }
+  tier = terms.tiers[@tier]
+  in_cents(@spends) == cents_spent(terms.products(), tier, bought)
+    and @payouts.size == terms.rebates.size
+    and every at, payout in @payouts {
+      is_paid(payout, terms.rebates[at], terms.supplier, tier, bought)
+    }
+}
 
+pub fn bill(terms: Contract, bought: Purchases) -> Bill {
+  claim result.is_right(terms, bought)
+  claim result.net_cents() == net_cents(terms, bought)
   claim every at, payout in result.payouts {
     payout.amount == 0 or all_hold(terms.rebates[at].conditions, terms.supplier, bought.volumes)
   }

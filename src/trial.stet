@@ -22,6 +22,11 @@ pub type Trial {
 }
   claim every at, id in @hospitals { not @hospitals[..at].has(id) }
   claim every repriced in @contracts { repriced.is_for(@hospitals.size) }
+  claim every repriced in @contracts { repriced.is_right(@bought) }
+
+spec fn Repriced.is_right(self, bought: Compared<Purchases>) -> Bool {
+  @before.is_right(@terms, bought.before) and @after.is_right(@terms, bought.after)
+}
 
 pub spec fn Repriced.is_for(self, hospital_count: Int) -> Bool {
   @before.spends.size == hospital_count and @after.spends.size == hospital_count
@@ -55,6 +60,12 @@ pub fn run(state: State, proposed: Proposal) -> Trial {
     follows_demand(result.bought, state, result.hospitals, proposed)
   }
 
+  claim if succeeds {
+    every repriced in result.contracts {
+      identical(state.contracts.row(repriced.id), some(repriced.terms))
+    }
+  }
+
   // The contracts that are repriced account for the change under all of the group's contracts.
   claim if succeeds and state.has_sound_contracts() {
     result.contracts.sum(repriced => repriced.change_cents())
@@ -78,6 +89,7 @@ pub fn run(state: State, proposed: Proposal) -> Trial {
 }
 
 fn reprice(id: Str, terms: Contract, bought: Compared<Purchases>) -> Repriced {
+  claim result.id == id and identical(result.terms, terms) and result.is_right(bought)
   claim result.change_cents() == change_cents(terms, bought)
   claim result.before.spends.size == bought.before.hospital_count
   claim result.after.spends.size == bought.after.hospital_count
@@ -155,6 +167,7 @@ fn affected_contracts(
   bought: Compared<Purchases>,
 ) -> List<(Text, Contract)> {
   proved require differs_only_in(switched, bought)
+  claim every (id, terms) in result { identical(state.contracts.row(id), some(terms)) }
   claim if state.has_sound_contracts() {
     result.sum(row => change_cents(row.1, bought)) == whole_change_cents(state, bought)
   }
