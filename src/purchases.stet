@@ -11,7 +11,7 @@ pub data Goods { products: Map<Text, Product>, categories_by_item: Map<Text, Tex
 // `hospital` counts from 0, in the order that hospitals were added.
 pub data Order { hospital: Size, packs: Size }
 
-// `needs` has each hospital's, in the same order.
+// For proofs, `needs` has each hospital's in that order, and `goods` is what they were met from.
 pub type Purchases {
   pub readonly hospital_count: Size,
   pub readonly volumes: Volumes,
@@ -168,6 +168,7 @@ fn order_packs(
   }
 }
 
+// `now` is `was` with the hospital's order added, if it needs any packs.
 spec fn is_ordered(now: [Order], was: [Order], hospital: Int, packs: Int) -> Bool {
   if packs == 0 { return now == was }
   now.last() is some(last)

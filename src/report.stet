@@ -42,6 +42,7 @@ pub data RebateReport {
   shares: Map<Text, Compared<Money>>,
 }
 
+// The hospitals' shares add up to the group's rebate, before the switch and after it.
 spec fn RebateReport.adds_up(self) -> Bool {
   @shares.values().sum(share => share.before.units) == @amount.before.units
     and @shares.values().sum(share => share.after.units) == @amount.after.units

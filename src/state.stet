@@ -45,6 +45,7 @@ pub spec fn State.has_price_for(self, product: Text) -> Bool {
   }
 }
 
+// `State.rules` proves that every change keeps it true.
 pub proof fn starts_with_sound_contracts() { claim State {}.has_sound_contracts() }
 
 pub data ItemIndexes { category: store.Index<Text> }

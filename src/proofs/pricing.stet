@@ -1,0 +1,69 @@
+// The facts about bills that the proof of the net change rests on.
+part of pricing
+
+pub proof fn hospitals_make_up_a_bill(billed: Bill) {
+  claim range_list(0, billed.spends.size).sum(hospital => billed.net_cents_of(hospital))
+    == billed.net_cents()
+
+  spec hospitals = range_list(0, billed.spends.size)
+  prove every payout in billed.payouts {
+    payout.amount.units == hospitals.sum(hospital => payout.shares.get(hospital)?.units else 0)
+  }
+
+  sum_by_rows_or_columns(
+    billed.payouts,
+    hospitals,
+    (payout, hospital) => payout.shares.get(hospital)?.units else 0,
+    payout => payout.amount.units,
+    hospital => billed.payouts.sum(payout => payout.shares.get(hospital)?.units else 0),
+  )
+}
+
+// The same packs are bought under the contract, and the same conditions hold.
+pub spec fn is_untouched(terms: Contract, before: Purchases, after: Purchases) -> Bool {
+  before.hospital_count == after.hospital_count
+    and (every product in terms.products() { before.has_same_packs(after, product) })
+    and every condition in terms.conditions() {
+      holds_after_losing(condition, terms.supplier, before.volumes, 0)
+        == holds_after_losing(condition, terms.supplier, after.volumes, 0)
+    }
+}
+
+pub proof fn untouched_costs_the_same(terms: Contract, before: Purchases, after: Purchases) {
+  require terms.is_sound(), is_untouched(terms, before, after)
+  claim net_cents(terms, before) == net_cents(terms, after)
+
+  prove every tier in terms.tiers {
+    all_hold(tier.conditions, terms.supplier, before.volumes)
+      == all_hold(tier.conditions, terms.supplier, after.volumes)
+  }
+
+  spec at = best_tier(terms, before.volumes, terms.tiers.size - 1)
+  prove at == best_tier(terms, after.volumes, terms.tiers.size - 1)
+  spec tier = terms.tiers[at]
+  same_packs_cost_the_same(terms.products(), tier, before, after)
+  prove every offer in terms.rebates {
+    cents_back(offer, terms.supplier, tier, before)
+      == cents_back(offer, terms.supplier, tier, after)
+  } by {
+    prove all_hold(offer.conditions, terms.supplier, before.volumes)
+      == all_hold(offer.conditions, terms.supplier, after.volumes)
+    same_packs_cost_the_same(offer.products.keys(), tier, before, after)
+  }
+}
+
+proof fn same_packs_cost_the_same(
+  products: [Code],
+  tier: Tier,
+  before: Purchases,
+  after: Purchases,
+) {
+  require before.hospital_count == after.hospital_count
+  require every product in products { before.has_same_packs(after, product) }
+  claim cents_spent(products, tier, before) == cents_spent(products, tier, after)
+
+  prove every hospital in 0..before.hospital_count {
+    cents_spent_by(hospital, products, tier, before)
+      == cents_spent_by(hospital, products, tier, after)
+  }
+}
