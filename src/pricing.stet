@@ -129,7 +129,6 @@ fn spends_on(products: [Code], tier: Tier, bought: Purchases) -> List<Spend> {
 
   var spends = List.filled(bought.hospital_count, Spend(0))
   for at, product in products {
-    invariant spends.size == bought.hospital_count
     invariant every hospital, spend in spends {
       spend.units == cents_spent_by(hospital, products[..at], tier, bought)
     }

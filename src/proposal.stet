@@ -122,10 +122,6 @@ pub proof fn other_demand_stays(product: Text, needs: Needs, switches: [Switch],
 
   claim units_ending_at(product, needs.entry_list(), switches, hospital)
     == (needs.get(product) else 0)
-
-  prove every other: Text {
-    (replacement(switches, hospital, other) == product) == (other == product)
-  }
 }
 
 pub fn Proposal.switched_products(self) -> Set<Text> {

@@ -81,7 +81,6 @@ pub ContractIndexes is store.Indexes<Text, Contract> {
     spec products = terms.products()
     spec var count = 0
     for product in terms.products() {
-      invariant 0 <= count <= products.size
       invariant every key: Text {
         @priced.has(key)
           == ((old @priced).has(key) or any done in products[..count] { done == key })
@@ -90,10 +89,6 @@ pub ContractIndexes is store.Indexes<Text, Contract> {
       spec count += 1
       @priced.add_unique(product)
       @named.add(product)
-    }
-
-    prove every key: Text {
-      terms.tiers[0].prices.has(key) == any product in products { product == key }
     }
 
     for condition in terms.conditions() {

@@ -136,7 +136,6 @@ fn buy(state: State, hospitals: [Text], proposed: Proposal) -> Compared<Purchase
   goods = goods_in(state)
   var before = Purchases(goods), after = Purchases(goods)
   for at, hospital in hospitals {
-    invariant identical(before.goods, goods)
     invariant follows_demand(Compared { before, after }, state, hospitals[..at], proposed)
 
     needs = proposed.needs_before(hospital, state.demands.get(hospital)?.units else Map())
@@ -180,7 +179,6 @@ fn affected_contracts(
     }
 
     terms = state.contracts.get(id) else panic("the id came from this table")
-    prove identical(terms, state.contracts.entries()[at].1)
     if is_affected(terms, switched, bought) { affected.push((id, terms)) }
   }
 

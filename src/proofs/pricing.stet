@@ -6,9 +6,6 @@ pub proof fn hospitals_make_up_a_bill(billed: Bill) {
     == billed.net_cents()
 
   spec hospitals = range_list(0, billed.spends.size)
-  prove every payout in billed.payouts {
-    payout.amount.units == hospitals.sum(hospital => payout.shares.get(hospital)?.units else 0)
-  }
 
   sum_by_rows_or_columns(
     billed.payouts,
