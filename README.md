@@ -98,20 +98,35 @@ is at fault, a `field`. NOTES.md has the finer rules and the limits.
 
 ## What's proved, and what's only tested
 
-Proved, for all inputs:
+The numbers are those of the rules in NOTES.md.
 
-- The packs worked out for a need cover it, and one pack fewer wouldn't.
-- Given the group's volumes, a rebate pays nothing unless all of its conditions hold, the tier
-  chosen is the last whose conditions all hold, each `status` is right, and each margin is exact.
-- Given what each hospital spends, an earned rebate is its percentage of the total, to the nearest
-  cent. The hospitals' shares add up to it exactly, and splitting it leaves each less than a cent
-  from its proportion.
-- A switch doesn't change the total of usable units that a hospital needs.
+| Rule | Proved | Only tested |
+|-|-|-|
+| 1. Whole packs | Before and after a switch, each hospital orders the fewest packs that cover its demand, whether stored or submitted. The volume of each product, category and supplier is the usable units in those packs | The report's `changed_orders` |
+| 2. Conditions | The tier chosen is the last whose conditions all hold, and each hospital's spend is its packs at that tier's prices. A rebate pays nothing unless all of its conditions hold. Then it pays its percentage of the spend on its own products, with half a cent rounded up | Copying the tier's name and these amounts into the report |
+| 3. Shares | Each hospital's share is less than a cent from its proportion of that spend. The shares in a report add up to their rebate exactly | Who gets a spare cent, and that the report lists each payout under the right rebate |
+| 4. Net change | It's the change in cost under all of the stored contracts, since one that's left out costs the same before and after. Each hospital's change is under its own id, and they add up to the group's | That the contracts' changes in the report add up to it, and that one whose margins alone move is listed |
+| 5. Margins | Each margin that's worked out is exact, and each `status` is right for its conditions | Putting them under the right tier or rebate, `gained`, `lost` and `share_percent` |
+| 6. Switches | At each hospital that a switch names, all of the demand for its `from` goes to its `to`, and no other demand moves. Both products have a price and are of the same item. No unit is lost or added | |
+| 7. Access | Every route but `POST /login` and `GET /healthz` needs a sign-in. No route changes the catalog for a buyer | Signing in, and that no reply to a stranger or to someone who has left depends on a price |
 
-Only tested: adding up those volumes and spends, sending demand to the right product, finding the
-affected contracts, the net change, and putting all that in the report. The costs, gains and losses
-are compared, on random groups, with a plain model that prices every contract. Refusals, sign-in,
-races, crashes and the largest sizes are tested too.
+It's also proved that no route edits a saved trial, or lets a buyer remove someone else's. These
+two, and the rule on changing the catalog, are checked on every change as well.
 
-Checked at run time, on every change: only a manager changes the catalog, a row that's in use isn't
-removed, and a saved trial is never edited.
+Where the proofs stop:
+
+- They cover the trials that are answered. That a valid trial or change is accepted, and each
+  refusal, are only tested.
+- They end at the report's values. Writing those as JSON, saving them and sending them are only
+  tested, and so is `missing_demand`.
+- Rules 2 and 4 need each contract's first tier to have no conditions, and its rebates to be on its
+  own products. It's proved that no route saves any other contract. The other checks on a contract,
+  such as that its products are its supplier's, are only tested.
+- They take Stet's store and its server library at their word.
+
+The tests compare reports on random groups with a plain model that prices every contract: the
+costs, the tiers, each hospital's shares, the margins and the changed orders. Races, crashes and the
+largest sizes are tested too.
+
+Only checked at run time, on every change: a row that's in use isn't removed, no product is priced
+by two contracts, and a person has at most 1,000 trials.
