@@ -155,6 +155,10 @@ test "a report agrees with pricing every contract the plain way" (seed: Int) {
           == orders_that_differ(terms, years)
       } else {
         expect accounts.before == accounts.after and orders_that_differ(terms, years).is_empty()
+        for condition in terms.conditions() {
+          expect position_in(before, condition, terms).margin_units
+            == position_in(after, condition, terms).margin_units
+        }
       }
     }
 
