@@ -80,6 +80,21 @@ test "a new password ends the old sessions, and so does being removed" {
   })
 }
 
+fn start_with_admin(name: Str) -> TestClient {
+  start(["ADMIN_NAME={name}", "ADMIN_PASSWORD=a long password"])
+  log_in(name)
+}
+
+test "an admin who has left is shut out by the one who replaces them" {
+  with_server(() => {
+    ada = log_in("ada")
+    enter_sample(ada)
+    eve = start_with_admin("eve")
+    expect eve.delete("/people/{eve.get("/people").text_at("items.0.id")}").status() == 204
+    expect ada.get("/catalog/contracts/bolt-gloves").status() == 401
+  })
+}
+
 test "products are listed in pages" {
   with_server(() => {
     ada = log_in("ada")
