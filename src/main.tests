@@ -95,6 +95,65 @@ test "an admin who has left is shut out by the one who replaces them" {
   })
 }
 
+// `remove` is sent by one of the people who are still here, about another or about themselves.
+type StaffChange = new_admin | restart | hire_buyer | hire_manager | remove(by: u8, whom: u8)
+type StaffChanges = List<StaffChange> where it.size <= 8
+data Colleague { name: Text, is_admin: Bool, client: TestClient }
+
+// Returns the status of the reply.
+fn remove_person(by: TestClient, name: Str, people: Reply) -> Int {
+  for at in 0..people.int_at("items.size") {
+    if people.text_at("items.{at}.name") == name {
+      return by.delete("/people/{people.text_at("items.{at}.id")}").status()
+    }
+  }
+
+  panic("{name} isn't listed")
+}
+
+fn expect_shut_out(leaver: Colleague) {
+  expect leaver.client.get("/catalog/contracts").status() == 401
+  expect anonymous().post("/login", "name={leaver.name}&password=a+long+password", :form).status()
+    == 401
+}
+
+test "whoever comes and goes, the newest admin can shut out everyone else" (changes: StaffChanges) {
+  set_time_limit(5m)
+  with_server(() => {
+    var newest = Colleague { name: "ada", is_admin: true, client: log_in("ada") }
+    var present: List<Colleague> = [newest]  // in the order that they joined
+    for step, change in changes {
+      name = "p{step}"
+      match change {
+        :new_admin => {
+          newest = Colleague { name, is_admin: true, client: start_with_admin(name) }
+          present.push(newest)
+        }
+        :restart => _ = start_with_admin(newest.name)
+        :hire_buyer | :hire_manager => {
+          role = if change is :hire_buyer { "buyer" } else { "manager" }
+          expect add_person(newest.client, name, role).status() == 201
+          present.push(Colleague { name, is_admin: false, client: log_in(name) })
+        }
+        :remove(by, whom) => {
+          (by_at, whom_at) = (Int(by) % present.size, Int(whom) % present.size)
+          (remover, target) = (present[by_at], present[whom_at])
+          may = remover.is_admin and (not target.is_admin or whom_at < by_at)
+          expect remove_person(remover.client, target.name, newest.client.get("/people"))
+            == if may { 204 } else { 403 }
+          if may { expect_shut_out(present.remove(whom_at)) }
+        }
+      }
+    }
+
+    people = newest.client.get("/people")
+    for other in present.filter(person => person.name != newest.name) {
+      expect remove_person(newest.client, other.name, people) == 204
+      expect_shut_out(other)
+    }
+  })
+}
+
 test "products are listed in pages" {
   with_server(() => {
     ada = log_in("ada")
