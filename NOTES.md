@@ -44,7 +44,9 @@ SPEC.md is silent on these. Each has the answer that the service gives today.
   hospitals needs the product, or if one of them already switches that product.
 - A trial changes neither contracts nor stored demand, and keeps its answer when they change.
 - Removing a person keeps their trials. For a forgotten password, remove them and add them again.
-  For a lost admin, start the server with a new `ADMIN_NAME`.
+- To replace an admin, start the server with an `ADMIN_NAME` that hasn't been used. The new admin
+  can remove the earlier ones, who keep their access until then. No admin can remove themselves or
+  a later one.
 - A retry with an idempotency key gets 409 `already_done` if the first reply was over 1 MiB.
 - All money is in one currency, with two decimal places.
 - An id is 1 to 64 of `a-z`, `0-9`, `-` and `_`, and a name is at most 200 bytes.

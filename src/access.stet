@@ -1,10 +1,12 @@
 // Who may do what. Everyone who is signed in works for the one hospital group, and may read all of
 // its data.
 import server/http
+import server/members
 import server/saved_state { Tx }
 import server/verbs
 
-// Each role includes those before it. A member's rank is saved, so don't renumber them.
+// Each role includes those before it. A member's rank is saved, so don't renumber them. An admin's
+// may be higher than the one here.
 pub table Role | rank: Int {
   buyer        | 0
   manager      | manager_rank
@@ -18,7 +20,13 @@ pub type Manager = verbs.HasRole<Text, manager_rank>
 pub type Admin = http.Staff<Text>
 
 pub fn role_of(rank: Int) -> Role {
-  Role.all.first_where(role => role.rank == rank) else panic("members only get a Role's rank")
+  Role.all.last_where(role => role.rank <= rank) else panic("no member ranks below a buyer")
+}
+
+// A person can only be removed by someone who outranks them. So a new admin outranks everyone, and
+// can remove an admin who has left, who can't remove them in turn.
+pub fn rank_for_new_admin(people: [members.Member]) -> Int {
+  max(Role.admin.rank, (people.map(person => person.role).max() else 0) + 1)
 }
 
 pub fn may_edit_catalog(tx: Tx) -> Bool { tx.role >= manager_rank }

@@ -40,7 +40,7 @@ fn list_people(_: Admin) -> People {
   People { items: database.members().list().items.map(person) }
 }
 
-// One admin can't remove another, so an admin is only added by whoever starts the server.
+// An admin is only added by whoever starts the server.
 type GivenRole = Role where it is not :admin, "must be buyer or manager"
 data NewPerson is Json { name: Text, password: Text, role: GivenRole }
 

@@ -90,7 +90,9 @@ test "an admin who has left is shut out by the one who replaces them" {
     ada = log_in("ada")
     enter_sample(ada)
     eve = start_with_admin("eve")
-    expect eve.delete("/people/{eve.get("/people").text_at("items.0.id")}").status() == 204
+    people = eve.get("/people")
+    expect people.text_at("items.1.role") == "admin"
+    expect eve.delete("/people/{people.text_at("items.0.id")}").status() == 204
     expect ada.get("/catalog/contracts/bolt-gloves").status() == 401
   })
 }
