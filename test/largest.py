@@ -1,35 +1,13 @@
 #!/usr/bin/env python3
 """Fills the built server to its limits, and checks the answers to the largest trials."""
-import http.client
 import json
-import os
-import subprocess
 import time
 from concurrent.futures import ThreadPoolExecutor
 from decimal import Decimal
 
+from built_server import call, code, put_all, running
+
 HOSPITALS, ITEMS, NEEDED_ITEMS, ITEMS_PER_CONTRACT = 200, 10_000, 5_000, 10
-LOGIN = {"name": "ann", "password": "a long password"}
-headers = {"Content-Type": "application/json"}
-
-
-def call(method, path, body=None, status=201):
-    connection = http.client.HTTPConnection("127.0.0.1", int(os.environ["PORT"]), timeout=120)
-    connection.request(method, path, body and json.dumps(body), headers)
-    response = connection.getresponse()
-    text = response.read()
-    connection.close()
-    assert response.status == status, (method, path, response.status, text[:300])
-    return text
-
-
-def put_all(prefix, rows):
-    with ThreadPoolExecutor(8) as pool:
-        list(pool.map(lambda row: len(call("PUT", f"{prefix}/{row[0]}", row[1])), rows))
-
-
-def code(kind, number):
-    return f"{kind}-{number}-".ljust(64, "x")
 
 
 def contract(supplier, first):
@@ -107,13 +85,7 @@ def check_largest_contract():
     assert try_switch(HOSPITALS, 10, 201)["net_change"] == HOSPITALS * 10 * 1_000
 
 
-settings = {**os.environ, "ADMIN_NAME": LOGIN["name"], "ADMIN_PASSWORD": LOGIN["password"]}
-with subprocess.Popen([os.environ["PROGRAM"]], env=settings, stdout=subprocess.PIPE) as server:
-    try:
-        assert server.stdout.readline(), "the server didn't start"
-        headers["Authorization"] = "Bearer " + json.loads(call("POST", "/login", LOGIN, 200))["token"]
-        fill()
-        check_trials()
-        check_largest_contract()
-    finally:
-        server.kill()
+with running():
+    fill()
+    check_trials()
+    check_largest_contract()

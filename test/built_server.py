@@ -1,0 +1,44 @@
+"""Starts the built server and calls it, for the scripts in this folder."""
+import http.client
+import json
+import os
+import subprocess
+from concurrent.futures import ThreadPoolExecutor
+from contextlib import contextmanager
+
+LOGIN = {"name": "ann", "password": "a long password"}
+headers = {"Content-Type": "application/json"}
+
+
+def call(method, path, body=None, status=201):
+    connection = http.client.HTTPConnection("127.0.0.1", int(os.environ["PORT"]), timeout=120)
+    connection.request(method, path, body and json.dumps(body), headers)
+    response = connection.getresponse()
+    text = response.read()
+    connection.close()
+    assert response.status == status, (method, path, response.status, text[:300])
+    return text
+
+
+def put_all(prefix, rows, status=201):
+    with ThreadPoolExecutor(8) as pool:
+        list(pool.map(lambda row: len(call("PUT", f"{prefix}/{row[0]}", row[1], status)), rows))
+
+
+def code(kind, number):
+    return f"{kind}-{number}-".ljust(64, "x")
+
+
+@contextmanager
+def running(**settings):
+    """Runs the server with these settings, and signs in as its admin."""
+    admin = {"ADMIN_NAME": LOGIN["name"], "ADMIN_PASSWORD": LOGIN["password"]}
+    env = {**os.environ, **admin, **settings}
+    with subprocess.Popen([os.environ["PROGRAM"]], env=env, stdout=subprocess.PIPE) as server:
+        try:
+            assert server.stdout.readline(), "the server didn't start"
+            token = json.loads(call("POST", "/login", LOGIN, 200))["token"]
+            headers["Authorization"] = "Bearer " + token
+            yield
+        finally:
+            server.kill()
