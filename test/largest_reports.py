@@ -77,9 +77,7 @@ def try_switch(shape, status):
     return json.loads(text, parse_float=Decimal)
 
 
-with running():
-    fill()
-
+def check_every_contract_affected():
     # Nearly 100,000 lines. Every pack goes up from 11.00 to 20.00.
     fits = Shape(CONTRACTS, tiers=10, rebates=10, rebate_conditions=(SOLE_SUPPLIER, UNMET))
     packs = sum(len(QUARTERS[h % 4]) * PACKS for h in range(HOSPITALS))
@@ -87,3 +85,9 @@ with running():
 
     # With these rebates earned, the hospitals' shares would take a million lines.
     assert try_switch(Shape(CONTRACTS, tiers=10, rebates=10), 422)["error"] == "too_large"
+
+
+if __name__ == "__main__":
+    with running():
+        fill()
+        check_every_contract_affected()
