@@ -56,4 +56,5 @@ SPEC.md is silent on these. Each has the answer that the service gives today.
   conditions. A hospital's demand has up to 5,000 products, and a billion units of each. A pack has
   up to a million units and costs up to a million, and a volume threshold is up to a trillion.
 - A trial is refused as `too_large` if its contracts' spend at first-tier prices is over a trillion,
-  or its report would have over 100,000 lines, such as thresholds, shares and orders.
+  or its report would have over 100,000 lines or 60 MiB. Each tier, rebate, threshold, product in a
+  threshold, share and changed order is a line.

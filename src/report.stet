@@ -5,7 +5,7 @@ import ./contract { Money }
 import ./costs { Costs }
 import ./missing_demand { MissingDemand }
 import ./rebate { Payout }
-import ./refusal
+import ./report_size
 import ./standing { Standing, Status }
 import ./state { State }
 import ./trial { Compared, Repriced, Trial }
@@ -59,7 +59,7 @@ pub fn of(state: State, tried: Trial) -> Report {
     has_own_changes(result.hospitals, tried.hospitals, tried.contracts)
   }
 
-  check_size(tried)
+  report_size.check_lines(tried.contracts.sum(repriced => line_count(tried, repriced)))
 
   var contracts = Map<Text, ContractReport>()
   for repriced in tried.contracts { contracts[repriced.id] = of_contract(tried, repriced) }
@@ -101,22 +101,10 @@ fn costs_by_hospital(tried: Trial) -> Map<Text, Costs> {
   hospitals
 }
 
-// This keeps a report within the memory of one request.
-const max_lines = 100_000
-
-fn check_size(tried: Trial) {
-  if tried.contracts.sum(repriced => line_count(tried, repriced)) > max_lines {
-    fail refusal.at("switches", "too_large", "would make a report of over {max_lines} lines")
-  }
-}
-
-// A line is a tier, a rebate, a threshold, a product in a threshold, a share or a changed order.
 fn line_count(tried: Trial, repriced: Repriced) -> Int {
   terms = repriced.terms
-  terms.tiers.size
-    + terms.conditions()
-      .sum(condition => if condition is :volume(volume) { 1 + volume.products.size } else { 1 })
-    + List.filled_by(terms.rebates.size, at => 1 + shares_of(tried, repriced, at).size).sum()
+  report_size.lines_of(terms)
+    + List.filled_by(terms.rebates.size, at => shares_of(tried, repriced, at).size).sum()
     + terms.products().sum(product => changed_orders(tried, product).size)
 }
 

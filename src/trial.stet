@@ -7,6 +7,7 @@ import ./proposal { Proposal, Switch }
 import ./purchases { Goods, Purchases }
 import ./references
 import ./refusal
+import ./report_size
 import ./state { State }
 import ./threshold
 
@@ -166,12 +167,15 @@ fn affected_contracts(
   bought: Compared<Purchases>,
 ) -> List<(Text, Contract)> {
   proved require differs_only_in(switched, bought)
-  claim every (id, terms) in result { identical(state.contracts.row(id), some(terms)) }
-  claim if state.has_sound_contracts() {
+  claim if succeeds {
+    every (id, terms) in result { identical(state.contracts.row(id), some(terms)) }
+  }
+
+  claim if succeeds and state.has_sound_contracts() {
     result.sum(row => change_cents(row.1, bought)) == whole_change_cents(state, bought)
   }
 
-  var affected = List<(Text, Contract)>()
+  var affected = List<(Text, Contract)>(), line_count = 0
   for at, id in state.contracts.all().keys() {
     invariant if state.has_sound_contracts() {
       affected.sum(row => change_cents(row.1, bought))
@@ -179,7 +183,12 @@ fn affected_contracts(
     }
 
     terms = state.contracts.get(id) else panic("the id came from this table")
-    if is_affected(terms, switched, bought) { affected.push((id, terms)) }
+    if not is_affected(terms, switched, bought) { continue }
+
+    // The limit is tested as they're found, since copies of them all may not fit in memory.
+    line_count += report_size.lines_of(terms)
+    report_size.check_lines(line_count)
+    affected.push((id, terms))
   }
 
   affected

@@ -10,6 +10,7 @@ import ./contract { Money }
 import ./paging { Wanted }
 import ./proposal { Proposal }
 import ./report
+import ./report_size
 import ./state { database, State, TrialSummary }
 import ./trial
 
@@ -49,7 +50,9 @@ fn answer_to(state: State, proposed: Proposal) -> Answer {
   }
 
   found = report.of(state, trial.run(state, proposed))
-  Answer { net_change: found.total.net_change, report: json.encode_raw(found) }
+  encoded = json.encode_raw(found)
+  report_size.check_bytes(encoded.text().size)
+  Answer { net_change: found.total.net_change, report: encoded }
 }
 
 fn save(edit state: State, edit tx: Tx, proposed: Proposal, answer: Answer) -> Response {
