@@ -10,9 +10,10 @@ LOGIN = {"name": "ann", "password": "a long password"}
 headers = {"Content-Type": "application/json"}
 
 
-def call(method, path, body=None, status=201):
+def call(method, path, body=None, status=201, key=None):
     connection = http.client.HTTPConnection("127.0.0.1", int(os.environ["PORT"]), timeout=120)
-    connection.request(method, path, body and json.dumps(body), headers)
+    sent = {**headers, "Idempotency-Key": key} if key else headers
+    connection.request(method, path, body and json.dumps(body), sent)
     response = connection.getresponse()
     text = response.read()
     connection.close()

@@ -1,12 +1,15 @@
 #!/usr/bin/env python3
 """Checks that what buyers save over time doesn't fill the server's memory."""
 import json
+import tempfile
+from uuid import uuid4
 
 from built_server import call, code, put_all, running
 
 MEMORY = 128 << 20
 HOSPITALS = [code("hospital", h) for h in range(200)]
 NAMED = {"name": "N"}
+UNPRICED = [code("unpriced", i) for i in range(2_000)]
 TRIAL = {**NAMED, "switches": [{"hospitals": HOSPITALS[:1], "from": "acme-0", "to": "bolt-0"}]}
 
 
@@ -29,6 +32,7 @@ def fill():
     put_all("/catalog/categories", [("gloves", NAMED)])
     put_all("/catalog/items", [("glove", {**NAMED, "category": "gloves"})])
     put_all("/catalog/products", [(product, {**pack, "supplier": s}) for s, product in products])
+    put_all("/catalog/products", [(product, {**pack, "supplier": "bolt"}) for product in UNPRICED])
     put_all("/catalog/contracts", [(product, contract(s, product)) for s, product in products])
     demand = {"units": {product: 100_000 for s, product in products if s == "acme"}}
     put_all("/demand", [(hospital, demand) for hospital in HOSPITALS])
@@ -41,11 +45,29 @@ def outgrow_memory(write):
         total += len(write())
 
 
-with running(STET_MEMORY=str(MEMORY)):
-    fill()
-    first = call("POST", "/trials", TRIAL)
-    outgrow_memory(lambda: call("POST", "/trials", TRIAL))
+def save_trial(key):
+    return call("POST", "/trials", TRIAL, key=key)
 
-with running(STET_MEMORY=str(MEMORY)):
-    assert call("GET", f"/trials/{json.loads(first)['id']}", status=200) == first
-    call("POST", "/trials", TRIAL)
+
+def save_and_remove_trial(key):
+    reply = save_trial(key)
+    call("DELETE", f"/trials/{json.loads(reply)['id']}", status=204)
+    return reply
+
+
+def replace_demand(key):
+    return call("PUT", f"/demand/{HOSPITALS[1]}", {"units": dict.fromkeys(UNPRICED, 1)}, 200, key)
+
+
+# These are a buyer's large writes. Each has a key, so its reply may be kept too, for a retry.
+for write in [save_trial, save_and_remove_trial, replace_demand]:
+    with tempfile.TemporaryDirectory(dir=".") as data:
+        with running(DATA=data, STET_MEMORY=str(MEMORY)):
+            fill()
+            first = save_trial("first")
+            outgrow_memory(lambda: write(str(uuid4())))
+
+        with running(DATA=data, STET_MEMORY=str(MEMORY)):
+            assert call("GET", f"/trials/{json.loads(first)['id']}", status=200) == first
+            assert save_trial("first") == first
+            save_trial("last")
