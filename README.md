@@ -14,6 +14,7 @@ ADMIN_NAME=ada ADMIN_PASSWORD='a long password' tmp/main
 ```
 
 It listens on `HOST` and `PORT` (127.0.0.1:8080), and keeps its data in the folder `DATA` (data/).
+Saved trials stay on disk and the rest is held in memory, of which a large group needs 1 GiB or more.
 
 ## A cheaper glove that costs more
 

@@ -9,6 +9,7 @@ import server/config
 import server/http
 import server/members
 import server/saved_state
+import server/saved_state_disk
 import ./access { Role }
 import ./accounts
 import ./catalog_routes
@@ -53,7 +54,7 @@ fn main() {
 
   // Check the settings first, since opening the data may upgrade it, and that can't be undone.
   http_config.validate(host)
-  with saved_state.Store = database.open() {
+  with saved_state.Store = saved_state_disk.open(database) {
     admin_rank = access.rank_for_new_admin(database.members().list().items)
     members.add_admin_from_env("ADMIN_NAME", "ADMIN_PASSWORD", database, admin_rank)
     cores.each(config.core_count(port), _ => {

@@ -27,8 +27,8 @@ pub type State {
     store.Table(max_rows: 2_000),
   pub demands: store.Table<Text, Demand> = store.Table(),  // by hospital
   pub trials: store.Table<Text, TrialSummary, store.InMemory, TrialIndexes> = store.Table(),
-  // Each trial's JSON, just as it was first sent.
-  pub trial_bodies: store.Table<Text, Text> = store.Table(),
+  // Each trial's JSON, just as it was first sent. One may take megabytes, and they only pile up.
+  pub trial_bodies: store.Table<Text, Text, store.OnDisk> = store.Table(),
 }
 
 pub State is store.Tables

@@ -6,10 +6,11 @@ from uuid import uuid4
 
 from built_server import call, code, put_all, running
 
-MEMORY = 128 << 20
+# The store uses up to half of this for a moment, when large writes come without a pause.
+MEMORY = 512 << 20
 HOSPITALS = [code("hospital", h) for h in range(200)]
 NAMED = {"name": "N"}
-UNPRICED = [code("unpriced", i) for i in range(2_000)]
+UNPRICED = [code("unpriced", i) for i in range(5_000)]
 TRIAL = {**NAMED, "switches": [{"hospitals": HOSPITALS[:1], "from": "acme-0", "to": "bolt-0"}]}
 
 
@@ -38,36 +39,26 @@ def fill():
     put_all("/demand", [(hospital, demand) for hospital in HOSPITALS])
 
 
-def outgrow_memory(write):
-    """Repeats a write until its replies add up to more than the server's memory."""
-    total = 0
-    while total <= MEMORY:
-        total += len(write())
-
-
 def save_trial(key):
     return call("POST", "/trials", TRIAL, key=key)
 
 
-def save_and_remove_trial(key):
-    reply = save_trial(key)
-    call("DELETE", f"/trials/{json.loads(reply)['id']}", status=204)
-    return reply
-
-
-def replace_demand(key):
-    return call("PUT", f"/demand/{HOSPITALS[1]}", {"units": dict.fromkeys(UNPRICED, 1)}, 200, key)
-
-
-# These are a buyer's large writes. Each has a key, so its reply may be kept too, for a retry.
-for write in [save_trial, save_and_remove_trial, replace_demand]:
-    with tempfile.TemporaryDirectory(dir=".") as data:
+def check_repeating(write):
+    """Each write gets a new idempotency key, so its reply may be kept too, for a retry."""
+    with tempfile.TemporaryDirectory() as data:
         with running(DATA=data, STET_MEMORY=str(MEMORY)):
             fill()
             first = save_trial("first")
-            outgrow_memory(lambda: write(str(uuid4())))
+            total = 0
+            while total <= MEMORY:
+                total += len(write(str(uuid4())))
 
         with running(DATA=data, STET_MEMORY=str(MEMORY)):
             assert call("GET", f"/trials/{json.loads(first)['id']}", status=200) == first
             assert save_trial("first") == first
             save_trial("last")
+
+
+# slow/repeated_writes.py has a buyer's other large writes.
+if __name__ == "__main__":
+    check_repeating(save_trial)

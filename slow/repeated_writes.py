@@ -1,0 +1,27 @@
+#!/usr/bin/env python3
+"""Checks that a buyer's other large writes don't fill the server's memory either.
+
+It takes a minute, so the gate leaves it out. Run `stet build`, and then:
+    PROGRAM=tmp/main PORT=8099 slow/repeated_writes.py
+"""
+import json
+import sys
+from pathlib import Path
+
+sys.path.insert(0, str(Path(__file__).parent.parent / "test"))
+from built_server import call
+from history import HOSPITALS, UNPRICED, check_repeating, save_trial
+
+
+def save_and_remove_trial(key):
+    reply = save_trial(key)
+    call("DELETE", f"/trials/{json.loads(reply)['id']}", status=204)
+    return reply
+
+
+def replace_demand(key):
+    return call("PUT", f"/demand/{HOSPITALS[1]}", {"units": dict.fromkeys(UNPRICED, 1)}, 200, key)
+
+
+check_repeating(save_and_remove_trial)
+check_repeating(replace_demand)
