@@ -29,8 +29,16 @@ pub fn rank_for_new_admin(people: [members.Member]) -> Int {
   max(Role.admin.rank, (people.map(person => person.role).max() else 0) + 1)
 }
 
-pub fn may_edit_catalog(tx: Tx) -> Bool { tx.role >= manager_rank }
+// The routes and `State.rules` both call these two, so only their own claims would notice a
+// mistake.
+pub fn may_edit_catalog(tx: Tx) -> Bool {
+  claim if tx.role == Role.buyer.rank { not result }
+
+  tx.role >= manager_rank
+}
 
 pub fn may_remove_trial(tx: Tx, author_id: Str) -> Bool {
+  claim if tx.role == Role.buyer.rank and tx.user_id != author_id { not result }
+
   tx.user_id == author_id or tx.role >= manager_rank
 }

@@ -42,7 +42,7 @@ pub fn pay(terms: Rebate, supplier: Code, volumes: Volumes, spends: [Spend]) -> 
     -5_000 < result.amount.units * 10_000 - spent_cents * terms.percent.units <= 5_000
   }
 
-  // The group never gets back more than it paid.
+  // No one rebate is more than the spend that it's paid on.
   claim 0 <= result.amount.units <= spent_cents
 
   if not threshold.are_met(terms.conditions, supplier, volumes) { return share_out(0, spends) }

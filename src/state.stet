@@ -155,6 +155,14 @@ pub State is saved_state.Stored {
     kept_may_remove = tx.keeps_rule("only its author or a manager removes a trial", may_remove)
     proved require kept_may_remove
 
+    // The rule above would mean little if a trial's report could go without it.
+    keeps_bodies = trial_bodies.all_changes(
+      before.trial_bodies,
+      (id, _, now) => now is not none or not trials.has(id),
+    )
+    kept_bodies = tx.keeps_rule("a trial's body is only removed with the trial", keeps_bodies)
+    proved require kept_bodies
+
     tx.guard_rule(
       "a member has at most 1,000 trials",
       trials.count_by(it => it.author_id, tx.user_id) <= 1_000,

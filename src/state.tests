@@ -70,6 +70,7 @@ test "a saved trial never changes, and only its author or a manager removes it" 
   expect is_allowed(saved, :buyer, state => state.trials.remove("ann1"))
   expect not is_allowed(saved, :buyer, state => state.trials.remove("bo1"))
   expect is_allowed(saved, :manager, state => state.trials.remove("bo1"))
+  expect not is_allowed(saved, :buyer, state => state.trial_bodies.remove("bo1"))
 }
 
 test "a member has at most 1,000 trials" {
