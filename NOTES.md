@@ -4,6 +4,20 @@
 
 SPEC.md is silent on these. Each has the answer that the service gives today.
 
+- **Should a trial warn when only part of a hospital's demand was entered?** It doesn't, and takes
+  the rest as zero. In README.md's example, leave out North's syringes, and the net change is
+  5,106.00 in place of 10,106.00, with nothing in `missing_demand`. It could list each hospital's
+  missing items, but would then also list those that a hospital never uses.
+- **Should a margin allow for the rival's pack size?** It doesn't. In that example, with gloves of
+  800,000 at North and 200,000 at South, Loyalty's margin is 200,000. Yet switching South loses it,
+  since Bolt's last pack adds 70 gloves to the category. The trial itself reports that loss. A safe
+  margin would need a separate figure for each rival product and set of hospitals.
+- **Should a report that's too long be shortened?** It's refused, and the buyer gets no net change.
+  One switch can be enough: 12 contracts, each with 5 rebates on the volume of 2,000 products.
+- **Should a buyer be able to switch from a product that has no contract?** They can't, since its
+  price is unknown. A manager has to enter that price as a contract with one tier.
+- **Can a contract say "2%, or 3% above that"?** Only as 2% and a further 1%. Each is rounded by
+  itself, so together they can be a cent from 3%. Rebates of 100% in all can likewise pass the spend.
 - **Is a supplier's share measured in units or in money?** In the usable units of the packs that
   the whole group buys. A contract that measures it by spend can't be entered.
 - **Does a tier reprice every pack, or only those past its threshold?** Every pack.
@@ -21,7 +35,8 @@ SPEC.md is silent on these. Each has the answer that the service gives today.
 3. The hospitals' shares of a rebate add up to the group's rebate, to the cent.
 4. The net change is all that the switch costs us, including on contracts that it moves nothing
    to or from.
-5. A margin is exact: we can lose that many units and still meet the threshold, but not one more.
+5. A margin is exact: we can lose that many of the units bought to a rival and still meet the
+   threshold, but not one more.
 6. A switch moves demand only to an equivalent product, only at the hospitals that it names, and
    no usable unit of demand is lost or added.
 7. Only our own people see our prices, and a buyer can't change them.
@@ -38,7 +53,7 @@ SPEC.md is silent on these. Each has the answer that the service gives today.
   thresholds. A margin is in units bought, so moving just that much *demand* can still cross it.
 - A threshold that's reached exactly is met. No share of a category is met if nothing is bought in it.
 - A rebate is a percentage of the spend at the tier's prices, with half a cent rounded up. Rebates
-  add together, to at most 100% on a product, so enter "2%, or 3% above that" as 2% and a further 1%.
+  add together, to at most 100% on a product.
 - Spare cents go to the shares that rounding took most from, and in a tie to the first hospital by id.
 - A trial's switches happen at once, so demand moves only once. A switch is refused if none of its
   hospitals needs the product, or if one of them already switches that product.
@@ -47,9 +62,11 @@ SPEC.md is silent on these. Each has the answer that the service gives today.
 - To replace an admin, start the server with an `ADMIN_NAME` that hasn't been used. The new admin
   can remove the earlier ones, who keep their access until then. No admin can remove themselves or
   a later one.
-- A retry with an idempotency key gets 409 `already_done` if the first reply was over 1 MiB.
+- An idempotency key lasts a day. A retry gets 409 `already_done` if the first reply was over 1 MiB,
+  or if it added a person.
 - All money is in one currency, with two decimal places.
-- An id is 1 to 64 of `a-z`, `0-9`, `-` and `_`, and a name is at most 200 bytes.
+- An id is 1 to 64 of `a-z`, `0-9`, `-` and `_`, and a name is at most 200 bytes, or 64 for a
+  person.
 - The server holds 200 hospitals, 2,000 contracts and 20,000 of each other kind (507 past that),
   and 1,000 trials for each person (409).
 - A body is at most 1 MiB. A contract has up to 10 tiers and 10 rebates, each with up to 10

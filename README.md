@@ -64,12 +64,13 @@ South pays 4,894.00 less for gloves, but the reply's `net_change` is 10106.00: t
 |-|-|
 | `total`, `hospitals` | `spend` and `rebates` on the affected contracts, before and after, and the `net_change`, for the group and for each hospital |
 | `gained`, `lost` | The tiers and rebates whose conditions start or stop holding. Here Bulk and Loyalty are lost |
-| `missing_demand` | Hospitals with no demand at all, and related items that no hospital needs. Check these, since a lost rebate looks free if its demand wasn't entered |
+| `missing_demand` | Hospitals with no demand at all, and related items that no hospital needs. Check these, since a lost rebate looks free if its demand wasn't entered. It doesn't notice an item that's missing at only some hospitals |
 | `contracts` | For each affected contract: its `costs`, the `tier` in force, the `changed_orders` in packs, and its `tiers` and `rebates`. A rebate has its `amount` and the hospitals' `shares` |
 
 Each tier and rebate has a `status` (`kept`, `gained`, `lost` or `unmet`) and `thresholds`. A margin
 is how many usable units could go to another supplier, or if it's negative, how many would have to
-come back. Loyalty's threshold is:
+come back. Moving just that much demand can still cross a threshold, since packs round up, so try
+the switch to be sure. Loyalty's threshold is:
 
 ```json
 {"condition": {"type": "share", "category": "gloves", "min_percent": 80.00},
@@ -79,13 +80,13 @@ come back. Loyalty's threshold is:
 
 ## Routes
 
-A manager may do all that a buyer may, and the admin all that a manager may.
+A manager may do all that a buyer may, and an admin all that a manager may.
 
 | Route | Who | Notes |
 |-|-|-|
 | `POST /login`, `GET /healthz` | anyone | |
 | `POST /logout`, `PUT /me/password` | buyer | The second takes `old_password` and `password` |
-| `GET`, `POST /people`, `DELETE /people/:id` | admin | Takes `name`, `password` and a `role` of `buyer` or `manager` |
+| `GET`, `POST /people`, `DELETE /people/:id` | admin | Takes `name`, `password` and a `role` of `buyer` or `manager`. NOTES.md says how to replace an admin |
 | `GET /catalog/:kind`, `/catalog/:kind/:id` | buyer | The six kinds are in the example |
 | `PUT`, `DELETE /catalog/:kind/:id` | manager | Products of the same item are equivalent |
 | `GET`, `PUT`, `DELETE /demand/:hospital` | buyer | All of a hospital's demand, in usable units |
@@ -107,9 +108,9 @@ The numbers are those of the rules in NOTES.md.
 | 2. Conditions | The tier chosen is the last whose conditions all hold, and each hospital's spend is its packs at that tier's prices. A rebate pays nothing unless all of its conditions hold. Then it pays its percentage of the spend on its own products, with half a cent rounded up | Copying the tier's name and these amounts into the report |
 | 3. Shares | Each hospital's share is less than a cent from its proportion of that spend. The shares in a report add up to their rebate exactly | Who gets a spare cent, and that the report lists each payout under the right rebate |
 | 4. Net change | It's the change in cost under all of the stored contracts, since one that's left out costs the same before and after. Each hospital's change is under its own id, and they add up to the group's | That the contracts' changes in the report add up to it, and that one whose margins alone move is listed |
-| 5. Margins | Each margin that's worked out is exact, and each `status` is right for its conditions | Putting them under the right tier or rebate, `gained`, `lost` and `share_percent` |
+| 5. Margins | Each margin is exact for the units bought, as long as the category's total stays the same. Each `status` is right for its conditions | Putting them in the right place in the report, the other figures in a threshold, and the lists `gained` and `lost` |
 | 6. Switches | At each hospital that a switch names, all of the demand for its `from` goes to its `to`, and no other demand moves. Both products have a price and are of the same item. No unit is lost or added | |
-| 7. Access | Every route but `POST /login` and `GET /healthz` needs a sign-in. No route changes the catalog for a buyer | Signing in, and that no reply to a stranger or to someone who has left depends on a price |
+| 7. Access | Every route but `POST /login` and `GET /healthz` needs a sign-in. No route changes the catalog for a buyer | Signing in, who may add and remove people, and that no reply to a stranger or to someone who has left depends on a price |
 
 It's also proved that no route edits a saved trial, or lets a buyer remove someone else's. These
 two, and the rule on changing the catalog, are checked on every change as well.
@@ -127,7 +128,7 @@ Where the proofs stop:
 
 The tests compare reports on random groups with a plain model that prices every contract: the
 costs, the tiers, each hospital's shares, the margins and the changed orders. Races, crashes and the
-largest sizes are tested too.
+largest sizes are tested too, and the scripts in slow/, which are run by hand, try more of those.
 
 Only checked at run time, on every change: a row that's in use isn't removed, no product is priced
 by two contracts, and a person has at most 1,000 trials.
