@@ -8,25 +8,8 @@ SPEC.md is silent on these. Each has the answer that the service gives today.
   the rest as zero. In README.md's example, leave out North's syringes, and the net change is
   5,106.00 in place of 10,106.00, with nothing in `missing_demand`. It could list each hospital's
   missing items, but would then also list those that a hospital never uses.
-- **Should a margin allow for the rival's pack size?** It doesn't. In that example, with gloves of
-  800,000 at North and 200,000 at South, Loyalty's margin is 200,000. Yet switching South loses it,
-  since Bolt's last pack adds 70 gloves to the category. The trial itself reports that loss. A safe
-  margin would need a separate figure for each rival product and set of hospitals.
 - **Should a report that's too long be shortened?** It's refused, and the buyer gets no net change.
   One switch can be enough: 12 contracts, each with 5 rebates on the volume of 2,000 products.
-- **Should a buyer be able to switch from a product that has no contract?** They can't, since its
-  price is unknown. A manager has to enter that price as a contract with one tier.
-- **Can a contract say "2%, or 3% above that"?** Only as 2% and a further 1%. Each is rounded by
-  itself, so together they can be a cent from 3%. Rebates of 100% in all can likewise pass the spend.
-- **Is a supplier's share measured in units or in money?** In the usable units of the packs that
-  the whole group buys. A contract that measures it by spend can't be entered.
-- **Does a tier reprice every pack, or only those past its threshold?** Every pack.
-- **What period does a trial cover?** Contracts have no dates. Demand and thresholds are taken to
-  be for the same period, such as a year, and a switch applies to all of it.
-- **How is a rebate shared?** By what each hospital spends on the rebated products. So a hospital
-  that doesn't switch still loses its part of a rebate that another's switch forfeits.
-- **Is there more than one hospital group?** No. One server holds one group, and all of its people
-  may read everything.
 
 ## Rules that must always hold
 
@@ -36,24 +19,35 @@ SPEC.md is silent on these. Each has the answer that the service gives today.
 4. The net change is all that the switch costs us, including on contracts that it moves nothing
    to or from.
 5. A margin is exact: we can lose that many of the units bought to a rival and still meet the
-   threshold, but not one more.
+   threshold, but not one more. A share's margin takes the category's total to stay the same.
 6. A switch moves demand only to an equivalent product, only at the hospitals that it names, and
    no usable unit of demand is lost or added.
 7. Only our own people see our prices, and a buyer can't change them.
 
 ## Other rules
 
+- One server holds one hospital group, and all of its people may read all of its catalog, demand and
+  trials.
+- A trial covers one period, such as a year, and nothing has dates. Demand and thresholds are for
+  that period, and a switch applies to all of it.
 - A contract's first tier has no conditions. Each later one prices the same products, and none of
-  them higher.
+  them higher. A tier reprices every pack, and not just those past its threshold.
 - A product is priced by at most one contract. To try a rival offer for it, enter another product.
 - A contract prices and counts only its own supplier's products. A condition may count those on the
   supplier's other contracts.
 - Demand for a product with no contract counts toward conditions, but can't be switched from or to.
 - Each hospital rounds up to whole packs of each product by itself, and the spare units count toward
-  thresholds. A margin is in units bought, so moving just that much *demand* can still cross it.
+  thresholds.
+- A margin is in units bought, and doesn't allow for a rival's pack size. So moving just that much
+  *demand* can still cross the threshold.
+- A supplier's share is measured in the usable units of the packs that the whole group buys, and
+  never in money.
 - A threshold that's reached exactly is met. No share of a category is met if nothing is bought in it.
 - A rebate is a percentage of the spend at the tier's prices, with half a cent rounded up. Rebates
-  add together, to at most 100% on a product.
+  add together, to at most 100% on a product. Each is rounded alone, even where together they then
+  pass the spend by a few cents.
+- A rebate is shared by what each hospital spends on the rebated products. So a hospital that
+  doesn't switch still loses its part of a rebate that another's switch forfeits.
 - Spare cents go to the shares that rounding took most from, and in a tie to the first hospital by id.
 - A trial's switches happen at once, so demand moves only once. A switch is refused if none of its
   hospitals needs the product, or if one of them already switches that product.

@@ -78,6 +78,9 @@ the switch to be sure. Loyalty's threshold is:
  "after": {"units": 700000, "needed_units": 800008, "margin_units": -100008, "share_percent": 69.99}}
 ```
 
+A product with no contract can't be switched from or to, since its price is unknown. Have a manager
+enter its price as a contract with one tier, as Bolt's is above.
+
 ## Routes
 
 A manager may do all that a buyer may, and an admin all that a manager may.
