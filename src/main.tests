@@ -5,6 +5,7 @@ import server/access_test { Customer }
 import server/request_search
 import server/scenarios { Reply, TestClient, anonymous, as_user, kill, start }
 import server/two_worlds
+import ./readme_example
 import ./sample
 
 with scenarios
@@ -255,6 +256,109 @@ test "a trial is kept as it was answered, and a new one uses the new prices" {
     expect cy.delete("/trials/{id}").status() == 403
     expect each(ada, bo).delete("/trials/{id}").status() == 204
     expect bo.get("/trials/{id}").status() == 404
+  })
+}
+
+fn with_readme_example(scene: fn(TestClient)) {
+  with_server(() => {
+    ada = log_in("ada")
+    readme_example.enter(ada)
+    scene(ada)
+  })
+}
+
+fn set_demand(buyer: TestClient, hospital: Str, expected: Str) {
+  expect buyer.put("/demand/{hospital}", expected).status() == 200
+}
+
+fn expect_trial(
+  buyer: TestClient,
+  net_change: Str,
+  hospitals: Str = "[]",
+  items: Str = "[]",
+  by_hospital: Str = `{}`,
+  proposal: Str = sample.south_to_bolt,
+) {
+  reply = buyer.post("/trials", proposal)
+  expect reply.json_at("net_change") == net_change
+  expect reply.json_at("report.missing_demand")
+    == `{"hospitals":` + hospitals + `,"items":` + items + `,"by_hospital":` + by_hospital + "}"
+}
+
+test "a hospital that left out an item is warned of, until it gives a figure, even of 0" {
+  with_readme_example(ada => {
+    expect_trial(ada, "10106.00")
+
+    set_demand(ada, "north", `{"units":{"acme-glove":700000}}`)
+    expect_trial(ada, "5106.00", by_hospital: `{"north":{"count":1,"items":["syringe"]}}`)
+
+    proposal = sample.south_to_bolt.replace("]}", `],"demand":{"north":{"acme-syringe":0}}}`)
+    expect_trial(ada, "5106.00", proposal: proposal)
+
+    set_demand(ada, "north", `{"units":{"acme-glove":700000,"acme-syringe":0}}`)
+    expect_trial(ada, "5106.00")
+  })
+}
+
+test "a figure for any product of an item will do" {
+  with_readme_example(ada => {
+    set_demand(ada, "north", `{"units":{"acme-syringe":250000}}`)
+    expect_trial(ada, "106.00", by_hospital: `{"north":{"count":1,"items":["glove"]}}`)
+
+    set_demand(ada, "north", `{"units":{"acme-syringe":250000,"bolt-glove":190}}`)
+    expect_trial(ada, "106.00")
+  })
+}
+
+test "a hospital with no demand is only warned of once" {
+  with_readme_example(ada => {
+    expect ada.delete("/demand/north").status() == 204
+    expect_trial(ada, "-4894.00", hospitals: `["north"]`)
+  })
+}
+
+test "an item that nobody needs isn't listed under any hospital" {
+  with_readme_example(ada => {
+    set_demand(ada, "north", `{"units":{"acme-glove":700000}}`)
+    set_demand(ada, "south", `{"units":{"acme-glove":300000}}`)
+    expect_trial(ada, "2106.00", items: `["syringe"]`)
+  })
+}
+
+// Adds an item, and an Acme product of it that has no contract.
+fn add_item_at_south(manager: TestClient, id: Str, category: Str, units: Int) {
+  item = json.object().put("name", id).put("category", category).finish()
+  expect manager.put("/catalog/items/{id}", item).status() == 201
+
+  product = manager.get("/catalog/products/acme-glove").body.replace("glove", id)
+  expect manager.put("/catalog/products/acme-{id}", product).status() == 201
+
+  stored = manager.get("/demand/south").body
+  set_demand(manager, "south", stored.replace("}}", ",\"acme-{id}\":{units}}}"))
+}
+
+test "an item is only missed if an affected contract prices or measures its category" {
+  with_readme_example(ada => {
+    expect ada.put("/catalog/categories/masks", `{"name":"Masks"}`).status() == 201
+    add_item_at_south(ada, "mask", "masks", 1_000)
+    expect_trial(ada, "10106.00")
+
+    share = `{"type":"share","category":"masks","min_percent":50}`
+    terms = readme_example.acme_terms.replace(":80}", ":80},{share}")
+    expect ada.put("/catalog/contracts/acme", terms).status() == 200
+    expect_trial(ada, "10106.00", by_hospital: `{"north":{"count":1,"items":["mask"]}}`)
+  })
+}
+
+test "a hospital's entry lists the 20 items that the group needs most, and counts them all" {
+  with_readme_example(ada => {
+    ids = List.filled_by(25, at => "g{(at + 1).zero_pad(2)}")
+    for id in ids {
+      add_item_at_south(ada, id, "gloves", if id == "g25" { 2 } else { 1 })
+    }
+
+    entry = json.object().put("count", 25).put("items", ids[24..] + ids[..19])
+    expect_trial(ada, "10106.00", by_hospital: json.object().object("north", entry).finish())
   })
 }
 
