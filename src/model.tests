@@ -1,5 +1,6 @@
 // A slow, plain way to price all of a group's contracts, from the words of SPEC.md and NOTES.md. It
 // calls none of the service's functions, and has no idea of an affected contract.
+import json { Json }
 import ./contract { Condition, Contract, Tier }
 import ./proposal { Proposal }
 import ./state { State }
@@ -143,7 +144,7 @@ fn lines_bought(state: State, proposed: Proposal, is_switched: Bool) -> List<Lin
         )
         ends_here = if switch is some(s) { s.to == id } else { original == id }
         if ends_here {
-          needed += expected_units(state, proposed, hospital, original)
+          needed += figure(state, proposed, hospital, original) else 0
         }
       }
 
@@ -157,8 +158,72 @@ fn lines_bought(state: State, proposed: Proposal, is_switched: Bool) -> List<Lin
   lines
 }
 
-fn expected_units(state: State, proposed: Proposal, hospital: Str, product: Str) -> Int {
+fn figure(state: State, proposed: Proposal, hospital: Str, product: Str) -> Int? {
   if proposed.demand.get(hospital) is some(sent) and sent.get(product) is some(n) { return n }
   if state.demands.get(hospital) is some(saved) and saved.units.get(product) is some(n) { return n }
-  0
+  none
+}
+
+pub data Gap { count: Int, items: List<Text> }
+
+pub data Warnings is Json {
+  hospitals: List<Text> = [],
+  items: List<Text> = [],
+  by_hospital: Map<Text, Gap> = Map(),
+}
+
+data Figure { hospital: Text, item: Text, units: Int }
+
+// What `missing_demand` should say, in a report on these contracts.
+pub fn warnings(state: State, proposed: Proposal, contracts: [Text]) -> Warnings {
+  hospitals = state.hospitals.all().keys()
+  var figures = List<Figure>()
+  for (id, product) in state.products.all().to_list() {
+    for hospital in hospitals {
+      units = figure(state, proposed, hospital, id) else continue
+      figures.push(Figure { hospital, item: product.item, units })
+    }
+  }
+
+  needs = figures.filter(given => given.units > 0)
+  related = related_items(state, contracts)
+  var found = Warnings {
+    hospitals: hospitals.filter(id => not needs.any(need => need.hospital == id)),
+    items: related.filter(id => not needs.any(need => need.item == id)),
+  }
+
+  for hospital in hospitals {
+    var items = related.filter(item => {
+      needs.any(need => need.item == item and need.hospital != hospital)
+        and not figures.any(given => given.item == item and given.hospital == hospital)
+    })
+
+    if items.is_empty() or found.hospitals.has(hospital) { continue }
+    items.sort_by(item => (-needs.filter(need => need.item == item).sum(need => need.units), item))
+    found.by_hospital[hospital] = Gap { count: items.size, items: items.first_items(20) }
+  }
+
+  found
+}
+
+fn related_items(state: State, contracts: [Text]) -> List<Text> {
+  (items, products) = (state.items.all().to_map(), state.products.all().to_map())
+  var categories = Set<Text>()
+  for (id, terms) in state.contracts.all().to_list() {
+    if not contracts.has(id) { continue }
+
+    var named = terms.tiers.flat_map(tier => tier.prices.keys())
+    conditions = terms.tiers.flat_map(tier => tier.conditions)
+      + terms.rebates.flat_map(rebate => rebate.conditions)
+    for condition in conditions {
+      match condition {
+        :volume(volume) => named += volume.products.keys()
+        :share(share) => categories.add(share.category)
+      }
+    }
+
+    for product in named { categories.add(items[products[product].item].category) }
+  }
+
+  items.keys().filter(id => categories.has(items[id].category))
 }

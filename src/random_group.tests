@@ -22,15 +22,7 @@ pub fn group(edit rng: Rng) -> State {
   for item in 0..item_count {
     state.items.put("i{item}", Item { name: "Item", category: "c{item % 2}" })
     for supplier in 0..3 {
-      product = Product {
-        name: "Product",
-        item: "i{item}",
-        supplier: "s{supplier}",
-        pack_size: 8,
-        usable_units: 1 + rng.below(8),
-      }
-
-      state.products.put(product_id(supplier, item), product)
+      state.products.put(product_id(supplier, item), some_product(edit rng, supplier, item))
     }
   }
 
@@ -70,6 +62,40 @@ pub fn proposal(edit rng: Rng) -> Proposal {
   }
 
   Proposal { name: "Trial", demand: submitted, switches }
+}
+
+// Each new item has two products, and some are in a category that no contract mentions. Figures are
+// few and small, so they often tie or are 0, and a submitted one may replace a stored one.
+pub fn add_half_entered_items(edit rng: Rng, edit state: State, edit proposed: Proposal) {
+  var products = List<Code>()
+  for item in item_count..item_count + rng.below(60) {
+    state.items.put("i{item}", Item { name: "Item", category: "c{rng.below(3)}" })
+    for supplier in 0..2 {
+      state.products.put(product_id(supplier, item), some_product(edit rng, supplier, item))
+      products.push(product_id(supplier, item))
+    }
+  }
+
+  for id in hospitals {
+    percent = [0, 5, 60][rng.below(3)]
+    var stored = state.demands.get(id) else Demand { units: Map() }
+    for product in products {
+      if rng.below(100) < percent { stored.units[product] = rng.below(3) }
+      if rng.below(100) < percent { proposed.demand[id][product] = rng.below(3) }
+    }
+
+    if not stored.units.is_empty() { state.demands.put(id, stored) }
+  }
+}
+
+fn some_product(edit rng: Rng, supplier: Int, item: Int) -> Product {
+  Product {
+    name: "Product",
+    item: "i{item}",
+    supplier: "s{supplier}",
+    pack_size: 8,
+    usable_units: 1 + rng.below(8),
+  }
 }
 
 fn products_of(supplier: Int) -> List<Code> {

@@ -1,0 +1,17 @@
+// These tests read a report as a buyer does, from its JSON.
+import random
+import ./model
+import ./random_group
+
+test "a report warns of all the demand that's missing, and of no other" (seed: Int) {
+  var rng = random.new(seed)
+  for _ in 0..5 {
+    var group = random_group.group(edit rng), proposed = random_group.proposal(edit rng)
+    random_group.add_half_entered_items(edit rng, edit group, edit proposed)
+
+    sent = json.parse(answer_to(group, proposed).report.text())
+    affected = sent.at("contracts").decode<Map<Text, RawJson>>().keys()
+    expect sent.at("missing_demand").decode<model.Warnings>()
+      == model.warnings(group, proposed, affected)
+  }
+}
