@@ -4,10 +4,6 @@
 
 SPEC.md is silent on these. Each has the answer that the service gives today.
 
-- **Should a trial warn when only part of a hospital's demand was entered?** It doesn't, and takes
-  the rest as zero. In README.md's example, leave out North's syringes, and the net change is
-  5,106.00 in place of 10,106.00, with nothing in `missing_demand`. It could list each hospital's
-  missing items, but would then also list those that a hospital never uses.
 - **Should a report that's too long be shortened?** It's refused, and the buyer gets no net change.
   One switch can be enough: 12 contracts, each with 5 rebates on the volume of 2,000 products.
 
@@ -23,6 +19,8 @@ SPEC.md is silent on these. Each has the answer that the service gives today.
 6. A switch moves demand only to an equivalent product, only at the hospitals that it names, and
    no usable unit of demand is lost or added.
 7. Only our own people see our prices, and a buyer can't change them.
+8. If another hospital needs a related item and mine has no figure for it, the trial warns about my
+   hospital. It never lists an item under my hospital that we gave a figure for.
 
 ## Other rules
 

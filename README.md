@@ -64,7 +64,7 @@ South pays 4,894.00 less for gloves, but the reply's `net_change` is 10106.00: t
 |-|-|
 | `total`, `hospitals` | `spend` and `rebates` on the affected contracts, before and after, and the `net_change`, for the group and for each hospital |
 | `gained`, `lost` | The tiers and rebates whose conditions start or stop holding. Here Bulk and Loyalty are lost |
-| `missing_demand` | Hospitals with no demand at all, and related items that no hospital needs. Check these, since a lost rebate looks free if its demand wasn't entered. It doesn't notice an item that's missing at only some hospitals |
+| `missing_demand` | Demand that may not have been entered. Check it first, since it's priced as zero, and a lost rebate then looks free |
 | `contracts` | For each affected contract: its `costs`, the `tier` in force, the `changed_orders` in packs, and its `tiers` and `rebates`. A rebate has its `amount` and the hospitals' `shares` |
 
 Each tier and rebate has a `status` (`kept`, `gained`, `lost` or `unmet`) and `thresholds`. A margin
@@ -80,6 +80,22 @@ the switch to be sure. Loyalty's threshold is:
 
 A product with no contract can't be switched from or to, since its price is unknown. Have a manager
 enter its price as a contract with one tier, as Bolt's is above.
+
+## Missing demand
+
+An item is *related* if it's in a category that an affected contract prices or measures.
+
+| In `missing_demand` | What it gives |
+|-|-|
+| `hospitals` | Those that need nothing at all |
+| `items` | The related items that no hospital needs |
+| `by_hospital` | For each other hospital, the related items that it has no figure for, though another hospital needs them. One that has none missing is left out |
+
+Leave out North's syringes above, and the net change is only 5106.00, but `by_hospital` is
+`{"north": {"count": 1, "items": ["syringe"]}}`. `count` covers all of a hospital's missing items,
+and `items` has the first 20: largest demand of the whole group first, in usable units, and ties by
+id. A stored or submitted figure for any product of the item will do. Enter 0 to say "we don't use
+this".
 
 ## Routes
 

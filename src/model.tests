@@ -143,9 +143,7 @@ fn lines_bought(state: State, proposed: Proposal, is_switched: Bool) -> List<Lin
           s => is_switched and s.from == original and s.hospitals.has(hospital)
         )
         ends_here = if switch is some(s) { s.to == id } else { original == id }
-        if ends_here {
-          needed += figure(state, proposed, hospital, original) else 0
-        }
+        if ends_here { needed += figure(state, proposed, hospital, original) else 0 }
       }
 
       while packs * product.usable_units < needed { packs += 1 }

@@ -8,8 +8,9 @@ pub type Needs = Map<Text, Size>
 // The products that can be bought, and each item's category.
 pub data Goods { products: Map<Text, Product>, categories_by_item: Map<Text, Text> }
 
-// `hospital` counts from 0, in the order that hospitals were added.
-pub data Order { hospital: Size, packs: Size }
+// `hospital` counts from 0, in the order that hospitals were added. A figure of 0 makes an order
+// for no packs, which tells it from a figure that was never entered.
+pub data Order { hospital: Size, needed_units: Size, packs: Size }
 
 // For proofs, `needs` has each hospital's in that order, and `goods` is what they were met from.
 pub type Purchases {
@@ -131,6 +132,7 @@ fn order_packs(
       orders.get(id) else [],
       (old orders).get(id) else [],
       hospital,
+      needs.get(id),
       goods.packs_for(id, needs.get(id) else 0),
     )
   }
@@ -148,7 +150,8 @@ fn order_packs(
         orders.get(other) else [],
         (old orders).get(other) else [],
         hospital,
-        if _rest.has(other) { 0 } else { goods.packs_for(other, needs.get(other) else 0) },
+        if _rest.has(other) { none } else { needs.get(other) },
+        goods.packs_for(other, needs.get(other) else 0),
       )
     }
 
@@ -156,23 +159,24 @@ fn order_packs(
       volume_of(scope, volumes) == volume_of(scope, old volumes) + goods.units_bought(scope, done)
     }
 
-    if units == 0 { continue }
-
     product = goods.products.get(id) else panic("demand is only for products in the catalog")
     category =
       goods.categories_by_item.get(product.item) else panic("an item that's in use is kept")
     packs = product.packs_for(units)
     prove packs == goods.packs_for(id, units)
-    orders.get_or_insert(id, []).push(Order { hospital, packs })
-    volumes.add(id, category, product.supplier, packs * product.usable_units)
+    orders.get_or_insert(id, []).push(Order { hospital, needed_units: units, packs })
+    if packs > 0 {
+      volumes.add(id, category, product.supplier, packs * product.usable_units)
+    }
   }
 }
 
-// `now` is `was` with the hospital's order added, if it needs any packs.
-spec fn is_ordered(now: [Order], was: [Order], hospital: Int, packs: Int) -> Bool {
-  if packs == 0 { return now == was }
+// `now` is `was` with the hospital's order added, if it has a figure.
+spec fn is_ordered(now: [Order], was: [Order], hospital: Int, figure: Size?, packs: Int) -> Bool {
+  units = figure else return now == was
   now.last() is some(last)
     and last.hospital == hospital
+    and last.needed_units == units
     and last.packs == packs
     and now == was + [last]
 }

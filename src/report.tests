@@ -68,14 +68,14 @@ test "each threshold shows its margin before and after the switch" {
 
 test "a lost rebate isn't passed off as free when its demand was never entered" {
   expect report_on(sample.south_to_bolt).missing_demand
-    == MissingDemand { hospitals: [], items: [] }
+    == MissingDemand { hospitals: [], items: [], by_hospital: Map() }
 
   var group = sample.group()
   group.demands.clear()
   group.items.put("mask", Item { name: "Unrelated", category: "masks" })
   body = sample.south_to_bolt.replace("]}", `],"demand":{"south":{"acme-glove":300000}}}`)
   expect of(group, trial.run(group, json.decode<Proposal>(body))).missing_demand
-    == MissingDemand { hospitals: ["north", "west"], items: ["syringe"] }
+    == MissingDemand { hospitals: ["north", "west"], items: ["syringe"], by_hospital: Map() }
 }
 
 test "each contract lists the orders that change, in whole packs" {

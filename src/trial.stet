@@ -78,7 +78,7 @@ pub fn run(state: State, proposed: Proposal) -> Trial {
   bought = buy(state, hospitals, proposed)
   for at, switch in proposed.switches {
     if not bought.before.orders_of(switch.from)
-        .any(order => switch.hospitals.has(hospitals[order.hospital])) {
+        .any(order => order.packs > 0 and switch.hospitals.has(hospitals[order.hospital])) {
       fail refusal.at("switches[{at}].from", "no_demand", "isn't needed by any of these hospitals")
     }
   }

@@ -49,6 +49,10 @@ test "a switch between two rivals can forfeit a rebate, just by rounding up to w
 test "a switch that would move nothing is refused" {
   var group = sample.group()
   group.demands.remove("south")
+  if each(false, true) {
+    group.demands.put("south", json.decode<Demand>(`{"units":{"acme-glove":0}}`))
+  }
+
   expect refusal_of(group, sample.south_to_bolt)
     == "switches[0].from: isn't needed by any of these hospitals"
 }
