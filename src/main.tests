@@ -267,6 +267,15 @@ fn with_readme_example(scene: fn(TestClient)) {
   })
 }
 
+test "README's trial gets a full report" {
+  with_readme_example(ada => {
+    reply = ada.post("/trials", sample.south_to_bolt)
+    expect reply.json_at("report.shortened") == "false"
+    expect reply.int_at("report.contracts.acme.rebates.0.thresholds.0.after.margin_units")
+      == -100_008
+  })
+}
+
 fn set_demand(buyer: TestClient, hospital: Str, expected: Str) {
   expect buyer.put("/demand/{hospital}", expected).status() == 200
 }
