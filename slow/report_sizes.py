@@ -1,5 +1,5 @@
 #!/usr/bin/env python3
-"""Grows a report in each way that it can grow, to just under the limit and then far past it.
+"""Grows a report in each way that it can grow, to just under each limit and then past them.
 
 It takes a few minutes, so the gate leaves it out. Run `stet build`, and then:
     PROGRAM=tmp/main PORT=8099 DATA=$(mktemp -d) slow/report_sizes.py
@@ -17,35 +17,60 @@ from largest_reports import (
 PORTFOLIO = {"type": "volume", "products": PRODUCTS[:4_999], "min_units": 1}
 MOST_NAMES = Shape(CONTRACTS, tiers=10, rebates=10, rebate_conditions=(SOLE_SUPPLIER, UNMET))
 
-# Each pair has a shape that fits in a report, and one that doesn't.
-LIMITS = {
-    "thresholds": (
-        Shape(CONTRACTS, tiers=10, tier_conditions=(SOLE_SUPPLIER,) * 4),
-        Shape(CONTRACTS, tiers=10, tier_conditions=(SOLE_SUPPLIER,) * 10, rebates=10,
-              rebate_conditions=(UNMET,) * 10),
-    ),
-    "shares": (Shape(49, rebates=10), Shape(CONTRACTS, rebates=10)),
-    "products in thresholds": (
-        Shape(6, tiers=4, tier_conditions=(SOLE_SUPPLIER, PORTFOLIO)),
-        Shape(600, tiers=4, tier_conditions=(SOLE_SUPPLIER, PORTFOLIO)),
-    ),
+
+def most_thresholds(product_count):
+    volumes = ({**PORTFOLIO, "products": PRODUCTS[:product_count]},) * 9
+    return Shape(CONTRACTS, tiers=10, tier_conditions=volumes + (SOLE_SUPPLIER,), rebates=10,
+                 rebate_conditions=volumes + (UNMET,))
+
+
+CASES = [
+    ("thresholds", "full", Shape(CONTRACTS, tiers=10, tier_conditions=(SOLE_SUPPLIER,) * 4)),
+    ("thresholds", "shortened", Shape(CONTRACTS, tiers=10, tier_conditions=(SOLE_SUPPLIER,) * 10,
+                                      rebates=10, rebate_conditions=(UNMET,) * 10)),
+    ("thresholds", "shortened", most_thresholds(4)),
+    ("thresholds", "refused", most_thresholds(5)),
+    ("shares", "full", Shape(49, rebates=10)),
+    ("shares", "shortened", Shape(989, rebates=10)),
+    ("shares", "refused", Shape(CONTRACTS, rebates=10)),
+    ("products", "full", Shape(6, tiers=4, tier_conditions=(SOLE_SUPPLIER, PORTFOLIO))),
+    ("products", "shortened", Shape(133, tiers=4, tier_conditions=(PORTFOLIO, SOLE_SUPPLIER))),
+    ("products", "refused", Shape(600, tiers=4, tier_conditions=(SOLE_SUPPLIER, PORTFOLIO))),
     # In JSON, a quote takes two bytes and a control character takes six.
-    "names": (replace(MOST_NAMES, name='"' * 200), replace(MOST_NAMES, name="\x01" * 200)),
-}
+    ("names", "full", replace(MOST_NAMES, name='"' * 200)),
+    ("names", "shortened", replace(MOST_NAMES, name="\x01" * 200)),
+    # Every tier and rebate that can be lost is, so no shortened report is much longer than this.
+    ("losses", "shortened", Shape(CONTRACTS, tiers=10, rebates=10, rebated_products=1, name="\x01" * 200)),
+]
 
 
-def net_change(shape):
+def earned_rebates(shape):
+    return 0 if UNMET in shape.rebate_conditions else shape.rebates
+
+
+def packs_of(products):
+    return sum(len(set(products).intersection(QUARTERS[h % 4])) * PACKS for h in range(HOSPITALS))
+
+
+def check_answer(trial, shape):
     """The switch loses every tier but the first, and every rebate that was earned."""
-    affected = set(PRODUCTS[:shape.count * 10])
-    packs = sum(len(affected.intersection(QUARTERS[h % 4])) * PACKS for h in range(HOSPITALS))
-    percent_back = 0 if UNMET in shape.rebate_conditions else shape.rebates
-    cents_before = packs * (21 - shape.tiers) * (100 - percent_back)
-    return packs * 20 - cents_before // 100
+    priced = PRODUCTS[:shape.count * 10]
+    rebated = [product for at, product in enumerate(priced) if at % 10 < shape.rebated_products]
+    price_before = 21 - shape.tiers
+    rebates_before = packs_of(rebated) * price_before * earned_rebates(shape) // 100
+    assert trial["net_change"] == packs_of(priced) * (20 - price_before) + rebates_before
+    assert len(trial["report"]["lost"]) == shape.count * (shape.tiers - 1 + earned_rebates(shape))
+    assert len(trial["report"]["contracts"]) == shape.count + 1
 
 
 with running():
     fill()
-    for kind, (fits, too_large) in LIMITS.items():
-        print(kind)
-        assert try_switch(fits, 201)["net_change"] == net_change(fits)
-        assert try_switch(too_large, 422)["error"] == "too_large"
+    for kind, outcome, shape in CASES:
+        print(kind, outcome)
+        if outcome == "refused":
+            assert try_switch(shape, 422)["error"] == "too_large"
+            continue
+
+        trial = try_switch(shape, 201)
+        check_answer(trial, shape)
+        assert trial["report"]["shortened"] is (outcome == "shortened")

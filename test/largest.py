@@ -71,7 +71,8 @@ def check_trials():
             assert trial["net_change"] == 350 * 11_000, trial["net_change"]
 
     # About as many switches as fit in a request.
-    assert try_switch(1, 4_000, 422)["error"] == "too_large"
+    trial = try_switch(1, 4_000, 201)
+    assert trial["net_change"] == 4_000 * 11_000 and trial["report"]["shortened"], trial["net_change"]
 
 
 def check_largest_contract():

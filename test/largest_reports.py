@@ -27,6 +27,7 @@ class Shape:
     tier_conditions: tuple = (SOLE_SUPPLIER,)
     rebates: int = 0
     rebate_conditions: tuple = (SOLE_SUPPLIER,)
+    rebated_products: int = 10
     name: str = NAMED["name"]
 
 
@@ -42,7 +43,8 @@ def contract(number, shape):
         }
         for n in range(shape.tiers)
     ]
-    rebate = {"name": shape.name, "conditions": shape.rebate_conditions, "percent": 1, "products": products}
+    rebated = products[:shape.rebated_products]
+    rebate = {"name": shape.name, "conditions": shape.rebate_conditions, "percent": 1, "products": rebated}
     return {"name": shape.name, "supplier": "acme", "tiers": tiers, "rebates": [rebate] * shape.rebates}
 
 
@@ -83,7 +85,7 @@ def check_every_contract_affected():
     packs = sum(len(QUARTERS[h % 4]) * PACKS for h in range(HOSPITALS))
     assert try_switch(fits, 201)["net_change"] == packs * 9
 
-    # With these rebates earned, the hospitals' shares would take a million lines.
+    # With these rebates earned, the hospitals' shares would take four million lines.
     assert try_switch(Shape(CONTRACTS, tiers=10, rebates=10), 422)["error"] == "too_large"
 
 

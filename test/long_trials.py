@@ -2,12 +2,14 @@
 """Checks that a trial whose full report would be too long is answered with a shortened one."""
 import json
 from decimal import Decimal
+from itertools import islice
 from tempfile import TemporaryDirectory
 
 from built_server import call, put_all, running
 
 NAMED = {"name": "N"}
 PORTFOLIO = [str(n) for n in range(2_000)]
+SHORT_FIELDS = ["name", "costs", "tier"]
 
 
 def fill(hospitals, products):
@@ -35,7 +37,7 @@ def try_switches(hospitals, pairs, status=201):
 
 
 def check_form(report, shortened, contract_count):
-    fields = ["name", "costs", "tier"] + ([] if shortened else ["tiers", "rebates", "changed_orders"])
+    fields = SHORT_FIELDS + ([] if shortened else ["tiers", "rebates", "changed_orders"])
     assert report["shortened"] is shortened
     assert [list(part) for part in report["contracts"].values()] == [fields] * contract_count
 
@@ -94,5 +96,42 @@ def check_one_switch():
         ]
 
 
-check_many_switches()
-check_one_switch()
+def try_with_lines(needed, line_count, status=201):
+    """Pads each threshold with products that nobody buys, which adds lines and changes no figure."""
+    # Each of Acme's contracts has a tier, 5 rebates, 5 shares and 50 thresholds. Bolt's has a tier,
+    # and two orders change.
+    product_count, threshold_count = line_count - 61 * len(needed) - 3, 50 * len(needed)
+    volumes = (
+        {"type": "volume", "products": PORTFOLIO[:size], "min_units": 100 * len(needed)}
+        for size in [(product_count + n) // threshold_count for n in range(threshold_count)]
+    )
+    put_all("/catalog/contracts", [
+        (product, rebated(product, [list(islice(volumes, 10)) for _ in range(5)])) for product in needed
+    ], 200)
+    return try_switches(["h"], [(needed[0], "bolt")], status)
+
+
+def check_exact_limits():
+    needed = PORTFOLIO[:21]
+    with TemporaryDirectory() as data, running(DATA=data):
+        fill_portfolio(needed)
+        put_all("/catalog/contracts", [(product, rebated(product, [])) for product in needed])
+
+        full = try_with_lines(needed, 100_000)["report"]
+        check_form(full, False, 22)
+        assert full["total"]["net_change"] == Decimal("9.50") and len(full["lost"]) == 105
+
+        contracts = {
+            key: {field: part[field] for field in SHORT_FIELDS} for key, part in full["contracts"].items()
+        }
+        for line_count in [100_001, 2_000_000]:
+            short = try_with_lines(needed, line_count)["report"]
+            assert short == {**full, "shortened": True, "contracts": contracts}
+
+        assert try_with_lines(needed, 2_000_001, 422)["error"] == "too_large"
+
+
+if __name__ == "__main__":
+    check_many_switches()
+    check_one_switch()
+    check_exact_limits()
