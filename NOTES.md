@@ -1,12 +1,5 @@
 # Notes
 
-## Open questions
-
-SPEC.md is silent on these. Each has the answer that the service gives today.
-
-- **Should a report that's too long be shortened?** It's refused, and the buyer gets no net change.
-  One switch can be enough: 12 contracts, each with 5 rebates on the volume of 2,000 products.
-
 ## Rules that must always hold
 
 1. We buy whole packs: enough to cover the usable units that a hospital needs, and no pack more.
@@ -21,6 +14,7 @@ SPEC.md is silent on these. Each has the answer that the service gives today.
 7. Only our own people see our prices, and a buyer can't change them.
 8. If another hospital needs a related item and mine has no figure for it, the trial warns about my
    hospital. It never lists an item under my hospital that we gave a figure for.
+9. Shortening a report changes no figure, and hides no tier or rebate that's gained or lost.
 
 ## Other rules
 
@@ -49,7 +43,8 @@ SPEC.md is silent on these. Each has the answer that the service gives today.
 - Spare cents go to the shares that rounding took most from, and in a tie to the first hospital by id.
 - A trial's switches happen at once, so demand moves only once. A switch is refused if none of its
   hospitals needs the product, or if one of them already switches that product.
-- A trial changes neither contracts nor stored demand, and keeps its answer when they change.
+- A trial changes neither contracts nor stored demand, and keeps its answer when they change. One
+  that was saved without `shortened` and `by_hospital` is still read without them.
 - Removing a person keeps their trials. For a forgotten password, remove them and add them again.
 - To replace an admin, start the server with an `ADMIN_NAME` that hasn't been used. The new admin
   can remove the earlier ones, who keep their access until then. No admin can remove themselves or
@@ -65,5 +60,5 @@ SPEC.md is silent on these. Each has the answer that the service gives today.
   conditions. A hospital's demand has up to 5,000 products, and a billion units of each. A pack has
   up to a million units and costs up to a million, and a volume threshold is up to a trillion.
 - A trial is refused as `too_large` if its contracts' spend at first-tier prices is over a trillion,
-  or its report would have over 100,000 lines or 60 MiB. Each tier, rebate, threshold, product in a
-  threshold, share and changed order is a line.
+  or its full report would have over 2,000,000 lines. Each tier, rebate, threshold, product in a
+  threshold, share and changed order is a line, and nothing in `missing_demand` is.

@@ -15,6 +15,7 @@ ADMIN_NAME=ada ADMIN_PASSWORD='a long password' tmp/main
 
 It listens on `HOST` and `PORT` (127.0.0.1:8080), and keeps its data in the folder `DATA` (data/).
 Saved trials stay on disk and the rest is held in memory, of which a large group needs 1 GiB or more.
+The longest trials each take up to another 1 GiB for a few seconds.
 
 ## A cheaper glove that costs more
 
@@ -65,7 +66,8 @@ South pays 4,894.00 less for gloves, but the reply's `net_change` is 10106.00: t
 | `total`, `hospitals` | `spend` and `rebates` on the affected contracts, before and after, and the `net_change`, for the group and for each hospital |
 | `gained`, `lost` | The tiers and rebates whose conditions start or stop holding. Here Bulk and Loyalty are lost |
 | `missing_demand` | Demand that may not have been entered. Check it first, since it's priced as zero, and a lost rebate then looks free |
-| `contracts` | For each affected contract: its `costs`, the `tier` in force, the `changed_orders` in packs, and its `tiers` and `rebates`. A rebate has its `amount` and the hospitals' `shares` |
+| `contracts` | For each affected contract: its `name`, its `costs`, the `tier` in force, the `changed_orders` in packs, and its `tiers` and `rebates`. A rebate has its `amount` and the hospitals' `shares` |
+| `shortened` | `true` if the full report would pass 100,000 lines or 60 MiB. Every affected contract is still there, but with only its `name`, `costs` and `tier`. The rest of the report is complete |
 
 Each tier and rebate has a `status` (`kept`, `gained`, `lost` or `unmet`) and `thresholds`. A margin
 is how many usable units could go to another supplier, or if it's negative, how many would have to

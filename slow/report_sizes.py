@@ -17,11 +17,17 @@ from largest_reports import (
 PORTFOLIO = {"type": "volume", "products": PRODUCTS[:4_999], "min_units": 1}
 MOST_NAMES = Shape(CONTRACTS, tiers=10, rebates=10, rebate_conditions=(SOLE_SUPPLIER, UNMET))
 
+# Every tier and rebate that can be lost is, so no shortened report is much longer than this.
+MOST_LOSSES = Shape(CONTRACTS, tiers=10, rebates=10, rebated_products=1, name="\x01" * 200)
+
+
+def volumes(product_count):
+    return ({**PORTFOLIO, "products": PRODUCTS[:product_count]},) * 9
+
 
 def most_thresholds(product_count):
-    volumes = ({**PORTFOLIO, "products": PRODUCTS[:product_count]},) * 9
-    return Shape(CONTRACTS, tiers=10, tier_conditions=volumes + (SOLE_SUPPLIER,), rebates=10,
-                 rebate_conditions=volumes + (UNMET,))
+    return Shape(CONTRACTS, tiers=10, tier_conditions=volumes(product_count) + (SOLE_SUPPLIER,),
+                 rebates=10, rebate_conditions=volumes(product_count) + (UNMET,))
 
 
 CASES = [
@@ -39,8 +45,9 @@ CASES = [
     # In JSON, a quote takes two bytes and a control character takes six.
     ("names", "full", replace(MOST_NAMES, name='"' * 200)),
     ("names", "shortened", replace(MOST_NAMES, name="\x01" * 200)),
-    # Every tier and rebate that can be lost is, so no shortened report is much longer than this.
-    ("losses", "shortened", Shape(CONTRACTS, tiers=10, rebates=10, rebated_products=1, name="\x01" * 200)),
+    ("losses", "shortened", MOST_LOSSES),
+    ("all at once", "shortened", replace(MOST_LOSSES, tier_conditions=volumes(1) + (SOLE_SUPPLIER,),
+                                         rebate_conditions=volumes(2) + (SOLE_SUPPLIER,))),
 ]
 
 

@@ -1,6 +1,6 @@
 // A trial's result, in the form that a buyer is sent.
 import format { Flat }
-import json { Json }
+import json { Json, RawJson }
 import ./contract { Money }
 import ./costs { Costs }
 import ./missing_demand { MissingDemand }
@@ -12,6 +12,7 @@ import ./trial { Compared, Repriced, Trial }
 
 // Every amount covers the affected contracts alone. The maps are keyed by id.
 pub data Report is Json {
+  shortened: Bool,
   total: Costs,
   gained: List<Term>,
   lost: List<Term>,
@@ -23,14 +24,14 @@ pub data Report is Json {
 pub type TermKind = tier | rebate
 pub data Term { contract: Text, kind: TermKind, name: Text }
 
-// `tier` names the one whose prices apply.
+// `tier` names the one whose prices apply. A shortened report leaves out the last three fields.
 pub data ContractReport {
   name: Text,
   costs: Costs,
   tier: Compared<Text>,
-  tiers: List<Standing>,
-  rebates: List<RebateReport>,
-  changed_orders: List<ChangedOrder>,
+  tiers: List<Standing>? = none,
+  rebates: List<RebateReport>? = none,
+  changed_orders: List<ChangedOrder>? = none,
 }
 
 pub data ChangedOrder { hospital: Text, product: Text, packs: Compared<Int> }
@@ -48,30 +49,45 @@ spec fn RebateReport.adds_up(self) -> Bool {
     and @shares.values().sum(share => share.after.units) == @amount.after.units
 }
 
-pub fn of(state: State, tried: Trial) -> Report {
-  claim if succeeds {
-    result.total.net_change.units == tried.contracts.sum(repriced => repriced.change_cents())
-      and result.total.net_change.units
-        == result.hospitals.values().sum(paid => paid.net_change.units)
-  }
-
-  claim if succeeds {
-    has_own_changes(result.hospitals, tried.hospitals, tried.contracts)
-  }
-
-  report_size.check_lines(tried.contracts.sum(repriced => line_count(tried, repriced)))
+pub fn in_short(state: State, tried: Trial) -> Report {
+  claim result.total.net_change.units == tried.contracts.sum(repriced => repriced.change_cents())
+  claim result.total.net_change.units
+    == result.hospitals.values().sum(paid => paid.net_change.units)
+  claim has_own_changes(result.hospitals, tried.hospitals, tried.contracts)
 
   var contracts = Map<Text, ContractReport>()
-  for repriced in tried.contracts { contracts[repriced.id] = of_contract(tried, repriced) }
+  for repriced in tried.contracts { contracts[repriced.id] = of_contract(repriced) }
 
   Report {
+    shortened: true,
     total: costs.of_group(tried.contracts),
-    gained: terms_with(:gained, contracts),
-    lost: terms_with(:lost, contracts),
+    gained: terms_with(:gained, tried),
+    lost: terms_with(:lost, tried),
     missing_demand: missing_demand.of(state, tried),
     hospitals: costs_by_hospital(tried),
     contracts,
   }
+}
+
+pub fn longest_that_fits(short: Report, tried: Trial) -> RawJson {
+  lines = tried.contracts.sum(repriced => line_count(tried, repriced))
+  report_size.check_lines(lines)
+  if lines <= report_size.max_full_lines {
+    full = json.encode_raw(in_full(short, tried))
+    if full.text().size <= report_size.max_full_bytes { return full }
+  }
+
+  json.encode_raw(short)
+}
+
+// A full report only adds to the short one, so the two can't disagree.
+fn in_full(short: Report, tried: Trial) -> Report {
+  var full = Report { ..short, shortened: false }
+  for repriced in tried.contracts {
+    add_details(edit full.contracts[repriced.id], tried, repriced)
+  }
+
+  full
 }
 
 // Each hospital's change is under its own id.
@@ -108,43 +124,47 @@ fn line_count(tried: Trial, repriced: Repriced) -> Int {
     + terms.products().sum(product => changed_orders(tried, product).size)
 }
 
-fn terms_with(status: Status, contracts: Map<Text, ContractReport>) -> List<Term> {
-  var terms = List<Term>()
-  for id, part in contracts {
-    for tier in part.tiers {
-      if tier.status == status {
-        terms.push(Term { contract: id, kind: :tier, name: tier.name })
+fn terms_with(status: Status, tried: Trial) -> List<Term> {
+  var found = List<Term>()
+  for repriced in tried.contracts {
+    Repriced { id, terms, .. } = repriced
+    for tier in terms.tiers {
+      if standing.status_of(tier.conditions, terms.supplier, tried.bought) == status {
+        found.push(Term { contract: id, kind: :tier, name: tier.name })
       }
     }
 
-    for rebate in part.rebates {
-      offer = rebate.standing.value
-      if offer.status == status {
-        terms.push(Term { contract: id, kind: :rebate, name: offer.name })
+    for offer in terms.rebates {
+      if standing.status_of(offer.conditions, terms.supplier, tried.bought) == status {
+        found.push(Term { contract: id, kind: :rebate, name: offer.name })
       }
     }
   }
 
-  terms
+  found
 }
 
-fn of_contract(tried: Trial, repriced: Repriced) -> ContractReport {
+fn of_contract(repriced: Repriced) -> ContractReport {
   claim result.costs.net_change.units == repriced.change_cents()
-  claim if repriced.is_for(tried.hospitals.size) {
-    every offer in result.rebates { offer.adds_up() }
-  }
 
   Repriced { terms, before, after, .. } = repriced
   ContractReport {
     name: terms.name,
     costs: costs.of_group([repriced]),
     tier: Compared { before: terms.tiers[before.tier].name, after: terms.tiers[after.tier].name },
-    tiers: terms.tiers.map(
-      tier => standing.of(tier.name, tier.conditions, terms.supplier, tried.bought)
-    ),
-    rebates: List.filled_by(terms.rebates.size, at => of_rebate(tried, repriced, at)),
-    changed_orders: terms.products().flat_map(product => changed_orders(tried, product)),
   }
+}
+
+fn add_details(edit part: ContractReport, tried: Trial, repriced: Repriced) {
+  claim if repriced.is_for(tried.hospitals.size) {
+    part.rebates is some(offers) and every offer in offers { offer.adds_up() }
+  }
+
+  terms = repriced.terms
+  part.tiers =
+    terms.tiers.map(tier => standing.of(tier.name, tier.conditions, terms.supplier, tried.bought))
+  part.rebates = List.filled_by(terms.rebates.size, at => of_rebate(tried, repriced, at))
+  part.changed_orders = terms.products().flat_map(product => changed_orders(tried, product))
 }
 
 fn of_rebate(tried: Trial, repriced: Repriced, at: Size) -> RebateReport {

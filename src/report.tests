@@ -8,10 +8,12 @@ import ./proposal { Proposal }
 import ./random_group
 import ./sample
 
-fn report_on(body: Str) -> Report {
-  group = sample.group()
-  of(group, trial.run(group, json.decode<Proposal>(body)))
+fn full_report(group: State, proposed: Proposal) -> Report {
+  tried = trial.run(group, proposed)
+  in_full(in_short(group, tried), tried)
 }
+
+fn report_on(body: Str) -> Report { full_report(sample.group(), json.decode<Proposal>(body)) }
 
 fn change(before: Money, after: Money) -> Compared<Money> { Compared { before, after } }
 
@@ -26,7 +28,7 @@ test "a cheaper glove saves one hospital money, and costs the group more" {
   expect found.contracts.map((id, part) => "{id} {part.costs.net_change} {part.tier.after}")
     == ["acme-gloves -20000.00 List", "acme-syringes 8000.00 List", "bolt-gloves 22106.00 Partner"]
 
-  loyalty = error.found(found.contracts.get("acme-syringes")).rebates[0]
+  loyalty = error.found(found.contracts["acme-syringes"].rebates)[0]
   expect loyalty.shares.values() == [change(4_000, 0), change(3_000, 0), change(1_000, 0)]
 }
 
@@ -52,7 +54,7 @@ test "the report names the tiers and rebates that are gained and lost" {
 
 test "each threshold shows its margin before and after the switch" {
   found = report_on(sample.south_to_bolt)
-  loyalty = error.found(found.contracts.get("acme-syringes")).rebates[0].standing.value
+  loyalty = error.found(found.contracts["acme-syringes"].rebates)[0].standing.value
   (share, volume) = (loyalty.thresholds[0], loyalty.thresholds[1])
   expect share.before.margin_units == 200_000 and share.before.share_percent == 100
   expect volume.after.margin_units == 100_000 and volume.after.share_percent is none
@@ -74,12 +76,14 @@ test "a lost rebate isn't passed off as free when its demand was never entered" 
   group.demands.clear()
   group.items.put("mask", Item { name: "Unrelated", category: "masks" })
   body = sample.south_to_bolt.replace("]}", `],"demand":{"south":{"acme-glove":300000}}}`)
-  expect of(group, trial.run(group, json.decode<Proposal>(body))).missing_demand
+  expect full_report(group, json.decode<Proposal>(body)).missing_demand
     == MissingDemand { hospitals: ["north", "west"], items: ["syringe"], by_hospital: Map() }
 }
 
 test "each contract lists the orders that change, in whole packs" {
-  orders = report_on(sample.south_to_bolt).contracts.values().flat_map(part => part.changed_orders)
+  orders = report_on(sample.south_to_bolt).contracts
+    .values()
+    .flat_map(part => error.found(part.changed_orders))
   expect orders == [
     ChangedOrder {
       hospital: "south",
@@ -108,10 +112,10 @@ test "a tied cent goes to the first hospital by id, whatever its name or when it
     _ = terms.rebates[0].conditions.pop()
   })
 
-  found = of(group, trial.run(group, json.decode<Proposal>(sample.south_to_bolt)))
-  expect found.contracts["acme-syringes"].rebates[0].shares.map(
-    (id, share) => "{id} {share.before}"
-  ) == ["east 0.01", "south 0.01"]
+  found = full_report(group, json.decode<Proposal>(sample.south_to_bolt))
+  expect error.found(found.contracts["acme-syringes"].rebates)[0].shares
+      .map((id, share) => "{id} {share.before}")
+    == ["east 0.01", "south 0.01"]
 }
 
 test "a product with no contract counts toward a share, and adds nothing to the spend" {
@@ -120,7 +124,7 @@ test "a product with no contract counts toward a share, and adds nothing to the 
 
   // With these, Acme has 1,000,000 of 1,250,040 gloves, which is just short of 80%.
   body = sample.south_to_bolt.replace("]}", `],"demand":{"west":{"loose-glove":250001}}}`)
-  total = of(group, trial.run(group, json.decode<Proposal>(body))).total
+  total = full_report(group, json.decode<Proposal>(body)).total
   expect total.spend.before == 190_000 and total.rebates.before == 0
 }
 
@@ -130,7 +134,7 @@ test "a report agrees with pricing every contract the plain way" (seed: Int) {
   var rng = random.new(seed)
   for _ in 0..10 {
     (group, proposed) = (random_group.group(edit rng), random_group.proposal(edit rng))
-    found = of(group, trial.run(group, proposed))
+    found = full_report(group, proposed)
     before = model.year(group, proposed, is_switched: false)
     after = model.year(group, proposed, is_switched: true)
 
@@ -151,7 +155,7 @@ test "a report agrees with pricing every contract the plain way" (seed: Int) {
       if found.contracts.get(id) is some(part) {
         expect_amounts(part, accounts)
         expect_thresholds(part, terms, years)
-        expect part.changed_orders.sorted_by(order => (order.hospital, order.product))
+        expect error.found(part.changed_orders).sorted_by(order => (order.hospital, order.product))
           == orders_that_differ(terms, years)
       } else {
         expect accounts.before == accounts.after and orders_that_differ(terms, years).is_empty()
@@ -166,6 +170,18 @@ test "a report agrees with pricing every contract the plain way" (seed: Int) {
   }
 }
 
+test "a shortened report is the full one without each contract's details" (seed: Int) {
+  var rng = random.new(seed)
+  (group, proposed) = (random_group.group(edit rng), random_group.proposal(edit rng))
+  full = full_report(group, proposed)
+  var expected = Report { ..full, shortened: true }
+  for id, part in full.contracts {
+    expected.contracts[id] = ContractReport { name: part.name, costs: part.costs, tier: part.tier }
+  }
+
+  expect in_short(group, trial.run(group, proposed)) == expected
+}
+
 fn cents(before: Int, after: Int) -> Compared<Money> {
   change(Money.units(before), Money.units(after))
 }
@@ -175,8 +191,8 @@ fn expect_amounts(part: ContractReport, accounts: Compared<Account>) {
   expect part.tier == Compared { before: before.tier, after: after.tier }
   expect part.costs.spend == cents(before.spends.values().sum(), after.spends.values().sum())
   expect part.costs.net_change.units == after.cost() - before.cost()
-  expect part.rebates.map(rebate => rebate.standing.value.name) == before.shares.keys()
-  for rebate in part.rebates {
+  expect error.found(part.rebates).map(rebate => rebate.standing.value.name) == before.shares.keys()
+  for rebate in error.found(part.rebates) {
     name = rebate.standing.value.name
     var shares = Map<Text, Compared<Money>>()
     for hospital, was in before.shares[name] {
@@ -189,7 +205,8 @@ fn expect_amounts(part: ContractReport, accounts: Compared<Account>) {
 }
 
 fn expect_thresholds(part: ContractReport, terms: Contract, years: Compared<Year>) {
-  standings = part.tiers + part.rebates.map(rebate => rebate.standing.value)
+  standings =
+    error.found(part.tiers) + error.found(part.rebates).map(rebate => rebate.standing.value)
   expect standings.map(found => found.thresholds.map(threshold => threshold.condition))
     == terms.tiers.map(tier => tier.conditions) + terms.rebates.map(rebate => rebate.conditions)
 
@@ -224,7 +241,7 @@ fn orders_that_differ(terms: Contract, years: Compared<Year>) -> List<ChangedOrd
 fn expect_parts_to_add_up(found: Report) {
   expect found.hospitals.values().sum(paid => paid.net_change) == found.total.net_change
   expect found.contracts.values().sum(part => part.costs.net_change) == found.total.net_change
-  for rebate in found.contracts.values().flat_map(part => part.rebates) {
+  for rebate in found.contracts.values().flat_map(part => error.found(part.rebates)) {
     expect rebate.shares.values().sum(share => share.before) == rebate.amount.before
     expect rebate.shares.values().sum(share => share.after) == rebate.amount.after
   }

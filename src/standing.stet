@@ -23,15 +23,19 @@ pub fn of(
   claim (result.status is :kept | :lost) == all_hold(conditions, supplier, bought.before.volumes)
   claim (result.status is :kept | :gained) == all_hold(conditions, supplier, bought.after.volumes)
 
-  was_met = threshold.are_met(conditions, supplier, bought.before.volumes)
-  is_met = threshold.are_met(conditions, supplier, bought.after.volumes)
   thresholds = conditions.map(condition => Threshold {
     condition,
     before: position(condition, supplier, bought.before.volumes),
     after: position(condition, supplier, bought.after.volumes),
   })
 
-  Standing { name, status: status_for(was_met, is_met), thresholds }
+  Standing { name, status: status_of(conditions, supplier, bought), thresholds }
+}
+
+pub fn status_of(conditions: [Condition], supplier: Code, bought: Compared<Purchases>) -> Status {
+  was_met = threshold.are_met(conditions, supplier, bought.before.volumes)
+  is_met = threshold.are_met(conditions, supplier, bought.after.volumes)
+  status_for(was_met, is_met)
 }
 
 table status_for(was_met: Bool, is_met: Bool) -> Status {

@@ -10,7 +10,6 @@ import ./contract { Money }
 import ./paging { Wanted }
 import ./proposal { Proposal }
 import ./report
-import ./report_size
 import ./state { database, State, TrialSummary }
 import ./trial
 
@@ -44,15 +43,14 @@ fn create(buyer: Buyer, request: Request, proposed: Proposal) -> Response {
 fn answer_to(state: State, proposed: Proposal) -> Answer {
   // The figure that a buyer acts on is the change under every one of the group's contracts.
   claim if succeeds and state.has_sound_contracts() {
-    if trial.run(state, proposed) returns tried {
-      result.net_change.units == trial.whole_change_cents(state, tried.bought)
+    if trial.run(state, proposed) returns priced {
+      result.net_change.units == trial.whole_change_cents(state, priced.bought)
     }
   }
 
-  found = report.of(state, trial.run(state, proposed))
-  encoded = json.encode_raw(found)
-  report_size.check_bytes(encoded.text().size)
-  Answer { net_change: found.total.net_change, report: encoded }
+  tried = trial.run(state, proposed)
+  short = report.in_short(state, tried)
+  Answer { net_change: short.total.net_change, report: report.longest_that_fits(short, tried) }
 }
 
 fn save(edit state: State, edit tx: Tx, proposed: Proposal, answer: Answer) -> Response {
