@@ -129,9 +129,10 @@ The numbers are those of the rules in NOTES.md.
 | 2. Conditions | The tier chosen is the last whose conditions all hold, and each hospital's spend is its packs at that tier's prices. A rebate pays nothing unless all of its conditions hold. Then it pays its percentage of the spend on its own products, with half a cent rounded up | Copying the tier's name and these amounts into the report |
 | 3. Shares | Each hospital's share is less than a cent from its proportion of that spend. The shares in a report add up to their rebate exactly | Who gets a spare cent, and that the report lists each payout under the right rebate |
 | 4. Net change | It's the change in cost under all of the stored contracts, since one that's left out costs the same before and after. Each hospital's change is under its own id, and they add up to the group's | That the contracts' changes in the report add up to it, and that one whose margins alone move is listed |
-| 5. Margins | Each margin is exact for the units bought, as long as the category's total stays the same. Each `status` is right for its conditions | Putting them in the right place in the report, the other figures in a threshold, and the lists `gained` and `lost` |
+| 5. Margins | Each margin is exact for the units bought, as long as the category's total stays the same. Each `status` is right for its conditions | Putting them in the right place in the report, and the other figures in a threshold |
 | 6. Switches | At each hospital that a switch names, all of the demand for its `from` goes to its `to`, and no other demand moves. Both products have a price and are of the same item. No unit is lost or added | |
 | 7. Access | Every route but `POST /login` and `GET /healthz` needs a sign-in. No route changes the catalog for a buyer | Signing in, who may add and remove people, and that no reply to a stranger or to someone who has left depends on a price |
+| 9. Shortening | A shortened report and the full one differ only in `shortened` and in each contract's `tiers`, `rebates` and `changed_orders`. Both have every affected contract, and list each of its tiers and rebates that's gained or lost | Which of the two is sent, that `gained` and `lost` list nothing else, and that a contract that's left out has nothing gained or lost |
 
 It's also proved that no route edits a saved trial, or lets a buyer remove someone else's. These
 two, and the rule on changing the catalog, are checked on every change as well.

@@ -4,6 +4,7 @@ import json { Json, RawJson }
 import ./contract { Money }
 import ./costs { Costs }
 import ./missing_demand { MissingDemand }
+import ./purchases { Purchases }
 import ./rebate { Payout }
 import ./report_size
 import ./standing { Standing, Status }
@@ -54,6 +55,11 @@ pub fn in_short(state: State, tried: Trial) -> Report {
   claim result.total.net_change.units
     == result.hospitals.values().sum(paid => paid.net_change.units)
   claim has_own_changes(result.hospitals, tried.hospitals, tried.contracts)
+  claim every repriced in tried.contracts {
+    result.contracts.has(repriced.id)
+      and has_all_with(:gained, result.gained, repriced, tried.bought)
+      and has_all_with(:lost, result.lost, repriced, tried.bought)
+  }
 
   var contracts = Map<Text, ContractReport>()
   for repriced in tried.contracts { contracts[repriced.id] = of_contract(repriced) }
@@ -80,8 +86,18 @@ pub fn longest_that_fits(short: Report, tried: Trial) -> RawJson {
   json.encode_raw(short)
 }
 
-// A full report only adds to the short one, so the two can't disagree.
+// They differ only in `shortened` and in each contract's details.
+spec fn Report.agrees_with(self, other: Report) -> Bool {
+  identical(self, Report { ..other, shortened: @shortened, contracts: @contracts })
+    and every id: Text {
+      (ours, theirs) = (@contracts.get(id), other.contracts.get(id))
+      ours?.name == theirs?.name and ours?.costs == theirs?.costs and ours?.tier == theirs?.tier
+    }
+}
+
 fn in_full(short: Report, tried: Trial) -> Report {
+  claim result.agrees_with(short)
+
   var full = Report { ..short, shortened: false }
   for repriced in tried.contracts {
     add_details(edit full.contracts[repriced.id], tried, repriced)
@@ -124,20 +140,47 @@ fn line_count(tried: Trial, repriced: Repriced) -> Int {
     + terms.products().sum(product => changed_orders(tried, product).size)
 }
 
-fn terms_with(status: Status, tried: Trial) -> List<Term> {
-  var found = List<Term>()
-  for repriced in tried.contracts {
-    Repriced { id, terms, .. } = repriced
-    for tier in terms.tiers {
-      if standing.status_of(tier.conditions, terms.supplier, tried.bought) == status {
-        found.push(Term { contract: id, kind: :tier, name: tier.name })
-      }
+// `listed` has each of the contract's tiers and rebates that has this status.
+spec fn has_all_with(
+  status: Status,
+  listed: [Term],
+  repriced: Repriced,
+  bought: Compared<Purchases>,
+) -> Bool {
+  Repriced { id, terms, .. } = repriced
+  has_tiers = every tier in terms.tiers {
+    if status.is_right(tier.conditions, terms.supplier, bought) {
+      listed.has(Term { contract: id, kind: :tier, name: tier.name })
     }
+  }
 
-    for offer in terms.rebates {
-      if standing.status_of(offer.conditions, terms.supplier, tried.bought) == status {
-        found.push(Term { contract: id, kind: :rebate, name: offer.name })
-      }
+  has_tiers and every offer in terms.rebates {
+    if status.is_right(offer.conditions, terms.supplier, bought) {
+      listed.has(Term { contract: id, kind: :rebate, name: offer.name })
+    }
+  }
+}
+
+fn terms_with(status: Status, tried: Trial) -> List<Term> {
+  claim every repriced in tried.contracts { has_all_with(status, result, repriced, tried.bought) }
+
+  tried.contracts.flat_map(repriced => own_terms_with(status, repriced, tried.bought))
+}
+
+fn own_terms_with(status: Status, repriced: Repriced, bought: Compared<Purchases>) -> List<Term> {
+  claim has_all_with(status, result, repriced, bought)
+
+  Repriced { id, terms, .. } = repriced
+  var found = List<Term>()
+  for tier in terms.tiers {
+    if standing.status_of(tier.conditions, terms.supplier, bought) == status {
+      found.push(Term { contract: id, kind: :tier, name: tier.name })
+    }
+  }
+
+  for offer in terms.rebates {
+    if standing.status_of(offer.conditions, terms.supplier, bought) == status {
+      found.push(Term { contract: id, kind: :rebate, name: offer.name })
     }
   }
 

@@ -7,6 +7,16 @@ import ./trial { Compared }
 
 pub type Status = kept | gained | lost | unmet
 
+pub spec fn Status.is_right(
+  self,
+  conditions: [Condition],
+  supplier: Code,
+  bought: Compared<Purchases>,
+) -> Bool {
+  (self is :kept | :lost) == all_hold(conditions, supplier, bought.before.volumes)
+    and (self is :kept | :gained) == all_hold(conditions, supplier, bought.after.volumes)
+}
+
 pub data Standing { name: Text, status: Status, thresholds: List<Threshold> }
 pub data Threshold { condition: Condition, before: Position, after: Position }
 
@@ -20,8 +30,7 @@ pub fn of(
   supplier: Code,
   bought: Compared<Purchases>,
 ) -> Standing {
-  claim (result.status is :kept | :lost) == all_hold(conditions, supplier, bought.before.volumes)
-  claim (result.status is :kept | :gained) == all_hold(conditions, supplier, bought.after.volumes)
+  claim result.status.is_right(conditions, supplier, bought)
 
   thresholds = conditions.map(condition => Threshold {
     condition,
@@ -33,6 +42,8 @@ pub fn of(
 }
 
 pub fn status_of(conditions: [Condition], supplier: Code, bought: Compared<Purchases>) -> Status {
+  claim result.is_right(conditions, supplier, bought)
+
   was_met = threshold.are_met(conditions, supplier, bought.before.volumes)
   is_met = threshold.are_met(conditions, supplier, bought.after.volumes)
   status_for(was_met, is_met)
