@@ -1,5 +1,8 @@
 // The demand that a trial may be missing. A forfeited rebate looks free if nobody has entered the
 // demand that it's paid on, so the report says where it found none.
+part proofs/missing_demand
+
+import ./contract { Contract }
 import ./purchases { Purchases }
 import ./state { State }
 import ./trial { Trial }
@@ -22,6 +25,18 @@ const max_listed_items = 20
 data ItemDemand { item: Text, units: Size, entered_by: Set<Size> }
 
 pub fn of(state: State, tried: Trial) -> MissingDemand {
+  // If another hospital needs a related item and mine has no figure for it, mine is warned about.
+  claim every at, id in tried.hospitals {
+    if lacks_a_figure(at, state, tried) { result.hospitals.has(id) or result.by_hospital.has(id) }
+  }
+
+  // No item that we gave a figure for is listed under my hospital.
+  claim every at, id in tried.hospitals {
+    every item in result.by_hospital.get(id)?.items else [] {
+      not has_figure(at, item, state, tried.bought.before)
+    }
+  }
+
   var missing = MissingDemand { hospitals: [], items: [], by_hospital: Map() }
   var needed = List<ItemDemand>()
   for item in related_items(state, tried) {
@@ -31,7 +46,26 @@ pub fn of(state: State, tried: Trial) -> MissingDemand {
 
   needed.sort_by(entered => (-entered.units, entered.item[..]))
   buying = buying_hospitals(state, tried.bought.before)
+  prove every entered in needed { entered.is_right(state, tried.bought.before) }
+  prove every item: Text {
+    if is_related(item, state, tried) and is_needed(item, state, tried.bought.before) {
+      any entered in needed { entered.item == item }
+    }
+  }
+
   for at, id in tried.hospitals {
+    invariant every done, key in tried.hospitals[..at] {
+      if lacks_a_figure(done, state, tried) {
+        missing.hospitals.has(key) or missing.by_hospital.has(key)
+      }
+    }
+
+    invariant every other, key in tried.hospitals {
+      every item in missing.by_hospital.get(key)?.items else [] {
+        not has_figure(other, item, state, tried.bought.before)
+      }
+    }
+
     if not buying.has(at) {
       missing.hospitals.push(id)
       continue
@@ -45,18 +79,51 @@ pub fn of(state: State, tried: Trial) -> MissingDemand {
 }
 
 fn demand_for(item: Str, state: State, bought: Purchases) -> ItemDemand {
+  claim result.item == item and result.is_right(state, bought)
+
   var entered = ItemDemand { item, units: 0, entered_by: Set() }
-  for product in state.products.all_with_key(it => it.item, item).keys() {
-    for order in bought.orders_of(product) {
-      entered.units += order.needed_units
-      entered.entered_by.add(order.hospital)
+  products = state.products.all_with_key(it => it.item, item).keys()
+  prove every product: Text {
+    products.has(product) == (state.products.row(product)?.item == item)
+  }
+
+  for done, product in products {
+    invariant entered.item == item
+    invariant every at, needs in bought.needs {
+      entered.entered_by.has(at) == any id in products[..done] { needs.has(id) }
     }
+
+    invariant every needs in bought.needs {
+      every id in products[..done] { (needs.get(id) else 0) <= entered.units }
+    }
+
+    entered.add(product, bought)
   }
 
   entered
 }
 
+fn ItemDemand.add(edit self, product: Str, bought: Purchases) {
+  claim @units >= old @units
+  claim every at, needs in bought.needs {
+    @entered_by.has(at) == ((old @entered_by).has(at) or needs.has(product))
+      and @units >= (needs.get(product) else 0)
+  }
+
+  for order in bought.orders_of(product) {
+    @units += order.needed_units
+    @entered_by.add(order.hospital)
+  }
+}
+
 fn missing_at(hospital: Size, needed: [ItemDemand]) -> MissingItems {
+  claim result.count == needed.count(entered => not entered.entered_by.has(hospital))
+  claim every item in result.items {
+    any entered in needed {
+      entered.item == item and not entered.entered_by.has(hospital)
+    }
+  }
+
   var missing = MissingItems { count: 0, items: [] }
   for entered in needed {
     if entered.entered_by.has(hospital) { continue }
@@ -79,26 +146,23 @@ fn buying_hospitals(state: State, bought: Purchases) -> Set<Size> {
 }
 
 fn related_items(state: State, tried: Trial) -> List<Text> {
-  categories = categories_at_stake(state, tried)
-  var related = List<Text>()
-  for row in state.items.all() {
-    if categories.has(row.value().category) { related.push(row.key()) }
+  claim every item: Text {
+    if is_related(item, state, tried) { result.has(item) }
   }
 
-  related
+  categories = categories_at_stake(state, tried)
+  state.items.all().to_list().filter(row => categories.has(row.1.category)).map(row => row.0)
 }
 
 fn categories_at_stake(state: State, tried: Trial) -> Set<Text> {
-  var categories = Set<Text>(), products = Set<Text>()
-  for repriced in tried.contracts {
-    for product in repriced.terms.products() { products.add(product) }
-    for condition in repriced.terms.conditions() {
-      match condition {
-        :volume(volume) => for product in volume.products { products.add(product) }
-        :share(share) => categories.add(share.category)
-      }
+  claim every repriced in tried.contracts {
+    every category: Text {
+      if prices_or_measures(repriced.terms, category, state) { result.has(category) }
     }
   }
+
+  var categories = Set<Text>(), products = Set<Text>()
+  for repriced in tried.contracts { add_named(repriced.terms, edit categories, edit products) }
 
   for id in products {
     product = state.products.get(id) else panic("a product that's in use is kept")
@@ -107,4 +171,23 @@ fn categories_at_stake(state: State, tried: Trial) -> Set<Text> {
   }
 
   categories
+}
+
+fn add_named(terms: Contract, edit categories: Set<Text>, edit products: Set<Text>) {
+  claim categories.has_all(old categories) and products.has_all(old products)
+  claim every product in terms.products() { products.has(product) }
+  claim every condition in terms.conditions() {
+    match condition {
+      :volume(volume) => every product in volume.products { products.has(product) }
+      :share(share) => categories.has(share.category)
+    }
+  }
+
+  for product in terms.products() { products.add(product) }
+  for condition in terms.conditions() {
+    match condition {
+      :volume(volume) => for product in volume.products { products.add(product) }
+      :share(share) => categories.add(share.category)
+    }
+  }
 }

@@ -33,6 +33,20 @@ pub type Purchases {
     every order in @orders.get(product) else [] { order.hospital < @hospital_count }
   }
 
+  // Each figure has an order, and each order has a figure.
+  claim every product: Text {
+    every hospital in 0..@hospital_count {
+      if @needs[hospital].has(product) {
+        any order in @orders.get(product) else [] { order.hospital == hospital }
+      }
+    }
+  }
+  claim every product: Text {
+    every order in @orders.get(product) else [] {
+      @needs.get(order.hospital)?.get(product) == order.needed_units
+    }
+  }
+
   // The volumes are the usable units in those packs.
   claim every scope: Scope {
     volume_of(scope, @volumes)

@@ -22,6 +22,7 @@ pub type Trial {
   pub readonly contracts: List<Repriced>,
 }
   claim every at, id in @hospitals { not @hospitals[..at].has(id) }
+  claim @bought.before.hospital_count == @hospitals.size
   claim every repriced in @contracts { repriced.is_for(@hospitals.size) }
   claim every repriced in @contracts { repriced.is_right(@bought) }
 

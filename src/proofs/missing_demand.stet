@@ -1,0 +1,49 @@
+// The terms in which the rule on missing demand is claimed.
+part of missing_demand
+
+// Some hospital needs a related item that this one has no figure for.
+spec fn lacks_a_figure(hospital: Int, state: State, tried: Trial) -> Bool {
+  any item: Text {
+    is_related(item, state, tried)
+      and is_needed(item, state, tried.bought.before)
+      and not has_figure(hospital, item, state, tried.bought.before)
+  }
+}
+
+spec fn ItemDemand.is_right(self, state: State, bought: Purchases) -> Bool {
+  (@units > 0 or not is_needed(@item, state, bought)) and every at in 0..bought.hospital_count {
+    @entered_by.has(at) == has_figure(at, @item, state, bought)
+  }
+}
+
+spec fn has_figure(hospital: Int, item: Text, state: State, bought: Purchases) -> Bool {
+  any product: Text {
+    state.products.row(product)?.item == item and bought.needs.get(hospital)?.has(product) == true
+  }
+}
+
+spec fn is_needed(item: Text, state: State, bought: Purchases) -> Bool {
+  any product: Text {
+    state.products.row(product)?.item == item
+      and any needs in bought.needs { (needs.get(product) else 0) > 0 }
+  }
+}
+
+spec fn is_related(item: Text, state: State, tried: Trial) -> Bool {
+  state.items.row(item) is some(row)
+    and any repriced in tried.contracts { prices_or_measures(repriced.terms, row.category, state) }
+}
+
+spec fn prices_or_measures(terms: Contract, category: Text, state: State) -> Bool {
+  prices = any product in terms.products() { is_in(category, product, state) }
+  prices or any condition in terms.conditions() {
+    match condition {
+      :volume(volume) => any product in volume.products { is_in(category, product, state) }
+      :share(share) => share.category == category
+    }
+  }
+}
+
+spec fn is_in(category: Text, product: Text, state: State) -> Bool {
+  state.products.row(product) is some(row) and state.items.row(row.item)?.category == category
+}
