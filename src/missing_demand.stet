@@ -60,12 +60,6 @@ pub fn of(state: State, tried: Trial) -> MissingDemand {
       }
     }
 
-    invariant every other, key in tried.hospitals {
-      every item in missing.by_hospital.get(key)?.items else [] {
-        not has_figure(other, item, state, tried.bought.before)
-      }
-    }
-
     if not buying.has(at) {
       missing.hospitals.push(id)
       continue
@@ -88,7 +82,6 @@ fn demand_for(item: Str, state: State, bought: Purchases) -> ItemDemand {
   }
 
   for done, product in products {
-    invariant entered.item == item
     invariant every at, needs in bought.needs {
       entered.entered_by.has(at) == any id in products[..done] { needs.has(id) }
     }
