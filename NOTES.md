@@ -15,6 +15,11 @@
 8. If another hospital needs a related item and mine has no figure for it, the trial warns about my
    hospital. It never lists an item under my hospital that we gave a figure for.
 9. Shortening a report changes no figure, and hides no tier or rebate that's gained or lost.
+10. However demand is divided, no usable unit is lost or added, and what a switch moves at a
+    hospital is less than one unit from its exact percentage.
+11. Each step of a sweep gives the same net change, gains and losses as the trial at that percent.
+12. No step is cheaper than `cheapest_percent`, and no step up to `safe_percent` loses a tier or a
+    rebate.
 
 ## Other rules
 
@@ -42,7 +47,11 @@
   doesn't switch still loses its part of a rebate that another's switch forfeits.
 - Spare cents go to the shares that rounding took most from, and in a tie to the first hospital by id.
 - A trial's switches happen at once, so demand moves only once. A switch is refused if none of its
-  hospitals needs the product, or if one of them already switches that product.
+  hospitals needs the product, even at 0 percent, or if it takes one of them past 100 percent of
+  that product.
+- A `percent` of `null` gets 400, and isn't taken to mean everything.
+- A sweep is first checked as a trial, where a switch that varies counts as 100. So a hospital can't
+  vary a product of which it also switches a fixed part above 0.
 - A trial changes neither contracts nor stored demand, and keeps its answer when they change. One
   that was saved without `shortened` and `by_hospital` is still read without them.
 - Removing a person keeps their trials. For a forgotten password, remove them and add them again.
