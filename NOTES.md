@@ -49,7 +49,8 @@
 - A trial's switches happen at once, so demand moves only once. A switch is refused if none of its
   hospitals needs the product, even at 0 percent, or if it takes one of them past 100 percent of
   that product.
-- A `percent` of `null` gets 400, and isn't taken to mean everything.
+- A `percent` of `null` gets 400, and isn't taken to mean everything. Like a price, a percent may be
+  sent in quotes.
 - A sweep is first checked as a trial, where a switch that varies counts as 100. So a hospital can't
   vary a product of which it also switches a fixed part above 0.
 - A trial changes neither contracts nor stored demand, and keeps its answer when they change. One

@@ -83,6 +83,13 @@ the switch to be sure. Loyalty's threshold is:
 A product with no contract can't be switched from or to, since its price is unknown. Have a manager
 enter its price as a contract with one tier, as Bolt's is above.
 
+## Moving part of the demand
+
+Give a switch a `percent`, from 0 to 100 with up to two decimals, to move just that much of each
+hospital's demand, rounded down to a whole usable unit. Several switches can divide a hospital's
+demand for a product, up to 100 percent in all. They're taken in order, and it's their running total
+that's rounded down, so a total of 100 leaves nothing behind. A switch with no percent counts as 100.
+
 ## Missing demand
 
 An item is *related* if it's in a category that an affected contract prices or measures.

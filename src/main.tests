@@ -371,6 +371,105 @@ test "a hospital's entry lists the 20 items that the group needs most, and count
   })
 }
 
+fn with_three_suppliers(scene: fn(TestClient)) {
+  with_readme_example(ada => {
+    readme_example.add_cora(ada)
+    scene(ada)
+  })
+}
+
+// One hospital's switch between two suppliers' gloves. `percent` is JSON, or empty for none.
+fn gloves(hospital: Str, from: Str, to: Str, percent: Str = "") -> Text {
+  switch = json.object()
+    .put("hospitals", [hospital])
+    .put("from", "{from}-glove")
+    .put("to", "{to}-glove")
+    .finish()
+  if percent.is_empty() { switch } else { switch.replace("}", `,"percent":` + percent + "}") }
+}
+
+fn proposing(switches: [Text]) -> Text { `{"name":"T","switches":[` + switches.join(",") + "]}" }
+
+// The packs of a supplier's gloves that the one hospital that switches then orders.
+fn packs_after(trial: Reply, supplier: Str) -> Int {
+  trial.int_at("report.contracts.{supplier}.changed_orders.0.packs.after")
+}
+
+const bulk = `{"contract":"acme","kind":"tier","name":"Bulk"}`
+const loyalty = `{"contract":"acme","kind":"rebate","name":"Loyalty"}`
+
+fn try_percent(buyer: TestClient, percent: Str) -> Reply {
+  buyer.post("/trials", proposing([gloves("south", "acme", "bolt", percent)]))
+}
+
+test "a switch moves just its percent of the demand" {
+  with_three_suppliers(ada => {
+    half = try_percent(ada, "50")
+    expect half.json_at("net_change") == "-2440.00"
+    expect packs_after(half, "acme") == 1_500 and packs_after(half, "bolt") == 790
+
+    for (percent, net_change, lost) in [
+      ("66.62", "-3254.00", "[]"[..]),
+      ("66.63", "4760.00", "[{loyalty}]"),
+      ("100", "10106.00", "[{bulk},{loyalty}]"),
+      ("0", "0.00", "[]"),
+    ] {
+      reply = try_percent(ada, percent)
+      expect reply.json_at("net_change") == net_change and reply.json_at("report.lost") == lost
+      expect json.decode<Map<Text, json.RawJson>>(reply.json_at("report.contracts")).keys()
+        == ["acme", "bolt"]
+    }
+  })
+}
+
+test "a percent is a number from 0 to 100, with up to two decimals" {
+  with_three_suppliers(ada => {
+    for percent in ["-1", "100.01", "50.005", "null", `"half"`, "true", "1e30"] {
+      reply = try_percent(ada, percent)
+      expect reply.status() == 400 and reply.text_at("field") == "switches[0].percent"
+    }
+  })
+}
+
+test "a saved proposal shows each percent that was given, and no other" {
+  with_three_suppliers(ada => {
+    switches = [gloves("south", "acme", "bolt", "12.50"), gloves("north", "acme", "cora")]
+    id = ada.post("/trials", proposing(switches)).text_at("id")
+    expect ada.get("/trials/{id}").json_at("proposal.switches") == "[{switches.join(",")}]"
+  })
+}
+
+test "switches divide a hospital's demand in the order given, up to 100 percent" {
+  with_three_suppliers(ada => {
+    set_demand(ada, "south", `{"units":{"acme-glove":381}}`)
+    (to_bolt, to_cora) =
+      (gloves("south", "acme", "bolt", "50"), gloves("south", "acme", "cora", "50"))
+    bolt_first = ada.post("/trials", proposing([to_bolt, to_cora]))
+    expect bolt_first.json_at("net_change") == "-10.00"
+    expect ["acme", "bolt", "cora"].map(supplier => packs_after(bolt_first, supplier)) == [0, 1, 2]
+
+    cora_first = ada.post("/trials", proposing([to_cora, to_bolt]))
+    expect cora_first.json_at("net_change") == "4.00"
+    expect ["acme", "bolt", "cora"].map(supplier => packs_after(cora_first, supplier)) == [0, 2, 2]
+
+    for percent in ["50.01", ""] {
+      refused =
+        ada.post("/trials", proposing([to_bolt, gloves("south", "acme", "cora", percent), to_cora]))
+      expect refused.status() == 422 and refused.text_at("error") == "switched_twice"
+      expect refused.text_at("field") == "switches[1].hospitals.south"
+    }
+  })
+}
+
+test "demand that arrives at a product joins what stays there, and isn't moved on" {
+  with_three_suppliers(ada => {
+    body = proposing([gloves("south", "acme", "cora", "10"), gloves("south", "cora", "bolt", "50")])
+    reply = ada.post("/trials", body.replace("]}", `],"demand":{"south":{"cora-glove":1000}}}`))
+    expect reply.json_at("net_change") == "-298.00"
+    expect ["acme", "cora", "bolt"].map(supplier => packs_after(reply, supplier)) == [2_700, 305, 3]
+  })
+}
+
 fn try_switch(buyer: TestClient, key: Int) -> Reply {
   buyer.with_header("idempotency-key", "key-{key}").post("/trials", sample.south_to_bolt)
 }

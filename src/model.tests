@@ -137,13 +137,13 @@ fn lines_bought(state: State, proposed: Proposal, is_switched: Bool) -> List<Lin
   products = state.products.all().to_list()
   for hospital in state.hospitals.all().keys() {
     for (id, product) in products {
-      var needed = 0, packs = 0
-      for (original, _) in products {
-        switch = proposed.switches.first_where(
-          s => is_switched and s.from == original and s.hospitals.has(hospital)
-        )
-        ends_here = if switch is some(s) { s.to == id } else { original == id }
-        if ends_here { needed += figure(state, proposed, hospital, original) else 0 }
+      var needed = figure(state, proposed, hospital, id) else 0, packs = 0
+      for at, switch in proposed.switches {
+        if not is_switched or not switch.hospitals.has(hospital) { continue }
+        moved = moved_by_first(at + 1, state, proposed, hospital, switch.from)
+          - moved_by_first(at, state, proposed, hospital, switch.from)
+        if switch.from == id { needed -= moved }
+        if switch.to == id { needed += moved }
       }
 
       while packs * product.usable_units < needed { packs += 1 }
@@ -154,6 +154,20 @@ fn lines_bought(state: State, proposed: Proposal, is_switched: Bool) -> List<Lin
   }
 
   lines
+}
+
+// The first switches together move the demand times the sum of their percents, rounded down.
+fn moved_by_first(
+  count: Int,
+  state: State,
+  proposed: Proposal,
+  hospital: Str,
+  product: Str,
+) -> Int {
+  hundredths = proposed.switches[..count]
+    .filter(switch => switch.from == product and switch.hospitals.has(hospital))
+    .sum(switch => switch.percent?.units else 10_000)
+  (figure(state, proposed, hospital, product) else 0) * hundredths / 10_000
 }
 
 fn figure(state: State, proposed: Proposal, hospital: Str, product: Str) -> Int? {

@@ -1,13 +1,25 @@
 // A switch of suppliers that a buyer wants to try.
 import json { Json }
 import ./catalog { Code, Name }
+import ./contract { Percentage }
 import ./demand { UnitsByProduct }
 import ./purchases { Needs }
 
 pub type Hospitals = Set<Code> where it.size >= 1, "can't be empty"
 
-// These hospitals buy `to` in place of `from`.
-pub data Switch { hospitals: Hospitals, from: Code, to: Code }
+pub type Portion = Percentage where 0 <= it <= 100
+
+// These hospitals buy `to` in place of `from`, for `percent` of their demand or else for all of it.
+pub data Switch { hospitals: Hospitals, from: Code, to: Code, percent: Portion? = none }
+pub Switch is Json { null_is_none = false }
+
+pub fn Switch.portion(self) -> Portion {
+  // The code and its claims both call this, so only this claim would notice a mistake in it.
+  claim result == (@percent else 100)
+
+  @percent else 100
+}
+
 pub type Switches = List<Switch> where it.size >= 1, "can't be empty"
 
 // `demand` is by hospital. It replaces the stored figure for each product that it names, both
@@ -42,77 +54,103 @@ fn set_each(edit needs: Needs, figures: UnitsByProduct) {
   for product, units in figures { needs[product] = units }
 }
 
-// The product that a hospital buys in place of this one, which is the same one unless a switch
-// names them both. `references.check_proposal` sees that no two switches do.
-pub spec fn replacement(switches: [Switch], hospital: Str, product: Text) -> Text {
-  claim result == product or any switch in switches {
-    switch.hospitals.has(hospital) and switch.from == product and switch.to == result
-  }
-
-  last = switches.last() else return product
-  if last.hospitals.has(hospital) and last.from == product { return last.to }
-  replacement(switches[..switches.size - 1], hospital, product)
-}
-
-// How many of these units end up as demand for `product`.
-pub spec fn units_ending_at(
-  product: Text,
-  needs: [MapEntry<Text, Size>],
-  switches: [Switch],
-  hospital: Str,
-) -> Int {
-  needs.sum(need => if replacement(switches, hospital, need.key) == product {
-    need.value
+// How much of a hospital's demand for a product these switches move, in hundredths of a percent.
+pub spec fn hundredths_switched(switches: [Switch], hospital: Str, product: Text) -> Int {
+  switches.sum(switch => if switch.hospitals.has(hospital) and switch.from == product {
+    switch.portion().units
   } else {
     0
   })
 }
 
-// `after` is what the switches make of the hospital's needs. They happen at once, so demand that
-// one moves to a product isn't moved on by another.
+// Together they move the demand times the sum of their percents, rounded down.
+spec fn units_leaving(product: Text, switches: [Switch], hospital: Str, before: Needs) -> Int {
+  spec units = before.get(product) else 0
+  spec hundredths = hundredths_switched(switches, hospital, product)
+  claim if hundredths == 10_000 { result == units }
+  claim if hundredths <= 10_000 { 0 <= result <= units }
+
+  exact = (before.get(product) else 0) * hundredths_switched(switches, hospital, product)
+  exact.floor_div(10_000)
+}
+
+// A switch moves what it adds to the switches before it.
+spec fn units_moved(switch: Switch, earlier: [Switch], hospital: Str, before: Needs) -> Int {
+  // That's less than one unit from its exact percentage, and nothing at any other hospital.
+  claim if switch.hospitals.has(hospital) {
+    result >= 0
+      and -10_000
+        < result * 10_000 - (before.get(switch.from) else 0) * switch.portion().units
+        < 10_000
+  } else {
+    result == 0
+  }
+
+  units_leaving(switch.from, earlier + [switch], hospital, before)
+    - units_leaving(switch.from, earlier, hospital, before)
+}
+
+spec fn units_arriving(product: Text, switches: [Switch], hospital: Str, before: Needs) -> Int {
+  claim result >= 0
+
+  last = switches.last() else return 0
+  earlier = switches[..switches.size - 1]
+  units_arriving(product, earlier, hospital, before)
+    + if last.to == product { units_moved(last, earlier, hospital, before) } else { 0 }
+}
+
+// Switches happen at once, so demand that one moves to a product isn't moved on by another.
+pub spec fn shift_of(product: Text, switches: [Switch], hospital: Str, before: Needs) -> Int {
+  units_arriving(product, switches, hospital, before)
+    - units_leaving(product, switches, hospital, before)
+}
+
+// `after` is what the switches make of the hospital's needs.
 pub spec fn Proposal.moves(self, hospital: Str, before: Needs, after: Needs) -> Bool {
   every product: Text {
     (after.get(product) else 0)
-      == units_ending_at(product, before.entry_list(), @switches, hospital)
+      == (before.get(product) else 0) + shift_of(product, @switches, hospital, before)
   }
 }
 
+// `references.check_proposal` sees that the switches move no more than there is.
 pub fn Proposal.needs_after(self, hospital: Str, before: Needs) -> Needs {
   claim @moves(hospital, before, result)
   claim result.values().sum() == before.values().sum()
 
-  replacements = @replacements_at(hospital)
-  var after: Needs = Map()
-  for product, units in before {
-    spec done = before.entry_list()[..before.size - _rest.size()]
-
-    invariant after.values().sum() == done.sum(need => need.value)
-    invariant every other: Text {
-      (after.get(other) else 0) == units_ending_at(other, done, @switches, hospital)
-    }
-
-    after.get_or_insert(replacements.get(product) else product, 0) += units
+  var after = before
+  for product, units in shifts_at(@switches, hospital, before) {
+    after.get_or_insert(product, 0) += units
   }
 
   after
 }
 
-fn Proposal.replacements_at(self, hospital: Str) -> Map<Text, Text> {
+// How many more units a hospital needs of each product that it switches, or if below 0, how many
+// fewer.
+pub fn shifts_at(switches: [Switch], hospital: Str, before: Needs) -> Map<Text, Int> {
   claim every product: Text {
-    (result.get(product) else product) == replacement(@switches, hospital, product)
+    (result.get(product) else 0) == shift_of(product, switches, hospital, before)
   }
 
-  var replacements = Map<Text, Text>()
-  for at, switch in @switches {
-    invariant every product: Text {
-      (replacements.get(product) else product) == replacement(@switches[..at], hospital, product)
-    }
+  claim result.values().sum() == 0
 
-    if switch.hospitals.has(hospital) { replacements[switch.from] = switch.to }
+  var shifts = Map<Text, Int>(), switched = Map<Text, Percentage>()
+  for switch in switches {
+    if not switch.hospitals.has(hospital) { continue }
+
+    needed = before.get(switch.from) else 0
+    edit so_far = switched.get_or_insert(switch.from, 0)
+    units = part_of(needed, so_far + switch.portion()) - part_of(needed, so_far)
+    so_far += switch.portion()
+    shifts.get_or_insert(switch.from, 0) -= units
+    shifts.get_or_insert(switch.to, 0) += units
   }
 
-  replacements
+  shifts
 }
+
+fn part_of(units: Size, percent: Percentage) -> Int { (units * percent.units).floor_div(10_000) }
 
 // A hospital's demand for a product stays as it is, unless a switch names both.
 pub proof fn other_demand_stays(product: Text, needs: Needs, switches: [Switch], hospital: Str) {
@@ -120,8 +158,7 @@ pub proof fn other_demand_stays(product: Text, needs: Needs, switches: [Switch],
     not switch.hospitals.has(hospital) or (switch.from != product and switch.to != product)
   }
 
-  claim units_ending_at(product, needs.entry_list(), switches, hospital)
-    == (needs.get(product) else 0)
+  claim shift_of(product, switches, hospital, needs) == 0
 }
 
 pub fn Proposal.switched_products(self) -> Set<Text> {

@@ -4,7 +4,7 @@ import random { Rng }
 import ./catalog { Code, Item, Named, Product }
 import ./contract { Condition, Contract, Money, PackPrice, Percentage, Rebate, Share, Tier, Volume }
 import ./demand { Demand, Units }
-import ./proposal { Proposal, Switch }
+import ./proposal { Portion, Proposal, Switch }
 import ./state { State }
 
 // They're not added in the order of their ids.
@@ -46,22 +46,40 @@ pub fn proposal(edit rng: Rng) -> Proposal {
   var switches = List<Switch>(), submitted = Map<Code, demand.UnitsByProduct>()
   for id in hospitals { submitted[id] = some_units(edit rng, 1) }
 
-  for _ in 0..=rng.below(3) {
-    (supplier, item) = (rng.below(3), rng.below(priced_count))
+  var supplier = 0, item = 0
+  for at in 0..=rng.below(5) {
+    // Some are from the same product as the one before, so that they divide its demand.
+    if at == 0 or rng.below(2) == 0 {
+      supplier = rng.below(3)
+      item = rng.below(priced_count)
+    }
+
     from = product_id(supplier, item)
     to = product_id((supplier + 1 + rng.below(2)) % 3, item)
     switching = some_of(edit rng, hospitals)
-    if switches.any(switch => switch.from == from and switch.hospitals.has_any(switching)) {
-      continue
-    }
+    taken = switches
+      .filter(switch => switch.from == from and switch.hospitals.has_any(switching))
+      .sum(switch => switch.percent?.units else 10_000)
+    if taken > 10_000 { continue }
 
-    switches.push(Switch { hospitals: switching, from, to })
+    switches.push(Switch {
+      hospitals: switching,
+      from,
+      to,
+      percent: some_percent(edit rng, 10_000 - taken),
+    })
 
     // A switch that moves nothing would be refused.
     submitted.get_or_insert(switching.keys()[0], Map())[from] = 1 + rng.below(30)
   }
 
   Proposal { name: "Trial", demand: submitted, switches }
+}
+
+// `left` is the most that it can be, in hundredths.
+fn some_percent(edit rng: Rng, left: Int) -> Portion? {
+  if left == 10_000 and rng.below(2) == 0 { return none }
+  Percentage.units([0, left, rng.below(left + 1), rng.below(left + 1)][rng.below(4)])
 }
 
 // Each new item has two products, and some are in a category that no contract mentions. Figures are

@@ -25,3 +25,13 @@ pub fn enter(manager: TestClient) {
   expect manager.put("/demand/north", north_demand).status() == 201
   expect manager.put("/demand/south", south_demand).status() == 201
 }
+
+// A third supplier, whose glove is cheaper still.
+pub fn add_cora(manager: TestClient) {
+  glove = `{"name":"C1","item":"glove","supplier":"cora","pack_size":100,"usable_units":100}`
+  terms = `{"name":"Cora offer","supplier":"cora","tiers":[`
+    + `{"name":"List","prices":{"cora-glove":8.00},"conditions":[]}]}`
+  expect manager.put("/catalog/suppliers/cora", `{"name":"Cora"}`).status() == 201
+  expect manager.put("/catalog/products/cora-glove", glove).status() == 201
+  expect manager.put("/catalog/contracts/cora", terms).status() == 201
+}

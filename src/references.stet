@@ -1,8 +1,8 @@
 // Tests that a request fits with what's stored, so that a refusal can name the field at fault.
 import ./catalog { Code, Item, Product }
-import ./contract { Condition, Contract }
+import ./contract { Condition, Contract, Percentage }
 import ./demand { UnitsByProduct }
-import ./proposal { Proposal, Switch, replacement }
+import ./proposal { Proposal, Switch, hundredths_switched }
 import ./refusal
 import ./state { State }
 
@@ -70,24 +70,17 @@ pub fn check_units(state: State, units: UnitsByProduct, field: Str) {
   }
 }
 
-// Each switch is carried out at all of its hospitals, between products that have a price, since one
-// with none would look free. Demand stays with the same item.
+// Each switch is between products that have a price, since one with none would look free. Demand
+// stays with the same item, and no hospital moves more of it than there is.
 pub spec fn are_sound(switches: [Switch], state: State) -> Bool {
   are_priced = every switch in switches {
     state.has_price_for(switch.from) and state.has_price_for(switch.to)
   }
 
-  are_carried_out = every switch in switches {
-    every hospital in switch.hospitals { replacement(switches, hospital, switch.from) == switch.to }
+  keep_items = every switch in switches { item_of(state, switch.from) == item_of(state, switch.to) }
+  are_priced and keep_items and every hospital: Text {
+    every product: Text { hundredths_switched(switches, hospital, product) <= 10_000 }
   }
-
-  keep_items = every hospital: Text {
-    every product: Text {
-      item_of(state, replacement(switches, hospital, product)) == item_of(state, product)
-    }
-  }
-
-  are_priced and are_carried_out and keep_items
 }
 
 spec fn item_of(state: State, product: Text) -> Code? { state.products.row(product)?.item }
@@ -100,40 +93,34 @@ pub fn check_proposal(state: State, proposed: Proposal) {
     check_units(state, units, "demand.{hospital}")
   }
 
-  var switched = Set<(Text, Text)>()
+  var switched: Switched = Map()
   for at, switch in proposed.switches {
-    spec done = proposed.switches[..at]
-
-    invariant every earlier in done { item_of(state, earlier.from) == item_of(state, earlier.to) }
-    invariant every earlier in done {
-      every hospital in earlier.hospitals {
-        switched.has((hospital, earlier.from))
-          and replacement(done, hospital, earlier.from) == earlier.to
-      }
-    }
-
     check_switch(state, switch, "switches[{at}]")
     check_hospitals(state, switch, edit switched, "switches[{at}]")
   }
 }
 
-// `switched` has each hospital and product that the switches so far move demand from.
-fn check_hospitals(state: State, switch: Switch, edit switched: Set<(Text, Text)>, parent: Str) {
-  claim every pair in old switched { switched.has(pair) }
-  claim if succeeds {
-    every hospital in switch.hospitals {
-      switched.has((hospital, switch.from)) and not (old switched).has((hospital, switch.from))
-    }
-  }
+// How much of its demand the switches so far move, by hospital and product.
+type Switched = Map<(Text, Text), Percentage>
 
+fn check_hospitals(state: State, switch: Switch, edit switched: Switched, parent: Str) {
   for hospital in switch.hospitals {
     field = "{parent}.hospitals.{hospital}"
     if not state.hospitals.has(hospital) { fail refusal.unknown(field) }
-    if switched.has((hospital, switch.from)) {
-      fail refusal.at(field, "switched_twice", "already switches from that product")
-    }
 
-    switched.add((hospital, switch.from))
+    edit total = switched.get_or_insert((hospital, switch.from), 0)
+    total += switch.portion()
+    if total > 100 {
+      fail refusal.at(
+        field,
+        "switched_twice",
+        if switch.percent is none {
+          "already switches from that product"
+        } else {
+          "would switch over 100% of that product"
+        },
+      )
+    }
   }
 }
 

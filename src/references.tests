@@ -88,6 +88,15 @@ test "a hospital can't switch the same product twice" {
     == "switches[1].hospitals.south: already switches from that product"
 }
 
+test "a hospital's percents of one product add up to at most 100" {
+  group = sample.group()
+  again = `,"percent":60},{"hospitals":["west","south"],"from":"acme-glove","to":"bolt-glove",`
+  expect refusal_of(group, "}]", again + `"percent":40}]`) is none
+  expect refusal_of(group, "}]", again.replace(`,"south"`, "") + `"percent":100}]`) is none
+  expect refusal_of(group, "}]", again + `"percent":40.01}]`)
+    == "switches[1].hospitals.south: would switch over 100% of that product"
+}
+
 test "submitted demand is for hospitals and products in the catalog" {
   group = sample.group()
   expect refusal_of(group, "]}", `],"demand":{"east":{}}}`) == "demand.east: isn't in the catalog"

@@ -53,7 +53,7 @@ test "a switch that would move nothing is refused" {
     group.demands.put("south", json.decode<Demand>(`{"units":{"acme-glove":0}}`))
   }
 
-  expect refusal_of(group, sample.south_to_bolt)
+  expect refusal_of(group, sample.south_to_bolt.replace("}]", each("}]", `,"percent":0}]`)))
     == "switches[0].from: isn't needed by any of these hospitals"
 }
 
