@@ -8,6 +8,14 @@ pub type Needs = Map<Text, Size>
 // The products that can be bought, and each item's category.
 pub data Goods { products: Map<Text, Product>, categories_by_item: Map<Text, Text> }
 
+pub fn Goods.product(self, id: Str) -> read Product {
+  @products.get(id) else panic("demand is only for products in the catalog")
+}
+
+pub fn Goods.category_of(self, product: Product) -> Str {
+  @categories_by_item.get(product.item) else panic("an item that's in use is kept")
+}
+
 // `hospital` counts from 0, in the order that hospitals were added. A figure of 0 makes an order
 // for no packs, which tells it from a figure that was never entered.
 pub data Order { hospital: Size, needed_units: Size, packs: Size }
@@ -173,9 +181,8 @@ fn order_packs(
       volume_of(scope, volumes) == volume_of(scope, old volumes) + goods.units_bought(scope, done)
     }
 
-    product = goods.products.get(id) else panic("demand is only for products in the catalog")
-    category =
-      goods.categories_by_item.get(product.item) else panic("an item that's in use is kept")
+    product = goods.product(id)
+    category = goods.category_of(product)
     packs = product.packs_for(units)
     prove packs == goods.packs_for(id, units)
     orders.get_or_insert(id, []).push(Order { hospital, needed_units: units, packs })

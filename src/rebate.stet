@@ -47,9 +47,13 @@ pub fn pay(terms: Rebate, supplier: Code, volumes: Volumes, spends: [Spend]) -> 
 
   if not threshold.are_met(terms.conditions, supplier, volumes) { return share_out(0, spends) }
 
-  cents = spends.sum(spend => spend.units).mul_div(terms.percent.units, 10_000, :half_up)
+  share_out(Money.units(cents_on(spends.sum(spend => spend.units), terms)), spends)
+}
+
+// What a rebate pays on the group's spend, once it's earned.
+pub fn cents_on(spent_cents: Int, terms: Rebate) -> Int {
+  spent_cents.mul_div(terms.percent.units, 10_000, :half_up)
     else panic("a rebate is no more than the spend")
-  share_out(Money.units(cents), spends)
 }
 
 fn share_out(amount: Spend, spends: [Spend]) -> Payout {

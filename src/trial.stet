@@ -148,7 +148,7 @@ fn buy(state: State, hospitals: [Text], proposed: Proposal) -> Compared<Purchase
   Compared { before, after }
 }
 
-fn goods_in(state: State) -> Goods {
+pub fn goods_in(state: State) -> Goods {
   claim is_catalog(result, state)
 
   var categories_by_item = Map<Text, Text>()

@@ -1,0 +1,28 @@
+import random
+import ./model
+import ./proposal
+import ./random_group
+import ./trial
+
+test "the group's totals price every contract as the plain model does" (seed: Int) {
+  var rng = random.new(seed)
+  for _ in 0..10 {
+    (group, proposed) = (random_group.group(edit rng), random_group.proposal(edit rng))
+    goods = trial.goods_in(group)
+    var packs: Packs = Map()
+    for id in group.hospitals.all().keys() {
+      needs = proposed.needs_before(id, group.demands.get(id)?.units else Map())
+      add_hospital(edit packs, needs, goods)
+      shift_hospital(edit packs, needs, proposal.shifts_at(proposed.switches, id, needs), goods)
+    }
+
+    (bought, year) = (Totals(packs, goods), model.year(group, proposed, is_switched: true))
+    for (id, terms) in group.contracts.all().to_list() {
+      expect bought.outcome_of(terms) == Outcome {
+        tiers_met: terms.tiers.map(tier => year.earned.has("{id} {tier.name}")),
+        rebates_met: terms.rebates.map(offer => year.earned.has("{id} {offer.name}")),
+        cost: Money.units(year.accounts[id].cost()),
+      }
+    }
+  }
+}
