@@ -204,6 +204,10 @@ spec fn is_ordered(now: [Order], was: [Order], hospital: Int, figure: Size?, pac
 
 pub fn Purchases.orders_of(self, product: Str) -> [Order] { @orders.get(product) else return [] }
 
+pub fn Purchases.total_packs(self, product: Str) -> Int {
+  @orders_of(product).sum(order => order.packs)
+}
+
 pub fn Purchases.packs_by_hospital(self, product: Str) -> List<Int> {
   claim result.size == @hospital_count
   claim every hospital, packs in result { packs == @packs(product, hospital) }

@@ -85,8 +85,8 @@ pub fn run(state: State, proposed: Proposal) -> Trial {
   }
 
   affected = affected_contracts(state, proposed.switched_products(), bought)
-  check_spend(affected, bought.before)
-  check_spend(affected, bought.after)
+  check_spend(affected, product => bought.before.total_packs(product))
+  check_spend(affected, product => bought.after.total_packs(product))
   Trial { hospitals, bought, contracts: affected.map(((id, terms)) => reprice(id, terms, bought)) }
 }
 
@@ -213,12 +213,10 @@ fn is_affected(terms: Contract, switched: Set<Text>, bought: Compared<Purchases>
 const max_spend_cents = 100_000_000_000_000
 
 // No tier is dearer than the first, so this bounds every amount in the trial.
-fn check_spend(affected: [(Text, Contract)], bought: Purchases) {
+pub fn check_spend(affected: [(Text, Contract)], packs_of: fn(Str) -> Int) {
   var cents: i128 = 0
   for (_, terms) in affected {
-    for product, price in terms.tiers[0].prices {
-      cents += i128(price.units) * bought.orders_of(product).sum(order => order.packs)
-    }
+    for product, price in terms.tiers[0].prices { cents += i128(price.units) * packs_of(product) }
   }
 
   if cents > max_spend_cents {

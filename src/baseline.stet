@@ -1,0 +1,103 @@
+// What all of a sweep's steps share, so that a step only works out what its switches change.
+import ./contract { Condition, Contract, Money }
+import ./proposal { Proposal, Switch }
+import ./purchases { Goods, Needs }
+import ./report { Term, TermKind }
+import ./state { State }
+import ./totals { Outcome, Packs, Totals }
+import ./trial
+
+// `needs` has each hospital's, and `packs` is what they buy before any switch. `contracts` has each
+// one that some step might affect, and `outcomes` is how each of those stands before any switch.
+pub type Baseline {
+  goods: Goods,
+  hospitals: List<Text>,
+  needs: List<Needs>,
+  packs: Packs,
+  contracts: List<(Text, Contract)>,
+  outcomes: List<Outcome>,
+}
+
+pub fn Baseline.new(state: State, proposed: Proposal) -> Baseline {
+  (goods, hospitals) = (trial.goods_in(state), state.hospitals.all().keys())
+  needs = hospitals.map(id => proposed.needs_before(id, state.demands.get(id)?.units else Map()))
+  var packs: Packs = Map()
+  for needed in needs { totals.add_hospital(edit packs, needed, goods) }
+
+  contracts = contracts_in_reach(state, proposed.switched_products(), goods)
+  outcomes = outcomes_of(contracts, Totals(packs, goods))
+  Baseline { goods, hospitals, needs, packs, contracts, outcomes }
+}
+
+// The trial at 100 percent can't say which these are. Packs round up differently at each step, so a
+// share may move at one step and not at the last.
+fn contracts_in_reach(state: State, switched: Set<Text>, goods: Goods) -> List<(Text, Contract)> {
+  var categories = Set<Text>()
+  for id in switched { categories.add(goods.category_of(goods.product(id))) }
+
+  var reached = List<(Text, Contract)>()
+  for id in state.contracts.all().keys() {
+    terms = state.contracts.get(id) else panic("the id came from this table")
+    if is_in_reach(terms, switched, categories) { reached.push((id, terms)) }
+  }
+
+  reached
+}
+
+fn is_in_reach(terms: Contract, products: Set<Text>, categories: Set<Text>) -> Bool {
+  terms.products().any(id => products.has(id)) or terms.conditions().any(condition => {
+    match condition {
+      :volume(volume) => volume.products.any(id => products.has(id))
+      :share(share) => categories.has(share.category)
+    }
+  })
+}
+
+fn outcomes_of(contracts: [(Text, Contract)], bought: Totals) -> List<Outcome> {
+  trial.check_spend(contracts, product => bought.packs.get(product) else 0)
+  contracts.map(((_, terms)) => bought.outcome_of(terms))
+}
+
+// What some switches change for the whole group, as a trial would report it.
+pub data Effect { net_change: Money = 0, gained: List<Term> = [], lost: List<Term> = [] }
+
+// The switches are between the same products as the proposal's, and move no more than they do.
+pub fn Baseline.effect_of(self, switches: [Switch]) -> Effect {
+  after = outcomes_of(@contracts, @totals_after(switches))
+  var effect = Effect {}
+  for at, (id, terms) in @contracts { effect.add_contract(id, terms, @outcomes[at], after[at]) }
+  effect
+}
+
+fn Baseline.totals_after(self, switches: [Switch]) -> Totals {
+  var packs = @packs
+  for at, hospital in @hospitals {
+    shifts = proposal.shifts_at(switches, hospital, @needs[at])
+    totals.shift_hospital(edit packs, @needs[at], shifts, @goods)
+  }
+
+  Totals(packs, @goods)
+}
+
+fn Effect.add_contract(edit self, id: Str, terms: Contract, before: Outcome, after: Outcome) {
+  @net_change += after.cost - before.cost
+  for at, tier in terms.tiers {
+    @add_term(id, :tier, tier.name, before.tiers_met[at], after.tiers_met[at])
+  }
+
+  for at, offer in terms.rebates {
+    @add_term(id, :rebate, offer.name, before.rebates_met[at], after.rebates_met[at])
+  }
+}
+
+fn Effect.add_term(
+  edit self,
+  contract: Str,
+  kind: TermKind,
+  name: Str,
+  was_met: Bool,
+  is_met: Bool,
+) {
+  if is_met and not was_met { @gained.push(Term { contract, kind, name }) }
+  if was_met and not is_met { @lost.push(Term { contract, kind, name }) }
+}
