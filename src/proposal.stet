@@ -161,6 +161,11 @@ pub proof fn other_demand_stays(product: Text, needs: Needs, switches: [Switch],
   claim shift_of(product, switches, hospital, needs) == 0
 }
 
+// The switches at one step of a sweep. Those that have a percent keep it.
+pub fn Proposal.switches_at(self, percent: Int) -> List<Switch> {
+  @switches.map(switch => Switch { ..switch, percent: switch.percent else Portion(percent) })
+}
+
 pub fn Proposal.switched_products(self) -> Set<Text> {
   claim every switch in @switches { result.has(switch.from) and result.has(switch.to) }
 

@@ -76,7 +76,7 @@ pub fn in_short(state: State, tried: Trial) -> Report {
 }
 
 pub fn longest_that_fits(short: Report, tried: Trial) -> RawJson {
-  lines = tried.contracts.sum(repriced => line_count(tried, repriced))
+  lines = line_count(tried)
   report_size.check_lines(lines)
   if lines <= report_size.max_full_lines {
     full = json.encode_raw(in_full(short, tried))
@@ -133,7 +133,11 @@ fn costs_by_hospital(tried: Trial) -> Map<Text, Costs> {
   hospitals
 }
 
-fn line_count(tried: Trial, repriced: Repriced) -> Int {
+pub fn line_count(tried: Trial) -> Int {
+  tried.contracts.sum(repriced => lines_of(tried, repriced))
+}
+
+fn lines_of(tried: Trial, repriced: Repriced) -> Int {
   terms = repriced.terms
   report_size.lines_of(terms)
     + List.filled_by(terms.rebates.size, at => shares_of(tried, repriced, at).size).sum()

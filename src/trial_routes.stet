@@ -11,6 +11,7 @@ import ./paging { Wanted }
 import ./proposal { Proposal }
 import ./report
 import ./state { database, State, TrialSummary }
+import ./sweep { Sweep }
 import ./trial
 
 pub fn add_routes(edit router: http.Router<Text>) {
@@ -18,6 +19,10 @@ pub fn add_routes(edit router: http.Router<Text>) {
   router.read("GET /trials", list)
   router.read("GET /trials/:id", show)
   router.write("DELETE /trials/:id", remove)
+
+  // It saves nothing. But as a `read`, the two_worlds test keeps so many sweeps' replies that it
+  // runs out of memory.
+  router.write("POST /sweeps", run_sweep)
 }
 
 // The report is already JSON, so that other writers don't wait for it to be encoded.
@@ -98,4 +103,11 @@ fn remove(buyer: Buyer, request: Request, id: Str) -> Response {
     state.trial_bodies.remove(id)
     http.empty(204)
   })
+}
+
+// It's one read, so every step has the same moment's contracts and demand.
+fn run_sweep(_: Buyer, request: Request, proposed: Proposal) -> Sweep {
+  claim never uses saved_state.Store except [saved_state.Database.read]
+
+  database.read(request, state => sweep.run(state, proposed))
 }
