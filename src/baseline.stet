@@ -7,26 +7,33 @@ import ./state { State }
 import ./totals { Outcome, Packs, Totals }
 import ./trial
 
-// `needs` has each hospital's, and `packs` is what they buy before any switch. `contracts` has each
-// one that some step might affect, and `outcomes` is how each of those stands before any switch.
+// A hospital's needs before any switch, and which of the proposal's switches name it.
+data Hospital { id: Text, needs: Needs, is_named: List<Bool> }
+
+// `packs` is what the hospitals buy before any switch. `contracts` has each one that some step
+// might affect, and `outcomes` is how each of those stands before any switch.
 pub type Baseline {
   goods: Goods,
-  hospitals: List<Text>,
-  needs: List<Needs>,
+  hospitals: List<Hospital>,
   packs: Packs,
   contracts: List<(Text, Contract)>,
   outcomes: List<Outcome>,
 }
 
 pub fn Baseline.new(state: State, proposed: Proposal) -> Baseline {
-  (goods, hospitals) = (trial.goods_in(state), state.hospitals.all().keys())
-  needs = hospitals.map(id => proposed.needs_before(id, state.demands.get(id)?.units else Map()))
+  hospitals = state.hospitals.all().keys().map(id => Hospital {
+    id,
+    needs: proposed.needs_before(id, state.demands.get(id)?.units else Map()),
+    is_named: proposed.switches_naming(id),
+  })
+
+  goods = trial.goods_in(state)
   var packs: Packs = Map()
-  for needed in needs { totals.add_hospital(edit packs, needed, goods) }
+  for hospital in hospitals { totals.add_hospital(edit packs, hospital.needs, goods) }
 
   contracts = contracts_in_reach(state, proposed.switched_products(), goods)
   outcomes = outcomes_of(contracts, Totals(packs, goods))
-  Baseline { goods, hospitals, needs, packs, contracts, outcomes }
+  Baseline { goods, hospitals, packs, contracts, outcomes }
 }
 
 // The trial at 100 percent can't say which these are. Packs round up differently at each step, so a
@@ -61,7 +68,7 @@ fn outcomes_of(contracts: [(Text, Contract)], bought: Totals) -> List<Outcome> {
 // What some switches change for the whole group, as a trial would report it.
 pub data Effect { net_change: Money = 0, gained: List<Term> = [], lost: List<Term> = [] }
 
-// The switches are between the same products as the proposal's, and move no more than they do.
+// The switches are the proposal's, with percents that are no higher.
 pub fn Baseline.effect_of(self, switches: [Switch]) -> Effect {
   after = outcomes_of(@contracts, @totals_after(switches))
   var effect = Effect {}
@@ -71,9 +78,9 @@ pub fn Baseline.effect_of(self, switches: [Switch]) -> Effect {
 
 fn Baseline.totals_after(self, switches: [Switch]) -> Totals {
   var packs = @packs
-  for at, hospital in @hospitals {
-    shifts = proposal.shifts_at(switches, hospital, @needs[at])
-    totals.shift_hospital(edit packs, @needs[at], shifts, @goods)
+  for hospital in @hospitals {
+    shifts = proposal.shifts_at(switches, hospital.id, hospital.is_named, hospital.needs)
+    totals.shift_hospital(edit packs, hospital.needs, shifts, @goods)
   }
 
   Totals(packs, @goods)

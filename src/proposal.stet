@@ -119,16 +119,34 @@ pub fn Proposal.needs_after(self, hospital: Str, before: Needs) -> Needs {
   claim result.values().sum() == before.values().sum()
 
   var after = before
-  for product, units in shifts_at(@switches, hospital, before) {
+  for product, units in shifts_at(@switches, hospital, @switches_naming(hospital), before) {
     after.get_or_insert(product, 0) += units
   }
 
   after
 }
 
+// `is_named` says which of the switches name the hospital.
+pub spec fn marks(is_named: [Bool], switches: [Switch], hospital: Str) -> Bool {
+  is_named.size == switches.size
+    and every at, switch in switches { is_named[at] == switch.hospitals.has(hospital) }
+}
+
+pub fn Proposal.switches_naming(self, hospital: Str) -> List<Bool> {
+  claim marks(result, @switches, hospital)
+
+  @switches.map(switch => switch.hospitals.has(hospital))
+}
+
 // How many more units a hospital needs of each product that it switches, or if below 0, how many
-// fewer.
-pub fn shifts_at(switches: [Switch], hospital: Str, before: Needs) -> Map<Text, Int> {
+// fewer. It's given `is_named` so that a sweep needn't search every switch again at each step.
+pub fn shifts_at(
+  switches: [Switch],
+  hospital: Str,
+  is_named: [Bool],
+  before: Needs,
+) -> Map<Text, Int> {
+  proved require marks(is_named, switches, hospital)
   claim every product: Text {
     (result.get(product) else 0) == shift_of(product, switches, hospital, before)
   }
@@ -136,8 +154,8 @@ pub fn shifts_at(switches: [Switch], hospital: Str, before: Needs) -> Map<Text, 
   claim result.values().sum() == 0
 
   var shifts = Map<Text, Int>(), switched = Map<Text, Percentage>()
-  for switch in switches {
-    if not switch.hospitals.has(hospital) { continue }
+  for at, switch in switches {
+    if not is_named[at] { continue }
 
     needed = before.get(switch.from) else 0
     edit so_far = switched.get_or_insert(switch.from, 0)

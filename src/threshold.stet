@@ -57,7 +57,7 @@ pub fn measure(condition: Condition, supplier: Code, volumes: Volumes) -> Readin
 
   match condition {
     :volume(volume) => Reading {
-      units: volume.products.keys().sum(product => volumes.by_product.get(product) else 0),
+      units: volumes.of_products(volume.products),
       needed_units: volume.min_units,
     }
     :share(share) => Reading {
@@ -68,6 +68,15 @@ pub fn measure(condition: Condition, supplier: Code, volumes: Volumes) -> Readin
       ),
     }
   }
+}
+
+// A sweep spends much of its time here, so this doesn't copy the ids as `keys()` would.
+fn Volumes.of_products(self, products: Set<Code>) -> Size {
+  claim result == products.keys().sum(product => @by_product.get(product) else 0)
+
+  var units = 0
+  for product in products { units += @by_product.get(product) else 0 }
+  units
 }
 
 fn units_for_share(percent: Percent, total: Size) -> Size {

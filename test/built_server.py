@@ -3,8 +3,10 @@ import http.client
 import json
 import os
 import subprocess
+import time
 from concurrent.futures import ThreadPoolExecutor
 from contextlib import contextmanager
+from decimal import Decimal
 
 LOGIN = {"name": "ann", "password": "a long password"}
 headers = {"Content-Type": "application/json"}
@@ -24,6 +26,15 @@ def call(method, path, body=None, status=201, key=None):
 def put_all(prefix, rows, status=201):
     with ThreadPoolExecutor(8) as pool:
         list(pool.map(lambda row: len(call("PUT", f"{prefix}/{row[0]}", row[1], status)), rows))
+
+
+def sweep(switches, status=200, max_seconds=30):
+    began = time.monotonic()
+    text = call("POST", "/sweeps", {"name": "Sweep", "switches": switches}, status)
+    seconds = time.monotonic() - began
+    print(f"a sweep of {len(switches)} switches: {len(text)} bytes in {seconds:.1f} s")
+    assert seconds < max_seconds
+    return json.loads(text, parse_float=Decimal)
 
 
 def code(kind, number):

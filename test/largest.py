@@ -1,11 +1,11 @@
 #!/usr/bin/env python3
-"""Fills the built server to its limits, and checks the answers to the largest trials."""
+"""Fills the built server to its limits, and checks the answers to the largest trials and sweeps."""
 import json
 import time
 from concurrent.futures import ThreadPoolExecutor
 from decimal import Decimal
 
-from built_server import call, code, put_all, running
+from built_server import call, code, put_all, running, sweep
 
 HOSPITALS, ITEMS, NEEDED_ITEMS, ITEMS_PER_CONTRACT = 200, 10_000, 5_000, 10
 
@@ -75,6 +75,28 @@ def check_trials():
     assert trial["net_change"] == 4_000 * 11_000 and trial["report"]["shortened"], trial["net_change"]
 
 
+def check_sweeps():
+    """Sweeps 10 products at every hospital, as 10 switches and as one for each hospital and product."""
+    hospitals = [code("hospital", h) for h in range(HOSPITALS)]
+    for groups in [[hospitals], [[hospital] for hospital in hospitals]]:
+        swept = sweep([
+            {"hospitals": group, "from": code("acme", i), "to": code("bolt", i)}
+            for group in groups for i in range(10)
+        ], max_seconds=10)
+
+        # Net of rebates, a pack is 8.00 from Acme or 9.00 from Bolt with 80% of the category, and
+        # otherwise 19.00.
+        for n, step in enumerate(swept["steps"]):
+            cost = (100 - n) * (8 if n <= 20 else 19) + n * (9 if n >= 80 else 19)
+            assert step == {
+                "percent": n,
+                "net_change": HOSPITALS * 10 * 10 * (cost - 800),
+                "gained_count": 19 if n >= 80 else 0,
+                "lost_count": 19 if n > 20 else 0,
+            }, step
+        assert (swept["cheapest_percent"], swept["safe_percent"], len(swept["first_lost"])) == (0, 20, 19)
+
+
 def check_largest_contract():
     terms = contract("bolt", 0)
     products = [code("bolt", i) for i in range(ITEMS)]
@@ -89,4 +111,5 @@ def check_largest_contract():
 with running():
     fill()
     check_trials()
+    check_sweeps()
     check_largest_contract()
