@@ -3,7 +3,8 @@
 An HTTP service that shows what switching suppliers really costs a hospital group, once volume
 tiers, share commitments and linked rebates are recalculated. Contract managers store products and
 contracts. Buyers enter expected demand and try a switch for some hospitals. Each *trial* gives the
-net change, the tiers and rebates gained or lost, and the margin at each threshold.
+net change, the tiers and rebates gained or lost, and the margin at each threshold. A *sweep* finds
+how much of the demand to move.
 
 ## Running it
 
@@ -15,7 +16,7 @@ ADMIN_NAME=ada ADMIN_PASSWORD='a long password' tmp/main
 
 It listens on `HOST` and `PORT` (127.0.0.1:8080), and keeps its data in the folder `DATA` (data/).
 Saved trials stay on disk and the rest is held in memory, of which a large group needs 1 GiB or more.
-The longest trials each take up to another 1 GiB for a few seconds.
+The longest trials and sweeps each take up to another 1 GiB while they run.
 
 ## A cheaper glove that costs more
 
@@ -90,13 +91,40 @@ hospital's demand, rounded down to a whole usable unit. Several switches can div
 demand for a product, up to 100 percent in all. They're taken in order, and it's their running total
 that's rounded down, so a total of 100 leaves nothing behind. A switch with no percent counts as 100.
 
+A sweep tries every whole percent. It takes a trial's body, and saves nothing:
+
+```sh
+send POST /sweeps '{"name": "How much can South move?",
+  "switches": [{"hospitals": ["south"], "from": "acme-glove", "to": "bolt-glove"}]}'
+```
+
+Switches that have a `percent` stay fixed, and the others vary together. Here moving 66% saves
+3,218.00, and 67% costs 12,712.00.
+
+| In the reply | What it gives |
+|-|-|
+| `steps` | For each `percent` from 0 to 100, that trial's `net_change`, `gained_count` and `lost_count` |
+| `cheapest_percent` | The step with the lowest net change, even if it loses something, and in a tie the lowest. Here it's 66 |
+| `safe_percent` | The highest step such that neither it nor a lower one loses a tier or a rebate, or `null` if step 0 does. Here it's 66 too. Only whole percents are tried, so try any other as a trial |
+| `first_lost` | What the lowest step that loses anything loses. Here it's Bulk and Loyalty |
+| `missing_demand` | As in the report at 100 percent |
+
+A sweep is refused as a trial with its body would be, however many trials you've saved, or with
+`nothing_to_vary` if every switch has a percent.
+
+It also has limits of its own, on the contracts that it could affect. Those are the ones that price
+or count a switched product, or measure a share of its category. It gets `too_large` if together
+they have over 1,000,000 tiers, rebates, thresholds and products in thresholds, or if at any step
+their spend at first-tier prices is over a trillion. On the largest group, a sweep of 10 products at
+200 hospitals takes about a second, and one at the limits about 15.
+
 ## Missing demand
 
 An item is *related* if it's in a category that an affected contract prices or measures.
 
 | In `missing_demand` | What it gives |
 |-|-|
-| `hospitals` | Those that need nothing at all |
+| `hospitals` | Those that need nothing at all, even if they've entered figures of 0 |
 | `items` | The related items that no hospital needs |
 | `by_hospital` | For each other hospital, the related items that it has no figure for, though another hospital needs them. One that has none missing is left out |
 
@@ -119,6 +147,7 @@ A manager may do all that a buyer may, and an admin all that a manager may.
 | `PUT`, `DELETE /catalog/:kind/:id` | manager | Products of the same item are equivalent |
 | `GET`, `PUT`, `DELETE /demand/:hospital` | buyer | All of a hospital's demand, in usable units |
 | `POST /trials` | buyer | Add `"demand": {"south": {"acme-glove": 350000}}` to set figures for this trial alone |
+| `POST /sweeps` | buyer | Takes the same body as a trial |
 | `GET /trials`, `/trials/:id` | buyer | Newest first |
 | `DELETE /trials/:id` | its author, or a manager | |
 

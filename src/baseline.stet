@@ -2,7 +2,9 @@
 import ./contract { Condition, Contract, Money }
 import ./proposal { Proposal, Switch }
 import ./purchases { Goods, Needs }
+import ./refusal
 import ./report { Term, TermKind }
+import ./report_size
 import ./state { State }
 import ./totals { Outcome, Packs, Totals }
 import ./trial
@@ -36,16 +38,26 @@ pub fn Baseline.new(state: State, proposed: Proposal) -> Baseline {
   Baseline { goods, hospitals, packs, contracts, outcomes }
 }
 
+// Every step tests each of these lines again, which takes several seconds in all.
+const max_lines = 1_000_000
+
 // The trial at 100 percent can't say which these are. Packs round up differently at each step, so a
 // share may move at one step and not at the last.
 fn contracts_in_reach(state: State, switched: Set<Text>, goods: Goods) -> List<(Text, Contract)> {
   var categories = Set<Text>()
   for id in switched { categories.add(goods.category_of(goods.product(id))) }
 
-  var reached = List<(Text, Contract)>()
+  var reached = List<(Text, Contract)>(), line_count = 0
   for id in state.contracts.all().keys() {
     terms = state.contracts.get(id) else panic("the id came from this table")
-    if is_in_reach(terms, switched, categories) { reached.push((id, terms)) }
+    if not is_in_reach(terms, switched, categories) { continue }
+
+    line_count += report_size.lines_of(terms)
+    if line_count > max_lines {
+      fail refusal.at("switches", "too_large", "could affect over {max_lines} lines of contracts")
+    }
+
+    reached.push((id, terms))
   }
 
   reached

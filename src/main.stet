@@ -29,9 +29,9 @@ fn add_routes(edit router: http.Router<Text>) {
     demand_routes.add_routes(edit group)
   })
 
-  // A trial for the largest group takes a few seconds, and shouldn't fail when the server is busy.
+  // The longest sweep takes about 15 seconds, and shouldn't fail when the server is busy.
   // The memory is for the longest trial that report_size allows, which takes nearly 900 MiB.
-  router.with(http.Options { max_body: 1 << 20, cpu: 15s, memory: 1 << 30 }, group => {
+  router.with(http.Options { max_body: 1 << 20, cpu: 30s, memory: 1 << 30 }, group => {
     trial_routes.add_routes(edit group)
   })
 

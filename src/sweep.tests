@@ -1,6 +1,9 @@
+import error
 import random
 import ./contract { Percentage }
+import ./demand { Demand }
 import ./random_group
+import ./sample
 
 fn report_at(percent: Int, group: State, proposed: Proposal) -> report.Report {
   var step = proposed
@@ -48,4 +51,19 @@ test "a sweep agrees with the trial at each percent" (seed: Int) {
   }
 
   expect run(group, proposed) == expected
+}
+
+// 1,000,001 packs cost just under a trillion, but dividing the demand takes one pack more.
+test "a sweep is refused if any step's spend is too large to report" {
+  var group = sample.group()
+  group.demands.clear()
+  group.demands.put("south", json.decode<Demand>(`{"units":{"acme-glove":100000100}}`))
+  expect group.products.update("bolt-glove", product => product.usable_units = 100)
+  for (id, product) in [("acme-gloves", "acme-glove"), ("bolt-gloves", "bolt-glove")] {
+    expect group.contracts.update(id, terms => terms.tiers[0].prices[product] = 999_999)
+  }
+
+  proposed = json.decode<Proposal>(sample.south_to_bolt)
+  _ = trial.run(group, proposed)
+  expect run(group, proposed) fails error.Error { status: 422, code: "too_large", .. }
 }

@@ -5,7 +5,7 @@ import time
 from dataclasses import dataclass
 from decimal import Decimal
 
-from built_server import call, code, put_all, running
+from built_server import call, code, put_all, running, sweep
 
 HOSPITALS, CONTRACTS, PACKS = 200, 1_999, 1_000
 PRODUCTS = [code("acme", i) for i in range(CONTRACTS * 10)]
@@ -13,6 +13,8 @@ NAMED = {"name": "n" * 200}
 
 # Every hospital needs the first product, and a quarter of the rest.
 QUARTERS = [PRODUCTS[:1] + PRODUCTS[1 + quarter::4] for quarter in range(4)]
+
+SWITCH = {"hospitals": [code("hospital", 0)], "from": PRODUCTS[0], "to": "bolt"}
 
 # The one switch breaks this condition, and nothing meets the other.
 SOLE_SUPPLIER = {"type": "share", "category": code("category", 0), "min_percent": 100}
@@ -72,9 +74,8 @@ def fill():
 
 def try_switch(shape, status):
     put_all("/catalog/contracts", contracts(shape), 200)
-    switch = {"hospitals": [code("hospital", 0)], "from": PRODUCTS[0], "to": "bolt"}
     began = time.monotonic()
-    text = call("POST", "/trials", {"name": "Large", "switches": [switch]}, status)
+    text = call("POST", "/trials", {"name": "Large", "switches": [SWITCH]}, status)
     print(f"{len(text)} bytes in {time.monotonic() - began:.1f} s")
     return json.loads(text, parse_float=Decimal)
 
@@ -84,9 +85,11 @@ def check_every_contract_affected():
     fits = Shape(CONTRACTS, tiers=10, rebates=10, rebate_conditions=(SOLE_SUPPLIER, UNMET))
     packs = sum(len(QUARTERS[h % 4]) * PACKS for h in range(HOSPITALS))
     assert try_switch(fits, 201)["net_change"] == packs * 9
+    assert sweep([SWITCH])["steps"][100]["net_change"] == packs * 9
 
     # With these rebates earned, the hospitals' shares would take four million lines.
     assert try_switch(Shape(CONTRACTS, tiers=10, rebates=10), 422)["error"] == "too_large"
+    assert sweep([SWITCH], 422)["error"] == "too_large"
 
 
 if __name__ == "__main__":
