@@ -1,6 +1,6 @@
 // What all of a sweep's steps share, so that a step only works out what its switches change.
 import ./contract { Condition, Contract, Money }
-import ./proposal { Proposal, Switch }
+import ./proposal { Proposal }
 import ./purchases { Goods, Needs }
 import ./refusal
 import ./report { Term, TermKind }
@@ -20,9 +20,15 @@ pub type Baseline {
   packs: Packs,
   contracts: List<(Text, Contract)>,
   outcomes: List<Outcome>,
+  pub readonly proposed: ProofOnly<Proposal>,
 }
+  claim every hospital in @hospitals {
+    proposal.marks(hospital.is_named, @proposed.switches, hospital.id)
+  }
 
 pub fn Baseline.new(state: State, proposed: Proposal) -> Baseline {
+  claim if succeeds { identical(result.proposed, proposed) }
+
   hospitals = state.hospitals.all().keys().map(id => Hospital {
     id,
     needs: proposed.needs_before(id, state.demands.get(id)?.units else Map()),
@@ -35,7 +41,7 @@ pub fn Baseline.new(state: State, proposed: Proposal) -> Baseline {
 
   contracts = contracts_in_reach(state, proposed.switched_products(), goods)
   outcomes = outcomes_of(contracts, Totals(packs, goods))
-  Baseline { goods, hospitals, packs, contracts, outcomes }
+  Baseline { goods, hospitals, packs, contracts, outcomes, proposed: proof_only(proposed) }
 }
 
 // Every step tests each of these lines again, which takes several seconds in all.
@@ -80,18 +86,22 @@ fn outcomes_of(contracts: [(Text, Contract)], bought: Totals) -> List<Outcome> {
 // What some switches change for the whole group, as a trial would report it.
 pub data Effect { net_change: Money = 0, gained: List<Term> = [], lost: List<Term> = [] }
 
-// The switches are the proposal's, with percents that are no higher.
-pub fn Baseline.effect_of(self, switches: [Switch]) -> Effect {
-  after = outcomes_of(@contracts, @totals_after(switches))
+// The step's percents can't be higher than the proposal's, which are the ones that were checked.
+pub fn Baseline.effect_of(self, step: Proposal) -> Effect {
+  proved require step.is_like(@proposed)
+
+  after = outcomes_of(@contracts, @totals_after(step))
   var effect = Effect {}
   for at, (id, terms) in @contracts { effect.add_contract(id, terms, @outcomes[at], after[at]) }
   effect
 }
 
-fn Baseline.totals_after(self, switches: [Switch]) -> Totals {
+fn Baseline.totals_after(self, step: Proposal) -> Totals {
+  proved require step.is_like(@proposed)
+
   var packs = @packs
   for hospital in @hospitals {
-    shifts = proposal.shifts_at(switches, hospital.id, hospital.is_named, hospital.needs)
+    shifts = proposal.shifts_at(step.switches, hospital.id, hospital.is_named, hospital.needs)
     totals.shift_hospital(edit packs, hospital.needs, shifts, @goods)
   }
 

@@ -13,12 +13,9 @@ pub type Portion = Percentage where 0 <= it <= 100
 pub data Switch { hospitals: Hospitals, from: Code, to: Code, percent: Portion? = none }
 pub Switch is Json { null_is_none = false }
 
-pub fn Switch.portion(self) -> Portion {
-  // The code and its claims both call this, so only this claim would notice a mistake in it.
-  claim result == (@percent else 100)
+pub spec fn Switch.hundredths(self) -> Int { @percent?.units else 10_000 }
 
-  @percent else 100
-}
+pub fn Switch.portion(self) -> Portion { @percent else 100 }
 
 pub type Switches = List<Switch> where it.size >= 1, "can't be empty"
 
@@ -57,7 +54,7 @@ fn set_each(edit needs: Needs, figures: UnitsByProduct) {
 // How much of a hospital's demand for a product these switches move, in hundredths of a percent.
 pub spec fn hundredths_switched(switches: [Switch], hospital: Str, product: Text) -> Int {
   switches.sum(switch => if switch.hospitals.has(hospital) and switch.from == product {
-    switch.portion().units
+    switch.hundredths()
   } else {
     0
   })
@@ -80,7 +77,7 @@ spec fn units_moved(switch: Switch, earlier: [Switch], hospital: Str, before: Ne
   claim if switch.hospitals.has(hospital) {
     result >= 0
       and -10_000
-        < result * 10_000 - (before.get(switch.from) else 0) * switch.portion().units
+        < result * 10_000 - (before.get(switch.from) else 0) * switch.hundredths()
         < 10_000
   } else {
     result == 0
@@ -118,8 +115,17 @@ pub fn Proposal.needs_after(self, hospital: Str, before: Needs) -> Needs {
   claim @moves(hospital, before, result)
   claim result.values().sum() == before.values().sum()
 
+  shifts = shifts_at(@switches, hospital, @switches_naming(hospital), before)
   var after = before
-  for product, units in shifts_at(@switches, hospital, @switches_naming(hospital), before) {
+  for product, units in shifts {
+    spec done = shifts.entry_list()[..shifts.size - _rest.size()]
+
+    invariant after.values().sum() == before.values().sum() + done.sum(shift => shift.value)
+    invariant every other: Text {
+      (after.get(other) else 0)
+        == (before.get(other) else 0) + if _rest.has(other) { 0 } else { shifts.get(other) else 0 }
+    }
+
     after.get_or_insert(product, 0) += units
   }
 
@@ -155,11 +161,24 @@ pub fn shifts_at(
 
   var shifts = Map<Text, Int>(), switched = Map<Text, Percentage>()
   for at, switch in switches {
+    spec done = switches[..at]
+
+    invariant shifts.values().sum() == 0
+    invariant every product: Text {
+      (switched.get(product)?.units else 0) == hundredths_switched(done, hospital, product)
+    }
+
+    invariant every product: Text {
+      (shifts.get(product) else 0) == shift_of(product, done, hospital, before)
+    }
+
+    proof one_more_switch(switches, at, hospital, before)
     if not is_named[at] { continue }
 
     needed = before.get(switch.from) else 0
     edit so_far = switched.get_or_insert(switch.from, 0)
     units = part_of(needed, so_far + switch.portion()) - part_of(needed, so_far)
+    prove units == units_moved(switch, switches[..at], hospital, before)
     so_far += switch.portion()
     shifts.get_or_insert(switch.from, 0) -= units
     shifts.get_or_insert(switch.to, 0) += units
@@ -170,6 +189,22 @@ pub fn shifts_at(
 
 fn part_of(units: Size, percent: Percentage) -> Int { (units * percent.units).floor_div(10_000) }
 
+// A switch takes from its `from` what it gives to its `to`, and changes nothing else.
+proof fn one_more_switch(switches: [Switch], at: Size, hospital: Str, before: Needs) {
+  require at < switches.size
+
+  spec switch = switches[at]
+  spec units = units_moved(switch, switches[..at], hospital, before)
+  claim every product: Text {
+    shift_of(product, switches[..at + 1], hospital, before)
+      == shift_of(product, switches[..at], hospital, before)
+        + (if product == switch.to { units } else { 0 })
+        - (if product == switch.from { units } else { 0 })
+  }
+
+  prove identical(switches[..at + 1], switches[..at] + [switches[at]])
+}
+
 // A hospital's demand for a product stays as it is, unless a switch names both.
 pub proof fn other_demand_stays(product: Text, needs: Needs, switches: [Switch], hospital: Str) {
   require every switch in switches {
@@ -179,9 +214,27 @@ pub proof fn other_demand_stays(product: Text, needs: Needs, switches: [Switch],
   claim shift_of(product, switches, hospital, needs) == 0
 }
 
-// The switches at one step of a sweep. Those that have a percent keep it.
-pub fn Proposal.switches_at(self, percent: Int) -> List<Switch> {
-  @switches.map(switch => Switch { ..switch, percent: switch.percent else Portion(percent) })
+// They differ at most in their switches' percents.
+pub spec fn Proposal.is_like(self, other: Proposal) -> Bool {
+  identical(@demand, other.demand)
+    and @switches.size == other.switches.size
+    and every at, switch in @switches {
+      identical(switch, Switch { ..other.switches[at], percent: switch.percent })
+    }
+}
+
+pub type WholePercent = Int where 0 <= it <= 100
+
+// The trial at one step of a sweep. Switches that have a percent keep it.
+pub fn Proposal.at_percent(self, percent: WholePercent) -> Proposal {
+  claim result.is_like(self)
+  claim every at, switch in result.switches {
+    switch.hundredths() == (@switches[at].percent?.units else (100 * percent))
+  }
+
+  switches =
+    @switches.map(switch => Switch { ..switch, percent: switch.percent else Portion(percent) })
+  Proposal { name: @name, demand: @demand, switches }
 }
 
 pub fn Proposal.switched_products(self) -> Set<Text> {

@@ -95,6 +95,17 @@ pub fn check_proposal(state: State, proposed: Proposal) {
 
   var switched: Switched = Map()
   for at, switch in proposed.switches {
+    spec done = proposed.switches[..at]
+
+    invariant every earlier in done { item_of(state, earlier.from) == item_of(state, earlier.to) }
+    invariant every hospital: Text {
+      every product: Text {
+        hundredths_switched(done, hospital, product)
+          == hundredths_in(switched, hospital, product)
+          <= 10_000
+      }
+    }
+
     check_switch(state, switch, "switches[{at}]")
     check_hospitals(state, switch, edit switched, "switches[{at}]")
   }
@@ -103,8 +114,40 @@ pub fn check_proposal(state: State, proposed: Proposal) {
 // How much of its demand the switches so far move, by hospital and product.
 type Switched = Map<(Text, Text), Percentage>
 
+spec fn hundredths_in(switched: Switched, hospital: Text, product: Text) -> Int {
+  switched.get((hospital, product))?.units else 0
+}
+
 fn check_hospitals(state: State, switch: Switch, edit switched: Switched, parent: Str) {
+  claim if succeeds {
+    every hospital: Text {
+      every product: Text {
+        (was, now) = (
+          hundredths_in(old switched, hospital, product),
+          hundredths_in(switched, hospital, product),
+        )
+        if switch.hospitals.has(hospital) and product == switch.from {
+          now == was + switch.hundredths() <= 10_000
+        } else {
+          now == was
+        }
+      }
+    }
+  }
+
   for hospital in switch.hospitals {
+    invariant every other: Text {
+      every product: Text {
+        (was, now) =
+          (hundredths_in(old switched, other, product), hundredths_in(switched, other, product))
+        if switch.hospitals.has(other) and not _rest.has(other) and product == switch.from {
+          now == was + switch.hundredths() <= 10_000
+        } else {
+          now == was
+        }
+      }
+    }
+
     field = "{parent}.hospitals.{hospital}"
     if not state.hospitals.has(hospital) { fail refusal.unknown(field) }
 

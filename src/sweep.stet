@@ -32,7 +32,7 @@ pub fn run(state: State, proposed: Proposal) -> Sweep {
   start = Baseline(state, proposed)
   var steps = List<Step>(), first_lost = List<Term>()
   for percent in 0..101 {
-    effect = start.effect_of(proposed.switches_at(percent))
+    effect = start.effect_of(proposed.at_percent(percent))
     steps.push(Step {
       percent,
       net_change: effect.net_change,
