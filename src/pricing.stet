@@ -90,7 +90,7 @@ spec fn cents_back(offer: Rebate, supplier: Code, tier: Tier, bought: Purchases)
   rebate.cents_due(offer, supplier, bought.volumes, spent)
 }
 
-spec fn best_tier(terms: Contract, volumes: Volumes, highest: Int) -> Int {
+pub spec fn best_tier(terms: Contract, volumes: Volumes, highest: Int) -> Int {
   require 0 <= highest < terms.tiers.size
   claim 0 <= result <= highest
   claim result == 0 or all_hold(terms.tiers[result].conditions, terms.supplier, volumes)

@@ -1,4 +1,6 @@
 // The packs that the group buys to meet its demand.
+part proofs/purchases
+
 import ./catalog { Product }
 import ./threshold { Volumes }
 
@@ -62,9 +64,9 @@ pub type Purchases {
   }
 
 // What a volume is added up over.
-spec type Scope = product(Text) | category(Text) | category_and_supplier(Text, Text)
+pub spec type Scope = product(Text) | category(Text) | category_and_supplier(Text, Text)
 
-spec fn volume_of(scope: Scope, volumes: Volumes) -> Int {
+pub spec fn volume_of(scope: Scope, volumes: Volumes) -> Int {
   match scope {
     :product(id) => volumes.by_product.get(id) else 0
     :category(id) => volumes.by_category.get(id) else 0
@@ -73,13 +75,21 @@ spec fn volume_of(scope: Scope, volumes: Volumes) -> Int {
   }
 }
 
-spec fn Goods.is_in(self, scope: Scope, id: Text) -> Bool {
+pub spec fn Goods.is_in(self, scope: Scope, id: Text) -> Bool {
   product = @products.get(id) else return false
   category = @categories_by_item.get(product.item) else return false
   match scope {
     :product(wanted) => id == wanted
     :category(wanted) => category == wanted
     :category_and_supplier(wanted, supplier) => category == wanted and product.supplier == supplier
+  }
+}
+
+// They have the same entries, in any order.
+pub spec fn Goods.agrees_with(self, other: Goods) -> Bool {
+  every id: Text {
+    @products.get(id) == other.products.get(id)
+      and @categories_by_item.get(id) == other.categories_by_item.get(id)
   }
 }
 
@@ -98,7 +108,7 @@ pub spec fn Goods.packs_for(self, id: Text, units: Int) -> Int {
   units.ceil_div(@pack_units(id))
 }
 
-spec fn Goods.units_bought(self, scope: Scope, needs: [MapEntry<Text, Size>]) -> Int {
+pub spec fn Goods.units_bought(self, scope: Scope, needs: [MapEntry<Text, Size>]) -> Int {
   needs.sum(need => if @is_in(scope, need.key) {
     @packs_for(need.key, need.value) * @pack_units(need.key)
   } else {
@@ -112,6 +122,11 @@ pub spec fn packs_in(orders: [Order], hospital: Int) -> Int {
 
 pub spec fn Purchases.packs(self, product: Text, hospital: Int) -> Int {
   packs_in(@orders.get(product) else [], hospital)
+}
+
+// The packs of a product that all of the hospitals need.
+pub spec fn Purchases.packs_needed(self, product: Text) -> Int {
+  @needs.sum(needs => @goods.packs_for(product, needs.get(product) else 0))
 }
 
 pub spec fn Purchases.has_same_packs(self, other: Purchases, product: Text) -> Bool {

@@ -64,3 +64,62 @@ proof fn same_packs_cost_the_same(
       == cents_spent_by(hospital, products, tier, after)
   }
 }
+
+// What the group spends depends only on how many packs it buys in all.
+pub spec fn group_cents(products: [Code], tier: Tier, bought: Purchases) -> Int {
+  products.sum(product => (tier.prices.get(product)?.units else 0) * bought.packs_needed(product))
+}
+
+proof fn spends_make_up_the_group(products: [Code], tier: Tier, bought: Purchases) {
+  claim cents_spent(products, tier, bought).sum() == group_cents(products, tier, bought)
+
+  spec hospitals = range_list(0, bought.hospital_count)
+  prove every product in products {
+    (tier.prices.get(product)?.units else 0) * bought.packs_needed(product) == hospitals.sum(
+      hospital => (tier.prices.get(product)?.units else 0) * bought.packs(product, hospital)
+    )
+  } by {
+    purchases.orders_meet_needs(bought, product)
+    sum_scaled(
+      hospitals,
+      tier.prices.get(product)?.units else 0,
+      hospital => bought.packs(product, hospital),
+      hospital => (tier.prices.get(product)?.units else 0) * bought.packs(product, hospital),
+    )
+  }
+
+  sum_by_rows_or_columns(
+    products,
+    hospitals,
+    (product, hospital) => (tier.prices.get(product)?.units else 0)
+      * bought.packs(product, hospital),
+    product => (tier.prices.get(product)?.units else 0) * bought.packs_needed(product),
+    hospital => cents_spent_by(hospital, products, tier, bought),
+  )
+}
+
+pub proof fn net_cents_by_product(terms: Contract, bought: Purchases) {
+  spec tier = terms.tiers[best_tier(terms, bought.volumes, terms.tiers.size - 1)]
+  claim net_cents(terms, bought)
+    == group_cents(terms.products(), tier, bought) - terms.rebates.sum(
+      offer => rebate.cents_due(
+        offer,
+        terms.supplier,
+        bought.volumes,
+        group_cents(offer.products.keys(), tier, bought),
+      )
+    )
+
+  spec best = terms.tiers[best_tier(terms, bought.volumes, terms.tiers.size - 1)]
+  spends_make_up_the_group(terms.products(), best, bought)
+  prove every offer in terms.rebates {
+    cents_back(offer, terms.supplier, best, bought) == rebate.cents_due(
+      offer,
+      terms.supplier,
+      bought.volumes,
+      group_cents(offer.products.keys(), best, bought),
+    )
+  } by {
+    spends_make_up_the_group(offer.products.keys(), best, bought)
+  }
+}
