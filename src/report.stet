@@ -61,6 +61,9 @@ pub fn in_short(state: State, tried: Trial) -> Report {
       and has_all_with(:lost, result.lost, repriced, tried.bought)
   }
 
+  claim result.gained.size == count_with(:gained, tried)
+    and result.lost.size == count_with(:lost, tried)
+
   var contracts = Map<Text, ContractReport>()
   for repriced in tried.contracts { contracts[repriced.id] = of_contract(repriced) }
 
@@ -165,7 +168,12 @@ spec fn has_all_with(
   }
 }
 
+spec fn count_with(status: Status, tried: Trial) -> Int {
+  tried.contracts.sum(repriced => status.count_in(repriced.terms, tried.bought))
+}
+
 fn terms_with(status: Status, tried: Trial) -> List<Term> {
+  claim result.size == count_with(status, tried)
   claim every repriced in tried.contracts { has_all_with(status, result, repriced, tried.bought) }
 
   tried.contracts.flat_map(repriced => own_terms_with(status, repriced, tried.bought))
@@ -173,6 +181,7 @@ fn terms_with(status: Status, tried: Trial) -> List<Term> {
 
 fn own_terms_with(status: Status, repriced: Repriced, bought: Compared<Purchases>) -> List<Term> {
   claim has_all_with(status, result, repriced, bought)
+  claim result.size == status.count_in(repriced.terms, bought)
 
   Repriced { id, terms, .. } = repriced
   var found = List<Term>()

@@ -1,6 +1,7 @@
 // Where the group stands against a tier's or a rebate's conditions, before and after a switch.
 import ./catalog { Code }
-import ./contract { Condition, Percentage }
+import ./contract { Condition, Contract, Percentage }
+import ./pricing
 import ./purchases { Purchases }
 import ./threshold { Volumes, all_hold, holds_after_losing }
 import ./trial { Compared }
@@ -15,6 +16,12 @@ pub spec fn Status.is_right(
 ) -> Bool {
   (self is :kept | :lost) == all_hold(conditions, supplier, bought.before.volumes)
     and (self is :kept | :gained) == all_hold(conditions, supplier, bought.after.volumes)
+}
+
+// How many of a contract's tiers and rebates have this status.
+pub spec fn Status.count_in(self, terms: Contract, bought: Compared<Purchases>) -> Int {
+  terms.tiers.count(tier => @is_right(tier.conditions, terms.supplier, bought))
+    + terms.rebates.count(offer => @is_right(offer.conditions, terms.supplier, bought))
 }
 
 pub data Standing { name: Text, status: Status, thresholds: List<Threshold> }
@@ -73,4 +80,19 @@ fn share_percent(condition: Condition, units: Size, volumes: Volumes) -> Percent
   :share(share) = condition else return none
   total = try volumes.by_category.get(share.category)
   Percentage(100).mul_div(units, total, :down)
+}
+
+pub proof fn untouched_keeps_its_terms(terms: Contract, bought: Compared<Purchases>) {
+  require pricing.is_untouched(terms, bought.before, bought.after)
+  claim Status.gained.count_in(terms, bought) == 0 and Status.lost.count_in(terms, bought) == 0
+
+  prove every tier in terms.tiers {
+    all_hold(tier.conditions, terms.supplier, bought.before.volumes)
+      == all_hold(tier.conditions, terms.supplier, bought.after.volumes)
+  }
+
+  prove every offer in terms.rebates {
+    all_hold(offer.conditions, terms.supplier, bought.before.volumes)
+      == all_hold(offer.conditions, terms.supplier, bought.after.volumes)
+  }
 }

@@ -8,6 +8,7 @@ import ./purchases { Goods, Purchases }
 import ./references
 import ./refusal
 import ./report_size
+import ./standing { Status }
 import ./state { State }
 import ./threshold
 
@@ -41,13 +42,23 @@ pub spec fn Repriced.change_cents_of(self, hospital: Int) -> Int {
 pub spec fn Repriced.change_cents(self) -> Int { @after.net_cents() - @before.net_cents() }
 
 // How much more the group pays under one contract.
-spec fn change_cents(terms: Contract, bought: Compared<Purchases>) -> Int {
+pub spec fn change_cents(terms: Contract, bought: Compared<Purchases>) -> Int {
   pricing.net_cents(terms, bought.after) - pricing.net_cents(terms, bought.before)
 }
 
 // The same for all of the group's contracts, whether or not they seem to be affected.
 pub spec fn whole_change_cents(state: State, bought: Compared<Purchases>) -> Int {
   state.contracts.entries().sum(row => change_cents(row.1, bought))
+}
+
+// How many tiers and rebates have this status, under all of the group's contracts.
+pub spec fn whole_count(status: Status, state: State, bought: Compared<Purchases>) -> Int {
+  state.contracts.entries().sum(row => status.count_in(row.1, bought))
+}
+
+// What all of the group's hospitals buy, before and after the proposal's switches.
+pub spec fn is_bought_for(bought: Compared<Purchases>, state: State, proposed: Proposal) -> Bool {
+  follows_demand(bought, state, state.hospitals.entries().map(row => row.0), proposed)
 }
 
 pub fn run(state: State, proposed: Proposal) -> Trial {
@@ -60,6 +71,7 @@ pub fn run(state: State, proposed: Proposal) -> Trial {
   claim if succeeds { references.are_sound(proposed.switches, state) }
   claim if succeeds {
     follows_demand(result.bought, state, result.hospitals, proposed)
+      and is_bought_for(result.bought, state, proposed)
   }
 
   claim if succeeds {
@@ -74,6 +86,16 @@ pub fn run(state: State, proposed: Proposal) -> Trial {
       == whole_change_cents(state, result.bought)
   }
 
+  // They also account for every tier and rebate that's gained or lost.
+  claim if succeeds {
+    every status: Status {
+      if status is :gained | :lost {
+        result.contracts.sum(repriced => status.count_in(repriced.terms, result.bought))
+          == whole_count(status, state, result.bought)
+      }
+    }
+  }
+
   references.check_proposal(state, proposed)
   hospitals = state.hospitals.all().keys()
   bought = buy(state, hospitals, proposed)
@@ -84,7 +106,9 @@ pub fn run(state: State, proposed: Proposal) -> Trial {
     }
   }
 
-  affected = affected_contracts(state, proposed.switched_products(), bought)
+  switched = proposed.switched_products()
+  proof only_switched_products_differ(bought, state, hospitals, proposed, switched)
+  affected = affected_contracts(state, switched, bought)
   check_spend(affected, product => bought.before.total_packs(product))
   check_spend(affected, product => bought.after.total_packs(product))
   Trial { hospitals, bought, contracts: affected.map(((id, terms)) => reprice(id, terms, bought)) }
@@ -106,7 +130,7 @@ fn reprice(id: Str, terms: Contract, bought: Compared<Purchases>) -> Repriced {
 
 // Both sides buy from the catalog as it stands. The first buys what each hospital expects to use,
 // and the second what the switches make of that.
-spec fn follows_demand(
+pub spec fn follows_demand(
   bought: Compared<Purchases>,
   state: State,
   hospitals: [Text],
@@ -125,7 +149,7 @@ spec fn follows_demand(
     }
 }
 
-spec fn is_catalog(goods: Goods, state: State) -> Bool {
+pub spec fn is_catalog(goods: Goods, state: State) -> Bool {
   every id: Text {
     goods.products.get(id) == state.products.row(id)
       and goods.categories_by_item.get(id) == state.items.row(id)?.category
@@ -156,9 +180,44 @@ pub fn goods_in(state: State) -> Goods {
   Goods { products: state.products.all().to_map(), categories_by_item }
 }
 
-spec fn differs_only_in(switched: Set<Text>, bought: Compared<Purchases>) -> Bool {
+pub spec fn differs_only_in(switched: Set<Text>, bought: Compared<Purchases>) -> Bool {
   bought.before.hospital_count == bought.after.hospital_count and every product: Text {
     switched.has(product) or bought.before.has_same_packs(bought.after, product)
+  }
+}
+
+pub proof fn only_switched_products_differ(
+  bought: Compared<Purchases>,
+  state: State,
+  hospitals: [Text],
+  proposed: Proposal,
+  switched: Set<Text>,
+) {
+  require follows_demand(bought, state, hospitals, proposed)
+  require every switch in proposed.switches {
+    switched.has(switch.from) and switched.has(switch.to)
+  }
+
+  claim differs_only_in(switched, bought)
+
+  prove every product: Text {
+    if not switched.has(product) {
+      every at in 0..hospitals.size {
+        (bought.after.needs[at].get(product) else 0)
+          == (bought.before.needs[at].get(product) else 0)
+      }
+    }
+  } by {
+    prove every at in 0..hospitals.size {
+      proposal.shift_of(product, proposed.switches, hospitals[at], bought.before.needs[at]) == 0
+    } by {
+      proposal.other_demand_stays(
+        product,
+        bought.before.needs[at],
+        proposed.switches,
+        hospitals[at],
+      )
+    }
   }
 }
 
@@ -176,11 +235,26 @@ fn affected_contracts(
     result.sum(row => change_cents(row.1, bought)) == whole_change_cents(state, bought)
   }
 
+  claim if succeeds {
+    every status: Status {
+      if status is :gained | :lost {
+        result.sum(row => status.count_in(row.1, bought)) == whole_count(status, state, bought)
+      }
+    }
+  }
+
   var affected = List<(Text, Contract)>(), line_count = 0
   for at, id in state.contracts.all().keys() {
     invariant if state.has_sound_contracts() {
       affected.sum(row => change_cents(row.1, bought))
         == state.contracts.entries()[..at].sum(row => change_cents(row.1, bought))
+    }
+
+    invariant every status: Status {
+      if status is :gained | :lost {
+        affected.sum(row => status.count_in(row.1, bought))
+          == state.contracts.entries()[..at].sum(row => status.count_in(row.1, bought))
+      }
     }
 
     terms = state.contracts.get(id) else panic("the id came from this table")
@@ -201,6 +275,12 @@ fn is_affected(terms: Contract, switched: Set<Text>, bought: Compared<Purchases>
   proved require differs_only_in(switched, bought)
   claim if not result and terms.is_sound() { change_cents(terms, bought) == 0 } by {
     pricing.untouched_costs_the_same(terms, bought.before, bought.after)
+  }
+
+  claim if not result {
+    Status.gained.count_in(terms, bought) == 0 and Status.lost.count_in(terms, bought) == 0
+  } by {
+    standing.untouched_keeps_its_terms(terms, bought)
   }
 
   terms.products().any(product => switched.has(product)) or terms.conditions().any(condition => {
