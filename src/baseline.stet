@@ -1,13 +1,16 @@
 // What all of a sweep's steps share, so that a step only works out what its switches change.
+part proofs/baseline
+
 import ./contract { Condition, Contract, Money }
 import ./proposal { Proposal }
-import ./purchases { Goods, Needs }
+import ./purchases { Goods, Needs, Purchases }
 import ./refusal
 import ./report { Term, TermKind }
 import ./report_size
+import ./standing { Status }
 import ./state { State }
 import ./totals { Outcome, Packs, Totals }
-import ./trial
+import ./trial { Compared }
 
 // A hospital's needs before any switch, and which of the proposal's switches name it.
 data Hospital { id: Text, needs: Needs, is_named: List<Bool> }
@@ -20,28 +23,55 @@ pub type Baseline {
   packs: Packs,
   contracts: List<(Text, Contract)>,
   outcomes: List<Outcome>,
+  pub readonly state: ProofOnly<State>,
   pub readonly proposed: ProofOnly<Proposal>,
 }
-  claim every hospital in @hospitals {
-    proposal.marks(hospital.is_named, @proposed.switches, hospital.id)
+  claim trial.is_catalog(@goods, @state)
+  claim are_hospitals_of(@hospitals, @state, @proposed)
+  claim every id: Text {
+    (@packs.get(id) else 0) == packs_before(id, @hospitals, @goods)
+  }
+  claim are_in_reach(@contracts, @state, @proposed, @goods)
+  claim every bought: Purchases {
+    if are_totals_of(@packs, @goods, bought) { are_outcomes_of(@outcomes, @contracts, bought) }
   }
 
 pub fn Baseline.new(state: State, proposed: Proposal) -> Baseline {
-  claim if succeeds { identical(result.proposed, proposed) }
+  claim if succeeds {
+    identical(result.state, state) and identical(result.proposed, proposed)
+  }
 
-  hospitals = state.hospitals.all().keys().map(id => Hospital {
+  (hospitals, goods) = (hospitals_in(state, proposed), trial.goods_in(state))
+  var packs: Packs = Map()
+  for at, hospital in hospitals {
+    invariant every id: Text {
+      (packs.get(id) else 0) == packs_before(id, hospitals[..at], goods)
+    }
+
+    totals.add_hospital(edit packs, hospital.needs, goods)
+  }
+
+  contracts = contracts_in_reach(state, proposed, goods)
+  outcomes = outcomes_of(contracts, Totals(packs, goods))
+  Baseline {
+    goods,
+    hospitals,
+    packs,
+    contracts,
+    outcomes,
+    state: proof_only(state),
+    proposed: proof_only(proposed),
+  }
+}
+
+fn hospitals_in(state: State, proposed: Proposal) -> List<Hospital> {
+  claim are_hospitals_of(result, state, proposed)
+
+  state.hospitals.all().keys().map(id => Hospital {
     id,
     needs: proposed.needs_before(id, state.demands.get(id)?.units else Map()),
     is_named: proposed.switches_naming(id),
   })
-
-  goods = trial.goods_in(state)
-  var packs: Packs = Map()
-  for hospital in hospitals { totals.add_hospital(edit packs, hospital.needs, goods) }
-
-  contracts = contracts_in_reach(state, proposed.switched_products(), goods)
-  outcomes = outcomes_of(contracts, Totals(packs, goods))
-  Baseline { goods, hospitals, packs, contracts, outcomes, proposed: proof_only(proposed) }
 }
 
 // Every step tests each of these lines again, which takes several seconds in all.
@@ -49,14 +79,22 @@ const max_lines = 1_000_000
 
 // The trial at 100 percent can't say which these are. Packs round up differently at each step, so a
 // share may move at one step and not at the last.
-fn contracts_in_reach(state: State, switched: Set<Text>, goods: Goods) -> List<(Text, Contract)> {
-  var categories = Set<Text>()
-  for id in switched { categories.add(goods.category_of(goods.product(id))) }
+fn contracts_in_reach(state: State, proposed: Proposal, goods: Goods) -> List<(Text, Contract)> {
+  claim if succeeds { are_in_reach(result, state, proposed, goods) }
 
+  switched = proposed.switched_products()
+  categories = categories_of(switched, goods)
   var reached = List<(Text, Contract)>(), line_count = 0
-  for id in state.contracts.all().keys() {
+  for at, id in state.contracts.all().keys() {
+    invariant identical(
+      reached,
+      state.contracts.entries()[..at].filter(row => reaches(row.1, proposed.switches, goods)),
+    )
+
     terms = state.contracts.get(id) else panic("the id came from this table")
-    if not is_in_reach(terms, switched, categories) { continue }
+    is_reached = is_in_reach(terms, switched, categories)
+    prove is_reached == reaches(terms, proposed.switches, goods)
+    if not is_reached { continue }
 
     line_count += report_size.lines_of(terms)
     if line_count > max_lines {
@@ -69,6 +107,16 @@ fn contracts_in_reach(state: State, switched: Set<Text>, goods: Goods) -> List<(
   reached
 }
 
+fn categories_of(products: Set<Text>, goods: Goods) -> Set<Text> {
+  claim every category: Text {
+    result.has(category) == any id in products { goods.is_in(:category(category), id) }
+  }
+
+  var categories = Set<Text>()
+  for id in products { categories.add(goods.category_of(goods.product(id))) }
+  categories
+}
+
 fn is_in_reach(terms: Contract, products: Set<Text>, categories: Set<Text>) -> Bool {
   terms.products().any(id => products.has(id)) or terms.conditions().any(condition => {
     match condition {
@@ -78,29 +126,104 @@ fn is_in_reach(terms: Contract, products: Set<Text>, categories: Set<Text>) -> B
   })
 }
 
-fn outcomes_of(contracts: [(Text, Contract)], bought: Totals) -> List<Outcome> {
-  trial.check_spend(contracts, product => bought.packs.get(product) else 0)
-  contracts.map(((_, terms)) => bought.outcome_of(terms))
+fn outcomes_of(contracts: [(Text, Contract)], summed: Totals) -> List<Outcome> {
+  claim if succeeds {
+    every bought: Purchases {
+      if summed.sums_up(bought) { are_outcomes_of(result, contracts, bought) }
+    }
+  }
+
+  trial.check_spend(contracts, product => summed.packs.get(product) else 0)
+  contracts.map(((_, terms)) => summed.outcome_of(terms))
 }
 
 // What some switches change for the whole group, as a trial would report it.
 pub data Effect { net_change: Money = 0, gained: List<Term> = [], lost: List<Term> = [] }
 
+// It's the whole change, under every one of the group's contracts.
+pub spec fn is_whole_change(
+  net_change: Money,
+  gained_count: Int,
+  lost_count: Int,
+  state: State,
+  bought: Compared<Purchases>,
+) -> Bool {
+  net_change.units == trial.whole_change_cents(state, bought)
+    and gained_count == trial.whole_count(:gained, state, bought)
+    and lost_count == trial.whole_count(:lost, state, bought)
+}
+
 // The step's percents can't be higher than the proposal's, which are the ones that were checked.
 pub fn Baseline.effect_of(self, step: Proposal) -> Effect {
   proved require step.is_like(@proposed)
+  claim if succeeds and @state.has_sound_contracts() {
+    every bought: Compared<Purchases> {
+      if trial.is_bought_for(bought, @state, step) {
+        is_whole_change(result.net_change, result.gained.size, result.lost.size, @state, bought)
+      }
+    }
+  }
 
-  after = outcomes_of(@contracts, @totals_after(step))
+  summed = @totals_after(step)
+  after = outcomes_of(@contracts, summed)
+  effect = difference(@contracts, @outcomes, after)
+  prove if @state.has_sound_contracts() {
+    every bought: Compared<Purchases> {
+      if trial.is_bought_for(bought, @state, step) {
+        is_whole_change(effect.net_change, effect.gained.size, effect.lost.size, @state, bought)
+      }
+    }
+  } by {
+    prove every bought: Compared<Purchases> {
+      if trial.is_bought_for(bought, @state, step) {
+        is_whole_change(effect.net_change, effect.gained.size, effect.lost.size, @state, bought)
+      }
+    } by {
+      buys_what_a_trial_does(self, step, summed, bought)
+      prove are_outcomes_of(@outcomes, @contracts, bought.before)
+      prove are_outcomes_of(after, @contracts, bought.after)
+      prove effect.covers(@contracts, bought)
+      reach_is_enough(self, step, bought)
+    }
+  }
+
+  effect
+}
+
+fn difference(contracts: [(Text, Contract)], before: [Outcome], after: [Outcome]) -> Effect {
+  claim every bought: Compared<Purchases> {
+    if are_outcomes_of(before, contracts, bought.before)
+        and are_outcomes_of(after, contracts, bought.after) {
+      result.covers(contracts, bought)
+    }
+  }
+
   var effect = Effect {}
-  for at, (id, terms) in @contracts { effect.add_contract(id, terms, @outcomes[at], after[at]) }
+  for at, (id, terms) in contracts {
+    invariant every bought: Compared<Purchases> {
+      if are_outcomes_of(before, contracts, bought.before)
+          and are_outcomes_of(after, contracts, bought.after) {
+        effect.covers(contracts[..at], bought)
+      }
+    }
+
+    effect.add_contract(id, terms, before[at], after[at])
+  }
+
   effect
 }
 
 fn Baseline.totals_after(self, step: Proposal) -> Totals {
   proved require step.is_like(@proposed)
+  claim @is_shifted(result, step)
 
   var packs = @packs
-  for hospital in @hospitals {
+  for at, hospital in @hospitals {
+    invariant every id: Text {
+      (packs.get(id) else 0)
+        == (@packs.get(id) else 0) + extra_packs(id, @hospitals[..at], step, @goods)
+    }
+
     shifts = proposal.shifts_at(step.switches, hospital.id, hospital.is_named, hospital.needs)
     totals.shift_hospital(edit packs, hospital.needs, shifts, @goods)
   }
@@ -109,12 +232,47 @@ fn Baseline.totals_after(self, step: Proposal) -> Totals {
 }
 
 fn Effect.add_contract(edit self, id: Str, terms: Contract, before: Outcome, after: Outcome) {
+  claim every bought: Compared<Purchases> {
+    if before.is_right(terms, bought.before) and after.is_right(terms, bought.after) {
+      @net_change.units == old @net_change.units + trial.change_cents(terms, bought)
+        and @gained.size == old @gained.size + Status.gained.count_in(terms, bought)
+        and @lost.size == old @lost.size + Status.lost.count_in(terms, bought)
+    }
+  }
+
   @net_change += after.cost - before.cost
   for at, tier in terms.tiers {
+    invariant every bought: Compared<Purchases> {
+      if before.is_right(terms, bought.before) and after.is_right(terms, bought.after) {
+        @gained.size
+            == old @gained.size + terms.tiers[..at].count(
+              done => Status.gained.is_right(done.conditions, terms.supplier, bought)
+            )
+          and @lost.size
+            == old @lost.size + terms.tiers[..at].count(
+              done => Status.lost.is_right(done.conditions, terms.supplier, bought)
+            )
+      }
+    }
+
     @add_term(id, :tier, tier.name, before.tiers_met[at], after.tiers_met[at])
   }
 
+  spec (gained_count, lost_count) = (@gained.size, @lost.size)
   for at, offer in terms.rebates {
+    invariant every bought: Compared<Purchases> {
+      if before.is_right(terms, bought.before) and after.is_right(terms, bought.after) {
+        @gained.size
+            == gained_count + terms.rebates[..at].count(
+              done => Status.gained.is_right(done.conditions, terms.supplier, bought)
+            )
+          and @lost.size
+            == lost_count + terms.rebates[..at].count(
+              done => Status.lost.is_right(done.conditions, terms.supplier, bought)
+            )
+      }
+    }
+
     @add_term(id, :rebate, offer.name, before.rebates_met[at], after.rebates_met[at])
   }
 }

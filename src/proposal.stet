@@ -237,8 +237,30 @@ pub fn Proposal.at_percent(self, percent: WholePercent) -> Proposal {
   Proposal { name: @name, demand: @demand, switches }
 }
 
+pub spec fn is_switched(product: Text, switches: [Switch]) -> Bool {
+  any switch in switches { switch.from == product or switch.to == product }
+}
+
+// Only the figures matter, and not the order that they're in.
+pub proof fn same_needs_shift_alike(
+  product: Text,
+  switches: [Switch],
+  hospital: Str,
+  ours: Needs,
+  theirs: Needs,
+) {
+  require every id: Text { ours.get(id) == theirs.get(id) }
+  claim shift_of(product, switches, hospital, ours) == shift_of(product, switches, hospital, theirs)
+
+  prove every count in 0..=switches.size {
+    units_arriving(product, switches[..count], hospital, ours)
+      == units_arriving(product, switches[..count], hospital, theirs)
+  }
+}
+
 pub fn Proposal.switched_products(self) -> Set<Text> {
   claim every switch in @switches { result.has(switch.from) and result.has(switch.to) }
+  claim every product in result { is_switched(product, @switches) }
 
   var products = Set<Text>()
   for switch in @switches {

@@ -3,14 +3,16 @@ import json { Json }
 import ./baseline { Baseline }
 import ./contract { Money }
 import ./missing_demand { MissingDemand }
-import ./proposal { Proposal }
+import ./proposal { Proposal, WholePercent }
+import ./purchases { Purchases }
 import ./refusal
 import ./report { Term }
 import ./report_size
+import ./standing { Status }
 import ./state { State }
-import ./trial
+import ./trial { Compared }
 
-pub data Step { percent: Int, net_change: Money, gained_count: Int, lost_count: Int }
+pub data Step { percent: WholePercent, net_change: Money, gained_count: Size, lost_count: Size }
 
 // A step's position in `steps` is its percent.
 pub data Sweep {
@@ -23,7 +25,29 @@ pub data Sweep {
 
 pub Sweep is Json { writes_null = true }
 
+// It's what the switches change at its percent, under all of the group's contracts.
+spec fn Step.is_right(self, state: State, proposed: Proposal) -> Bool {
+  every bought: Compared<Purchases> {
+    if trial.is_bought_for(bought, state, proposed.at_percent(@percent)) {
+      baseline.is_whole_change(@net_change, @gained_count, @lost_count, state, bought)
+    }
+  }
+}
+
 pub fn run(state: State, proposed: Proposal) -> Sweep {
+  claim if succeeds {
+    result.steps.size == 101 and every at, step in result.steps { step.percent == at }
+  }
+
+  claim if succeeds and state.has_sound_contracts() {
+    every step in result.steps { step.is_right(state, proposed) }
+  }
+
+  claim if succeeds {
+    is_cheapest(result.cheapest_percent, result.steps)
+      and is_last_safe(result.safe_percent, result.steps)
+  }
+
   missing = check_as_trial(state, proposed)
   if proposed.switches.all(switch => switch.percent is not none) {
     fail refusal.at("switches", "nothing_to_vary", "must include one that has no percent")
@@ -32,6 +56,11 @@ pub fn run(state: State, proposed: Proposal) -> Sweep {
   start = Baseline(state, proposed)
   var steps = List<Step>(), first_lost = List<Term>()
   for percent in 0..101 {
+    invariant steps.size == percent and every at, step in steps { step.percent == at }
+    invariant if state.has_sound_contracts() {
+      every step in steps { step.is_right(state, proposed) }
+    }
+
     effect = start.effect_of(proposed.at_percent(percent))
     steps.push(Step {
       percent,
@@ -60,12 +89,72 @@ fn check_as_trial(state: State, proposed: Proposal) -> MissingDemand {
   missing_demand.of(state, tried)
 }
 
+// No step is cheaper, and each lower one is dearer.
+spec fn is_cheapest(percent: Int, steps: [Step]) -> Bool {
+  0 <= percent < steps.size and every at, step in steps {
+    step.net_change > steps[percent].net_change
+      or (step.net_change == steps[percent].net_change and at >= percent)
+  }
+}
+
 fn cheapest(steps: [Step]) -> Int {
+  claim is_cheapest(result, steps)
+
   steps.find_min_by(step => step.net_change) else panic("a sweep has 101 steps")
+}
+
+// No step up to it loses anything, and the next one does.
+spec fn is_last_safe(percent: Int?, steps: [Step]) -> Bool {
+  next = (percent else -1) + 1
+  0 <= next <= steps.size
+    and percent != -1
+    and (every step in steps[..next] { step.lost_count == 0 })
+    and (next == steps.size or steps[next].lost_count > 0)
 }
 
 // A later step may lose nothing again, since packs round up, but it isn't safe to aim for.
 fn last_safe(steps: [Step]) -> Int? {
+  claim is_last_safe(result, steps)
+
   safe_count = steps.find_where(step => step.lost_count > 0) else steps.size
   if safe_count == 0 { none } else { safe_count - 1 }
+}
+
+// Each step has the net change of the trial at its percent, and as many gains and losses.
+pub proof fn each_step_is_its_trial(state: State, proposed: Proposal, percent: WholePercent) {
+  require state.has_sound_contracts()
+  claim if run(state, proposed) returns swept {
+    if trial.run(state, proposed.at_percent(percent)) returns tried {
+      if report.in_short(state, tried) returns found {
+        swept.steps[percent].net_change == found.total.net_change
+          and swept.steps[percent].gained_count == found.gained.size
+          and swept.steps[percent].lost_count == found.lost.size
+      }
+    }
+  }
+}
+
+// Up to `safe_percent`, no contract of the group's loses a tier or a rebate.
+pub proof fn safe_steps_lose_nothing(state: State, proposed: Proposal, percent: WholePercent) {
+  require state.has_sound_contracts()
+  claim if run(state, proposed) returns swept {
+    if trial.run(state, proposed.at_percent(percent)) returns tried {
+      if swept.safe_percent is some(safe) and percent <= safe {
+        every row in state.contracts.entries() { Status.lost.count_in(row.1, tried.bought) == 0 }
+      }
+    }
+  }
+
+  if run(state, proposed) returns swept {
+    if trial.run(state, proposed.at_percent(percent)) returns tried {
+      if swept.safe_percent is some(safe) and percent <= safe {
+        prove swept.steps[percent].lost_count == 0
+        prove swept.steps[percent].is_right(state, proposed)
+        prove trial.whole_count(:lost, state, tried.bought) == 0
+        prove every row in state.contracts.entries() {
+          Status.lost.count_in(row.1, tried.bought) >= 0
+        }
+      }
+    }
+  }
 }

@@ -107,7 +107,12 @@ pub fn run(state: State, proposed: Proposal) -> Trial {
   }
 
   switched = proposed.switched_products()
-  proof only_switched_products_differ(bought, state, hospitals, proposed, switched)
+  prove every product: Text {
+    if not switched.has(product) { bought.before.has_same_packs(bought.after, product) }
+  } by {
+    unswitched_stays(bought, state, hospitals, proposed, product)
+  }
+
   affected = affected_contracts(state, switched, bought)
   check_spend(affected, product => bought.before.total_packs(product))
   check_spend(affected, product => bought.after.total_packs(product))
@@ -180,44 +185,27 @@ pub fn goods_in(state: State) -> Goods {
   Goods { products: state.products.all().to_map(), categories_by_item }
 }
 
-pub spec fn differs_only_in(switched: Set<Text>, bought: Compared<Purchases>) -> Bool {
+spec fn differs_only_in(switched: Set<Text>, bought: Compared<Purchases>) -> Bool {
   bought.before.hospital_count == bought.after.hospital_count and every product: Text {
     switched.has(product) or bought.before.has_same_packs(bought.after, product)
   }
 }
 
-pub proof fn only_switched_products_differ(
+pub proof fn unswitched_stays(
   bought: Compared<Purchases>,
   state: State,
   hospitals: [Text],
   proposed: Proposal,
-  switched: Set<Text>,
+  product: Text,
 ) {
   require follows_demand(bought, state, hospitals, proposed)
-  require every switch in proposed.switches {
-    switched.has(switch.from) and switched.has(switch.to)
-  }
+  require not proposal.is_switched(product, proposed.switches)
+  claim bought.before.has_same_packs(bought.after, product)
 
-  claim differs_only_in(switched, bought)
-
-  prove every product: Text {
-    if not switched.has(product) {
-      every at in 0..hospitals.size {
-        (bought.after.needs[at].get(product) else 0)
-          == (bought.before.needs[at].get(product) else 0)
-      }
-    }
+  prove every at in 0..hospitals.size {
+    (bought.after.needs[at].get(product) else 0) == (bought.before.needs[at].get(product) else 0)
   } by {
-    prove every at in 0..hospitals.size {
-      proposal.shift_of(product, proposed.switches, hospitals[at], bought.before.needs[at]) == 0
-    } by {
-      proposal.other_demand_stays(
-        product,
-        bought.before.needs[at],
-        proposed.switches,
-        hospitals[at],
-      )
-    }
+    proposal.other_demand_stays(product, bought.before.needs[at], proposed.switches, hospitals[at])
   }
 }
 

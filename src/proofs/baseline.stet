@@ -1,0 +1,248 @@
+// Why a step that's worked out from the baseline has the same effect as its trial.
+part of baseline
+
+import ../threshold
+import ../pricing
+
+spec fn are_hospitals_of(hospitals: [Hospital], state: State, proposed: Proposal) -> Bool {
+  hospitals.size == state.hospitals.entries().size and every at, hospital in hospitals {
+    hospital.id == state.hospitals.entries()[at].0
+      and proposed.expects(
+        hospital.id,
+        state.demands.row(hospital.id)?.units else Map(),
+        hospital.needs,
+      )
+      and proposal.marks(hospital.is_named, proposed.switches, hospital.id)
+  }
+}
+
+spec fn packs_before(id: Text, hospitals: [Hospital], goods: Goods) -> Int {
+  hospitals.sum(hospital => goods.packs_for(id, hospital.needs.get(id) else 0))
+}
+
+spec fn Hospital.extra_packs(self, id: Text, step: Proposal, goods: Goods) -> Int {
+  totals.extra_packs(id, @needs, proposal.shift_of(id, step.switches, @id, @needs), goods)
+}
+
+spec fn extra_packs(id: Text, hospitals: [Hospital], step: Proposal, goods: Goods) -> Int {
+  hospitals.sum(hospital => hospital.extra_packs(id, step, goods))
+}
+
+spec fn Baseline.is_shifted(self, summed: Totals, step: Proposal) -> Bool {
+  identical(summed.goods, @goods) and every id: Text {
+    (summed.packs.get(id) else 0)
+      == (@packs.get(id) else 0) + extra_packs(id, @hospitals, step, @goods)
+  }
+}
+
+spec fn are_totals_of(packs: Packs, goods: Goods, bought: Purchases) -> Bool {
+  goods.agrees_with(bought.goods)
+    and every id: Text { (packs.get(id) else 0) == bought.packs_needed(id) }
+}
+
+spec fn are_outcomes_of(
+  outcomes: [Outcome],
+  contracts: [(Text, Contract)],
+  bought: Purchases,
+) -> Bool {
+  outcomes.size == contracts.size
+    and every at, outcome in outcomes { outcome.is_right(contracts[at].1, bought) }
+}
+
+spec fn Effect.covers(self, contracts: [(Text, Contract)], bought: Compared<Purchases>) -> Bool {
+  @net_change.units == contracts.sum(row => trial.change_cents(row.1, bought))
+    and @gained.size == contracts.sum(row => Status.gained.count_in(row.1, bought))
+    and @lost.size == contracts.sum(row => Status.lost.count_in(row.1, bought))
+}
+
+spec fn measures(condition: Condition, switches: [proposal.Switch], goods: Goods) -> Bool {
+  match condition {
+    :volume(volume) => any id in volume.products { proposal.is_switched(id, switches) }
+    :share(share) => any id: Text {
+      proposal.is_switched(id, switches) and goods.is_in(:category(share.category), id)
+    }
+  }
+}
+
+spec fn reaches(terms: Contract, switches: [proposal.Switch], goods: Goods) -> Bool {
+  (any id in terms.products() { proposal.is_switched(id, switches) })
+    or any condition in terms.conditions() { measures(condition, switches, goods) }
+}
+
+spec fn are_in_reach(
+  contracts: [(Text, Contract)],
+  state: State,
+  proposed: Proposal,
+  goods: Goods,
+) -> Bool {
+  identical(
+    contracts,
+    state.contracts.entries().filter(row => reaches(row.1, proposed.switches, goods)),
+  )
+}
+
+proof fn buys_what_a_trial_does(
+  start: Baseline,
+  step: Proposal,
+  summed: Totals,
+  bought: Compared<Purchases>,
+) {
+  require step.is_like(start.proposed), start.is_shifted(summed, step)
+  require trial.is_bought_for(bought, start.state, step)
+  claim are_totals_of(start.packs, start.goods, bought.before) and summed.sums_up(bought.after)
+
+  prove start.goods.agrees_with(bought.before.goods)
+  prove every id: Text {
+    packs_before(id, start.hospitals, start.goods) == bought.before.packs_needed(id)
+      and packs_before(id, start.hospitals, start.goods)
+          + extra_packs(id, start.hospitals, step, start.goods)
+        == bought.after.packs_needed(id)
+  } by {
+    buys_the_same_of(id, start, step, bought)
+  }
+}
+
+proof fn buys_the_same_of(id: Text, start: Baseline, step: Proposal, bought: Compared<Purchases>) {
+  require step.is_like(start.proposed), trial.is_bought_for(bought, start.state, step)
+  claim packs_before(id, start.hospitals, start.goods) == bought.before.packs_needed(id)
+  claim packs_before(id, start.hospitals, start.goods)
+      + extra_packs(id, start.hospitals, step, start.goods)
+    == bought.after.packs_needed(id)
+
+  spec goods = start.goods
+  prove goods.pack_units(id) == bought.before.goods.pack_units(id)
+  prove every units: Int {
+    goods.packs_for(id, units) == bought.before.goods.packs_for(id, units)
+  }
+
+  prove every at, hospital in start.hospitals {
+    every product: Text {
+      hospital.needs.get(product) == bought.before.needs[at].get(product)
+    }
+  }
+
+  prove every at, hospital in start.hospitals {
+    (bought.after.needs[at].get(id) else 0)
+      == (hospital.needs.get(id) else 0)
+        + proposal.shift_of(id, step.switches, hospital.id, hospital.needs)
+  } by {
+    proposal.same_needs_shift_alike(
+      id,
+      step.switches,
+      hospital.id,
+      hospital.needs,
+      bought.before.needs[at],
+    )
+  }
+
+  prove start.hospitals.map(hospital => goods.packs_for(id, hospital.needs.get(id) else 0))
+    == bought.before.needs.map(needs => bought.before.goods.packs_for(id, needs.get(id) else 0))
+  prove start.hospitals.map(
+    hospital => goods.packs_for(id, hospital.needs.get(id) else 0)
+      + hospital.extra_packs(id, step, goods)
+  ) == bought.after.needs.map(needs => bought.after.goods.packs_for(id, needs.get(id) else 0))
+  prove start.hospitals.sum(
+    hospital => goods.packs_for(id, hospital.needs.get(id) else 0)
+      + hospital.extra_packs(id, step, goods)
+  ) == bought.after.packs_needed(id)
+}
+
+// A volume stays the same unless a switched product counts toward it.
+proof fn other_volume_stays(
+  scope: purchases.Scope,
+  state: State,
+  step: Proposal,
+  bought: Compared<Purchases>,
+) {
+  require trial.is_bought_for(bought, state, step)
+  require every id: Text {
+    not (bought.before.goods.is_in(scope, id) and proposal.is_switched(id, step.switches))
+  }
+
+  claim purchases.volume_of(scope, bought.before.volumes)
+    == purchases.volume_of(scope, bought.after.volumes)
+
+  purchases.volume_by_product(bought.before, scope)
+  purchases.volume_by_product(bought.after, scope)
+  prove every id: Text {
+    if bought.before.goods.is_in(scope, id) {
+      bought.before.packs_needed(id) == bought.after.packs_needed(id)
+    }
+  } by {
+    trial.unswitched_stays(bought, state, state.hospitals.entries().map(row => row.0), step, id)
+    purchases.orders_meet_needs(bought.before, id)
+    purchases.orders_meet_needs(bought.after, id)
+  }
+}
+
+proof fn out_of_reach_is_untouched(
+  terms: Contract,
+  start: Baseline,
+  step: Proposal,
+  bought: Compared<Purchases>,
+) {
+  require step.is_like(start.proposed), trial.is_bought_for(bought, start.state, step)
+  require not reaches(terms, start.proposed.switches, start.goods)
+  claim pricing.is_untouched(terms, bought.before, bought.after)
+
+  prove every id: Text {
+    if proposal.is_switched(id, step.switches) { proposal.is_switched(id, start.proposed.switches) }
+  }
+
+  prove start.goods.agrees_with(bought.before.goods)
+  prove every id in terms.products() { bought.before.has_same_packs(bought.after, id) } by {
+    trial.unswitched_stays(
+      bought,
+      start.state,
+      start.state.hospitals.entries().map(row => row.0),
+      step,
+      id,
+    )
+  }
+
+  prove every condition in terms.conditions() {
+    threshold.holds_after_losing(condition, terms.supplier, bought.before.volumes, 0)
+      == threshold.holds_after_losing(condition, terms.supplier, bought.after.volumes, 0)
+  } by {
+    match condition {
+      :volume(volume) => prove every id in volume.products.keys() {
+        (bought.before.volumes.by_product.get(id) else 0)
+          == (bought.after.volumes.by_product.get(id) else 0)
+      } by {
+        other_volume_stays(:product(id), start.state, step, bought)
+      }
+      :share(share) => {
+        other_volume_stays(:category(share.category), start.state, step, bought)
+        other_volume_stays(
+          :category_and_supplier(share.category, terms.supplier),
+          start.state,
+          step,
+          bought,
+        )
+      }
+    }
+  }
+}
+
+proof fn reach_is_enough(start: Baseline, step: Proposal, bought: Compared<Purchases>) {
+  require step.is_like(start.proposed), trial.is_bought_for(bought, start.state, step)
+  require start.state.has_sound_contracts()
+  claim start.contracts.sum(row => trial.change_cents(row.1, bought))
+    == trial.whole_change_cents(start.state, bought)
+  claim start.contracts.sum(row => Status.gained.count_in(row.1, bought))
+    == trial.whole_count(:gained, start.state, bought)
+  claim start.contracts.sum(row => Status.lost.count_in(row.1, bought))
+    == trial.whole_count(:lost, start.state, bought)
+
+  prove every row in start.state.contracts.entries() {
+    if not reaches(row.1, start.proposed.switches, start.goods) {
+      trial.change_cents(row.1, bought) == 0
+        and Status.gained.count_in(row.1, bought) == 0
+        and Status.lost.count_in(row.1, bought) == 0
+    }
+  } by {
+    out_of_reach_is_untouched(row.1, start, step, bought)
+    pricing.untouched_costs_the_same(row.1, bought.before, bought.after)
+    standing.untouched_keeps_its_terms(row.1, bought)
+  }
+}
