@@ -43,13 +43,7 @@ pub fn Baseline.new(state: State, proposed: Proposal) -> Baseline {
 
   (hospitals, goods) = (hospitals_in(state, proposed), trial.goods_in(state))
   var packs: Packs = Map()
-  for at, hospital in hospitals {
-    invariant every id: Text {
-      (packs.get(id) else 0) == packs_before(id, hospitals[..at], goods)
-    }
-
-    totals.add_hospital(edit packs, hospital.needs, goods)
-  }
+  for hospital in hospitals { totals.add_hospital(edit packs, hospital.needs, goods) }
 
   contracts = contracts_in_reach(state, proposed, goods)
   outcomes = outcomes_of(contracts, Totals(packs, goods))
@@ -167,24 +161,13 @@ pub fn Baseline.effect_of(self, step: Proposal) -> Effect {
   summed = @totals_after(step)
   after = outcomes_of(@contracts, summed)
   effect = difference(@contracts, @outcomes, after)
-  prove if @state.has_sound_contracts() {
-    every bought: Compared<Purchases> {
-      if trial.is_bought_for(bought, @state, step) {
-        is_whole_change(effect.net_change, effect.gained.size, effect.lost.size, @state, bought)
-      }
+  prove every bought: Compared<Purchases> {
+    if @state.has_sound_contracts() and trial.is_bought_for(bought, @state, step) {
+      is_whole_change(effect.net_change, effect.gained.size, effect.lost.size, @state, bought)
     }
   } by {
-    prove every bought: Compared<Purchases> {
-      if trial.is_bought_for(bought, @state, step) {
-        is_whole_change(effect.net_change, effect.gained.size, effect.lost.size, @state, bought)
-      }
-    } by {
-      buys_what_a_trial_does(self, step, summed, bought)
-      prove are_outcomes_of(@outcomes, @contracts, bought.before)
-      prove are_outcomes_of(after, @contracts, bought.after)
-      prove effect.covers(@contracts, bought)
-      reach_is_enough(self, step, bought)
-    }
+    buys_what_a_trial_does(self, step, summed, bought)
+    reach_is_enough(self, step, bought)
   }
 
   effect

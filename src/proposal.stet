@@ -201,8 +201,6 @@ proof fn one_more_switch(switches: [Switch], at: Size, hospital: Str, before: Ne
         + (if product == switch.to { units } else { 0 })
         - (if product == switch.from { units } else { 0 })
   }
-
-  prove identical(switches[..at + 1], switches[..at] + [switches[at]])
 }
 
 // A hospital's demand for a product stays as it is, unless a switch names both.

@@ -97,7 +97,6 @@ pub fn check_proposal(state: State, proposed: Proposal) {
   for at, switch in proposed.switches {
     spec done = proposed.switches[..at]
 
-    invariant every earlier in done { item_of(state, earlier.from) == item_of(state, earlier.to) }
     invariant every hospital: Text {
       every product: Text {
         hundredths_switched(done, hospital, product)

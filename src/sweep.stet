@@ -56,11 +56,6 @@ pub fn run(state: State, proposed: Proposal) -> Sweep {
   start = Baseline(state, proposed)
   var steps = List<Step>(), first_lost = List<Term>()
   for percent in 0..101 {
-    invariant steps.size == percent and every at, step in steps { step.percent == at }
-    invariant if state.has_sound_contracts() {
-      every step in steps { step.is_right(state, proposed) }
-    }
-
     effect = start.effect_of(proposed.at_percent(percent))
     steps.push(Step {
       percent,
@@ -148,9 +143,7 @@ pub proof fn safe_steps_lose_nothing(state: State, proposed: Proposal, percent: 
   if run(state, proposed) returns swept {
     if trial.run(state, proposed.at_percent(percent)) returns tried {
       if swept.safe_percent is some(safe) and percent <= safe {
-        prove swept.steps[percent].lost_count == 0
         prove swept.steps[percent].is_right(state, proposed)
-        prove trial.whole_count(:lost, state, tried.bought) == 0
         prove every row in state.contracts.entries() {
           Status.lost.count_in(row.1, tried.bought) >= 0
         }

@@ -91,7 +91,6 @@ proof fn buys_what_a_trial_does(
   require trial.is_bought_for(bought, start.state, step)
   claim are_totals_of(start.packs, start.goods, bought.before) and summed.sums_up(bought.after)
 
-  prove start.goods.agrees_with(bought.before.goods)
   prove every id: Text {
     packs_before(id, start.hospitals, start.goods) == bought.before.packs_needed(id)
       and packs_before(id, start.hospitals, start.goods)
@@ -189,7 +188,6 @@ proof fn out_of_reach_is_untouched(
     if proposal.is_switched(id, step.switches) { proposal.is_switched(id, start.proposed.switches) }
   }
 
-  prove start.goods.agrees_with(bought.before.goods)
   prove every id in terms.products() { bought.before.has_same_packs(bought.after, id) } by {
     trial.unswitched_stays(
       bought,

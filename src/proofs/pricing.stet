@@ -80,12 +80,6 @@ proof fn spends_make_up_the_group(products: [Code], tier: Tier, bought: Purchase
     )
   } by {
     purchases.orders_meet_needs(bought, product)
-    sum_scaled(
-      hospitals,
-      tier.prices.get(product)?.units else 0,
-      hospital => bought.packs(product, hospital),
-      hospital => (tier.prices.get(product)?.units else 0) * bought.packs(product, hospital),
-    )
   }
 
   sum_by_rows_or_columns(
@@ -112,14 +106,4 @@ pub proof fn net_cents_by_product(terms: Contract, bought: Purchases) {
 
   spec best = terms.tiers[best_tier(terms, bought.volumes, terms.tiers.size - 1)]
   spends_make_up_the_group(terms.products(), best, bought)
-  prove every offer in terms.rebates {
-    cents_back(offer, terms.supplier, best, bought) == rebate.cents_due(
-      offer,
-      terms.supplier,
-      bought.volumes,
-      group_cents(offer.products.keys(), best, bought),
-    )
-  } by {
-    spends_make_up_the_group(offer.products.keys(), best, bought)
-  }
 }

@@ -4,9 +4,6 @@ part of purchases
 pub proof fn orders_meet_needs(bought: Purchases, product: Text) {
   claim range_list(0, bought.hospital_count).sum(hospital => bought.packs(product, hospital))
     == bought.packs_needed(product)
-
-  prove range_list(0, bought.hospital_count).map(hospital => bought.packs(product, hospital))
-    == bought.needs.map(needs => bought.goods.packs_for(product, needs.get(product) else 0))
 }
 
 // A sum over a map can be taken over the products in a catalog, if nothing else counts.

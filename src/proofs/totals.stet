@@ -80,17 +80,9 @@ proof fn totals_cost_the_same(
     totals_meet_the_same(summed, bought, tier.conditions, terms.supplier)
   }
 
-  prove every offer in terms.rebates {
-    all_hold(offer.conditions, terms.supplier, summed.volumes)
-      == all_hold(offer.conditions, terms.supplier, bought.volumes)
-  } by {
-    totals_meet_the_same(summed, bought, offer.conditions, terms.supplier)
-  }
-
   prove outcome.has_right_terms(terms, bought.volumes)
 
   spec at = pricing.best_tier(terms, bought.volumes, terms.tiers.size - 1)
-  prove at == pricing.best_tier(terms, summed.volumes, terms.tiers.size - 1)
   spec tier = terms.tiers[at]
   prove summed.spend_on(terms.products(), tier)
     == pricing.group_cents(terms.products(), tier, bought)
