@@ -166,29 +166,33 @@ The numbers are those of the rules in NOTES.md.
 | 3. Shares | Each hospital's share is less than a cent from its proportion of that spend. The shares in a report add up to their rebate exactly | Who gets a spare cent, and that the report lists each payout under the right rebate |
 | 4. Net change | It's the change in cost under all of the stored contracts, since one that's left out costs the same before and after. Each hospital's change is under its own id, and they add up to the group's | That the contracts' changes in the report add up to it, and that one whose margins alone move is listed |
 | 5. Margins | Each margin is exact for the units bought, as long as the category's total stays the same. Each `status` is right for its conditions | Putting them in the right place in the report, and the other figures in a threshold |
-| 6. Switches | At each hospital that a switch names, all of the demand for its `from` goes to its `to`, and no other demand moves. Both products have a price and are of the same item. No unit is lost or added | |
+| 6. Switches | At each hospital that a switch names, its part of the demand for its `from` goes to its `to`, and no other demand moves. Both products have a price and are of the same item. No unit is lost or added | |
 | 7. Access | Every route but `POST /login` and `GET /healthz` needs a sign-in. No route changes the catalog for a buyer | Signing in, who may add and remove people, and that no reply to a stranger or to someone who has left depends on a price |
 | 8. Missing demand | A hospital with no figure for a related item that another needs is in `hospitals` or in `by_hospital`. No item is listed under a hospital that has a figure for it, whether stored or submitted | Which of the two it's in, that nothing else is listed, each entry's `count` and its choice and order of items, the list of items that nobody needs, and putting these in the report |
-| 9. Shortening | A shortened report and the full one differ only in `shortened` and in each contract's `tiers`, `rebates` and `changed_orders`. Both have every affected contract, and list each of its tiers and rebates that's gained or lost | Which of the two is sent, that `gained` and `lost` list nothing else, and that a contract that's left out has nothing gained or lost |
+| 9. Shortening | A shortened report and the full one differ only in `shortened` and in each contract's `tiers`, `rebates` and `changed_orders`. Both have every affected contract, and list each of its tiers and rebates that's gained or lost. `gained` and `lost` are as long as the number of gains and losses under all of the stored contracts | Which of the two is sent, and that `gained` and `lost` list nothing else |
+| 10. Partial switches | A hospital's percents of a product add up to at most 100. Together they move the demand times their sum, rounded down, so 100 leaves nothing behind. Each switch moves less than one unit from its exact percentage, and no unit is lost or added | |
+| 11. Steps | There are 101, in order. Each has the net change of the trial at its percent, and as many gains and losses | `first_lost` and `missing_demand` |
+| 12. Advice | No step is cheaper than `cheapest_percent`, and no lower one is as cheap. Up to `safe_percent`, no stored contract loses a tier or a rebate, and the next step loses one | |
 
 It's also proved that no route edits a saved trial, or lets a buyer remove someone else's. These
-two, and the rule on changing the catalog, are checked on every change as well.
+two, and the rule on changing the catalog, are checked on every change as well. The compiler checks
+that a sweep only reads the store.
 
 Where the proofs stop:
 
-- They cover the trials that are answered. That a valid trial or change is accepted, and each
+- They cover the trials and sweeps that are answered. That a valid request is accepted, and each
   refusal, are only tested.
-- They end at the report's values. Writing those as JSON, saving them and sending them are only
-  tested.
-- Rules 2 and 4 need each contract's first tier to have no conditions, and its rebates to be on its
-  own products. It's proved that no route saves any other contract. The other checks on a contract,
-  such as that its products are its supplier's, are only tested.
+- They end at the values of a report or a sweep. Writing those as JSON, saving them and sending them
+  are only tested.
+- Rules 2, 4, 11 and 12 need each contract's first tier to have no conditions, and its rebates to be
+  on its own products. It's proved that no route saves any other contract. The other checks on a
+  contract, such as that its products are its supplier's, are only tested.
 - They take Stet's store and its server library at their word.
 
 The tests compare reports on random groups with a plain model that prices every contract: the
 costs, the tiers, each hospital's shares, the margins, the changed orders and the missing demand.
-Races, crashes and the largest sizes are tested too, and the scripts in slow/, which are run by hand,
-try more of those.
+They compare whole sweeps with their 101 trials. Races, crashes and the largest sizes are tested too,
+and the scripts in slow/, which are run by hand, try more of those.
 
 Only checked at run time, on every change: a row that's in use isn't removed, no product is priced
 by two contracts, and a person has at most 1,000 trials.
