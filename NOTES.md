@@ -1,5 +1,17 @@
 # Notes
 
+## Open question
+
+**Who gets a rebate on products that only affiliates buy?** The ticket on affiliates shares a rebate
+by what each member spends on its products, and doesn't say what happens if none of them spends
+anything. Rule 3 says that the shares still add up, and rule 13 that no affiliate gets one. For now:
+
+- The members share it equally, even those that buy nothing at all. The supplier still pays it, so
+  leaving it out would misstate the net change. In README.md's example, if South is an affiliate and
+  North needs no syringes, North gets all 3000.00 of Loyalty.
+- If every hospital is an affiliate, there's nobody to share it, so trials and sweeps count every
+  rebate as 0.00. Its `status` still says whether its conditions hold.
+
 ## Rules that must always hold
 
 1. We buy whole packs: enough to cover the usable units that a hospital needs, and no pack more.
@@ -20,6 +32,8 @@
 11. Each step of a sweep gives the same net change, gains and losses as the trial at that percent.
 12. No step is cheaper than `cheapest_percent`, and no step up to `safe_percent` loses a tier or a
     rebate.
+13. An affiliate never gets a cent of a rebate.
+14. Marking a hospital as an affiliate changes no hospital's packs or spend, and no tier or margin.
 
 ## Other rules
 
@@ -43,9 +57,9 @@
 - A rebate is a percentage of the spend at the tier's prices, with half a cent rounded up. Rebates
   add together, to at most 100% on a product. Each is rounded alone, even where together they then
   pass the spend by a few cents.
-- A rebate is shared by what each hospital spends on the rebated products. So a hospital that
-  doesn't switch still loses its part of a rebate that another's switch forfeits.
-- Spare cents go to the shares that rounding took most from, and in a tie to the first hospital by id.
+- A rebate is shared by what each member spends on the rebated products. So a member that doesn't
+  switch still loses its part of a rebate that another hospital's switch forfeits.
+- Spare cents go to the shares that rounding took most from, and in a tie to the first member by id.
 - A trial's switches happen at once, so demand moves only once. A switch is refused if none of its
   hospitals needs the product, even at 0 percent, or if it takes one of them past 100 percent of
   that product.
@@ -53,8 +67,11 @@
   sent in quotes.
 - A sweep is first checked as a trial, where a switch that varies counts as 100. So a hospital can't
   vary a product of which it also switches a fixed part above 0.
-- A trial changes neither contracts nor stored demand, and keeps its answer when they change. One
-  that was saved without `shortened` and `by_hospital` is still read without them.
+- A trial changes neither contracts nor stored demand, and keeps its answer when they change, or when
+  a hospital is marked or unmarked as an affiliate. One that was saved without `shortened` and
+  `by_hospital` is still read without them.
+- A hospital's `affiliate` is `true` or `false`, and anything else gets 400, even `null` or `"true"`.
+  One that was stored before there were affiliates is a member.
 - Removing a person keeps their trials. For a forgotten password, remove them and add them again.
 - To replace an admin, start the server with an `ADMIN_NAME` that hasn't been used. The new admin
   can remove the earlier ones, who keep their access until then. No admin can remove themselves or
