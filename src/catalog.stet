@@ -12,7 +12,11 @@ fn is_code(text: Str) -> Bool {
 
 pub type Name = Text where 1 <= it.size <= 200
 
-// A hospital, a supplier or a category. A supplier's share is measured over a category.
+// An affiliate buys on the group's contracts, but gets no share of the rebates. Any other hospital
+// is a member.
+pub data Hospital is Json { name: Name, affiliate: Bool = false }
+
+// A supplier or a category. A supplier's share is measured over a category.
 pub data Named is Json { name: Name }
 
 // Something that hospitals need, such as a medium exam glove. Its products are equivalent: a usable

@@ -5,7 +5,7 @@ import server/http { Request, Response }
 import server/store
 import server/verbs { Verbs }
 import ./access { Buyer, Manager }
-import ./catalog { Code, Item, Named, Product }
+import ./catalog { Code, Hospital, Item, Named, Product }
 import ./contract { Contract }
 import ./paging { Wanted }
 import ./references
@@ -61,7 +61,7 @@ fn remove(manager: Manager, request: Request, kind: Kind, id: Str) -> Response {
   })
 }
 
-fn put_hospital(manager: Manager, request: Request, id: Str, hospital: Named) -> Response {
+fn put_hospital(manager: Manager, request: Request, id: Str, hospital: Hospital) -> Response {
   change(manager, request, state => put(edit state.hospitals, id, hospital))
 }
 

@@ -609,6 +609,40 @@ test "a sweep sees all of a change that's made at the same time, or none of it" 
   })
 }
 
+const south_as_affiliate = `{"name":"South","affiliate":true}`
+
+test "a hospital always shows whether it's an affiliate, even after a restart" {
+  with_readme_example(ada => {
+    expect ada.put("/catalog/hospitals/south", south_as_affiliate).body == south_as_affiliate
+
+    kill()
+    start([])
+    expect ada.get("/catalog/hospitals/south").body == south_as_affiliate
+    expect ada.get("/catalog/hospitals/north").body == `{"name":"North","affiliate":false}`
+    expect ada.get("/catalog/hospitals").json_at("items")
+      == `[{"id":"north","name":"North","affiliate":false},`
+        + `{"id":"south","name":"South","affiliate":true}]`
+  })
+}
+
+test "only a manager marks an affiliate, only with true or false, and only a hospital" {
+  with_readme_example(ada => {
+    for value in [`"yes"`, "null", `"true"`, "1", "[]"] {
+      refused = ada.put("/catalog/hospitals/south", south_as_affiliate.replace("true", value))
+      expect refused.status() == 400 and refused.text_at("field") == "affiliate"
+    }
+
+    for path in ["/catalog/suppliers/acme", "/catalog/categories/gloves"] {
+      refused = ada.put(path, south_as_affiliate)
+      expect refused.status() == 400 and refused.text_at("field") == "affiliate"
+      expect not ada.get(path).contains("affiliate")
+    }
+
+    expect hire("bo", "buyer").put("/catalog/hospitals/south", south_as_affiliate).status() == 403
+    expect ada.get("/catalog/hospitals/south").json_at("affiliate") == "false"
+  })
+}
+
 fn try_switch(buyer: TestClient, key: Int) -> Reply {
   buyer.with_header("idempotency-key", "key-{key}").post("/trials", sample.south_to_bolt)
 }

@@ -1,7 +1,7 @@
 // Makes up small groups and switches. The numbers are small so that switches often cross a
 // threshold, or land right on one.
 import random { Rng }
-import ./catalog { Code, Item, Named, Product }
+import ./catalog { Code, Hospital, Item, Product }
 import ./contract { Condition, Contract, Money, PackPrice, Percentage, Rebate, Share, Tier, Volume }
 import ./demand { Demand, Units }
 import ./proposal { Portion, Proposal, Switch }
@@ -33,7 +33,7 @@ pub fn group(edit rng: Rng) -> State {
   }
 
   for id in hospitals {
-    state.hospitals.put(id, Named { name: "Hospital" })
+    state.hospitals.put(id, Hospital { name: "Hospital" })
     if rng.below(6) > 0 {
       state.demands.put(id, Demand { units: some_units(edit rng, 10) })
     }

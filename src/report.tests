@@ -1,6 +1,6 @@
 import error
 import random
-import ./catalog { Item, Named }
+import ./catalog { Hospital, Item }
 import ./contract { Condition, Contract, Percentage }
 import ./demand { Demand }
 import ./model { Account, Year }
@@ -101,7 +101,7 @@ test "each contract lists the orders that change, in whole packs" {
 // Each spends 12.50 on syringes, and 0.05% of the total is two cents.
 test "a tied cent goes to the first hospital by id, whatever its name or when it was added" {
   var group = sample.group()
-  group.hospitals.put("east", Named { name: "Zenith" })
+  group.hospitals.put("east", Hospital { name: "Zenith" })
   for id in ["west", "south", "east"] {
     group.demands.put(id, json.decode<Demand>(`{"units":{"acme-glove":100,"acme-syringe":50}}`))
   }

@@ -1,6 +1,6 @@
 // A small group for tests. Acme sells it gloves and syringes, and Bolt offers a cheaper glove.
 import json
-import ./catalog { Item, Named, Product }
+import ./catalog { Hospital, Item, Named, Product }
 import ./contract { Contract }
 import ./demand { Demand }
 import ./state { State }
@@ -65,7 +65,7 @@ pub fn group() -> State {
   var state = State {}
   for (kind, id, row) in rows {
     match kind {
-      "hospitals" => state.hospitals.put(id, json.decode<Named>(row))
+      "hospitals" => state.hospitals.put(id, json.decode<Hospital>(row))
       "suppliers" => state.suppliers.put(id, json.decode<Named>(row))
       "categories" => state.categories.put(id, json.decode<Named>(row))
       "items" => state.items.put(id, json.decode<Item>(row))

@@ -3,7 +3,7 @@ import json { Json }
 import server/saved_state { Tx }
 import server/store
 import ./access
-import ./catalog { Item, Named, Product }
+import ./catalog { Hospital, Item, Named, Product }
 import ./contract { Contract, Money }
 import ./demand { Demand }
 
@@ -17,7 +17,7 @@ pub data TrialSummary is Json {
 
 // A catalog row's key is the Code that a manager gave it.
 pub type State {
-  pub hospitals: store.Table<Text, Named> = store.Table(max_rows: 200),
+  pub hospitals: store.Table<Text, Hospital> = store.Table(max_rows: 200),
   pub suppliers: store.Table<Text, Named> = store.Table(max_rows: 20_000),
   pub categories: store.Table<Text, Named> = store.Table(max_rows: 20_000),
   pub items: store.Table<Text, Item, store.InMemory, ItemIndexes> = store.Table(max_rows: 20_000),
