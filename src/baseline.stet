@@ -20,6 +20,7 @@ data Hospital { id: Text, needs: Needs, is_named: List<Bool> }
 pub type Baseline {
   goods: Goods,
   hospitals: List<Hospital>,
+  has_members: Bool,
   packs: Packs,
   contracts: List<(Text, Contract)>,
   outcomes: List<Outcome>,
@@ -45,11 +46,13 @@ pub fn Baseline.new(state: State, proposed: Proposal) -> Baseline {
   var packs: Packs = Map()
   for hospital in hospitals { totals.add_hospital(edit packs, hospital.needs, goods) }
 
+  has_members = hospitals.any(hospital => state.is_member(hospital.id))
   contracts = contracts_in_reach(state, proposed, goods)
-  outcomes = outcomes_of(contracts, Totals(packs, goods))
+  outcomes = outcomes_of(contracts, Totals(has_members, packs, goods))
   Baseline {
     goods,
     hospitals,
+    has_members,
     packs,
     contracts,
     outcomes,
@@ -211,7 +214,7 @@ fn Baseline.totals_after(self, step: Proposal) -> Totals {
     totals.shift_hospital(edit packs, hospital.needs, shifts, @goods)
   }
 
-  Totals(packs, @goods)
+  Totals(@has_members, packs, @goods)
 }
 
 fn Effect.add_contract(edit self, id: Str, terms: Contract, before: Outcome, after: Outcome) {

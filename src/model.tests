@@ -40,6 +40,7 @@ pub fn Year.rebates_of(self, hospital: Str) -> Int {
 
 pub fn year(state: State, proposed: Proposal, is_switched: Bool) -> Year {
   lines = lines_bought(state, proposed, is_switched)
+  members = state.hospitals.all().to_list().filter(row => not row.1.affiliate).map(row => row.0)
   var found = Year { lines }
   for (id, terms) in state.contracts.all().to_list() {
     tiers = terms.tiers.filter(tier => tier.conditions.all(c => holds(c, terms, lines)))
@@ -58,7 +59,7 @@ pub fn year(state: State, proposed: Proposal, is_switched: Bool) -> Year {
 
       spends = spends_on(lines, tier, product => is_earned and rebate.products.has(product))
       cents = (spends.values().sum() * rebate.percent.units + 5_000) / 10_000
-      account.shares[rebate.name] = shared_out(cents, spends)
+      account.shares[rebate.name] = shared_among(members, cents, spends)
     }
 
     found.accounts[id] = account
@@ -77,10 +78,22 @@ fn spends_on(lines: [Line], tier: Tier, counts: fn(Str) -> Bool) -> Cents {
   spends
 }
 
+// An affiliate gets nothing, so with no members nothing is paid. Members that all spend nothing get
+// equal shares.
+fn shared_among(members: [Text], cents: Int, spends: Cents) -> Cents {
+  var shares = Map.of(spends.keys(), id => (id, 0))
+  if members.is_empty() { return shares }
+
+  are_equal = members.all(id => spends[id] == 0)
+  weights = Map.of(members, id => (id, if are_equal { 1 } else { spends[id] }))
+  for id, share in shared_out(cents, weights) { shares[id] = share }
+  shares
+}
+
 // Each share is rounded down. Then each spare cent goes to the hospital that's furthest short of
 // its exact share, or in a tie to the first by id.
 fn shared_out(cents: Int, spends: Cents) -> Cents {
-  total = max(spends.values().sum(), 1)
+  total = spends.values().sum()
   var shares: Cents = Map()
   for id, spend in spends { shares[id] = cents * spend / total }
 

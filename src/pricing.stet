@@ -55,7 +55,7 @@ pub fn bill(terms: Contract, bought: Purchases) -> Bill {
   var payouts = List<Payout>()
   for offer in terms.rebates {
     spends = spends_on(offer.products.keys(), terms.tiers[tier], bought)
-    payouts.push(rebate.pay(offer, terms.supplier, bought.volumes, spends))
+    payouts.push(rebate.pay(offer, terms.supplier, bought.volumes, spends, bought.is_member))
   }
 
   Bill { tier, spends: spends_on(terms.products(), terms.tiers[tier], bought), payouts }
@@ -73,7 +73,7 @@ spec fn cents_spent_by(hospital: Int, products: [Code], tier: Tier, bought: Purc
   )
 }
 
-// A rebate is paid on its own products, and shared by what each hospital spends on those.
+// A rebate is paid on its own products, and shared by what each member spends on those.
 spec fn is_paid(
   payout: Payout,
   offer: Rebate,
@@ -82,12 +82,12 @@ spec fn is_paid(
   bought: Purchases,
 ) -> Bool {
   payout.amount.units == cents_back(offer, supplier, tier, bought)
-    and payout.is_shared_by(cents_spent(offer.products.keys(), tier, bought))
+    and payout.is_shared_by(cents_spent(offer.products.keys(), tier, bought), bought.is_member)
 }
 
 spec fn cents_back(offer: Rebate, supplier: Code, tier: Tier, bought: Purchases) -> Int {
   spent = cents_spent(offer.products.keys(), tier, bought).sum()
-  rebate.cents_due(offer, supplier, bought.volumes, spent)
+  rebate.cents_due(offer, supplier, bought.volumes, spent, bought.has_members())
 }
 
 pub spec fn best_tier(terms: Contract, volumes: Volumes, highest: Int) -> Int {

@@ -13,7 +13,7 @@ fn sample_bill(id: Str, hospitals: [(Size, Size, Size)]) -> Bill {
   for (acme, bolt, syringes) in hospitals {
     needs: purchases.Needs =
       Map.of_pairs([("acme-glove", acme), ("bolt-glove", bolt), ("acme-syringe", syringes)])
-    bought.add_hospital(needs, goods)
+    bought.add_hospital(is_member: true, needs, goods)
   }
 
   bill(error.found(group.contracts.get(id)), bought)

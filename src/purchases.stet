@@ -22,15 +22,17 @@ pub fn Goods.category_of(self, product: Product) -> Str {
 // for no packs, which tells it from a figure that was never entered.
 pub data Order { hospital: Size, needed_units: Size, packs: Size }
 
-// For proofs, `needs` has each hospital's in that order, and `goods` is what they were met from.
+// `is_member` is in that order, and is false for an affiliate. For proofs, `needs` has each
+// hospital's too, and `goods` is what they were met from.
 pub type Purchases {
   pub readonly hospital_count: Size,
+  pub readonly is_member: List<Bool>,
   pub readonly volumes: Volumes,
   orders: Map<Text, List<Order>>,
   pub readonly needs: ProofOnly<List<Needs>>,
   pub readonly goods: ProofOnly<Goods>,
 }
-  claim @needs.size == @hospital_count
+  claim @needs.size == @hospital_count and @is_member.size == @hospital_count
 
   // Each hospital orders the packs that it needs, and no others.
   claim every product: Text {
@@ -120,6 +122,8 @@ pub spec fn packs_in(orders: [Order], hospital: Int) -> Int {
   orders.sum(order => if order.hospital == hospital { order.packs } else { 0 })
 }
 
+pub spec fn Purchases.has_members(self) -> Bool { @is_member.has(true) }
+
 pub spec fn Purchases.packs(self, product: Text, hospital: Int) -> Int {
   packs_in(@orders.get(product) else [], hospital)
 }
@@ -140,6 +144,7 @@ pub fn Purchases.new(goods: Goods) -> Purchases {
 
   Purchases {
     hospital_count: 0,
+    is_member: [],
     volumes: Volumes {},
     orders: Map(),
     needs: proof_only([]),
@@ -148,12 +153,14 @@ pub fn Purchases.new(goods: Goods) -> Purchases {
 }
 
 // Hospitals don't share packs, and the spare units in a last pack count toward thresholds too.
-pub fn Purchases.add_hospital(edit self, needs: Needs, goods: Goods) {
+pub fn Purchases.add_hospital(edit self, is_member: Bool, needs: Needs, goods: Goods) {
   proved require identical(goods, @goods)
   claim identical(@needs, old @needs + [needs]) and identical(@goods, old @goods)
+  claim @is_member == old @is_member + [is_member]
 
   order_packs(edit @orders, edit @volumes, @hospital_count, needs, goods)
   @hospital_count += 1
+  @is_member.push(is_member)
   @needs = proof_only(@needs + [needs])
 }
 

@@ -33,7 +33,7 @@ pub fn group(edit rng: Rng) -> State {
   }
 
   for id in hospitals {
-    state.hospitals.put(id, Hospital { name: "Hospital" })
+    state.hospitals.put(id, Hospital { name: "Hospital", affiliate: rng.below(3) == 0 })
     if rng.below(6) > 0 {
       state.demands.put(id, Demand { units: some_units(edit rng, 10) })
     }

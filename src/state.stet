@@ -33,6 +33,10 @@ pub type State {
 
 pub State is store.Tables
 
+pub fn State.is_member(self, hospital: Str) -> Bool {
+  @hospitals.get(hospital) is some(found) and not found.affiliate
+}
+
 pub spec fn State.has_sound_contracts(self) -> Bool {
   every id: Text {
     if @contracts.row(id) is some(terms) { terms.is_sound() }

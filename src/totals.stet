@@ -61,7 +61,9 @@ pub spec fn extra_packs(id: Text, needs: Needs, shift: Int, goods: Goods) -> Int
   goods.packs_for(id, units + shift) - goods.packs_for(id, units)
 }
 
+// Which hospitals are members doesn't change what the group pays, so long as one of them is.
 pub type Totals {
+  pub readonly has_members: Bool,
   pub readonly packs: Packs,
   volumes: Volumes,
   pub readonly goods: ProofOnly<Goods>,
@@ -81,11 +83,13 @@ spec fn units_in(scope: Scope, packs: [MapEntry<Text, Size>], goods: Goods) -> I
 // These are the totals of those purchases.
 pub spec fn Totals.sums_up(self, bought: Purchases) -> Bool {
   @goods.agrees_with(bought.goods)
+    and @has_members == bought.has_members()
     and every id: Text { (@packs.get(id) else 0) == bought.packs_needed(id) }
 }
 
-pub fn Totals.new(take packs: Packs, goods: Goods) -> Totals {
+pub fn Totals.new(has_members: Bool, take packs: Packs, goods: Goods) -> Totals {
   claim identical(result.packs, old packs) and identical(result.goods, goods)
+  claim result.has_members == has_members
 
   var volumes = Volumes {}
   for id, count in packs {
@@ -98,7 +102,7 @@ pub fn Totals.new(take packs: Packs, goods: Goods) -> Totals {
     volumes.add(id, goods.category_of(product), product.supplier, count * product.usable_units)
   }
 
-  Totals { packs, volumes, goods: proof_only(goods) }
+  Totals { has_members, packs, volumes, goods: proof_only(goods) }
 }
 
 // Whether the conditions of each of a contract's tiers and rebates hold, and what the group pays
@@ -136,7 +140,7 @@ pub fn Totals.outcome_of(self, terms: Contract) -> Outcome {
       == @spend_on(terms.products(), tier)
         - terms.rebates[..at].sum(done => @back_from(done, terms.supplier, tier))
 
-    if rebates_met[at] {
+    if @has_members and rebates_met[at] {
       cents -= rebate.cents_on(@cents_spent(offer.products.keys(), tier), offer)
     }
   }

@@ -17,7 +17,8 @@ test "the group's totals price every contract as the plain model does" (seed: In
       shift_hospital(edit packs, needs, shifts, goods)
     }
 
-    (bought, year) = (Totals(packs, goods), model.year(group, proposed, is_switched: true))
+    bought = Totals(group.hospitals.all().values().any(row => not row.affiliate), packs, goods)
+    year = model.year(group, proposed, is_switched: true)
     for (id, terms) in group.contracts.all().to_list() {
       expect bought.outcome_of(terms) == Outcome {
         tiers_met: terms.tiers.map(tier => year.earned.has("{id} {tier.name}")),

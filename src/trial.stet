@@ -170,8 +170,9 @@ fn buy(state: State, hospitals: [Text], proposed: Proposal) -> Compared<Purchase
     invariant follows_demand(Compared { before, after }, state, hospitals[..at], proposed)
 
     needs = proposed.needs_before(hospital, state.demands.get(hospital)?.units else Map())
-    before.add_hospital(needs, goods)
-    after.add_hospital(proposed.needs_after(hospital, needs), goods)
+    is_member = state.is_member(hospital)
+    before.add_hospital(is_member, needs, goods)
+    after.add_hospital(is_member, proposed.needs_after(hospital, needs), goods)
   }
 
   Compared { before, after }

@@ -19,6 +19,7 @@ pub proof fn hospitals_make_up_a_bill(billed: Bill) {
 // The same packs are bought under the contract, and the same conditions hold.
 pub spec fn is_untouched(terms: Contract, before: Purchases, after: Purchases) -> Bool {
   before.hospital_count == after.hospital_count
+    and before.has_members() == after.has_members()
     and (every product in terms.products() { before.has_same_packs(after, product) })
     and every condition in terms.conditions() {
       holds_after_losing(condition, terms.supplier, before.volumes, 0)
@@ -101,6 +102,7 @@ pub proof fn net_cents_by_product(terms: Contract, bought: Purchases) {
         terms.supplier,
         bought.volumes,
         group_cents(offer.products.keys(), tier, bought),
+        bought.has_members(),
       )
     )
 

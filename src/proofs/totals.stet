@@ -6,7 +6,7 @@ spec fn Totals.spend_on(self, products: [Code], tier: Tier) -> Int {
 }
 
 spec fn Totals.back_from(self, offer: contract.Rebate, supplier: Code, tier: Tier) -> Int {
-  rebate.cents_due(offer, supplier, @volumes, @spend_on(offer.products.keys(), tier))
+  rebate.cents_due(offer, supplier, @volumes, @spend_on(offer.products.keys(), tier), @has_members)
 }
 
 spec fn Totals.net_cents(self, terms: Contract) -> Int {
@@ -92,6 +92,7 @@ proof fn totals_cost_the_same(
       terms.supplier,
       bought.volumes,
       pricing.group_cents(offer.products.keys(), tier, bought),
+      bought.has_members(),
     )
   } by {
     prove summed.spend_on(offer.products.keys(), tier)
