@@ -182,6 +182,36 @@ test "a shortened report is the full one without each contract's details" (seed:
   expect in_short(group, trial.run(group, proposed)) == expected
 }
 
+test "marking affiliates takes away their rebates, and changes no order, spend or margin" (
+  seed: Int,
+) {
+  var rng = random.new(seed)
+  (group, proposed) = (random_group.group(edit rng), random_group.proposal(edit rng))
+  var unmarked = copy group
+  for id in group.hospitals.all().keys() {
+    expect unmarked.hospitals.update(id, hospital => hospital.affiliate = false)
+  }
+
+  (found, was) = (full_report(group, proposed), full_report(unmarked, proposed))
+  for (id, hospital) in group.hospitals.all().to_list() {
+    expect found.hospitals[id].spend == was.hospitals[id].spend
+    if hospital.affiliate { expect found.hospitals[id].rebates == change(0, 0) }
+  }
+
+  if group.hospitals.all().values().any(hospital => not hospital.affiliate) {
+    expect found.total == was.total
+  }
+
+  expect found.contracts.keys() == was.contracts.keys()
+  for id, part in found.contracts {
+    other = was.contracts[id]
+    expect part.tier == other.tier and part.tiers == other.tiers
+    expect part.changed_orders == other.changed_orders
+    expect error.found(part.rebates).map(rebate => rebate.standing.value)
+      == error.found(other.rebates).map(rebate => rebate.standing.value)
+  }
+}
+
 fn cents(before: Int, after: Int) -> Compared<Money> {
   change(Money.units(before), Money.units(after))
 }
