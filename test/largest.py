@@ -108,8 +108,28 @@ def check_largest_contract():
     assert try_switch(HOSPITALS, 10, 201)["net_change"] == HOSPITALS * 10 * 1_000
 
 
+def check_affiliates():
+    """Marks every hospital but the last, and then that one too."""
+    *affiliates, member = [code("hospital", h) for h in range(HOSPITALS)]
+    marked = {"name": "n", "affiliate": True}
+    put_all("/catalog/hospitals", [(hospital, marked) for hospital in affiliates], 200)
+    changes = try_switch(HOSPITALS, 70, 201)["report"]["hospitals"]
+    assert changes.pop(member)["net_change"] == HOSPITALS * 70 * 1_000
+    assert all(paid["rebates"] == {"before": 0, "after": 0} for paid in changes.values())
+
+    # With no rebates, both suppliers' packs cost 10.00 at their best tiers.
+    call("PUT", f"/catalog/hospitals/{member}", marked, 200)
+    assert try_switch(HOSPITALS, 70, 201)["net_change"] == 0
+    swept = sweep([
+        {"hospitals": affiliates + [member], "from": code("acme", i), "to": code("bolt", i)}
+        for i in range(10)
+    ], max_seconds=10)
+    assert swept["steps"][100]["net_change"] == 0
+
+
 with running():
     fill()
     check_trials()
     check_sweeps()
     check_largest_contract()
+    check_affiliates()
