@@ -29,12 +29,15 @@ pub type Baseline {
 }
   claim trial.is_catalog(@goods, @state)
   claim are_hospitals_of(@hospitals, @state, @proposed)
+  claim @has_members == @state.has_members()
   claim every id: Text {
     (@packs.get(id) else 0) == packs_before(id, @hospitals, @goods)
   }
   claim are_in_reach(@contracts, @state, @proposed, @goods)
   claim every bought: Purchases {
-    if are_totals_of(@packs, @goods, bought) { are_outcomes_of(@outcomes, @contracts, bought) }
+    if are_totals_of(@has_members, @packs, @goods, bought) {
+      are_outcomes_of(@outcomes, @contracts, bought)
+    }
   }
 
 pub fn Baseline.new(state: State, proposed: Proposal) -> Baseline {

@@ -37,6 +37,10 @@ pub fn State.is_member(self, hospital: Str) -> Bool {
   @hospitals.get(hospital) is some(found) and not found.affiliate
 }
 
+pub spec fn State.has_members(self) -> Bool {
+  any row in @hospitals.entries() { not row.1.affiliate }
+}
+
 pub spec fn State.has_sound_contracts(self) -> Bool {
   every id: Text {
     if @contracts.row(id) is some(terms) { terms.is_sound() }

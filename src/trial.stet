@@ -134,7 +134,8 @@ fn reprice(id: Str, terms: Contract, bought: Compared<Purchases>) -> Repriced {
 }
 
 // Both sides buy from the catalog as it stands. The first buys what each hospital expects to use,
-// and the second what the switches make of that.
+// and the second what the switches make of that. On both, the hospitals are marked as they're
+// stored.
 pub spec fn follows_demand(
   bought: Compared<Purchases>,
   state: State,
@@ -145,6 +146,8 @@ pub spec fn follows_demand(
     and identical(bought.after.goods, bought.before.goods)
     and bought.before.needs.size == hospitals.size
     and bought.after.needs.size == hospitals.size
+    and bought.before.is_member == hospitals.map(id => state.hospitals.row(id)?.affiliate == false)
+    and bought.after.is_member == bought.before.is_member
     and every at, hospital in hospitals {
       proposed.expects(
         hospital,
@@ -187,7 +190,7 @@ pub fn goods_in(state: State) -> Goods {
 }
 
 spec fn differs_only_in(switched: Set<Text>, bought: Compared<Purchases>) -> Bool {
-  bought.before.hospital_count == bought.after.hospital_count and every product: Text {
+  bought.before.is_member == bought.after.is_member and every product: Text {
     switched.has(product) or bought.before.has_same_packs(bought.after, product)
   }
 }

@@ -29,14 +29,15 @@ spec fn extra_packs(id: Text, hospitals: [Hospital], step: Proposal, goods: Good
 }
 
 spec fn Baseline.is_shifted(self, summed: Totals, step: Proposal) -> Bool {
-  identical(summed.goods, @goods) and every id: Text {
+  identical(summed.goods, @goods) and summed.has_members == @has_members and every id: Text {
     (summed.packs.get(id) else 0)
       == (@packs.get(id) else 0) + extra_packs(id, @hospitals, step, @goods)
   }
 }
 
-spec fn are_totals_of(packs: Packs, goods: Goods, bought: Purchases) -> Bool {
+spec fn are_totals_of(has_members: Bool, packs: Packs, goods: Goods, bought: Purchases) -> Bool {
   goods.agrees_with(bought.goods)
+    and has_members == bought.has_members()
     and every id: Text { (packs.get(id) else 0) == bought.packs_needed(id) }
 }
 
@@ -89,7 +90,8 @@ proof fn buys_what_a_trial_does(
 ) {
   require step.is_like(start.proposed), start.is_shifted(summed, step)
   require trial.is_bought_for(bought, start.state, step)
-  claim are_totals_of(start.packs, start.goods, bought.before) and summed.sums_up(bought.after)
+  claim are_totals_of(start.has_members, start.packs, start.goods, bought.before)
+    and summed.sums_up(bought.after)
 
   prove every id: Text {
     packs_before(id, start.hospitals, start.goods) == bought.before.packs_needed(id)
