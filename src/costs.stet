@@ -19,8 +19,24 @@ pub spec fn change_cents_of(hospital: Int, contracts: [Repriced]) -> Int {
   contracts.sum(repriced => repriced.change_cents_of(hospital))
 }
 
+pub spec fn Costs.is_right_for(self, hospital: Int, contracts: [Repriced]) -> Bool {
+  @net_change.units == change_cents_of(hospital, contracts)
+    and @net_change.units
+      == (@spend.after.units - @rebates.after.units) - (@spend.before.units - @rebates.before.units)
+    and @spend.before.units == contracts.sum(repriced => repriced.before.spend_of(hospital))
+    and @spend.after.units == contracts.sum(repriced => repriced.after.spend_of(hospital))
+    and @rebates.before.units == contracts.sum(repriced => repriced.before.rebates_of(hospital))
+    and @rebates.after.units == contracts.sum(repriced => repriced.after.rebates_of(hospital))
+}
+
+pub spec fn Costs.has_no_rebates(self) -> Bool {
+  @rebates.before == 0
+    and @rebates.after == 0
+    and @net_change.units == @spend.after.units - @spend.before.units
+}
+
 pub fn of_hospital(contracts: [Repriced], hospital: Size) -> Costs {
-  claim result.net_change.units == change_cents_of(hospital, contracts)
+  claim result.is_right_for(hospital, contracts)
 
   net(
     spend: add_up(contracts, bill => bill.spends[hospital]),

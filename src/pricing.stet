@@ -20,9 +20,14 @@ pub spec fn Bill.net_cents(self) -> Int {
   in_cents(@spends).sum() - @payouts.sum(payout => payout.amount.units)
 }
 
+pub spec fn Bill.spend_of(self, hospital: Int) -> Int { @spends.get(hospital)?.units else 0 }
+
+pub spec fn Bill.rebates_of(self, hospital: Int) -> Int {
+  @payouts.sum(payout => payout.shares.get(hospital)?.units else 0)
+}
+
 pub spec fn Bill.net_cents_of(self, hospital: Int) -> Int {
-  (@spends.get(hospital)?.units else 0)
-    - @payouts.sum(payout => payout.shares.get(hospital)?.units else 0)
+  @spend_of(hospital) - @rebates_of(hospital)
 }
 
 // What a contract costs the group, once its rebates are paid.

@@ -4,12 +4,14 @@ import json { Json, RawJson }
 import ./contract { Money }
 import ./costs { Costs }
 import ./missing_demand { MissingDemand }
+import ./proposal { Proposal }
 import ./purchases { Purchases }
 import ./rebate { Payout }
 import ./report_size
 import ./standing { Standing, Status }
 import ./state { State }
 import ./trial { Compared, Repriced, Trial }
+import ./pricing
 
 // Every amount covers the affected contracts alone. The maps are keyed by id.
 pub data Report is Json {
@@ -54,7 +56,7 @@ pub fn in_short(state: State, tried: Trial) -> Report {
   claim result.total.net_change.units == tried.contracts.sum(repriced => repriced.change_cents())
   claim result.total.net_change.units
     == result.hospitals.values().sum(paid => paid.net_change.units)
-  claim has_own_changes(result.hospitals, tried.hospitals, tried.contracts)
+  claim has_own_costs(result.hospitals, tried.hospitals, tried.contracts)
   claim every repriced in tried.contracts {
     result.contracts.has(repriced.id)
       and has_all_with(:gained, result.gained, repriced, tried.bought)
@@ -75,6 +77,41 @@ pub fn in_short(state: State, tried: Trial) -> Report {
     missing_demand: missing_demand.of(state, tried),
     hospitals: costs_by_hospital(tried),
     contracts,
+  }
+}
+
+// An affiliate has no rebates before or after, so its net change is just the change in its spend.
+pub proof fn affiliates_get_no_rebates(state: State, proposed: Proposal, id: Text) {
+  require state.hospitals.row(id) is some(hospital) and hospital.affiliate
+  claim if trial.run(state, proposed) returns tried {
+    if in_short(state, tried) returns found {
+      found.hospitals.get(id) is some(paid) and paid.has_no_rebates()
+    }
+  }
+
+  if trial.run(state, proposed) returns tried {
+    spec at = tried.hospitals.find(id) else 0
+    prove tried.hospitals[at] == id and not tried.bought.before.is_member[at]
+    prove every repriced in tried.contracts {
+      repriced.before.rebates_of(at) == 0 and repriced.after.rebates_of(at) == 0
+    } by {
+      pricing.affiliate_gets_nothing(repriced.before, repriced.terms, tried.bought.before, at)
+      pricing.affiliate_gets_nothing(repriced.after, repriced.terms, tried.bought.after, at)
+    }
+  }
+}
+
+// Nor does it have a cent in the shares of any one rebate.
+pub proof fn affiliates_get_no_share(state: State, proposed: Proposal, id: Text) {
+  require state.hospitals.row(id) is some(hospital) and hospital.affiliate
+  claim if trial.run(state, proposed) returns tried {
+    every repriced in tried.contracts {
+      every at in 0..repriced.terms.rebates.size {
+        if shares_of(tried, repriced, at) returns shares {
+          (shares.get(id)?.before else 0) == 0 and (shares.get(id)?.after else 0) == 0
+        }
+      }
+    }
   }
 }
 
@@ -109,15 +146,15 @@ fn in_full(short: Report, tried: Trial) -> Report {
   full
 }
 
-// Each hospital's change is under its own id.
-spec fn has_own_changes(by_id: Map<Text, Costs>, hospitals: [Text], contracts: [Repriced]) -> Bool {
+// Each hospital's costs are under its own id.
+spec fn has_own_costs(by_id: Map<Text, Costs>, hospitals: [Text], contracts: [Repriced]) -> Bool {
   every at, id in hospitals {
-    by_id.get(id) is some(paid) and paid.net_change.units == costs.change_cents_of(at, contracts)
+    by_id.get(id) is some(paid) and paid.is_right_for(at, contracts)
   }
 }
 
 fn costs_by_hospital(tried: Trial) -> Map<Text, Costs> {
-  claim has_own_changes(result, tried.hospitals, tried.contracts)
+  claim has_own_costs(result, tried.hospitals, tried.contracts)
   claim result.values().sum(paid => paid.net_change.units)
       == tried.contracts.sum(repriced => repriced.change_cents()) by {
     costs.hospitals_make_up_the_group(tried.contracts, tried.hospitals.size)
@@ -126,7 +163,7 @@ fn costs_by_hospital(tried: Trial) -> Map<Text, Costs> {
   var hospitals = Map<Text, Costs>()
   for at, id in tried.hospitals {
     invariant every key, _ in hospitals { tried.hospitals[..at].has(key) }
-    invariant has_own_changes(hospitals, tried.hospitals[..at], tried.contracts)
+    invariant has_own_costs(hospitals, tried.hospitals[..at], tried.contracts)
     invariant hospitals.values().sum(paid => paid.net_change.units)
       == range_list(0, at).sum(hospital => costs.change_cents_of(hospital, tried.contracts))
 

@@ -109,3 +109,15 @@ pub proof fn net_cents_by_product(terms: Contract, bought: Purchases) {
   spec best = terms.tiers[best_tier(terms, bought.volumes, terms.tiers.size - 1)]
   spends_make_up_the_group(terms.products(), best, bought)
 }
+
+pub proof fn affiliate_gets_nothing(
+  billed: Bill,
+  terms: Contract,
+  bought: Purchases,
+  hospital: Int,
+) {
+  require billed.is_right(terms, bought), bought.is_member.get(hospital) == false
+  claim billed.rebates_of(hospital) == 0
+
+  prove every payout in billed.payouts { payout.shares[hospital] == 0 }
+}
