@@ -1,5 +1,7 @@
 // Works out what the whole group buys before and after a switch, and reprices the contracts that
 // the difference affects.
+part proofs/trial
+
 import ./catalog { Product }
 import ./contract { Contract }
 import ./pricing { Bill }

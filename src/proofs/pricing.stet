@@ -121,3 +121,26 @@ pub proof fn affiliate_gets_nothing(
 
   prove every payout in billed.payouts { payout.shares[hospital] == 0 }
 }
+
+pub proof fn same_orders_spend_the_same(
+  terms: Contract,
+  was: Bill,
+  now: Bill,
+  ours: Purchases,
+  theirs: Purchases,
+) {
+  require was.is_right(terms, ours), now.is_right(terms, theirs)
+  require ours.hospital_count == theirs.hospital_count
+  require every product: Text { ours.has_same_packs(theirs, product) }
+  require every tier in terms.tiers {
+    all_hold(tier.conditions, terms.supplier, ours.volumes)
+      == all_hold(tier.conditions, terms.supplier, theirs.volumes)
+  }
+
+  claim was.tier == now.tier and was.spends == now.spends
+
+  prove was.tier == now.tier
+
+  same_packs_cost_the_same(terms.products(), terms.tiers[was.tier], ours, theirs)
+  prove every at in 0..was.spends.size { in_cents(was.spends)[at] == in_cents(now.spends)[at] }
+}

@@ -74,3 +74,73 @@ pub proof fn volume_by_product(bought: Purchases, scope: Scope) {
     id => goods.units_toward(scope, id, bought.packs_needed(id)),
   )
 }
+
+// They may differ in which hospitals are members.
+pub spec fn Purchases.has_same_needs(self, other: Purchases) -> Bool {
+  @goods.agrees_with(other.goods)
+    and @hospital_count == other.hospital_count
+    and every at in 0..@hospital_count {
+      every id: Text {
+        (@needs[at].get(id) else 0) == (other.needs[at].get(id) else 0)
+      }
+    }
+}
+
+pub proof fn same_needs_take_the_same_packs(ours: Purchases, theirs: Purchases, id: Text) {
+  require ours.has_same_needs(theirs)
+  claim ours.has_same_packs(theirs, id)
+
+  prove ours.goods.pack_units(id) == theirs.goods.pack_units(id)
+  prove every units: Int {
+    ours.goods.packs_for(id, units) == theirs.goods.packs_for(id, units)
+  }
+}
+
+pub proof fn same_needs_have_the_same_volume(ours: Purchases, theirs: Purchases, scope: Scope) {
+  require ours.has_same_needs(theirs)
+  claim volume_of(scope, ours.volumes) == volume_of(scope, theirs.volumes)
+
+  spec goods = ours.goods
+  prove every at in 0..ours.hospital_count {
+    goods.units_bought(scope, ours.needs[at].entry_list())
+      == theirs.goods.units_bought(scope, theirs.needs[at].entry_list())
+  } by {
+    same_needs_buy_the_same(ours.needs[at], theirs.needs[at], goods, theirs.goods, scope)
+  }
+
+  prove ours.needs.map(needs => ours.goods.units_bought(scope, needs.entry_list()))
+    == theirs.needs.map(needs => theirs.goods.units_bought(scope, needs.entry_list()))
+}
+
+proof fn same_needs_buy_the_same(
+  ours: Needs,
+  theirs: Needs,
+  goods: Goods,
+  other: Goods,
+  scope: Scope,
+) {
+  require goods.agrees_with(other)
+  require every id: Text { (ours.get(id) else 0) == (theirs.get(id) else 0) }
+  claim goods.units_bought(scope, ours.entry_list())
+    == other.units_bought(scope, theirs.entry_list())
+
+  prove every entry in theirs.entry_list() {
+    goods.packs_for(entry.key, entry.value) == other.packs_for(entry.key, entry.value)
+  } by {
+    prove goods.pack_units(entry.key) == other.pack_units(entry.key)
+  }
+
+  prove other.units_bought(scope, theirs.entry_list())
+    == goods.units_bought(scope, theirs.entry_list())
+
+  sum_over_catalog(
+    ours,
+    goods,
+    (id, units) => goods.units_toward(scope, id, goods.packs_for(id, units)),
+  )
+  sum_over_catalog(
+    theirs,
+    goods,
+    (id, units) => goods.units_toward(scope, id, goods.packs_for(id, units)),
+  )
+}
