@@ -111,7 +111,6 @@ proof fn buys_the_same_of(id: Text, start: Baseline, step: Proposal, bought: Com
     == bought.after.packs_needed(id)
 
   spec goods = start.goods
-  prove goods.pack_units(id) == bought.before.goods.pack_units(id)
   prove every units: Int {
     goods.packs_for(id, units) == bought.before.goods.packs_for(id, units)
   }
@@ -136,16 +135,10 @@ proof fn buys_the_same_of(id: Text, start: Baseline, step: Proposal, bought: Com
     )
   }
 
-  prove start.hospitals.map(hospital => goods.packs_for(id, hospital.needs.get(id) else 0))
-    == bought.before.needs.map(needs => bought.before.goods.packs_for(id, needs.get(id) else 0))
   prove start.hospitals.map(
     hospital => goods.packs_for(id, hospital.needs.get(id) else 0)
       + hospital.extra_packs(id, step, goods)
   ) == bought.after.needs.map(needs => bought.after.goods.packs_for(id, needs.get(id) else 0))
-  prove start.hospitals.sum(
-    hospital => goods.packs_for(id, hospital.needs.get(id) else 0)
-      + hospital.extra_packs(id, step, goods)
-  ) == bought.after.packs_needed(id)
 }
 
 // A volume stays the same unless a switched product counts toward it.

@@ -118,8 +118,6 @@ pub proof fn affiliate_gets_nothing(
 ) {
   require billed.is_right(terms, bought), bought.is_member.get(hospital) == false
   claim billed.rebates_of(hospital) == 0
-
-  prove every payout in billed.payouts { payout.shares[hospital] == 0 }
 }
 
 pub proof fn same_orders_spend_the_same(
@@ -139,8 +137,5 @@ pub proof fn same_orders_spend_the_same(
 
   claim was.tier == now.tier and was.spends == now.spends
 
-  prove was.tier == now.tier
-
   same_packs_cost_the_same(terms.products(), terms.tiers[was.tier], ours, theirs)
-  prove every at in 0..was.spends.size { in_cents(was.spends)[at] == in_cents(now.spends)[at] }
 }

@@ -91,9 +91,6 @@ pub proof fn same_needs_take_the_same_packs(ours: Purchases, theirs: Purchases, 
   claim ours.has_same_packs(theirs, id)
 
   prove ours.goods.pack_units(id) == theirs.goods.pack_units(id)
-  prove every units: Int {
-    ours.goods.packs_for(id, units) == theirs.goods.packs_for(id, units)
-  }
 }
 
 pub proof fn same_needs_have_the_same_volume(ours: Purchases, theirs: Purchases, scope: Scope) {
@@ -107,9 +104,6 @@ pub proof fn same_needs_have_the_same_volume(ours: Purchases, theirs: Purchases,
   } by {
     same_needs_buy_the_same(ours.needs[at], theirs.needs[at], goods, theirs.goods, scope)
   }
-
-  prove ours.needs.map(needs => ours.goods.units_bought(scope, needs.entry_list()))
-    == theirs.needs.map(needs => theirs.goods.units_bought(scope, needs.entry_list()))
 }
 
 proof fn same_needs_buy_the_same(

@@ -94,9 +94,6 @@ proof fn totals_cost_the_same(
       pricing.group_cents(offer.products.keys(), tier, bought),
       bought.has_members(),
     )
-  } by {
-    prove summed.spend_on(offer.products.keys(), tier)
-      == pricing.group_cents(offer.products.keys(), tier, bought)
   }
 
   pricing.net_cents_by_product(terms, bought)

@@ -43,6 +43,8 @@ pub proof fn marks_change_only_rebates(state: State, marked: State, proposed: Pr
       spec hospitals = state.hospitals.entries().map(row => row.0)
       marks_change_no_needs(was.bought, now.bought, state, marked, hospitals, proposed)
       same_needs_differ_only_in_rebates(was.bought.before, now.bought.before)
+
+      // The same goes for what's bought after the switches.
       same_needs_differ_only_in_rebates(was.bought.after, now.bought.after)
     }
   }
