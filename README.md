@@ -67,7 +67,7 @@ South pays 4,894.00 less for gloves, but the reply's `net_change` is 10106.00: t
 | `total`, `hospitals` | `spend` and `rebates` on the affected contracts, before and after, and the `net_change`, for the group and for each hospital |
 | `gained`, `lost` | The tiers and rebates whose conditions start or stop holding. Here Bulk and Loyalty are lost |
 | `missing_demand` | Demand that may not have been entered. Check it first, since it's priced as zero, and a lost rebate then looks free |
-| `contracts` | For each affected contract: its `name`, its `costs`, the `tier` in force, the `changed_orders` in packs, and its `tiers` and `rebates`. A rebate has its `amount` and the hospitals' `shares` |
+| `contracts` | For each affected contract: its `name`, its `costs`, the `tier` in force, the `changed_orders` in packs, and its `tiers` and `rebates`. A rebate has its `amount` and the members' `shares` |
 | `shortened` | `true` if the full report would pass 100,000 lines or 60 MiB. Every affected contract is still there, but with only its `name`, `costs` and `tier`. The rest of the report is complete |
 
 Each tier and rebate has a `status` (`kept`, `gained`, `lost` or `unmet`) and `thresholds`. A margin
@@ -118,6 +118,25 @@ they have over 1,000,000 tiers, rebates, thresholds and products in thresholds, 
 their spend at first-tier prices is over a trillion. On the largest group, a sweep of 10 products at
 200 hospitals takes about a second, and one at the limits about 15.
 
+## Affiliates
+
+An *affiliate* is a hospital that buys on the group's contracts, but gets no share of the rebates.
+Any other hospital is a *member*. A manager marks one with `affiliate`, which is `false` whenever a
+hospital is stored without it:
+
+```sh
+send PUT /catalog/hospitals/south '{"name": "South", "affiliate": true}'
+```
+
+An affiliate enters demand and switches like any other hospital. What it buys counts toward every
+condition, and toward the spend that a rebate is a percentage of. The members then share the rebate,
+by what each spends on the rebated products. An affiliate's `rebates` are 0.00, so its net change is
+just the change in its spend. Run the first trial again, and the group's net change is still
+10106.00, but North's is 15000.00 and South's is -4894.00. A saved trial stays as it was.
+
+If no member buys a rebate's products, the members share it equally. If every hospital is an
+affiliate, every rebate is 0.00, even one whose conditions hold.
+
 ## Missing demand
 
 An item is *related* if it's in a category that an affected contract prices or measures.
@@ -162,8 +181,8 @@ The numbers are those of the rules in NOTES.md.
 | Rule | Proved | Only tested |
 |-|-|-|
 | 1. Whole packs | Before and after a switch, each hospital orders the fewest packs that cover its demand, whether stored or submitted. The volume of each product, category and supplier is the usable units in those packs | The report's `changed_orders` |
-| 2. Conditions | The tier chosen is the last whose conditions all hold, and each hospital's spend is its packs at that tier's prices. A rebate pays nothing unless all of its conditions hold. Then it pays its percentage of the spend on its own products, with half a cent rounded up | Copying the tier's name and these amounts into the report |
-| 3. Shares | Each hospital's share is less than a cent from its proportion of that spend. The shares in a report add up to their rebate exactly | Who gets a spare cent, and that the report lists each payout under the right rebate |
+| 2. Conditions | The tier chosen is the last whose conditions all hold, and each hospital's spend is its packs at that tier's prices. A rebate pays nothing unless all of its conditions hold. Then, if the group has a member, it pays its percentage of every hospital's spend on its own products, with half a cent rounded up | Copying the tier's name and these amounts into the report |
+| 3. Shares | Each member's share is less than a cent from its proportion of the members' spend on those products, or from an equal part if they spend nothing. The shares in a report add up to their rebate exactly | Who gets a spare cent, and that the report lists each payout under the right rebate |
 | 4. Net change | It's the change in cost under all of the stored contracts, since one that's left out costs the same before and after. Each hospital's change is under its own id, and they add up to the group's | That the contracts' changes in the report add up to it, and that one whose margins alone move is listed |
 | 5. Margins | Each margin is exact for the units bought, as long as the category's total stays the same. Each `status` is right for its conditions | Putting them in the right place in the report, and the other figures in a threshold |
 | 6. Switches | At each hospital that a switch names, its part of the demand for its `from` goes to its `to`, and no other demand moves. Both products have a price and are of the same item. No unit is lost or added | |
@@ -173,6 +192,8 @@ The numbers are those of the rules in NOTES.md.
 | 10. Partial switches | A hospital's percents of a product add up to at most 100. Together they move the demand times their sum, rounded down, so 100 leaves nothing behind. Each switch moves less than one unit from its exact percentage, and no unit is lost or added | |
 | 11. Steps | There are 101, in order. Each has the net change of the trial at its percent, and as many gains and losses | `first_lost` and `missing_demand` |
 | 12. Advice | No step is cheaper than `cheapest_percent`, and no lower one is as cheap. Up to `safe_percent`, no stored contract loses a tier or a rebate, and the next step loses one | |
+| 13. Affiliates' rebates | A hospital that's stored as an affiliate has nothing in any rebate's `shares`. Its `rebates` are 0.00 before and after, and its net change is the change in its spend | Storing the mark and showing it |
+| 14. Marking | However the hospitals are marked, each orders the same packs, before and after a switch. So each contract has the same tier and the same spend at each hospital, and each condition has the same margin | That the report then lists the same contracts, and that the group's totals stay the same so long as it has a member |
 
 It's also proved that no route edits a saved trial, or lets a buyer remove someone else's. These
 two, and the rule on changing the catalog, are checked on every change as well. The compiler checks
