@@ -176,24 +176,24 @@ is at fault, a `field`. NOTES.md has the finer rules and the limits.
 
 ## What's proved, and what's only tested
 
-The numbers are those of the rules in NOTES.md.
+The numbers are those of the rules in NOTES.md. Gaps that several rules share follow the table.
 
 | Rule | Proved | Only tested |
 |-|-|-|
-| 1. Whole packs | Before and after a switch, each hospital orders the fewest packs that cover its demand, whether stored or submitted. The volume of each product, category and supplier is the usable units in those packs | The report's `changed_orders` |
-| 2. Conditions | The tier chosen is the last whose conditions all hold, and each hospital's spend is its packs at that tier's prices. A rebate pays nothing unless all of its conditions hold. Then, if the group has a member, it pays its percentage of every hospital's spend on its own products, with half a cent rounded up | Copying the tier's name and these amounts into the report |
-| 3. Shares | Each member's share is less than a cent from its proportion of the members' spend on those products, or from an equal part if they spend nothing. The shares in a report add up to their rebate exactly | Who gets a spare cent, and that the report lists each payout under the right rebate |
-| 4. Net change | It's the change in cost under all of the stored contracts, since one that's left out costs the same before and after. Each hospital's change is under its own id, and they add up to the group's | That the contracts' changes in the report add up to it, and that one whose margins alone move is listed |
-| 5. Margins | Each margin is exact for the units bought, as long as the category's total stays the same. Each `status` is right for its conditions | Putting them in the right place in the report, and the other figures in a threshold |
-| 6. Switches | At each hospital that a switch names, its part of the demand for its `from` goes to its `to`, and no other demand moves. Both products have a price and are of the same item. No unit is lost or added | |
-| 7. Access | Every route but `POST /login` and `GET /healthz` needs a sign-in. No route changes the catalog for a buyer | Signing in, who may add and remove people, and that no reply to a stranger or to someone who has left depends on a price |
-| 8. Missing demand | A hospital with no figure for a related item that another needs is in `hospitals` or in `by_hospital`. No item is listed under a hospital that has a figure for it, whether stored or submitted | Which of the two it's in, that nothing else is listed, each entry's `count` and its choice and order of items, the list of items that nobody needs, and putting these in the report |
-| 9. Shortening | A shortened report and the full one differ only in `shortened` and in each contract's `tiers`, `rebates` and `changed_orders`. Both have every affected contract, and list each of its tiers and rebates that's gained or lost. `gained` and `lost` are as long as the number of gains and losses under all of the stored contracts | Which of the two is sent, and that `gained` and `lost` list nothing else |
-| 10. Partial switches | A hospital's percents of a product add up to at most 100. Together they move the demand times their sum, rounded down, so 100 leaves nothing behind. Each switch moves less than one unit from its exact percentage, and no unit is lost or added | |
-| 11. Steps | There are 101, in order. Each has the net change of the trial at its percent, and as many gains and losses | `first_lost` and `missing_demand` |
-| 12. Advice | No step is cheaper than `cheapest_percent`, and no lower one is as cheap. Up to `safe_percent`, no stored contract loses a tier or a rebate, and the next step loses one | |
-| 13. Affiliates' rebates | A hospital that's stored as an affiliate has nothing in any rebate's `shares`. Its `rebates` are 0.00 before and after, and its net change is the change in its spend | Storing the mark and showing it |
-| 14. Marking | However the hospitals are marked, each orders the same packs, before and after a switch. So each contract has the same tier and the same spend at each hospital, and each condition has the same margin | That the report then lists the same contracts, and that the group's totals stay the same so long as it has a member |
+| 1. Whole packs | Before and after a switch, each hospital orders the fewest packs that cover its demand, whether stored or submitted. Thresholds count the usable units in those packs | |
+| 2. Conditions | The tier in force is the last whose conditions all hold, and each hospital pays that tier's prices. A rebate pays only if all of its conditions hold and the group has a member. It then pays its percentage of the whole group's spend on its products, with half a cent rounded up | |
+| 3. Shares | Members share a rebate by what each spends on its products, or equally if none spends anything. Each share is less than a cent from exact, and the shares in a report add up to their rebate | Who gets a spare cent |
+| 4. Net change | It's the change in cost under all of the stored contracts, even those that the report leaves out. Each hospital is given its own change, and those add up to the group's | That the contracts' changes add up to it too |
+| 5. Margins | Each margin is exact for the units bought, as long as the category's total stays the same. Each `status` is right for its conditions | The other figures in a threshold |
+| 6. Switches | A switch moves demand from its `from` to its `to`, at the hospitals that it names, and no other demand moves. Both products have a price and are of the same item. No unit is lost or added | |
+| 7. Access | Every route but `POST /login` and `GET /healthz` needs a sign-in. No route changes the catalog for a buyer | Signing in, giving each person the right role, and who may add and remove people. That no reply to a stranger, or to someone who has left, depends on a price |
+| 8. Missing demand | If a hospital has no figure for a related item that another needs, a trial warns about that hospital, in `hospitals` or `by_hospital`. No item is listed under a hospital that has a figure for it, whether stored or submitted | Which of the two lists it's in, and that no other hospital is listed. Each entry's `count`, and its choice and order of items. The list of items that nobody needs |
+| 9. Shortening | Shortening leaves out only each contract's `tiers`, `rebates` and `changed_orders`. `gained` and `lost` still have every tier and rebate that's gained or lost, under any stored contract | When a report is shortened, and that `gained` and `lost` list nothing else |
+| 10. Partial switches | A hospital's percents of a product add up to at most 100. Together they move that much of its demand, rounded down, so 100 leaves nothing behind. What each switch moves is less than one unit from its exact percentage | |
+| 11. Steps | A sweep has 101 steps, in order. Each has the same net change as the trial at its percent, and the same number of gains and of losses | `first_lost` and `missing_demand` |
+| 12. Advice | No step is cheaper than `cheapest_percent`, and no lower one is as cheap. No step up to `safe_percent` loses a tier or a rebate, and the next step, if there is one, does. This is for whole percents only: 71.5 can lose a tier that 71 and 72 both keep | |
+| 13. Affiliates' rebates | A hospital that's stored as an affiliate is given no share of any rebate. In the report's `hospitals`, its `rebates` are 0.00 before and after, and its net change is the change in its spend | Storing the mark and showing it |
+| 14. Marking | Marking an affiliate changes no hospital's packs, before or after a switch. Nor does it change any contract's tier, any hospital's spend on a contract, or any margin | That the report lists the same contracts, and that the group's totals stay the same so long as it has a member |
 
 It's also proved that no route edits a saved trial, or lets a buyer remove someone else's. These
 two, and the rule on changing the catalog, are checked on every change as well. The compiler checks
@@ -203,11 +203,17 @@ Where the proofs stop:
 
 - They cover the trials and sweeps that are answered. That a valid request is accepted, and each
   refusal, are only tested.
-- They end at the values of a report or a sweep. Writing those as JSON, saving them and sending them
-  are only tested.
+- They cover how packs, tiers, amounts, shares and margins are worked out. Copying those into the
+  report's `contracts` is only tested, and that includes keeping an affiliate out of a rebate's
+  `shares` there. So are the `spend` and `rebates` in `total`, and putting the warnings into
+  `missing_demand`.
+- A report is proved to cover each contract whose cost changes, or that gains or loses a tier or a
+  rebate. Finding the other affected contracts, such as one whose margins alone move, is only
+  tested. Rule 8 is proved for the contracts that were found.
+- Writing a report or a sweep as JSON, saving it and sending it are only tested.
 - Rules 2, 4, 11 and 12 need each contract's first tier to have no conditions, and its rebates to be
-  on its own products. It's proved that no route saves any other contract. The other checks on a
-  contract, such as that its products are its supplier's, are only tested.
+  on its own products. It's proved that no route saves a contract that breaks either. The other
+  checks on a contract, such as that its products are its supplier's, are only tested.
 - They take Stet's store and its server library at their word.
 
 The tests compare reports on random groups with a plain model that prices every contract: the
