@@ -87,3 +87,56 @@ example.
 7. **Should losing a tier that isn't in force end `safe_percent`?** Drop Loyalty, and add a last
    tier that's earned by syringes, with gloves at 8.00. `safe_percent` is still 66, for Bulk, though
    no price changes at any step.
+
+## 2027-01-08, at c5431e0
+
+No new bug was found. The code hasn't changed since the review above, so its two bugs are still
+open. The second was seen again, and the first wasn't rerun.
+
+### What was tried
+
+All of it was on the built server, and chosen for being left out above.
+
+- Data that keeps changing: 90,000 random edits and removals of the catalog and demand, with 180
+  restarts, against a new model. Every status agreed, and so did the lists and saved trials after
+  each restart. For 2,130 trials and their sweeps along the way, so did the net change, the losses,
+  the affected contracts and `missing_demand`.
+- A disk with no room, imitated by a limit on file size, and not a real one. Writes got 507 and saved
+  nothing, and worked again once it was lifted. Signing in got 507 too, when nothing could be saved.
+- Restoring a plain copy of the data. One made while stopped had every trial. Of 12 made during
+  writes, 10 had every trial saved before the copy, and 2 refused to start. `stet deploy backup`
+  wasn't tried, and README.md says nothing of backups.
+- 400 trials of 9 MB each in 1 GiB of memory, read back before and after a kill, and then 390 removed.
+- Trials near every limit at once, with 1,977,011 lines and a 58 MB reply. They took 5 seconds.
+- Contracts that the switch doesn't affect, 1,996 of nearly 1 MiB each. README.md's trial then took
+  13 seconds and its sweep 21, and the server held 14 GiB.
+- Too little memory for eight trials, or eight large replies, at once. Some got 500 or 503, and the
+  server carried on.
+- A stop, a kill or a hang-up during a trial, and then a retry. Each was saved once. Signing out
+  during one saved nothing.
+- Odd names and passwords, 1,200 people, changing a password, and an admin's name reused by a buyer.
+- Odd encodings, paths and keys, misplaced fields in a contract, and README.md's commands as written.
+
+### For the owner to decide
+
+These follow the seven above. None breaks a documented rule. The first four start from README.md's
+example, where the net change is 10106.00.
+
+8. **Should one buyer's edit silently undo another's?** Two buyers read North's demand. One stores
+   it with 500,000 syringes, and the other then stores it with 700,100 gloves. Both get 200, but the
+   syringes are back at 250,000, so the trial gives 10107.00 and not 15107.00, with no warning. A
+   `PUT` always replaces the whole row, and `If-Match` is ignored.
+9. **Should a trial warn of a share of an empty category?** Add a category `exam-gloves`, and move
+   the glove to it. That's accepted, though removing `gloves` gets 409 for being in use. Loyalty is
+   then `unmet` and isn't in `lost`, the net change is 2106.00, and `missing_demand` is empty.
+10. **Should a rebate that's entered twice be refused?** List Loyalty twice, and the net change is
+    18106.00. `lost` has two entries that are just alike.
+11. **Can a rebate be a step that replaces a lower one?** Suppose Acme pays 4% from a share of 60%,
+    *or* 8% from 80%. Entered as written, they add up to 12%, and the net change is 10106.00 and not
+    6106.00. The higher step has to be entered as the difference, which README.md doesn't say.
+12. **Is 1 MiB enough to switch a whole supplier?** Each switch lists its hospitals. With 200 of
+    them, and ids of 12 bytes, about 340 products fit, and 500 get 413. Several smaller trials
+    needn't add up to the whole one, since they share thresholds.
+13. **Should a forgotten password cost a buyer their own trials?** Remove them and add them again,
+    as NOTES.md says. Their trials still have their name, but removing one gets 403
+    `not_your_trial`.
