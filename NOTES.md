@@ -1,17 +1,5 @@
 # Notes
 
-## Open question
-
-**Who gets a rebate on products that only affiliates buy?** The ticket on affiliates shares a rebate
-by what each member spends on its products, and doesn't say what happens if none of them spends
-anything. Rule 3 says that the shares still add up, and rule 13 that no affiliate gets one. For now:
-
-- The members share it equally, even those that buy nothing at all. The supplier still pays it, so
-  leaving it out would misstate the net change. In README.md's example, if South is an affiliate and
-  North needs no syringes, North gets all 3000.00 of Loyalty.
-- If every hospital is an affiliate, there's nobody to share it, so trials and sweeps count every
-  rebate as 0.00. Its `status` still says whether its conditions hold.
-
 ## Rules that must always hold
 
 1. We buy whole packs: enough to cover the usable units that a hospital needs, and no pack more.
@@ -59,6 +47,9 @@ anything. Rule 3 says that the shares still add up, and rule 13 that no affiliat
   pass the spend by a few cents.
 - A rebate is shared by what each member spends on the rebated products. So a member that doesn't
   switch still loses its part of a rebate that another hospital's switch forfeits.
+- If no member spends anything on a rebate's products, the members share it equally, even those that
+  buy nothing at all. If every hospital is an affiliate, trials and sweeps count every rebate as
+  0.00, and its `status` still says whether its conditions hold.
 - Spare cents go to the shares that rounding took most from, and in a tie to the first member by id.
 - A trial's switches happen at once, so demand moves only once. A switch is refused if none of its
   hospitals needs the product, even at 0 percent, or if it takes one of them past 100 percent of
