@@ -372,6 +372,70 @@ test "a hospital's entry lists the 20 items that the group needs most, and count
   })
 }
 
+fn add_exam_gloves(manager: TestClient) {
+  expect manager.put("/catalog/categories/exam-gloves", `{"name":"Exam gloves"}`).status() == 201
+}
+
+fn move_glove_to_exam_gloves(manager: TestClient) {
+  expect manager.put("/catalog/items/glove", `{"name":"Glove","category":"exam-gloves"}`).status()
+    == 200
+}
+
+// The trial has this net change, and both it and the sweep list these categories.
+fn expect_categories(buyer: TestClient, net_change: Str, categories: Str) {
+  reply = buyer.post("/trials", sample.south_to_bolt)
+  expect reply.json_at("net_change") == net_change
+  expect reply.json_at("report.missing_demand.categories") == categories
+  expect buyer.post("/sweeps", sample.south_to_bolt).json_at("missing_demand.categories")
+    == categories
+}
+
+test "a category with no item is warned of, while a contract measures a share of it" {
+  with_readme_example(ada => {
+    first = ada.post("/trials", sample.south_to_bolt)
+    expect_categories(ada, "10106.00", "[]")
+
+    add_exam_gloves(ada)
+    expect_categories(ada, "10106.00", "[]")
+
+    move_glove_to_exam_gloves(ada)
+    expect_categories(ada, "2106.00", `["gloves"]`)
+    expect ada.get("/trials/{first.text_at("id")}").body == first.body
+
+    terms = readme_example.acme_terms.replace(`"gloves"`, `"exam-gloves"`)
+    expect ada.put("/catalog/contracts/acme", terms).status() == 200
+    expect_categories(ada, "10106.00", "[]")
+  })
+}
+
+fn contracts_in(trial: Reply) -> List<Text> {
+  json.decode<Map<Text, json.RawJson>>(trial.json_at("report.contracts")).keys()
+}
+
+test "an empty category is warned of even if the switch doesn't affect its contract" {
+  with_readme_example(ada => {
+    readme_example.split_off_syringes(ada)
+    expect_categories(ada, "10106.00", "[]")
+
+    add_exam_gloves(ada)
+    move_glove_to_exam_gloves(ada)
+    expect_categories(ada, "2106.00", `["gloves"]`)
+    expect contracts_in(ada.post("/trials", sample.south_to_bolt)) == ["acme", "bolt"]
+  })
+}
+
+test "a category that has any item left isn't warned of" {
+  with_readme_example(ada => {
+    expect ada.put("/catalog/items/mitt", `{"name":"Mitt","category":"gloves"}`).status() == 201
+    add_exam_gloves(ada)
+    move_glove_to_exam_gloves(ada)
+    expect_categories(ada, "2106.00", "[]")
+
+    expect ada.delete("/catalog/items/mitt").status() == 204
+    expect_categories(ada, "2106.00", `["gloves"]`)
+  })
+}
+
 fn with_three_suppliers(scene: fn(TestClient)) {
   with_readme_example(ada => {
     readme_example.add_cora(ada)
@@ -417,8 +481,7 @@ test "a switch moves just its percent of the demand" {
     ] {
       reply = try_percent(ada, percent)
       expect reply.json_at("net_change") == net_change and reply.json_at("report.lost") == lost
-      expect json.decode<Map<Text, json.RawJson>>(reply.json_at("report.contracts")).keys()
-        == ["acme", "bolt"]
+      expect contracts_in(reply) == ["acme", "bolt"]
     }
   })
 }

@@ -1,5 +1,7 @@
 // The group in README.md's example, entered through the routes.
+import json
 import server/scenarios { TestClient }
+import ./contract { Contract }
 import ./sample
 
 pub const acme_terms = `{"name":"Acme 2027","supplier":"acme","tiers":[`
@@ -34,4 +36,15 @@ pub fn add_cora(manager: TestClient) {
   expect manager.put("/catalog/suppliers/cora", `{"name":"Cora"}`).status() == 201
   expect manager.put("/catalog/products/cora-glove", glove).status() == 201
   expect manager.put("/catalog/contracts/cora", terms).status() == 201
+}
+
+// Moves the syringe's price and Loyalty to a contract of their own.
+pub fn split_off_syringes(manager: TestClient) {
+  var gloves = json.decode<Contract>(acme_terms), syringes = json.decode<Contract>(acme_terms)
+  gloves.rebates = []
+  for edit tier in gloves.tiers { tier.prices.swap_remove("acme-syringe") }
+  syringes.tiers = [syringes.tiers[0]]
+  syringes.tiers[0].prices.swap_remove("acme-glove")
+  expect manager.put("/catalog/contracts/acme", json.encode(gloves)).status() == 200
+  expect manager.put("/catalog/contracts/acme-syringes", json.encode(syringes)).status() == 201
 }
