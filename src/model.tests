@@ -195,6 +195,7 @@ pub data Warnings is Json {
   hospitals: List<Text> = [],
   items: List<Text> = [],
   by_hospital: Map<Text, Gap> = Map(),
+  categories: List<Text> = [],
 }
 
 data Figure { hospital: Text, item: Text, units: Int }
@@ -215,6 +216,7 @@ pub fn warnings(state: State, proposed: Proposal, contracts: [Text]) -> Warnings
   var found = Warnings {
     hospitals: hospitals.filter(id => not needs.any(need => need.hospital == id)),
     items: related.filter(id => not needs.any(need => need.item == id)),
+    categories: empty_categories(state),
   }
 
   for hospital in hospitals {
@@ -238,9 +240,7 @@ fn related_items(state: State, contracts: [Text]) -> List<Text> {
     if not contracts.has(id) { continue }
 
     var named = terms.tiers.flat_map(tier => tier.prices.keys())
-    conditions = terms.tiers.flat_map(tier => tier.conditions)
-      + terms.rebates.flat_map(rebate => rebate.conditions)
-    for condition in conditions {
+    for condition in conditions_of(terms) {
       match condition {
         :volume(volume) => named += volume.products.keys()
         :share(share) => categories.add(share.category)
@@ -251,4 +251,19 @@ fn related_items(state: State, contracts: [Text]) -> List<Text> {
   }
 
   items.keys().filter(id => categories.has(items[id].category))
+}
+
+fn empty_categories(state: State) -> List<Text> {
+  var measured = Set<Text>()
+  for condition in state.contracts.all().values().flat_map(conditions_of) {
+    if condition is :share(share) { measured.add(share.category) }
+  }
+
+  items = state.items.all().values()
+  measured.keys().filter(id => not items.any(item => item.category == id)).sorted()
+}
+
+fn conditions_of(terms: Contract) -> List<Condition> {
+  terms.tiers.flat_map(tier => tier.conditions)
+    + terms.rebates.flat_map(rebate => rebate.conditions)
 }

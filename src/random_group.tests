@@ -1,7 +1,7 @@
 // Makes up small groups and switches. The numbers are small so that switches often cross a
 // threshold, or land right on one.
 import random { Rng }
-import ./catalog { Code, Hospital, Item, Product }
+import ./catalog { Code, Hospital, Item, Named, Product }
 import ./contract { Condition, Contract, Money, PackPrice, Percentage, Rebate, Share, Tier, Volume }
 import ./demand { Demand, Units }
 import ./proposal { Portion, Proposal, Switch }
@@ -15,10 +15,14 @@ const hospitals: List<Code> = ["h2", "h10", "h1"]
 const item_count = 4
 const priced_count = 3
 
+// Contracts only measure the first two, which are the ones that the items start in.
+const category_count = 4
+
 fn product_id(supplier: Int, item: Int) -> Code { "s{supplier}-i{item}" }
 
 pub fn group(edit rng: Rng) -> State {
   var state = State {}
+  for at in 0..category_count { state.categories.put("c{at}", Named { name: "Category" }) }
   for item in 0..item_count {
     state.items.put("i{item}", Item { name: "Item", category: "c{item % 2}" })
     for supplier in 0..3 {
@@ -103,6 +107,18 @@ pub fn add_half_entered_items(edit rng: Rng, edit state: State, edit proposed: P
     }
 
     if not stored.units.is_empty() { state.demands.put(id, stored) }
+  }
+}
+
+// It may leave any of the categories empty, whether or not a contract measures it.
+pub fn move_items(edit rng: Rng, edit state: State) {
+  for _ in 0..rng.below(4) {
+    (from, to) = ("c{rng.below(category_count)}", "c{rng.below(category_count)}")
+    leaves_some = rng.below(3) == 0
+    for (id, item) in state.items.all().to_list() {
+      if item.category != from or (leaves_some and rng.below(2) == 0) { continue }
+      state.items.put(id, Item { ..item, category: to })
+    }
   }
 }
 

@@ -8,6 +8,7 @@ test "a report warns of all the demand that's missing, and of no other" (seed: I
   for _ in 0..5 {
     var group = random_group.group(edit rng), proposed = random_group.proposal(edit rng)
     random_group.add_half_entered_items(edit rng, edit group, edit proposed)
+    random_group.move_items(edit rng, edit group)
 
     sent = json.parse(answer_to(group, proposed).report.text())
     affected = sent.at("contracts").decode<Map<Text, RawJson>>().keys()
