@@ -22,6 +22,8 @@
     rebate.
 13. An affiliate never gets a cent of a rebate.
 14. Marking a hospital as an affiliate changes no hospital's packs or spend, and no tier or margin.
+15. If a contract measures a share of a category that has no item, every new trial and sweep names
+    that category.
 
 ## Other rules
 
@@ -59,8 +61,8 @@
 - A sweep is first checked as a trial, where a switch that varies counts as 100. So a hospital can't
   vary a product of which it also switches a fixed part above 0.
 - A trial changes neither contracts nor stored demand, and keeps its answer when they change, or when
-  a hospital is marked or unmarked as an affiliate. One that was saved without `shortened` and
-  `by_hospital` is still read without them.
+  a hospital is marked or unmarked as an affiliate. One that was saved without `shortened`,
+  `by_hospital` or `categories` is still read without them.
 - A hospital's `affiliate` is `true` or `false`, and anything else gets 400, even `null` or `"true"`.
   One that was stored before there were affiliates is a member.
 - Removing a person keeps their trials. For a forgotten password, remove them and add them again.

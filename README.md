@@ -146,12 +146,17 @@ An item is *related* if it's in a category that an affected contract prices or m
 | `hospitals` | Those that need nothing at all, even if they've entered figures of 0 |
 | `items` | The related items that no hospital needs |
 | `by_hospital` | For each other hospital, the related items that it has no figure for, though another hospital needs them. One that has none missing is left out |
+| `categories` | Those that have no item, though a stored contract measures a share of them, in order of id. The switch needn't affect that contract. A category with any item left in it isn't listed |
 
 Leave out North's syringes above, and the net change is only 5106.00, but `by_hospital` is
 `{"north": {"count": 1, "items": ["syringe"]}}`. `count` covers all of a hospital's missing items,
 and `items` has the first 20: largest demand of the whole group first, in usable units, and ties by
 id. A stored or submitted figure for any product of the item will do. Enter 0 to say "we don't use
 this".
+
+No share of an empty category is ever met. Move the glove above to a new category, and Loyalty
+counts as unmet, so the net change is only 2106.00. `categories` is then `["gloves"]`, until a
+manager has Loyalty measure the new one.
 
 ## Routes
 

@@ -292,7 +292,13 @@ fn expect_trial(
   reply = buyer.post("/trials", proposal)
   expect reply.json_at("net_change") == net_change
   expect reply.json_at("report.missing_demand")
-    == `{"hospitals":` + hospitals + `,"items":` + items + `,"by_hospital":` + by_hospital + "}"
+    == `{"hospitals":`
+      + hospitals
+      + `,"items":`
+      + items
+      + `,"by_hospital":`
+      + by_hospital
+      + `,"categories":[]}`
 }
 
 test "a hospital that left out an item is warned of, until it gives a figure, even of 0" {

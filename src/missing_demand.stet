@@ -9,11 +9,13 @@ import ./trial { Trial }
 
 // `hospitals` need nothing at all, and no hospital needs `items`. `by_hospital` has the items that
 // a hospital has no figure for, though another needs them. An item only counts if it's in a
-// category that an affected contract prices or measures.
+// category that an affected contract prices or measures. `categories` have no item, though some
+// contract measures a share of them.
 pub data MissingDemand {
   hospitals: List<Text>,
   items: List<Text>,
   by_hospital: Map<Text, MissingItems>,
+  categories: List<Text>,
 }
 
 // `items` has those that the group needs most of, and `count` covers them all.
@@ -37,7 +39,13 @@ pub fn of(state: State, tried: Trial) -> MissingDemand {
     }
   }
 
-  var missing = MissingDemand { hospitals: [], items: [], by_hospital: Map() }
+  var missing = MissingDemand {
+    hospitals: [],
+    items: [],
+    by_hospital: Map(),
+    categories: empty_categories(state),
+  }
+
   var needed = List<ItemDemand>()
   for item in related_items(state, tried) {
     entered = demand_for(item, state, tried.bought.before)
@@ -70,6 +78,14 @@ pub fn of(state: State, tried: Trial) -> MissingDemand {
   }
 
   missing
+}
+
+// No switch can move a share of an empty category, so this looks past the affected contracts.
+fn empty_categories(state: State) -> List<Text> {
+  state.categories.all().keys().filter(id => {
+    state.items.count_by(it => it.category, id) == 0
+      and state.contracts.count_by(it => it.category, id) > 0
+  })
 }
 
 fn demand_for(item: Str, state: State, bought: Purchases) -> ItemDemand {

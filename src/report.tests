@@ -70,14 +70,18 @@ test "each threshold shows its margin before and after the switch" {
 
 test "a lost rebate isn't passed off as free when its demand was never entered" {
   expect report_on(sample.south_to_bolt).missing_demand
-    == MissingDemand { hospitals: [], items: [], by_hospital: Map() }
+    == MissingDemand { hospitals: [], items: [], by_hospital: Map(), categories: [] }
 
   var group = sample.group()
   group.demands.clear()
   group.items.put("mask", Item { name: "Unrelated", category: "masks" })
   body = sample.south_to_bolt.replace("]}", `],"demand":{"south":{"acme-glove":300000}}}`)
-  expect full_report(group, json.decode<Proposal>(body)).missing_demand
-    == MissingDemand { hospitals: ["north", "west"], items: ["syringe"], by_hospital: Map() }
+  expect full_report(group, json.decode<Proposal>(body)).missing_demand == MissingDemand {
+    hospitals: ["north", "west"],
+    items: ["syringe"],
+    by_hospital: Map(),
+    categories: [],
+  }
 }
 
 test "each contract lists the orders that change, in whole packs" {
