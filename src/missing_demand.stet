@@ -39,6 +39,8 @@ pub fn of(state: State, tried: Trial) -> MissingDemand {
     }
   }
 
+  claim names_empty_categories(result.categories, state)
+
   var missing = MissingDemand {
     hospitals: [],
     items: [],
@@ -82,10 +84,9 @@ pub fn of(state: State, tried: Trial) -> MissingDemand {
 
 // No switch can move a share of an empty category, so this looks past the affected contracts.
 fn empty_categories(state: State) -> List<Text> {
-  state.categories.all().keys().filter(id => {
-    state.items.count_by(it => it.category, id) == 0
-      and state.contracts.count_by(it => it.category, id) > 0
-  })
+  claim names_empty_categories(result, state)
+
+  state.categories.all().keys().filter(id => state.is_measured(id) and not state.has_item_in(id))
 }
 
 fn demand_for(item: Str, state: State, bought: Purchases) -> ItemDemand {

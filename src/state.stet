@@ -37,6 +37,21 @@ pub fn State.is_member(self, hospital: Str) -> Bool {
   @hospitals.get(hospital) is some(found) and not found.affiliate
 }
 
+pub fn State.has_item_in(self, category: Str) -> Bool {
+  claim result == any id: Text { @items.row(id)?.category == category }
+
+  @items.count_by(it => it.category, category) > 0
+}
+
+// Whether some contract measures a share of the category.
+pub fn State.is_measured(self, category: Str) -> Bool {
+  claim result == any id: Text {
+    @contracts.row(id) is some(terms) and terms.measures_share_of(category)
+  }
+
+  @contracts.count_by(it => it.category, category) > 0
+}
+
 pub spec fn State.has_members(self) -> Bool {
   any row in @hospitals.entries() { not row.1.affiliate }
 }
@@ -85,6 +100,11 @@ pub ContractIndexes is store.Indexes<Text, Contract> {
       @priced.has(product) == ((old @priced).has(product) or terms.tiers[0].prices.has(product))
     }
 
+    claim every category: Text {
+      @category.has(category)
+        == ((old @category).has(category) or terms.measures_share_of(category))
+    }
+
     @supplier.add(terms.supplier)
     spec products = terms.products()
     spec var count = 0
@@ -99,7 +119,16 @@ pub ContractIndexes is store.Indexes<Text, Contract> {
       @named.add(product)
     }
 
+    spec var at = 0
     for condition in terms.conditions() {
+      invariant every key: Text {
+        @category.has(key)
+          == ((old @category).has(key) or any done in terms.conditions()[..at] {
+            done is :share(share) and share.category == key
+          })
+      }
+
+      spec at += 1
       match condition {
         :volume(volume) => for product in volume.products { @named.add(product) }
         :share(share) => @category.add(share.category)

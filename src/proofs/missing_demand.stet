@@ -47,3 +47,16 @@ spec fn prices_or_measures(terms: Contract, category: Text, state: State) -> Boo
 spec fn is_in(category: Text, product: Text, state: State) -> Bool {
   state.products.row(product) is some(row) and state.items.row(row.item)?.category == category
 }
+
+// Of the catalog's categories, it has just those that have no item and that a contract measures.
+spec fn names_empty_categories(listed: [Text], state: State) -> Bool {
+  every category: Text {
+    has_item = any id: Text { state.items.row(id)?.category == category }
+    is_measured = any id: Text {
+      state.contracts.row(id) is some(terms) and terms.measures_share_of(category)
+    }
+
+    listed.has(category)
+      == (state.categories.row(category) is not none and is_measured and not has_item)
+  }
+}
