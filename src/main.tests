@@ -5,6 +5,7 @@ import server/access_test { Customer }
 import server/request_search
 import server/scenarios { Reply, TestClient, anonymous, as_user, kill, start }
 import server/two_worlds
+import ./contract { Contract }
 import ./readme_example
 import ./sample
 import ./sweep
@@ -580,6 +581,43 @@ test "a sweep warns of missing demand, and counts a hospital with only zeros as 
     set_demand(ada, "north", `{"units":{"acme-glove":0,"acme-syringe":0}}`)
     expect ada.post("/sweeps", sample.south_to_bolt).json_at("missing_demand.hospitals")
       == `["north"]`
+  })
+}
+
+// East's switch undoes South's, so step 100 is the only one that leaves Acme's share as it was.
+fn with_opposite_switches(scene: fn(TestClient, Text)) {
+  with_readme_example(ada => {
+    readme_example.split_off_syringes(ada)
+    var terms = json.decode<Contract>(ada.get("/catalog/contracts/acme").body)
+    terms.tiers = [terms.tiers[0]]
+    expect ada.put("/catalog/contracts/acme", json.encode(terms)).status() == 200
+    expect ada.put("/catalog/hospitals/east", `{"name":"East"}`).status() == 201
+
+    set_demand(ada, "north", `{"units":{"acme-glove":700000}}`)
+    set_demand(ada, "south", `{"units":{"acme-glove":190000}}`)
+    expect ada.put("/demand/east", `{"units":{"bolt-glove":190000}}`).status() == 201
+    scene(ada, proposing([gloves("south", "acme", "bolt", "100"), gloves("east", "bolt", "acme")]))
+  })
+}
+
+test "a sweep warns of an item that nobody needs, even if step 100 doesn't depend on it" {
+  with_opposite_switches((ada, body) => {
+    swept = ada.post("/sweeps", body)
+    expect swept.int_at("cheapest_percent") == 0 and net_changes(swept, [0]) == "-5000.00"
+    expect swept.json_at("missing_demand.items") == `["syringe"]`
+    expect ada.post("/trials", body).json_at("report.missing_demand.items") == "[]"
+  })
+}
+
+test "a sweep warns of a hospital that left out an item, even if step 100 doesn't depend on it" {
+  with_opposite_switches((ada, body) => {
+    set_demand(ada, "north", `{"units":{"acme-glove":700000,"acme-syringe":400000}}`)
+    swept = ada.post("/sweeps", body)
+    expect swept.int_at("cheapest_percent") == 87
+    expect net_changes(swept, [0, 87]) == "3000.00 -650.00"
+    expect swept.json_at("missing_demand.items") == "[]"
+    expect swept.json_at("missing_demand.by_hospital")
+      == `{"east":{"count":1,"items":["syringe"]},"south":{"count":1,"items":["syringe"]}}`
   })
 }
 
