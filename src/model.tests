@@ -233,6 +233,26 @@ pub fn warnings(state: State, proposed: Proposal, contracts: [Text]) -> Warnings
   found
 }
 
+// Those that price or count a switched product, or measure a share of its category.
+pub fn contracts_a_sweep_could_affect(state: State, proposed: Proposal) -> List<Text> {
+  (items, products) = (state.items.all().to_map(), state.products.all().to_map())
+  switched = proposed.switches.map(switch => switch.from) + proposed.switches.map(switch => switch.to)
+  var found = List<Text>()
+  for (id, terms) in state.contracts.all().to_list() {
+    for product in switched {
+      is_priced = terms.tiers.any(tier => tier.prices.has(product))
+      is_measured = conditions_of(terms).any(condition => match condition {
+        :volume(volume) => volume.products.has(product)
+        :share(share) => share.category == items[products[product].item].category
+      })
+
+      if is_priced or is_measured { found.push_unique(id) }
+    }
+  }
+
+  found
+}
+
 fn related_items(state: State, contracts: [Text]) -> List<Text> {
   (items, products) = (state.items.all().to_map(), state.products.all().to_map())
   var categories = Set<Text>()

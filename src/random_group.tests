@@ -110,6 +110,22 @@ pub fn add_half_entered_items(edit rng: Rng, edit state: State, edit proposed: P
   }
 }
 
+// Each supplier gets a contract on an item in a category of its own, which few hospitals have
+// entered. Only its conditions link it to a switch, and they may move at some percents and not at
+// others.
+pub fn add_linked_contracts(edit rng: Rng, edit state: State, edit proposed: Proposal) {
+  for supplier in 0..3 {
+    id: Code = "linked-{supplier}"
+    state.categories.put(id, Named { name: "Category" })
+    state.items.put(id, Item { name: "Item", category: id })
+    state.products.put(id, Product { ..some_product(edit rng, supplier, 0), item: id })
+    state.contracts.put(id, terms(edit rng, supplier, [id]))
+    for hospital in hospitals {
+      if rng.below(4) == 0 { proposed.demand[hospital][id] = rng.below(3) }
+    }
+  }
+}
+
 // It may leave any of the categories empty, whether or not a contract measures it.
 pub fn move_items(edit rng: Rng, edit state: State) {
   for _ in 0..rng.below(4) {
