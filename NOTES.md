@@ -24,6 +24,8 @@
 14. Marking a hospital as an affiliate changes no hospital's packs or spend, and no tier or margin.
 15. If a contract measures a share of a category that has no item, every new trial and sweep names
     that category.
+16. If the trial at any step warns about a hospital, or about an item that nobody needs, so does the
+    sweep.
 
 ## Other rules
 

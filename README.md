@@ -107,7 +107,7 @@ Switches that have a `percent` stay fixed, and the others vary together. Here mo
 | `cheapest_percent` | The step with the lowest net change, even if it loses something, and in a tie the lowest. Here it's 66 |
 | `safe_percent` | The highest step such that neither it nor a lower one loses a tier or a rebate, or `null` if step 0 does. Here it's 66 too. Only whole percents are tried, so try any other as a trial |
 | `first_lost` | What the lowest step that loses anything loses. Here it's Bulk and Loyalty |
-| `missing_demand` | As in the report at 100 percent |
+| `missing_demand` | As in a trial's report, but every contract that the sweep could affect counts as affected. So it warns of all that the trial at any step does |
 
 A sweep is refused as a trial with its body would be, however many trials you've saved, or with
 `nothing_to_vary` if every switch has a percent.

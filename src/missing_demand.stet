@@ -5,7 +5,6 @@ part proofs/missing_demand
 import ./contract { Contract }
 import ./purchases { Purchases }
 import ./state { State }
-import ./trial { Trial }
 
 // `hospitals` need nothing at all, and no hospital needs `items`. `by_hospital` has the items that
 // a hospital has no figure for, though another needs them. An item only counts if it's in a
@@ -26,16 +25,23 @@ const max_listed_items = 20
 // The usable units that the whole group needs of an item, and the hospitals that have a figure.
 data ItemDemand { item: Text, units: Size, entered_by: Set<Size> }
 
-pub fn of(state: State, tried: Trial) -> MissingDemand {
+// `bought` is what the hospitals buy before any switch, and `affected` has the ids of the contracts
+// that count as affected.
+pub fn of(state: State, hospitals: [Text], bought: Purchases, affected: [Text]) -> MissingDemand {
+  proved require bought.hospital_count == hospitals.size
+  proved require every at, id in hospitals { not hospitals[..at].has(id) }
+
   // If another hospital needs a related item and mine has no figure for it, mine is warned about.
-  claim every at, id in tried.hospitals {
-    if lacks_a_figure(at, state, tried) { result.hospitals.has(id) or result.by_hospital.has(id) }
+  claim every at, id in hospitals {
+    if lacks_a_figure(at, state, bought, affected) {
+      result.hospitals.has(id) or result.by_hospital.has(id)
+    }
   }
 
   // No item that we gave a figure for is listed under my hospital.
-  claim every at, id in tried.hospitals {
+  claim every at, id in hospitals {
     every item in result.by_hospital.get(id)?.items else [] {
-      not has_figure(at, item, state, tried.bought.before)
+      not has_figure(at, item, state, bought)
     }
   }
 
@@ -49,23 +55,23 @@ pub fn of(state: State, tried: Trial) -> MissingDemand {
   }
 
   var needed = List<ItemDemand>()
-  for item in related_items(state, tried) {
-    entered = demand_for(item, state, tried.bought.before)
+  for item in related_items(state, affected) {
+    entered = demand_for(item, state, bought)
     if entered.units > 0 { needed.push(entered) } else { missing.items.push(item) }
   }
 
   needed.sort_by(entered => (-entered.units, entered.item[..]))
-  buying = buying_hospitals(state, tried.bought.before)
-  prove every entered in needed { entered.is_right(state, tried.bought.before) }
+  buying = buying_hospitals(state, bought)
+  prove every entered in needed { entered.is_right(state, bought) }
   prove every item: Text {
-    if is_related(item, state, tried) and is_needed(item, state, tried.bought.before) {
+    if is_related(item, state, affected) and is_needed(item, state, bought) {
       any entered in needed { entered.item == item }
     }
   }
 
-  for at, id in tried.hospitals {
-    invariant every done, key in tried.hospitals[..at] {
-      if lacks_a_figure(done, state, tried) {
+  for at, id in hospitals {
+    invariant every done, key in hospitals[..at] {
+      if lacks_a_figure(done, state, bought, affected) {
         missing.hospitals.has(key) or missing.by_hospital.has(key)
       }
     }
@@ -155,24 +161,25 @@ fn buying_hospitals(state: State, bought: Purchases) -> Set<Size> {
   buying
 }
 
-fn related_items(state: State, tried: Trial) -> List<Text> {
+fn related_items(state: State, affected: [Text]) -> List<Text> {
   claim every item: Text {
-    if is_related(item, state, tried) { result.has(item) }
+    if is_related(item, state, affected) { result.has(item) }
   }
 
-  categories = categories_at_stake(state, tried)
+  categories = categories_at_stake(state, affected)
   state.items.all().to_list().filter(row => categories.has(row.1.category)).map(row => row.0)
 }
 
-fn categories_at_stake(state: State, tried: Trial) -> Set<Text> {
-  claim every repriced in tried.contracts {
-    every category: Text {
-      if prices_or_measures(repriced.terms, category, state) { result.has(category) }
-    }
+fn categories_at_stake(state: State, affected: [Text]) -> Set<Text> {
+  claim every category: Text {
+    if is_at_stake(category, state, affected) { result.has(category) }
   }
 
   var categories = Set<Text>(), products = Set<Text>()
-  for repriced in tried.contracts { add_named(repriced.terms, edit categories, edit products) }
+  for id in affected {
+    state.contracts.read(id, terms => add_named(terms, edit categories, edit products))
+      else panic("the id came from this table")
+  }
 
   for id in products {
     product = state.products.get(id) else panic("a product that's in use is kept")

@@ -236,7 +236,8 @@ pub fn warnings(state: State, proposed: Proposal, contracts: [Text]) -> Warnings
 // Those that price or count a switched product, or measure a share of its category.
 pub fn contracts_a_sweep_could_affect(state: State, proposed: Proposal) -> List<Text> {
   (items, products) = (state.items.all().to_map(), state.products.all().to_map())
-  switched = proposed.switches.map(switch => switch.from) + proposed.switches.map(switch => switch.to)
+  switched =
+    proposed.switches.map(switch => switch.from) + proposed.switches.map(switch => switch.to)
   var found = List<Text>()
   for (id, terms) in state.contracts.all().to_list() {
     for product in switched {

@@ -74,7 +74,12 @@ pub fn in_short(state: State, tried: Trial) -> Report {
     total: costs.of_group(tried.contracts),
     gained: terms_with(:gained, tried),
     lost: terms_with(:lost, tried),
-    missing_demand: missing_demand.of(state, tried),
+    missing_demand: missing_demand.of(
+      state,
+      tried.hospitals,
+      tried.bought.before,
+      tried.contracts.map(repriced => repriced.id),
+    ),
     hospitals: costs_by_hospital(tried),
     contracts,
   }

@@ -48,12 +48,13 @@ pub fn run(state: State, proposed: Proposal) -> Sweep {
       and is_last_safe(result.safe_percent, result.steps)
   }
 
-  missing = check_as_trial(state, proposed)
+  (hospitals, bought) = check_as_trial(state, proposed)
   if proposed.switches.all(switch => switch.percent is not none) {
     fail refusal.at("switches", "nothing_to_vary", "must include one that has no percent")
   }
 
   start = Baseline(state, proposed)
+  missing = missing_demand.of(state, hospitals, bought, start.contract_ids())
   var steps = List<Step>(), first_lost = List<Term>()
   for percent in 0..101 {
     effect = start.effect_of(proposed.at_percent(percent))
@@ -76,12 +77,12 @@ pub fn run(state: State, proposed: Proposal) -> Sweep {
   }
 }
 
-// Fails as a trial with the same body would. That trial is step 100, so its warnings are the
-// sweep's.
-fn check_as_trial(state: State, proposed: Proposal) -> MissingDemand {
+// Fails as a trial with the same body would. It returns just the hospitals and what they buy before
+// any switch, since the whole trial may not fit in memory beside the baseline.
+fn check_as_trial(state: State, proposed: Proposal) -> (List<Text>, Purchases) {
   tried = trial.run(state, proposed)
   report_size.check_lines(report.line_count(tried))
-  missing_demand.of(state, tried)
+  (tried.hospitals, tried.bought.before)
 }
 
 // No step is cheaper, and each lower one is dearer.

@@ -2,11 +2,11 @@
 part of missing_demand
 
 // Some hospital needs a related item that this one has no figure for.
-spec fn lacks_a_figure(hospital: Int, state: State, tried: Trial) -> Bool {
+spec fn lacks_a_figure(hospital: Int, state: State, bought: Purchases, affected: [Text]) -> Bool {
   any item: Text {
-    is_related(item, state, tried)
-      and is_needed(item, state, tried.bought.before)
-      and not has_figure(hospital, item, state, tried.bought.before)
+    is_related(item, state, affected)
+      and is_needed(item, state, bought)
+      and not has_figure(hospital, item, state, bought)
   }
 }
 
@@ -29,9 +29,14 @@ spec fn is_needed(item: Text, state: State, bought: Purchases) -> Bool {
   }
 }
 
-spec fn is_related(item: Text, state: State, tried: Trial) -> Bool {
-  state.items.row(item) is some(row)
-    and any repriced in tried.contracts { prices_or_measures(repriced.terms, row.category, state) }
+spec fn is_related(item: Text, state: State, affected: [Text]) -> Bool {
+  state.items.row(item) is some(row) and is_at_stake(row.category, state, affected)
+}
+
+spec fn is_at_stake(category: Text, state: State, affected: [Text]) -> Bool {
+  any id in affected {
+    state.contracts.row(id) is some(terms) and prices_or_measures(terms, category, state)
+  }
 }
 
 spec fn prices_or_measures(terms: Contract, category: Text, state: State) -> Bool {
