@@ -20,6 +20,43 @@ pub data MissingDemand {
 // `items` has those that the group needs most of, and `count` covers them all.
 pub data MissingItems { count: Int, items: List<Text> }
 
+pub spec fn MissingDemand.warns_of(self, hospital: Text) -> Bool {
+  @hospitals.has(hospital) or @by_hospital.has(hospital)
+}
+
+// It warns of each hospital that needs nothing, or has no figure for a related item that another
+// needs. It also lists each related item that nobody needs.
+pub spec fn MissingDemand.warns_of_all(
+  self,
+  state: State,
+  hospitals: [Text],
+  bought: Purchases,
+  affected: [Text],
+) -> Bool {
+  has_items = every item: Text {
+    if is_unneeded(item, state, bought, affected) { @items.has(item) }
+  }
+
+  has_items and every at, id in hospitals {
+    if is_incomplete(at, state, bought, affected) { @warns_of(id) }
+  }
+}
+
+pub spec fn MissingDemand.warns_of_no_other(
+  self,
+  state: State,
+  hospitals: [Text],
+  bought: Purchases,
+  affected: [Text],
+) -> Bool {
+  has_no_other_item = every item in @items { is_unneeded(item, state, bought, affected) }
+  has_no_other_item and every id: Text {
+    if @warns_of(id) {
+      any at, key in hospitals { key == id and is_incomplete(at, state, bought, affected) }
+    }
+  }
+}
+
 const max_listed_items = 20
 
 // The usable units that the whole group needs of an item, and the hospitals that have a figure.
@@ -31,12 +68,8 @@ pub fn of(state: State, hospitals: [Text], bought: Purchases, affected: [Text]) 
   proved require bought.hospital_count == hospitals.size
   proved require every at, id in hospitals { not hospitals[..at].has(id) }
 
-  // If another hospital needs a related item and mine has no figure for it, mine is warned about.
-  claim every at, id in hospitals {
-    if lacks_a_figure(at, state, bought, affected) {
-      result.hospitals.has(id) or result.by_hospital.has(id)
-    }
-  }
+  claim result.warns_of_all(state, hospitals, bought, affected)
+  claim result.warns_of_no_other(state, hospitals, bought, affected)
 
   // No item that we gave a figure for is listed under my hospital.
   claim every at, id in hospitals {
@@ -47,35 +80,27 @@ pub fn of(state: State, hospitals: [Text], bought: Purchases, affected: [Text]) 
 
   claim names_empty_categories(result.categories, state)
 
+  (needed, unneeded) = related_demand(state, bought, affected)
   var missing = MissingDemand {
     hospitals: [],
-    items: [],
+    items: unneeded,
     by_hospital: Map(),
     categories: empty_categories(state),
   }
 
-  var needed = List<ItemDemand>()
-  for item in related_items(state, affected) {
-    entered = demand_for(item, state, bought)
-    if entered.units > 0 { needed.push(entered) } else { missing.items.push(item) }
-  }
-
-  needed.sort_by(entered => (-entered.units, entered.item[..]))
   buying = buying_hospitals(state, bought)
-  prove every entered in needed { entered.is_right(state, bought) }
-  prove every item: Text {
-    if is_related(item, state, affected) and is_needed(item, state, bought) {
-      any entered in needed { entered.item == item }
-    }
-  }
 
   for at, id in hospitals {
-    invariant every done, key in hospitals[..at] {
-      if lacks_a_figure(done, state, bought, affected) {
-        missing.hospitals.has(key) or missing.by_hospital.has(key)
-      }
+    invariant every key: Text {
+      if missing.warns_of(key) { hospitals[..at].has(key) }
     }
 
+    invariant every done, key in hospitals[..at] {
+      missing.warns_of(key) == is_incomplete(done, state, bought, affected)
+    }
+
+    prove lacks_a_figure(at, state, bought, affected)
+      == any entered in needed { not entered.entered_by.has(at) }
     if not buying.has(at) {
       missing.hospitals.push(id)
       continue
@@ -93,6 +118,52 @@ fn empty_categories(state: State) -> List<Text> {
   claim names_empty_categories(result, state)
 
   state.categories.all().keys().filter(id => state.is_measured(id) and not state.has_item_in(id))
+}
+
+// The related items that some hospital needs, largest demand first, and the ids of the others.
+fn related_demand(
+  state: State,
+  bought: Purchases,
+  affected: [Text],
+) -> (List<ItemDemand>, List<Text>) {
+  claim every entered in result.0 {
+    entered.is_right(state, bought)
+      and entered.units > 0
+      and is_related(entered.item, state, affected)
+  }
+
+  claim every item: Text {
+    if is_related(item, state, affected) and is_needed(item, state, bought) {
+      any entered in result.0 { entered.item == item }
+    }
+  }
+
+  claim every item: Text {
+    result.1.has(item) == is_unneeded(item, state, bought, affected)
+  }
+
+  var needed = List<ItemDemand>(), unneeded = List<Text>()
+  related = related_items(state, affected)
+  for at, item in related {
+    invariant every entered in needed {
+      entered.is_right(state, bought) and entered.units > 0 and related.has(entered.item)
+    }
+
+    invariant every id in unneeded { related.has(id) and not is_needed(id, state, bought) }
+    invariant every id in related[..at] {
+      if is_needed(id, state, bought) {
+        any entered in needed { entered.item == id }
+      } else {
+        unneeded.has(id)
+      }
+    }
+
+    entered = demand_for(item, state, bought)
+    if entered.units > 0 { needed.push(entered) } else { unneeded.push(item) }
+  }
+
+  needed.sort_by(entered => (-entered.units, entered.item[..]))
+  (needed, unneeded)
 }
 
 fn demand_for(item: Str, state: State, bought: Purchases) -> ItemDemand {
@@ -113,6 +184,8 @@ fn demand_for(item: Str, state: State, bought: Purchases) -> ItemDemand {
       every id in products[..done] { (needs.get(id) else 0) <= entered.units }
     }
 
+    invariant if entered.units > 0 { is_needed(item, state, bought) }
+
     entered.add(product, bought)
   }
 
@@ -121,6 +194,10 @@ fn demand_for(item: Str, state: State, bought: Purchases) -> ItemDemand {
 
 fn ItemDemand.add(edit self, product: Str, bought: Purchases) {
   claim @units >= old @units
+  claim if @units > old @units {
+    any needs in bought.needs { (needs.get(product) else 0) > 0 }
+  }
+
   claim every at, needs in bought.needs {
     @entered_by.has(at) == ((old @entered_by).has(at) or needs.has(product))
       and @units >= (needs.get(product) else 0)
@@ -151,20 +228,41 @@ fn missing_at(hospital: Size, needed: [ItemDemand]) -> MissingItems {
 }
 
 fn buying_hospitals(state: State, bought: Purchases) -> Set<Size> {
+  claim every at in 0..bought.hospital_count { result.has(at) == needs_anything(at, state, bought) }
+
   var buying = Set<Size>()
-  for row in state.products.all() {
-    for order in bought.orders_of(row.key()) {
-      if order.packs > 0 { buying.add(order.hospital) }
+  products = state.products.all().keys()
+  prove every id: Text { products.has(id) == (state.products.row(id) is not none) }
+  for done, product in products {
+    invariant every at, needs in bought.needs {
+      buying.has(at) == any id in products[..done] { (needs.get(id) else 0) > 0 }
     }
+
+    add_buyers(edit buying, product, bought)
   }
 
   buying
 }
 
-fn related_items(state: State, affected: [Text]) -> List<Text> {
-  claim every item: Text {
-    if is_related(item, state, affected) { result.has(item) }
+fn add_buyers(edit buying: Set<Size>, product: Str, bought: Purchases) {
+  claim every at, needs in bought.needs {
+    buying.has(at) == ((old buying).has(at) or (needs.get(product) else 0) > 0)
   }
+
+  orders = bought.orders_of(product)
+  for done, order in orders {
+    invariant every at: Size {
+      buying.has(at)
+        == ((old buying).has(at)
+          or any earlier in orders[..done] { earlier.hospital == at and earlier.needed_units > 0 })
+    }
+
+    if order.needed_units > 0 { buying.add(order.hospital) }
+  }
+}
+
+fn related_items(state: State, affected: [Text]) -> List<Text> {
+  claim every item: Text { result.has(item) == is_related(item, state, affected) }
 
   categories = categories_at_stake(state, affected)
   state.items.all().to_list().filter(row => categories.has(row.1.category)).map(row => row.0)
@@ -172,16 +270,36 @@ fn related_items(state: State, affected: [Text]) -> List<Text> {
 
 fn categories_at_stake(state: State, affected: [Text]) -> Set<Text> {
   claim every category: Text {
-    if is_at_stake(category, state, affected) { result.has(category) }
+    result.has(category) == is_at_stake(category, state, affected)
   }
 
   var categories = Set<Text>(), products = Set<Text>()
-  for id in affected {
+  for at, id in affected {
+    invariant every key: Text {
+      products.has(key) == any done in affected[..at] {
+        state.contracts.row(done) is some(terms) and names(terms, key)
+      }
+    }
+
+    invariant every key: Text {
+      categories.has(key) == any done in affected[..at] {
+        state.contracts.row(done) is some(terms) and terms.measures_share_of(key)
+      }
+    }
+
     state.contracts.read(id, terms => add_named(terms, edit categories, edit products))
       else panic("the id came from this table")
   }
 
+  spec measured = categories
   for id in products {
+    invariant every key: Text {
+      categories.has(key)
+        == (measured.has(key) or any done: Text {
+          products.has(done) and not _rest.has(done) and is_in(key, done, state)
+        })
+    }
+
     product = state.products.get(id) else panic("a product that's in use is kept")
     item = state.items.get(product.item) else panic("an item that's in use is kept")
     categories.add(item.category)
@@ -191,19 +309,48 @@ fn categories_at_stake(state: State, affected: [Text]) -> Set<Text> {
 }
 
 fn add_named(terms: Contract, edit categories: Set<Text>, edit products: Set<Text>) {
-  claim categories.has_all(old categories) and products.has_all(old products)
-  claim every product in terms.products() { products.has(product) }
-  claim every condition in terms.conditions() {
-    match condition {
-      :volume(volume) => every product in volume.products { products.has(product) }
-      :share(share) => categories.has(share.category)
-    }
+  claim every id: Text {
+    products.has(id) == ((old products).has(id) or names(terms, id))
   }
 
-  for product in terms.products() { products.add(product) }
-  for condition in terms.conditions() {
+  claim every id: Text {
+    categories.has(id) == ((old categories).has(id) or terms.measures_share_of(id))
+  }
+
+  for at, product in terms.products() {
+    invariant every id: Text {
+      products.has(id)
+        == ((old products).has(id) or any done in terms.products()[..at] { done == id })
+    }
+
+    products.add(product)
+  }
+
+  for at, condition in terms.conditions() {
+    spec done = terms.conditions()[..at]
+
+    invariant every id: Text {
+      products.has(id)
+        == ((old products).has(id) or terms.tiers[0].prices.has(id) or counts(done, id))
+    }
+
+    invariant every id: Text {
+      categories.has(id)
+        == ((old categories).has(id)
+          or any other in done { other is :share(share) and share.category == id })
+    }
+
     match condition {
-      :volume(volume) => for product in volume.products { products.add(product) }
+      :volume(volume) => {
+        spec was = products
+        for product in volume.products {
+          invariant every id: Text {
+            products.has(id) == (was.has(id) or (volume.products.has(id) and not _rest.has(id)))
+          }
+
+          products.add(product)
+        }
+      }
       :share(share) => categories.add(share.category)
     }
   }

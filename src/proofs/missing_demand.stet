@@ -1,6 +1,21 @@
 // The terms in which the rule on missing demand is claimed.
 part of missing_demand
 
+spec fn is_incomplete(hospital: Int, state: State, bought: Purchases, affected: [Text]) -> Bool {
+  not needs_anything(hospital, state, bought) or lacks_a_figure(hospital, state, bought, affected)
+}
+
+spec fn needs_anything(hospital: Int, state: State, bought: Purchases) -> Bool {
+  any product: Text {
+    state.products.row(product) is not none
+      and (bought.needs.get(hospital)?.get(product) else 0) > 0
+  }
+}
+
+spec fn is_unneeded(item: Text, state: State, bought: Purchases, affected: [Text]) -> Bool {
+  is_related(item, state, affected) and not is_needed(item, state, bought)
+}
+
 // Some hospital needs a related item that this one has no figure for.
 spec fn lacks_a_figure(hospital: Int, state: State, bought: Purchases, affected: [Text]) -> Bool {
   any item: Text {
@@ -11,7 +26,7 @@ spec fn lacks_a_figure(hospital: Int, state: State, bought: Purchases, affected:
 }
 
 spec fn ItemDemand.is_right(self, state: State, bought: Purchases) -> Bool {
-  (@units > 0 or not is_needed(@item, state, bought)) and every at in 0..bought.hospital_count {
+  (@units > 0) == is_needed(@item, state, bought) and every at in 0..bought.hospital_count {
     @entered_by.has(at) == has_figure(at, @item, state, bought)
   }
 }
@@ -40,12 +55,18 @@ spec fn is_at_stake(category: Text, state: State, affected: [Text]) -> Bool {
 }
 
 spec fn prices_or_measures(terms: Contract, category: Text, state: State) -> Bool {
-  prices = any product in terms.products() { is_in(category, product, state) }
-  prices or any condition in terms.conditions() {
-    match condition {
-      :volume(volume) => any product in volume.products { is_in(category, product, state) }
-      :share(share) => share.category == category
-    }
+  terms.measures_share_of(category)
+    or any product: Text { names(terms, product) and is_in(category, product, state) }
+}
+
+// The contract prices the product, or counts it toward a volume.
+spec fn names(terms: Contract, product: Text) -> Bool {
+  terms.tiers[0].prices.has(product) or counts(terms.conditions(), product)
+}
+
+spec fn counts(conditions: [contract.Condition], product: Text) -> Bool {
+  any condition in conditions {
+    condition is :volume(volume) and volume.products.has(product)
   }
 }
 
