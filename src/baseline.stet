@@ -64,7 +64,13 @@ pub fn Baseline.new(state: State, proposed: Proposal) -> Baseline {
   }
 }
 
-pub fn Baseline.contract_ids(self) -> List<Text> { @contracts.map(row => row.0) }
+pub fn Baseline.contract_ids(self) -> List<Text> {
+  claim every id: Text {
+    if @has_contract(id) { result.has(id) }
+  }
+
+  @contracts.map(row => row.0)
+}
 
 fn hospitals_in(state: State, proposed: Proposal) -> List<Hospital> {
   claim are_hospitals_of(result, state, proposed)

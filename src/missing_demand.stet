@@ -24,6 +24,13 @@ pub spec fn MissingDemand.warns_of(self, hospital: Text) -> Bool {
   @hospitals.has(hospital) or @by_hospital.has(hospital)
 }
 
+// It warns of each hospital that the other does, and of each item that the other says nobody needs.
+pub spec fn MissingDemand.includes(self, other: MissingDemand) -> Bool {
+  (every id in other.items { @items.has(id) }) and every id: Text {
+    if other.warns_of(id) { @warns_of(id) }
+  }
+}
+
 // It warns of each hospital that needs nothing, or has no figure for a related item that another
 // needs. It also lists each related item that nobody needs.
 pub spec fn MissingDemand.warns_of_all(

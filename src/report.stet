@@ -63,6 +63,12 @@ pub fn in_short(state: State, tried: Trial) -> Report {
       and has_all_with(:lost, result.lost, repriced, tried.bought)
   }
 
+  claim result.missing_demand.warns_of_no_other(
+    state,
+    tried.hospitals,
+    tried.bought.before,
+    tried.contracts.map(repriced => repriced.id),
+  )
   claim result.gained.size == count_with(:gained, tried)
     and result.lost.size == count_with(:lost, tried)
 

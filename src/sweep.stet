@@ -1,4 +1,6 @@
 // Tries a proposal at every whole percent, to find how much of the demand to move.
+part proofs/sweep
+
 import json { Json }
 import ./baseline { Baseline }
 import ./contract { Money }
@@ -48,13 +50,17 @@ pub fn run(state: State, proposed: Proposal) -> Sweep {
       and is_last_safe(result.safe_percent, result.steps)
   }
 
+  claim if succeeds { warns_for_every_step(result.missing_demand, state, proposed) }
+
   (hospitals, bought) = check_as_trial(state, proposed)
   if proposed.switches.all(switch => switch.percent is not none) {
     fail refusal.at("switches", "nothing_to_vary", "must include one that has no percent")
   }
 
   start = Baseline(state, proposed)
-  missing = missing_demand.of(state, hospitals, bought, start.contract_ids())
+  reached = start.contract_ids()
+  missing = missing_demand.of(state, hospitals, bought, reached)
+  proof reach_warns_for_every_step(missing, start, hospitals, bought, reached)
   var steps = List<Step>(), first_lost = List<Term>()
   for percent in 0..101 {
     effect = start.effect_of(proposed.at_percent(percent))
@@ -80,6 +86,11 @@ pub fn run(state: State, proposed: Proposal) -> Sweep {
 // Fails as a trial with the same body would. It returns just the hospitals and what they buy before
 // any switch, since the whole trial may not fit in memory beside the baseline.
 fn check_as_trial(state: State, proposed: Proposal) -> (List<Text>, Purchases) {
+  claim if succeeds { is_expected(result.0, result.1, state, proposed) }
+  claim if succeeds {
+    every at, id in result.0 { not result.0[..at].has(id) }
+  }
+
   tried = trial.run(state, proposed)
   report_size.check_lines(report.line_count(tried))
   (tried.hospitals, tried.bought.before)
@@ -148,6 +159,22 @@ pub proof fn safe_steps_lose_nothing(state: State, proposed: Proposal, percent: 
         prove every row in state.contracts.entries() {
           Status.lost.count_in(row.1, tried.bought) >= 0
         }
+      }
+    }
+  }
+}
+
+// If the trial at any step warns about a hospital, or about an item that nobody needs, so does the
+// sweep.
+pub proof fn warns_of_all_that_a_step_does(
+  state: State,
+  proposed: Proposal,
+  percent: WholePercent,
+) {
+  claim if run(state, proposed) returns swept {
+    if trial.run(state, proposed.at_percent(percent)) returns tried {
+      if report.in_short(state, tried) returns found {
+        swept.missing_demand.includes(found.missing_demand)
       }
     }
   }

@@ -40,6 +40,27 @@ pub spec fn all_hold(conditions: [Condition], supplier: Code, volumes: Volumes) 
   every condition in conditions { holds_after_losing(condition, supplier, volumes, 0) }
 }
 
+// The switch changes none of the volumes that the condition is measured by.
+pub spec fn is_unmoved(
+  condition: Condition,
+  supplier: Code,
+  before: Volumes,
+  after: Volumes,
+) -> Bool {
+  match condition {
+    :volume(volume) => every id in volume.products.keys() {
+      (before.by_product.get(id) else 0) == (after.by_product.get(id) else 0)
+    }
+    :share(share) => {
+      key = (share.category, supplier)
+      (before.by_category.get(share.category) else 0)
+          == (after.by_category.get(share.category) else 0)
+        and (before.by_category_and_supplier.get(key) else 0)
+          == (after.by_category_and_supplier.get(key) else 0)
+    }
+  }
+}
+
 // The usable units that count toward a condition, and the fewest that would meet it.
 pub data Reading { units: Size, needed_units: Size }
 

@@ -63,11 +63,33 @@ pub spec fn is_bought_for(bought: Compared<Purchases>, state: State, proposed: P
   follows_demand(bought, state, state.hospitals.entries().map(row => row.0), proposed)
 }
 
+// The contract prices a switched product, or the switches move one of its conditions.
+pub spec fn is_touched(
+  id: Text,
+  state: State,
+  proposed: Proposal,
+  bought: Compared<Purchases>,
+) -> Bool {
+  terms = state.contracts.row(id) else return false
+  has_moved_condition(terms, bought)
+    or any product in terms.products() { proposal.is_switched(product, proposed.switches) }
+}
+
+pub spec fn has_moved_condition(terms: Contract, bought: Compared<Purchases>) -> Bool {
+  any condition in terms.conditions() {
+    not threshold.is_unmoved(condition, terms.supplier, bought.before.volumes, bought.after.volumes)
+  }
+}
+
 pub fn run(state: State, proposed: Proposal) -> Trial {
   claim if succeeds {
     every id: Text {
       result.hospitals.has(id) == (state.hospitals.row(id) is not none)
     }
+  }
+
+  claim if succeeds {
+    result.hospitals == state.hospitals.entries().map(row => row.0)
   }
 
   claim if succeeds { references.are_sound(proposed.switches, state) }
@@ -79,6 +101,7 @@ pub fn run(state: State, proposed: Proposal) -> Trial {
   claim if succeeds {
     every repriced in result.contracts {
       identical(state.contracts.row(repriced.id), some(repriced.terms))
+        and is_touched(repriced.id, state, proposed, result.bought)
     }
   }
 
@@ -225,6 +248,12 @@ fn affected_contracts(
     every (id, terms) in result { identical(state.contracts.row(id), some(terms)) }
   }
 
+  claim if succeeds {
+    every (_, terms) in result {
+      (any id in terms.products() { switched.has(id) }) or has_moved_condition(terms, bought)
+    }
+  }
+
   claim if succeeds and state.has_sound_contracts() {
     result.sum(row => change_cents(row.1, bought)) == whole_change_cents(state, bought)
   }
@@ -267,6 +296,10 @@ fn affected_contracts(
 // share, as it does when their packs round up differently.
 fn is_affected(terms: Contract, switched: Set<Text>, bought: Compared<Purchases>) -> Bool {
   proved require differs_only_in(switched, bought)
+  claim if result {
+    (any id in terms.products() { switched.has(id) }) or has_moved_condition(terms, bought)
+  }
+
   claim if not result and terms.is_sound() { change_cents(terms, bought) == 0 } by {
     pricing.untouched_costs_the_same(terms, bought.before, bought.after)
   }

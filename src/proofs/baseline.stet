@@ -178,6 +178,7 @@ proof fn out_of_reach_is_untouched(
   require step.is_like(start.proposed), trial.is_bought_for(bought, start.state, step)
   require not reaches(terms, start.proposed.switches, start.goods)
   claim pricing.is_untouched(terms, bought.before, bought.after)
+  claim not trial.has_moved_condition(terms, bought)
 
   prove every id: Text {
     if proposal.is_switched(id, step.switches) { proposal.is_switched(id, start.proposed.switches) }
@@ -194,8 +195,9 @@ proof fn out_of_reach_is_untouched(
   }
 
   prove every condition in terms.conditions() {
-    threshold.holds_after_losing(condition, terms.supplier, bought.before.volumes, 0)
-      == threshold.holds_after_losing(condition, terms.supplier, bought.after.volumes, 0)
+    threshold.is_unmoved(condition, terms.supplier, bought.before.volumes, bought.after.volumes)
+      and threshold.holds_after_losing(condition, terms.supplier, bought.before.volumes, 0)
+        == threshold.holds_after_losing(condition, terms.supplier, bought.after.volumes, 0)
   } by {
     match condition {
       :volume(volume) => prove every id in volume.products.keys() {
@@ -237,5 +239,29 @@ proof fn reach_is_enough(start: Baseline, step: Proposal, bought: Compared<Purch
     out_of_reach_is_untouched(row.1, start, step, bought)
     pricing.untouched_costs_the_same(row.1, bought.before, bought.after)
     standing.untouched_keeps_its_terms(row.1, bought)
+  }
+}
+
+pub spec fn Baseline.has_contract(self, id: Text) -> Bool {
+  any row in @contracts { row.0 == id }
+}
+
+// Whatever a step's percents, the baseline has each contract that it touches.
+pub proof fn has_what_a_step_touches(
+  start: Baseline,
+  step: Proposal,
+  bought: Compared<Purchases>,
+  id: Text,
+) {
+  require step.is_like(start.proposed), trial.is_bought_for(bought, start.state, step)
+  require trial.is_touched(id, start.state, step, bought)
+  claim start.has_contract(id)
+
+  if start.state.contracts.row(id) is some(terms) {
+    if not reaches(terms, start.proposed.switches, start.goods) {
+      out_of_reach_is_untouched(terms, start, step, bought)
+    }
+
+    prove any row in start.state.contracts.entries() { row.0 == id and identical(row.1, terms) }
   }
 }
