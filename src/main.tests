@@ -205,6 +205,29 @@ test "a contract keeps its products with its supplier until it's removed" {
   })
 }
 
+test "a contract that repeats a tier's or a rebate's name is refused" {
+  with_readme_example(ada => {
+    path = "/catalog/contracts/acme"
+    stored = ada.get(path).body
+    var doubled = json.decode<Contract>(stored)
+    doubled.rebates.push(doubled.rebates[0])
+    for (terms, field) in [
+      (json.encode(doubled), "rebates[1].name"),
+      (stored.replace("Bulk", "List"), "tiers[1].name"),
+    ] {
+      refused = ada.put(path, terms)
+      expect refused.status() == 422 and refused.text_at("error") == "bad_terms"
+      expect refused.text_at("field") == field
+    }
+
+    expect ada.get(path).body == stored
+    expect_trial(ada, "10106.00")
+
+    expect ada.put(path, stored.replace("Loyalty", "Bulk")).status() == 200
+    expect ada.put(path, stored.replace("Bulk", "list")).status() == 200
+  })
+}
+
 test "when one manager prices a product as another removes it, only one of them succeeds" {
   with_server(() => {
     (ada, mia) = (log_in("ada"), hire("mia", "manager"))

@@ -122,6 +122,14 @@ test "a tied cent goes to the first hospital by id, whatever its name or when it
     == ["east 0.01", "south 0.01"]
 }
 
+test "a contract that was stored with a repeated name still counts each of its rebates" {
+  var group = sample.group()
+  expect group.contracts.update("acme-syringes", terms => terms.rebates.push(terms.rebates[0]))
+  found = full_report(group, json.decode<Proposal>(sample.south_to_bolt))
+  expect found.total.net_change == 18_106
+  expect found.lost.map(term => term.name) == ["Bulk", "Loyalty", "Loyalty"]
+}
+
 test "a product with no contract counts toward a share, and adds nothing to the spend" {
   var group = sample.group()
   group.products.put("loose-glove", error.found(group.products.get("bolt-glove")))
