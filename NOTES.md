@@ -26,6 +26,7 @@
     that category.
 16. If the trial at any step warns about a hospital, or about an item that nobody needs, so does the
     sweep.
+17. A contract that repeats a tier's or a rebate's name is never accepted.
 
 ## Other rules
 

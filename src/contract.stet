@@ -58,9 +58,21 @@ pub spec fn Contract.is_sound(self) -> Bool {
   }
 }
 
+// A report tells a contract's tiers apart by their names, and its rebates too. This isn't a rule of
+// the type, since a contract that's already stored with a repeat still has to open.
+pub spec fn Contract.has_distinct_names(self) -> Bool {
+  are_distinct(@tiers.map(tier => tier.name)) and are_distinct(@rebates.map(rebate => rebate.name))
+}
+
+spec fn are_distinct(names: [Name]) -> Bool {
+  every at, name in names {
+    every earlier in names[..at] { earlier != name }
+  }
+}
+
 // Fails unless the terms agree with each other. references.stet tests them against the catalog.
 pub fn Contract.check_terms(self) {
-  claim if succeeds { @is_sound() }
+  claim if succeeds { @is_sound() and @has_distinct_names() }
 
   base = @tiers[0]
   if not base.conditions.is_empty() {

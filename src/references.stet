@@ -21,7 +21,7 @@ pub fn check_product(state: State, id: Str, product: Product) {
 }
 
 pub fn check_contract(state: State, id: Str, terms: Contract) {
-  claim if succeeds { terms.is_sound() }
+  claim if succeeds { terms.is_sound() and terms.has_distinct_names() }
 
   terms.check_terms()
   if not state.suppliers.has(terms.supplier) { fail refusal.unknown("supplier") }

@@ -206,9 +206,17 @@ pub State is saved_state.Stored {
       message: "You have 1,000 saved trials, so remove one first.",
     )
 
-    // The proof of the net change relies on this. It's left out for tests that break a rule.
+    // These are left out for tests that break a rule.
     if not tx.skips_proof {
+      // The proof of the net change relies on this.
       proved require if before.has_sound_contracts() { after.has_sound_contracts() }
+
+      // No new or changed contract repeats a tier's or a rebate's name.
+      proved require every id: Text {
+        if contracts.row(id) is some(terms) {
+          identical(before.contracts.row(id), some(terms)) or terms.has_distinct_names()
+        }
+      }
     }
   }
 }
