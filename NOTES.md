@@ -36,6 +36,10 @@
   that period, and a switch applies to all of it.
 - A contract's first tier has no conditions. Each later one prices the same products, and none of
   them higher. A tier reprices every pack, and not just those past its threshold.
+- Names repeat only if they're exactly the same, and a tier may share one with a rebate or with
+  another contract's tier. A repeat gets 422 `bad_terms` before the contract's other checks, and
+  tiers are looked at before rebates. A contract that's already stored with one is still priced as
+  it's written, but can't be stored again until it's mended.
 - A product is priced by at most one contract. To try a rival offer for it, enter another product.
 - A contract prices and counts only its own supplier's products. A condition may count those on the
   supplier's other contracts.

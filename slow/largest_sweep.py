@@ -10,7 +10,7 @@ from pathlib import Path
 from string import ascii_lowercase
 
 sys.path.insert(0, str(Path(__file__).parent.parent / "test"))
-from built_server import call, code, put_all, running, sweep
+from built_server import call, code, nth_name, put_all, running, sweep
 from long_trials import contract, fill
 
 # Short ids fit the most hospitals in a body, and long ones are the slowest to look up.
@@ -28,11 +28,14 @@ def tiered(number):
     ]
     conditions = volumes + [{"type": "share", "category": "sutures", "min_percent": 100}]
     tiers = [
-        {"name": NAME, "conditions": conditions if n else [], "prices": dict.fromkeys(products, 10)}
+        {"name": nth_name(NAME, n), "conditions": conditions if n else [], "prices": dict.fromkeys(products, 10)}
         for n in range(10)
     ]
-    rebate = {"name": NAME, "conditions": conditions, "percent": 1, "products": products[:1]}
-    return {"name": NAME, "supplier": "acme", "tiers": tiers, "rebates": [rebate] * 10}
+    rebates = [
+        {"name": nth_name(NAME, n), "conditions": conditions, "percent": 1, "products": products[:1]}
+        for n in range(10)
+    ]
+    return {"name": NAME, "supplier": "acme", "tiers": tiers, "rebates": rebates}
 
 
 with running():

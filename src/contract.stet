@@ -74,6 +74,9 @@ spec fn are_distinct(names: [Name]) -> Bool {
 pub fn Contract.check_terms(self) {
   claim if succeeds { @is_sound() and @has_distinct_names() }
 
+  check_names(@tiers.map(tier => tier.name), "tiers")
+  check_names(@rebates.map(rebate => rebate.name), "rebates")
+
   base = @tiers[0]
   if not base.conditions.is_empty() {
     fail refusal.at("tiers[0].conditions", "bad_terms", "must be empty, so that some tier applies")
@@ -94,6 +97,16 @@ pub fn Contract.check_terms(self) {
       if total > 100 {
         fail refusal.at(field, "bad_terms", "has rebates of over 100% in all")
       }
+    }
+  }
+}
+
+fn check_names(names: [Name], parent: Str) {
+  claim succeeds == are_distinct(names)
+
+  for at, name in names {
+    if names[..at].has(name) {
+      fail refusal.at("{parent}[{at}].name", "bad_terms", "is the same as an earlier one")
     }
   }
 }

@@ -43,6 +43,18 @@ test "a rebate is on the contract's own products, and gives back no more than th
   expect refused_field("acme-syringes", `"rebates":[`, another.replace(".01", "")) is none
 }
 
+test "the first name that repeats is refused, before anything else about the contract" {
+  rebate = `{"name":"Loyalty","conditions":[],"percent":60,"products":["acme-syringe"]},`
+  other = rebate.replace("Loyalty", "Other")
+  expect refused_field("acme-syringes", `"rebates":[`, `"rebates":[` + rebate + other + other)
+    == "rebates[2].name"
+
+  repeats_both = `"rebates":[` + rebate + rebate + `{"name"`
+  tier = `{"name":"List","conditions":[],"prices":{}}`
+  expect refused_field("acme-syringes", `],"rebates":[{"name"`, ",{tier}],{repeats_both}")
+    == "tiers[1].name"
+}
+
 test "a contract names only what's in the catalog, and only its supplier's products" {
   expect refused_field("bolt-gloves", `"bolt"`, `"cox"`) == "supplier"
   expect refused_field("bolt-gloves", `"bolt"`, `"acme"`) == "tiers[0].prices.bolt-glove"

@@ -41,6 +41,12 @@ def code(kind, number):
     return f"{kind}-{number}-".ljust(64, "x")
 
 
+def nth_name(name, number):
+    """Makes a long name distinct, by swapping one character for another that's as long in JSON."""
+    twin = {"n": "m", '"': "\\", "\x01": "\x02"}[name[number]]
+    return name[:number] + twin + name[number + 1:]
+
+
 @contextmanager
 def running(**settings):
     """Runs the server with these settings, and signs in as its admin."""

@@ -20,7 +20,7 @@ def contract(supplier, product):
         **NAMED,
         "supplier": supplier,
         "tiers": [{**NAMED, "conditions": [], "prices": {product: 10}}],
-        "rebates": [{**NAMED, "conditions": [share], "percent": 2, "products": [product]}] * 3,
+        "rebates": [{"name": name, "conditions": [share], "percent": 2, "products": [product]} for name in "ABC"],
     }
 
 

@@ -19,8 +19,11 @@ def contract(supplier, first):
         for n in range(10)
     ]
     percent = 2 if supplier == "acme" else 1
-    rebate = {"name": "R", "conditions": conditions, "percent": percent, "products": products}
-    return {"name": "C", "supplier": supplier, "tiers": tiers, "rebates": [rebate] * 10}
+    rebates = [
+        {"name": f"R{n}", "conditions": conditions, "percent": percent, "products": products}
+        for n in range(10)
+    ]
+    return {"name": "C", "supplier": supplier, "tiers": tiers, "rebates": rebates}
 
 
 def fill():

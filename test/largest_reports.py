@@ -5,7 +5,7 @@ import time
 from dataclasses import dataclass
 from decimal import Decimal
 
-from built_server import call, code, put_all, running, sweep
+from built_server import call, code, nth_name, put_all, running, sweep
 
 HOSPITALS, CONTRACTS, PACKS = 200, 1_999, 1_000
 PRODUCTS = [code("acme", i) for i in range(CONTRACTS * 10)]
@@ -39,15 +39,18 @@ def contract(number, shape):
     products = PRODUCTS[number * 10:][:10]
     tiers = [
         {
-            "name": shape.name,
+            "name": nth_name(shape.name, n),
             "conditions": shape.tier_conditions if n else [],
             "prices": dict.fromkeys(products, 20 - n),
         }
         for n in range(shape.tiers)
     ]
     rebated = products[:shape.rebated_products]
-    rebate = {"name": shape.name, "conditions": shape.rebate_conditions, "percent": 1, "products": rebated}
-    return {"name": shape.name, "supplier": "acme", "tiers": tiers, "rebates": [rebate] * shape.rebates}
+    rebates = [
+        {"name": nth_name(shape.name, n), "conditions": shape.rebate_conditions, "percent": 1, "products": rebated}
+        for n in range(shape.rebates)
+    ]
+    return {"name": shape.name, "supplier": "acme", "tiers": tiers, "rebates": rebates}
 
 
 def contracts(shape):
