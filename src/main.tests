@@ -3,7 +3,7 @@ import json
 import tasks
 import server/access_test { Customer }
 import server/request_search
-import server/scenarios { Reply, TestClient, anonymous, as_user, kill, start }
+import server/scenarios { Reply, TestClient, anonymous, as_user, checkpoint, kill, start }
 import server/two_worlds
 import ./contract { Contract }
 import ./readme_example
@@ -83,8 +83,15 @@ test "a new password ends the old sessions, and so does being removed" {
   })
 }
 
-fn start_with_admin(name: Str) -> TestClient {
+// Restarts the server, and returns whether it said that no admin has the name.
+fn restart_warns(name: Str) -> Bool {
+  since = checkpoint()
   start(["ADMIN_NAME={name}", "ADMIN_PASSWORD=a long password"])
+  since.was_logged("no working admin")
+}
+
+fn start_with_admin(name: Str) -> TestClient {
+  _ = restart_warns(name)
   log_in(name)
 }
 
@@ -97,6 +104,31 @@ test "an admin who has left is shut out by the one who replaces them" {
     expect people.text_at("items.1.role") == "admin"
     expect eve.delete("/people/{people.text_at("items.0.id")}").status() == 204
     expect ada.get("/catalog/contracts/bolt-gloves").status() == 401
+  })
+}
+
+test "a restart warns about the admin's name only if it isn't a working admin's" {
+  with_server(() => {
+    (ada, bea) = (log_in("ada"), hire("bea", "buyer"))
+    expect not restart_warns("ada")
+    expect restart_warns("bea") and bea.get("/people").status() == 403
+    expect ada.get("/people").text_at("items.1.role") == "buyer"
+
+    for name in ["cy", "ada", "cy"] { expect not restart_warns(name) }
+    cy = log_in("cy")
+    expect remove_person(cy, "ada", cy.get("/people")) == 204
+    expect restart_warns("ada")
+    expect_shut_out(Colleague { name: "ada", is_admin: true, client: ada })
+  })
+}
+
+test "a restart knows an admin's name in any spelling that signs them in" {
+  with_server(() => {
+    for name in ["ADA", " ada ", "Émile", "éMILE", "E\u{301}mile", "cy@b.example", "CY@b.example"] {
+      expect not restart_warns(name)
+    }
+
+    expect log_in("ada").get("/people").int_at("items.size") == 3
   })
 }
 
