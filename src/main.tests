@@ -91,7 +91,7 @@ fn restart_warns(name: Str) -> Bool {
 }
 
 fn start_with_admin(name: Str) -> TestClient {
-  _ = restart_warns(name)
+  expect not restart_warns(name)
   log_in(name)
 }
 
@@ -132,8 +132,15 @@ test "a restart knows an admin's name in any spelling that signs them in" {
   })
 }
 
-// `remove` is sent by one of the people who are still here, about another or about themselves.
-type StaffChange = new_admin | restart | hire_buyer | hire_manager | remove(by: u8, whom: u8)
+// `restart` gives the name of someone who is still here, or of an admin who was removed. `remove`
+// is sent by one of the people who are still here, about another or about themselves.
+type StaffChange =
+  | new_admin
+  | restart(whose: u8)
+  | hire_buyer
+  | hire_manager
+  | remove(by: u8, whom: u8)
+
 type StaffChanges = List<StaffChange> where it.size <= 8
 data Colleague { name: Text, is_admin: Bool, client: TestClient }
 
@@ -159,6 +166,7 @@ test "whoever comes and goes, the newest admin can shut out everyone else" (chan
   with_server(() => {
     var newest = Colleague { name: "ada", is_admin: true, client: log_in("ada") }
     var present: List<Colleague> = [newest]  // in the order that they joined
+    var former_admins = List<Colleague>()
     for step, change in changes {
       name = "p{step}"
       match change {
@@ -166,7 +174,12 @@ test "whoever comes and goes, the newest admin can shut out everyone else" (chan
           newest = Colleague { name, is_admin: true, client: start_with_admin(name) }
           present.push(newest)
         }
-        :restart => _ = start_with_admin(newest.name)
+        :restart(whose) => {
+          at = Int(whose) % (present.size + former_admins.size)
+          is_working_admin = at < present.size and present[at].is_admin
+          expect restart_warns((present + former_admins)[at].name) == not is_working_admin
+          expect log_in(newest.name).get("/people").int_at("items.size") == present.size
+        }
         :hire_buyer | :hire_manager => {
           role = if change is :hire_buyer { "buyer" } else { "manager" }
           expect add_person(newest.client, name, role).status() == 201
@@ -178,6 +191,7 @@ test "whoever comes and goes, the newest admin can shut out everyone else" (chan
           may = remover.is_admin and (not target.is_admin or whom_at < by_at)
           expect remove_person(remover.client, target.name, newest.client.get("/people"))
             == if may { 204 } else { 403 }
+          if may and target.is_admin { former_admins.push(target) }
           if may { expect_shut_out(present.remove(whom_at)) }
         }
       }
