@@ -24,8 +24,11 @@ pub fn role_of(rank: Int) -> Role {
 }
 
 // A person can only be removed by someone who outranks them. So a new admin outranks everyone, and
-// can remove an admin who has left, who can't remove them in turn.
-pub fn rank_for_new_admin(people: [members.Member]) -> Int {
+// can remove an admin who has left, who can't remove them in turn. `named` is whoever already has
+// the name that the server was started with, and keeps their rank if they're an admin.
+pub fn rank_for_admin(named: members.Member?, people: [members.Member]) -> Int {
+  if named is some(member) and role_of(member.role) is :admin { return member.role }
+
   max(Role.admin.rank, (people.map(person => person.role).max() else 0) + 1)
 }
 

@@ -42,6 +42,14 @@ fn sign_in(request: http.SignInRequest) -> auth.SignIn<Text> {
   members.identify_caller(request, database.members())
 }
 
+// The library adds nobody if the name is taken, and warns unless its owner has the rank it's given.
+fn add_admin() {
+  people = database.members()
+  named = settings.text("ADMIN_NAME").map(name => people.by_name(name)) else none
+  rank = access.rank_for_admin(named, people.list().items)
+  members.add_admin_from_env("ADMIN_NAME", "ADMIN_PASSWORD", database, rank)
+}
+
 fn main() {
   system.private_file_modes()  // so that this machine's other users can't read what it saves
   host = settings.host("HOST") else "127.0.0.1"
@@ -55,8 +63,7 @@ fn main() {
   // Check the settings first, since opening the data may upgrade it, and that can't be undone.
   http_config.validate(host)
   with saved_state.Store = saved_state_disk.open(database) {
-    admin_rank = access.rank_for_new_admin(database.members().list().items)
-    members.add_admin_from_env("ADMIN_NAME", "ADMIN_PASSWORD", database, admin_rank)
+    add_admin()
     cores.each(config.core_count(port), _ => {
       http.serve(
         host,
