@@ -57,6 +57,6 @@ def running(**settings):
             assert server.stdout.readline(), "the server didn't start"
             token = json.loads(call("POST", "/login", LOGIN, 200))["token"]
             headers["Authorization"] = "Bearer " + token
-            yield
+            yield server
         finally:
             server.kill()
