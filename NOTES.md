@@ -98,5 +98,6 @@ removed buyer or manager counts as unused: it makes a new admin, with `ADMIN_PAS
 - A trial is refused as `too_large` if its contracts' spend at first-tier prices is over a trillion,
   or its full report would have over 2,000,000 lines. Each tier, rebate, threshold, product in a
   threshold, share and changed order is a line, and nothing in `missing_demand` is.
+- A trial or a sweep that's still running after five minutes gets 503 `unavailable`.
 - A sweep that's over its own limits, which README.md gives, gets `too_large` only if it has no other
   refusal.

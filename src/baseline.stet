@@ -82,7 +82,7 @@ fn hospitals_in(state: State, proposed: Proposal) -> List<Hospital> {
   })
 }
 
-// Every step tests each of these lines again, which takes several seconds in all.
+// Every step tests each of these lines again, which can take 20 seconds in all.
 const max_lines = 1_000_000
 
 // The trial at 100 percent can't say which these are. Packs round up differently at each step, so a
