@@ -64,6 +64,19 @@ pub spec fn MissingDemand.warns_of_no_other(
   }
 }
 
+// Of the catalog's categories, it has just those that have no item and that a contract measures.
+pub spec fn names_empty_categories(listed: [Text], state: State) -> Bool {
+  every category: Text {
+    has_item = any id: Text { state.items.row(id)?.category == category }
+    is_measured = any id: Text {
+      state.contracts.row(id) is some(terms) and terms.measures_share_of(category)
+    }
+
+    listed.has(category)
+      == (state.categories.row(category) is not none and is_measured and not has_item)
+  }
+}
+
 const max_listed_items = 20
 
 // The usable units that the whole group needs of an item, and the hospitals that have a figure.

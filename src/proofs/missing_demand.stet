@@ -74,19 +74,6 @@ spec fn is_in(category: Text, product: Text, state: State) -> Bool {
   state.products.row(product) is some(row) and state.items.row(row.item)?.category == category
 }
 
-// Of the catalog's categories, it has just those that have no item and that a contract measures.
-spec fn names_empty_categories(listed: [Text], state: State) -> Bool {
-  every category: Text {
-    has_item = any id: Text { state.items.row(id)?.category == category }
-    is_measured = any id: Text {
-      state.contracts.row(id) is some(terms) and terms.measures_share_of(category)
-    }
-
-    listed.has(category)
-      == (state.categories.row(category) is not none and is_measured and not has_item)
-  }
-}
-
 // Warnings that are enough for some contracts are enough for fewer, given the same figures.
 pub proof fn fewer_contracts_need_no_more(
   missing: MissingDemand,
