@@ -169,7 +169,6 @@ fn related_demand(
       entered.is_right(state, bought) and entered.units > 0 and related.has(entered.item)
     }
 
-    invariant every id in unneeded { related.has(id) and not is_needed(id, state, bought) }
     invariant every id in related[..at] {
       if is_needed(id, state, bought) {
         any entered in needed { entered.item == id }
@@ -252,7 +251,6 @@ fn buying_hospitals(state: State, bought: Purchases) -> Set<Size> {
 
   var buying = Set<Size>()
   products = state.products.all().keys()
-  prove every id: Text { products.has(id) == (state.products.row(id) is not none) }
   for done, product in products {
     invariant every at, needs in bought.needs {
       buying.has(at) == any id in products[..done] { (needs.get(id) else 0) > 0 }

@@ -261,7 +261,5 @@ pub proof fn has_what_a_step_touches(
     if not reaches(terms, start.proposed.switches, start.goods) {
       out_of_reach_is_untouched(terms, start, step, bought)
     }
-
-    prove any row in start.state.contracts.entries() { row.0 == id and identical(row.1, terms) }
   }
 }

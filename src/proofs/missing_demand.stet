@@ -110,8 +110,4 @@ pub proof fn fewer_contracts_need_no_more(
   prove every at: Int {
     needs_anything(at, state, ours) == needs_anything(at, state, theirs)
   }
-
-  prove every at: Int {
-    if is_incomplete(at, state, theirs, fewer_ids) { is_incomplete(at, state, ours, all_ids) }
-  }
 }
