@@ -81,6 +81,9 @@ the switch to be sure. Loyalty's threshold is:
  "after": {"units": 700000, "needed_units": 800008, "margin_units": -100008, "share_percent": 69.99}}
 ```
 
+A report tells tiers and rebates apart by name, so a contract in which two tiers, or two rebates,
+have the same name is refused with 422 `bad_terms`.
+
 A product with no contract can't be switched from or to, since its price is unknown. Have a manager
 enter its price as a contract with one tier, as Bolt's is above.
 
@@ -194,13 +197,16 @@ The numbers are those of the rules in NOTES.md. Gaps that several rules share fo
 | 5. Margins | Each margin is exact for the units bought, as long as the category's total stays the same. Each `status` is right for its conditions | The other figures in a threshold |
 | 6. Switches | A switch moves demand from its `from` to its `to`, at the hospitals that it names, and no other demand moves. Both products have a price and are of the same item. No unit is lost or added | |
 | 7. Access | Every route but `POST /login` and `GET /healthz` needs a sign-in. No route changes the catalog for a buyer | Signing in, giving each person the right role, and who may add and remove people. That no reply to a stranger, or to someone who has left, depends on a price |
-| 8. Missing demand | If a hospital has no figure for a related item that another needs, a trial warns about that hospital, in `hospitals` or `by_hospital`. No item is listed under a hospital that has a figure for it, whether stored or submitted | Which of the two lists it's in, and that no other hospital is listed. Each entry's `count`, and its choice and order of items. The list of items that nobody needs |
+| 8. Missing demand | If a hospital has no figure for a related item that another needs, a trial warns about that hospital, in `hospitals` or `by_hospital`. So it does if the hospital needs nothing, and it warns about no other. No item is listed under a hospital that has a figure for it, whether stored or submitted. `items` has just the related items that nobody needs | Which of the two lists a hospital is in. Each entry's `count`, and its choice and order of items |
 | 9. Shortening | Shortening leaves out only each contract's `tiers`, `rebates` and `changed_orders`. `gained` and `lost` still have every tier and rebate that's gained or lost, under any stored contract | When a report is shortened, and that `gained` and `lost` list nothing else |
 | 10. Partial switches | A hospital's percents of a product add up to at most 100. Together they move that much of its demand, rounded down, so 100 leaves nothing behind. What each switch moves is less than one unit from its exact percentage | |
-| 11. Steps | A sweep has 101 steps, in order. Each has the same net change as the trial at its percent, and the same number of gains and of losses | `first_lost` and `missing_demand` |
+| 11. Steps | A sweep has 101 steps, in order. Each has the same net change as the trial at its percent, and the same number of gains and of losses | `first_lost` |
 | 12. Advice | No step is cheaper than `cheapest_percent`, and no lower one is as cheap. No step up to `safe_percent` loses a tier or a rebate, and the next step, if there is one, does. This is for whole percents only: 71.5 can lose a tier that 71 and 72 both keep | |
 | 13. Affiliates' rebates | A hospital that's stored as an affiliate is given no share of any rebate. In the report's `hospitals`, its `rebates` are 0.00 before and after, and its net change is the change in its spend | Storing the mark and showing it |
 | 14. Marking | Marking an affiliate changes no hospital's packs, before or after a switch. Nor does it change any contract's tier, any hospital's spend on a contract, or any margin | That the report lists the same contracts, and that the group's totals stay the same so long as it has a member |
+| 15. Empty categories | Of the catalog's categories, a trial and a sweep each list just those that have no item, and that some stored contract measures a share of | That each appears once, in order of id |
+| 16. A sweep's warnings | If the trial at any step warns about a hospital, or lists an item that nobody needs, so does the sweep | That it warns of nothing beyond the contracts that it could affect, and what it lists under each hospital |
+| 17. Names | No route saves a new or changed contract in which two tiers, or two rebates, have the same name | The refusal and its `field`, and that a contract that's already stored with a repeat is priced as before |
 
 It's also proved that no route edits a saved trial, or lets a buyer remove someone else's. These
 two, and the rule on changing the catalog, are checked on every change as well. The compiler checks
@@ -212,8 +218,8 @@ Where the proofs stop:
   refusal, are only tested.
 - They cover how packs, tiers, amounts, shares and margins are worked out. Copying those into the
   report's `contracts` is only tested, and that includes keeping an affiliate out of a rebate's
-  `shares` there. So are the `spend` and `rebates` in `total`, and putting the warnings into
-  `missing_demand`.
+  `shares` there. So are the `spend` and `rebates` in `total`, and putting rule 8's warnings
+  into `missing_demand`.
 - A report is proved to cover each contract whose cost changes, or that gains or loses a tier or a
   rebate. Finding the other affected contracts, such as one whose margins alone move, is only
   tested. Rule 8 is proved for the contracts that were found.
@@ -225,8 +231,9 @@ Where the proofs stop:
 
 The tests compare reports on random groups with a plain model that prices every contract: the
 costs, the tiers, each hospital's shares, the margins, the changed orders and the missing demand.
-They compare whole sweeps with their 101 trials. Races, crashes and the largest sizes are tested too,
-and the scripts in slow/, which are run by hand, try more of those.
+They compare whole sweeps with their 101 trials. Races, crashes, restarts with each person's name as
+the admin's, a slow machine and the largest sizes are tested too, and the scripts in slow/, which
+are run by hand, try more of those.
 
 Only checked at run time, on every change: a row that's in use isn't removed, no product is priced
 by two contracts, and a person has at most 1,000 trials.

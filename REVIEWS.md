@@ -140,3 +140,8 @@ example, where the net change is 10106.00.
 13. **Should a forgotten password cost a buyer their own trials?** Remove them and add them again,
     as NOTES.md says. Their trials still have their name, but removing one gets 403
     `not_your_trial`.
+
+## Since these reviews
+
+The ticket on five faults mended both bugs, and answered questions 1, 9 and 10 with a yes. The owner
+settled the other questions as the program stands.
