@@ -1,12 +1,5 @@
 # Notes
 
-## Open question
-
-**Should a removed buyer's or manager's name be refused as `ADMIN_NAME`?** The ticket on five faults
-says to keep the warning for "someone who was removed", and that replacing an admin works as it did.
-The server only remembers the names that admins have had. So for now, as before, the name of a
-removed buyer or manager counts as unused: it makes a new admin, with `ADMIN_PASSWORD` and no warning.
-
 ## Rules that must always hold
 
 1. We buy whole packs: enough to cover the usable units that a hospital needs, and no pack more.
@@ -85,6 +78,8 @@ removed buyer or manager counts as unused: it makes a new admin, with `ADMIN_PAS
   a later one.
 - Starting with the name of any admin who still has access changes nothing, and gives no warning.
   The name of a buyer, a manager or a removed admin adds nobody, and logs a warning.
+- The name of a removed buyer or manager counts as unused, unless the server was once started with
+  it as `ADMIN_NAME`.
 - An idempotency key lasts a day. A retry gets 409 `already_done` if the first reply was over 1 MiB,
   or if it added a person.
 - All money is in one currency, with two decimal places.
