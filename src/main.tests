@@ -5,10 +5,10 @@ import server/access_test { Customer }
 import server/request_search
 import server/scenarios { Reply, TestClient, anonymous, as_user, checkpoint, kill, start }
 import server/two_worlds
-import ./contract { Contract }
-import ./readme_example
+import ./contract { Contract, Share }
 import ./sample
-import ./scenes/steps { enter_sample, hire, log_in }
+import ./scenes/readme_example { bulk, loyalty, with_readme_example, with_three_suppliers }
+import ./scenes/steps { change_contract, enter_sample, hire, log_in }
 import ./sweep
 
 with scenarios
@@ -157,14 +157,6 @@ test "a trial is kept as it was answered, and a new one uses the new prices" {
   })
 }
 
-fn with_readme_example(scene: fn(TestClient)) {
-  with_server(() => {
-    ada = log_in("ada")
-    readme_example.enter(ada)
-    scene(ada)
-  })
-}
-
 test "README's trial gets a full report" {
   with_readme_example(ada => {
     reply = ada.post("/trials", sample.south_to_bolt)
@@ -256,9 +248,10 @@ test "an item is only missed if an affected contract prices or measures its cate
     add_item_at_south(ada, "mask", "masks", 1_000)
     expect_trial(ada, "10106.00")
 
-    share = `{"type":"share","category":"masks","min_percent":50}`
-    terms = readme_example.acme_terms.replace(":80}", ":80},{share}")
-    expect ada.put("/catalog/contracts/acme", terms).status() == 200
+    change_contract(ada, "acme", terms => {
+      terms.rebates[0].conditions.push(:share(Share { category: "masks", min_percent: 50 }))
+    })
+
     expect_trial(ada, "10106.00", by_hospital: `{"north":{"count":1,"items":["mask"]}}`)
   })
 }
@@ -305,8 +298,10 @@ test "a category with no item is warned of, while a contract measures a share of
     expect_categories(ada, "2106.00", `["gloves"]`)
     expect ada.get("/trials/{first.text_at("id")}").body == first.body
 
-    terms = readme_example.acme_terms.replace(`"gloves"`, `"exam-gloves"`)
-    expect ada.put("/catalog/contracts/acme", terms).status() == 200
+    change_contract(ada, "acme", terms => {
+      terms.rebates[0].conditions = [:share(Share { category: "exam-gloves", min_percent: 80 })]
+    })
+
     expect_categories(ada, "10106.00", "[]")
   })
 }
@@ -339,13 +334,6 @@ test "a category that has any item left isn't warned of" {
   })
 }
 
-fn with_three_suppliers(scene: fn(TestClient)) {
-  with_readme_example(ada => {
-    readme_example.add_cora(ada)
-    scene(ada)
-  })
-}
-
 // One hospital's switch between two suppliers' gloves. `percent` is JSON, or empty for none.
 fn gloves(hospital: Str, from: Str, to: Str, percent: Str = "") -> Text {
   switch = json.object()
@@ -362,9 +350,6 @@ fn proposing(switches: [Text]) -> Text { `{"name":"T","switches":[` + switches.j
 fn packs_after(trial: Reply, supplier: Str) -> Int {
   trial.int_at("report.contracts.{supplier}.changed_orders.0.packs.after")
 }
-
-const bulk = `{"contract":"acme","kind":"tier","name":"Bulk"}`
-const loyalty = `{"contract":"acme","kind":"rebate","name":"Loyalty"}`
 
 fn try_percent(buyer: TestClient, percent: Str) -> Reply {
   buyer.post("/trials", proposing([gloves("south", "acme", "bolt", percent)]))

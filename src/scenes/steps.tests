@@ -1,6 +1,7 @@
 // The steps that scenes share.
 import json
 import server/scenarios { Reply, TestClient, anonymous, as_user }
+import ../contract { Contract }
 import ../sample
 
 pub fn log_in(name: Str) -> TestClient {
@@ -18,6 +19,17 @@ pub fn hire(name: Str, role: Str) -> TestClient {
   log_in(name)
 }
 
+// Returns the status of the reply.
+pub fn remove_person(by: TestClient, name: Str, people: Reply) -> Int {
+  for at in 0..people.int_at("items.size") {
+    if people.text_at("items.{at}.name") == name {
+      return by.delete("/people/{people.text_at("items.{at}.id")}").status()
+    }
+  }
+
+  panic("{name} isn't listed")
+}
+
 pub fn enter_sample(manager: TestClient) {
   for (kind, id, row) in sample.rows {
     expect manager.put("/catalog/{kind}/{id}", row).status() is 200 | 201
@@ -28,13 +40,18 @@ pub fn enter_sample(manager: TestClient) {
   }
 }
 
-// Returns the status of the reply.
-pub fn remove_person(by: TestClient, name: Str, people: Reply) -> Int {
-  for at in 0..people.int_at("items.size") {
-    if people.text_at("items.{at}.name") == name {
-      return by.delete("/people/{people.text_at("items.{at}.id")}").status()
-    }
-  }
+// Stores a row that's new.
+pub fn add(by: TestClient, path: Str, row: Str) { expect by.put(path, row).status() == 201 }
 
-  panic("{name} isn't listed")
+// Stores a row in place of the one that's there.
+pub fn change(by: TestClient, path: Str, row: Str) { expect by.put(path, row).status() == 200 }
+
+pub fn stored_contract(reader: TestClient, id: Str) -> Contract {
+  json.decode<Contract>(reader.get("/catalog/contracts/{id}").body)
+}
+
+pub fn change_contract(manager: TestClient, id: Str, make_edit: fn(edit Contract)) {
+  var terms = stored_contract(manager, id)
+  make_edit(edit terms)
+  change(manager, "/catalog/contracts/{id}", json.encode(terms))
 }
