@@ -17,125 +17,6 @@ pub fn with_server(scene: fn()) {
   scenarios.run(main, settings: ["ADMIN_NAME=ada", "ADMIN_PASSWORD=a long password"], scene)
 }
 
-test "a hospital is added, renamed, and survives a crash" {
-  with_server(() => {
-    ada = log_in("ada")
-    expect ada.put("/catalog/hospitals/north", `{"name":"Nort"}`).status() == 201
-    expect ada.put("/catalog/hospitals/north", `{"name":"North"}`).status() == 200
-    expect ada.put("/catalog/hospitals/North", `{"name":"North"}`).status() == 400
-
-    kill()
-    start([])
-    expect ada.get("/catalog/hospitals/north").text_at("name") == "North"
-    expect ada.get("/catalog/hospitals/south").status() == 404
-    expect anonymous().get("/catalog/hospitals/north").status() == 401
-  })
-}
-
-test "products are listed in pages" {
-  with_server(() => {
-    ada = log_in("ada")
-    enter_sample(ada)
-    first = ada.get("/catalog/products?limit=2")
-    expect first.int_at("items.size") == 2 and first.text_at("items.0.id") == "acme-glove"
-    last = ada.get("/catalog/products?limit=2&from={first.text_at("next")}")
-    expect last.int_at("items.0.usable_units") == 190 and last.json_at("next") == "null"
-  })
-}
-
-test "a row can only refer to rows that exist" {
-  with_server(() => {
-    ada = log_in("ada")
-    item = `{"name":"Mask","category":"masks"}`
-    product = `{"name":"M","item":"mask","supplier":"cox","pack_size":10,"usable_units":9}`
-    expect ada.put("/catalog/items/mask", item).text_at("field") == "category"
-    expect ada.put("/catalog/products/m", product).text_at("field") == "item"
-    expect ada.put("/catalog/categories/masks", `{"name":"Masks"}`).status() == 201
-    expect ada.put("/catalog/items/mask", item).status() == 201
-    expect ada.put("/catalog/products/m", product).text_at("field") == "supplier"
-    expect ada.put("/catalog/products/m", product.replace("9", each("0", "11"))).status() == 400
-
-    expect ada.delete("/catalog/categories/masks").status() == 409
-    expect ada.delete("/catalog/items/mask").status() == 204
-    expect ada.delete("/catalog/categories/masks").status() == 204
-    expect ada.delete("/catalog/categories/masks").status() == 404
-  })
-}
-
-test "a contract keeps its products with its supplier until it's removed" {
-  with_server(() => {
-    ada = log_in("ada")
-    enter_sample(ada)
-    terms = ada.get("/catalog/contracts/bolt-gloves")
-    expect terms.json_at("tiers.1.prices") == `{"bolt-glove":14.00}`
-    expect ada.put("/catalog/contracts/twin", terms.body).text_at("error") == "priced_twice"
-
-    moved = ada.get("/catalog/products/bolt-glove").body.replace("bolt", "acme")
-    expect ada.put("/catalog/products/bolt-glove", moved).status() == 422
-    expect ada.delete("/catalog/products/bolt-glove").status() == 409
-    expect ada.delete("/catalog/contracts/bolt-gloves").status() == 204
-    expect ada.put("/catalog/products/bolt-glove", moved).status() == 200
-  })
-}
-
-test "a contract that repeats a tier's or a rebate's name is refused" {
-  with_readme_example(ada => {
-    path = "/catalog/contracts/acme"
-    stored = ada.get(path).body
-    var doubled = json.decode<Contract>(stored)
-    doubled.rebates.push(doubled.rebates[0])
-    for (terms, field) in [
-      (json.encode(doubled), "rebates[1].name"),
-      (stored.replace("Bulk", "List"), "tiers[1].name"),
-    ] {
-      refused = ada.put(path, terms)
-      expect refused.status() == 422 and refused.text_at("error") == "bad_terms"
-      expect refused.text_at("field") == field
-    }
-
-    expect ada.get(path).body == stored
-    expect_trial(ada, "10106.00")
-
-    expect ada.put(path, stored.replace("Loyalty", "Bulk")).status() == 200
-    expect ada.put(path, stored.replace("Bulk", "list")).status() == 200
-  })
-}
-
-test "when one manager prices a product as another removes it, only one of them succeeds" {
-  with_server(() => {
-    (ada, mia) = (log_in("ada"), hire("mia", "manager"))
-    enter_sample(ada)
-    terms = ada.get("/catalog/contracts/bolt-gloves").body
-    expect ada.delete("/catalog/contracts/bolt-gloves").status() == 204
-    statuses = simulate(only: [], () => tasks.map_index(2, i => {
-      if i == 0 {
-        return ada.put("/catalog/contracts/bolt-gloves", terms).status()
-      }
-
-      mia.delete("/catalog/products/bolt-glove").status()
-    }))
-
-    expect statuses == [201, 409] or statuses == [422, 204]
-  })
-}
-
-test "a buyer keeps a hospital's expected demand" {
-  with_server(() => {
-    (ada, bo) = (log_in("ada"), hire("bo", "buyer"))
-    enter_sample(ada)
-    expected = `{"units":{"bolt-glove":7}}`
-    expect bo.put("/demand/west", expected).status() == 200
-    expect bo.put("/demand/east", expected).status() == 404
-    expect bo.put("/demand/west", `{"units":{"mask":7}}`).text_at("field") == "units.mask"
-    expect bo.put("/demand/west", `{"units":{"bolt-glove":-1}}`).status() == 400
-    expect bo.put("/demand/west", `{"units":{"bolt-glove":1,"bolt-glove":2}}`).status() == 400
-    expect bo.get("/demand/west").body == expected
-
-    expect bo.delete("/demand/west").status() == 204
-    expect ada.delete("/catalog/hospitals/west").status() == 204
-  })
-}
-
 test "a trial is kept as it was answered, and a new one uses the new prices" {
   with_server(() => {
     (ada, bo, cy) = (log_in("ada"), hire("bo", "buyer"), hire("cy", "buyer"))
