@@ -5,50 +5,22 @@ import server/access_test { Customer }
 import server/request_search
 import server/scenarios { Reply, TestClient, anonymous, as_user, checkpoint, kill, start }
 import server/two_worlds
+import ./bodies { gloves }
 import ./contract { Contract, Share }
+import ./demand { Demand }
 import ./sample
-import ./scenes/readme_example { bulk, loyalty, with_readme_example, with_three_suppliers }
-import ./scenes/steps { change_contract, enter_sample, hire, log_in }
+import ./scenes/readme_example {
+  bulk, loyalty, try_percent, with_readme_example, with_three_suppliers,
+}
+import ./scenes/steps {
+  change, change_contract, contracts_in, enter_sample, hire, log_in, set_demand,
+}
 import ./sweep
 
 with scenarios
 
 pub fn with_server(scene: fn()) {
   scenarios.run(main, settings: ["ADMIN_NAME=ada", "ADMIN_PASSWORD=a long password"], scene)
-}
-
-test "a trial is kept as it was answered, and a new one uses the new prices" {
-  with_server(() => {
-    (ada, bo, cy) = (log_in("ada"), hire("bo", "buyer"), hire("cy", "buyer"))
-    enter_sample(ada)
-    first = bo.post("/trials", sample.south_to_bolt)
-    expect first.status() == 201 and first.text_at("author_name") == "bo"
-    expect first.json_at("net_change") == "10106.00"
-
-    cheaper = ada.get("/catalog/contracts/bolt-gloves").body.replace("14.00", "4.00")
-    expect ada.put("/catalog/contracts/bolt-gloves", cheaper).status() == 200
-    expect cy.post("/trials", sample.south_to_bolt).json_at("net_change") == "-5684.00"
-    expect bo.get("/trials").text_at("items.0.author_name") == "cy"
-
-    id = first.text_at("id")
-    expect cy.get("/trials/{id}").body == first.body
-    expect cy.delete("/trials/{id}").status() == 403
-    expect each(ada, bo).delete("/trials/{id}").status() == 204
-    expect bo.get("/trials/{id}").status() == 404
-  })
-}
-
-test "README's trial gets a full report" {
-  with_readme_example(ada => {
-    reply = ada.post("/trials", sample.south_to_bolt)
-    expect reply.json_at("report.shortened") == "false"
-    expect reply.int_at("report.contracts.acme.rebates.0.thresholds.0.after.margin_units")
-      == -100_008
-  })
-}
-
-fn set_demand(buyer: TestClient, hospital: Str, expected: Str) {
-  expect buyer.put("/demand/{hospital}", expected).status() == 200
 }
 
 fn expect_trial(
@@ -75,23 +47,23 @@ test "a hospital that left out an item is warned of, until it gives a figure, ev
   with_readme_example(ada => {
     expect_trial(ada, "10106.00")
 
-    set_demand(ada, "north", `{"units":{"acme-glove":700000}}`)
+    set_demand(ada, "north", [("acme-glove", 700_000)])
     expect_trial(ada, "5106.00", by_hospital: `{"north":{"count":1,"items":["syringe"]}}`)
 
     proposal = sample.south_to_bolt.replace("]}", `],"demand":{"north":{"acme-syringe":0}}}`)
     expect_trial(ada, "5106.00", proposal: proposal)
 
-    set_demand(ada, "north", `{"units":{"acme-glove":700000,"acme-syringe":0}}`)
+    set_demand(ada, "north", [("acme-glove", 700_000), ("acme-syringe", 0)])
     expect_trial(ada, "5106.00")
   })
 }
 
 test "a figure for any product of an item will do" {
   with_readme_example(ada => {
-    set_demand(ada, "north", `{"units":{"acme-syringe":250000}}`)
+    set_demand(ada, "north", [("acme-syringe", 250_000)])
     expect_trial(ada, "106.00", by_hospital: `{"north":{"count":1,"items":["glove"]}}`)
 
-    set_demand(ada, "north", `{"units":{"acme-syringe":250000,"bolt-glove":190}}`)
+    set_demand(ada, "north", [("acme-syringe", 250_000), ("bolt-glove", 190)])
     expect_trial(ada, "106.00")
   })
 }
@@ -105,8 +77,8 @@ test "a hospital with no demand is only warned of once" {
 
 test "an item that nobody needs isn't listed under any hospital" {
   with_readme_example(ada => {
-    set_demand(ada, "north", `{"units":{"acme-glove":700000}}`)
-    set_demand(ada, "south", `{"units":{"acme-glove":300000}}`)
+    set_demand(ada, "north", [("acme-glove", 700_000)])
+    set_demand(ada, "south", [("acme-glove", 300_000)])
     expect_trial(ada, "2106.00", items: `["syringe"]`)
   })
 }
@@ -119,8 +91,9 @@ fn add_item_at_south(manager: TestClient, id: Str, category: Str, units: Int) {
   product = manager.get("/catalog/products/acme-glove").body.replace("glove", id)
   expect manager.put("/catalog/products/acme-{id}", product).status() == 201
 
-  stored = manager.get("/demand/south").body
-  set_demand(manager, "south", stored.replace("}}", ",\"acme-{id}\":{units}}}"))
+  var expected = json.decode<Demand>(manager.get("/demand/south").body)
+  expected.units["acme-{id}"] = units
+  change(manager, "/demand/south", json.encode(expected))
 }
 
 test "an item is only missed if an affected contract prices or measures its category" {
@@ -187,10 +160,6 @@ test "a category with no item is warned of, while a contract measures a share of
   })
 }
 
-fn contracts_in(trial: Reply) -> List<Text> {
-  json.decode<Map<Text, json.RawJson>>(trial.json_at("report.contracts")).keys()
-}
-
 test "an empty category is warned of even if the switch doesn't affect its contract" {
   with_readme_example(ada => {
     readme_example.split_off_syringes(ada)
@@ -215,96 +184,8 @@ test "a category that has any item left isn't warned of" {
   })
 }
 
-// One hospital's switch between two suppliers' gloves. `percent` is JSON, or empty for none.
-fn gloves(hospital: Str, from: Str, to: Str, percent: Str = "") -> Text {
-  switch = json.object()
-    .put("hospitals", [hospital])
-    .put("from", "{from}-glove")
-    .put("to", "{to}-glove")
-    .finish()
-  if percent.is_empty() { switch } else { switch.replace("}", `,"percent":` + percent + "}") }
-}
-
-fn proposing(switches: [Text]) -> Text { `{"name":"T","switches":[` + switches.join(",") + "]}" }
-
-// The packs of a supplier's gloves that the one hospital that switches then orders.
-fn packs_after(trial: Reply, supplier: Str) -> Int {
-  trial.int_at("report.contracts.{supplier}.changed_orders.0.packs.after")
-}
-
-fn try_percent(buyer: TestClient, percent: Str) -> Reply {
-  buyer.post("/trials", proposing([gloves("south", "acme", "bolt", percent)]))
-}
-
-test "a switch moves just its percent of the demand" {
-  with_three_suppliers(ada => {
-    half = try_percent(ada, "50")
-    expect half.json_at("net_change") == "-2440.00"
-    expect packs_after(half, "acme") == 1_500 and packs_after(half, "bolt") == 790
-
-    for (percent, net_change, lost) in [
-      ("66.62", "-3254.00", "[]"[..]),
-      ("66.63", "4760.00", "[{loyalty}]"),
-      ("100", "10106.00", "[{bulk},{loyalty}]"),
-      ("0", "0.00", "[]"),
-    ] {
-      reply = try_percent(ada, percent)
-      expect reply.json_at("net_change") == net_change and reply.json_at("report.lost") == lost
-      expect contracts_in(reply) == ["acme", "bolt"]
-    }
-  })
-}
-
-test "a percent is a number from 0 to 100, with up to two decimals" {
-  with_three_suppliers(ada => {
-    for percent in ["-1", "100.01", "50.005", "null", `"half"`, "true", "1e30"] {
-      reply = try_percent(ada, percent)
-      expect reply.status() == 400 and reply.text_at("field") == "switches[0].percent"
-    }
-  })
-}
-
-test "a saved proposal shows each percent that was given, and no other" {
-  with_three_suppliers(ada => {
-    switches = [gloves("south", "acme", "bolt", "12.50"), gloves("north", "acme", "cora")]
-    id = ada.post("/trials", proposing(switches)).text_at("id")
-    expect ada.get("/trials/{id}").json_at("proposal.switches") == "[{switches.join(",")}]"
-  })
-}
-
-test "switches divide a hospital's demand in the order given, up to 100 percent" {
-  with_three_suppliers(ada => {
-    set_demand(ada, "south", `{"units":{"acme-glove":381}}`)
-    (to_bolt, to_cora) =
-      (gloves("south", "acme", "bolt", "50"), gloves("south", "acme", "cora", "50"))
-    bolt_first = ada.post("/trials", proposing([to_bolt, to_cora]))
-    expect bolt_first.json_at("net_change") == "-10.00"
-    expect ["acme", "bolt", "cora"].map(supplier => packs_after(bolt_first, supplier)) == [0, 1, 2]
-
-    cora_first = ada.post("/trials", proposing([to_cora, to_bolt]))
-    expect cora_first.json_at("net_change") == "4.00"
-    expect ["acme", "bolt", "cora"].map(supplier => packs_after(cora_first, supplier)) == [0, 2, 2]
-
-    for percent in ["50.01", ""] {
-      refused =
-        ada.post("/trials", proposing([to_bolt, gloves("south", "acme", "cora", percent), to_cora]))
-      expect refused.status() == 422 and refused.text_at("error") == "switched_twice"
-      expect refused.text_at("field") == "switches[1].hospitals.south"
-    }
-  })
-}
-
-test "demand that arrives at a product joins what stays there, and isn't moved on" {
-  with_three_suppliers(ada => {
-    body = proposing([gloves("south", "acme", "cora", "10"), gloves("south", "cora", "bolt", "50")])
-    reply = ada.post("/trials", body.replace("]}", `],"demand":{"south":{"cora-glove":1000}}}`))
-    expect reply.json_at("net_change") == "-298.00"
-    expect ["acme", "cora", "bolt"].map(supplier => packs_after(reply, supplier)) == [2_700, 305, 3]
-  })
-}
-
 fn post_sweep(buyer: TestClient, switches: [Text]) -> Reply {
-  buyer.post("/sweeps", proposing(switches))
+  buyer.post("/sweeps", bodies.proposal(switches))
 }
 
 fn steps_of(swept: Reply) -> List<sweep.Step> { json.decode<sweep.Sweep>(swept.body).steps }
@@ -334,13 +215,13 @@ test "a buyer's sweep finds how much South can move, and saves nothing" {
 
 test "a sweep warns of missing demand, and counts a hospital with only zeros as having none" {
   with_three_suppliers(ada => {
-    set_demand(ada, "north", `{"units":{"acme-glove":700000}}`)
+    set_demand(ada, "north", [("acme-glove", 700_000)])
     swept = ada.post("/sweeps", sample.south_to_bolt)
     expect net_changes(swept, [100]) == "5106.00"
     expect swept.json_at("missing_demand.by_hospital")
       == `{"north":{"count":1,"items":["syringe"]}}`
 
-    set_demand(ada, "north", `{"units":{"acme-glove":0,"acme-syringe":0}}`)
+    set_demand(ada, "north", [("acme-glove", 0), ("acme-syringe", 0)])
     expect ada.post("/sweeps", sample.south_to_bolt).json_at("missing_demand.hospitals")
       == `["north"]`
   })
@@ -355,10 +236,13 @@ fn with_opposite_switches(scene: fn(TestClient, Text)) {
     expect ada.put("/catalog/contracts/acme", json.encode(terms)).status() == 200
     expect ada.put("/catalog/hospitals/east", `{"name":"East"}`).status() == 201
 
-    set_demand(ada, "north", `{"units":{"acme-glove":700000}}`)
-    set_demand(ada, "south", `{"units":{"acme-glove":190000}}`)
+    set_demand(ada, "north", [("acme-glove", 700_000)])
+    set_demand(ada, "south", [("acme-glove", 190_000)])
     expect ada.put("/demand/east", `{"units":{"bolt-glove":190000}}`).status() == 201
-    scene(ada, proposing([gloves("south", "acme", "bolt", "100"), gloves("east", "bolt", "acme")]))
+    scene(ada, bodies.proposal([
+      gloves("south", "acme", "bolt", "100"),
+      gloves("east", "bolt", "acme"),
+    ]))
   })
 }
 
@@ -373,7 +257,7 @@ test "a sweep warns of an item that nobody needs, even if step 100 doesn't depen
 
 test "a sweep warns of a hospital that left out an item, even if step 100 doesn't depend on it" {
   with_opposite_switches((ada, body) => {
-    set_demand(ada, "north", `{"units":{"acme-glove":700000,"acme-syringe":400000}}`)
+    set_demand(ada, "north", [("acme-glove", 700_000), ("acme-syringe", 400_000)])
     swept = ada.post("/sweeps", body)
     expect swept.int_at("cheapest_percent") == 87
     expect net_changes(swept, [0, 87]) == "3000.00 -650.00"
@@ -412,12 +296,8 @@ test "a switch that has a percent stays fixed through a sweep" {
 
 // Acme's share is exactly 80%, so any spare glove of a rival's loses Loyalty.
 fn sweep_between_rivals(buyer: TestClient, south_units: Int) -> Reply {
-  set_demand(
-    buyer,
-    "north",
-    `{"units":{"acme-syringe":250000,"acme-glove":` + "{4 * south_units}}}",
-  )
-  set_demand(buyer, "south", `{"units":{"acme-syringe":150000,"cora-glove":` + "{south_units}}}")
+  set_demand(buyer, "north", [("acme-syringe", 250_000), ("acme-glove", 4 * south_units)])
+  set_demand(buyer, "south", [("acme-syringe", 150_000), ("cora-glove", south_units)])
   post_sweep(buyer, [gloves("south", "cora", "bolt")])
 }
 
@@ -454,7 +334,8 @@ test "a sweep is refused as its trial is, before it's found to have nothing to v
     for (code, switches) in cases {
       refused = post_sweep(ada, switches)
       expect refused.status() == 422 and refused.text_at("error") == code
-      expect refused.text_at("field") == ada.post("/trials", proposing(switches)).text_at("field")
+      expect refused.text_at("field")
+        == ada.post("/trials", bodies.proposal(switches)).text_at("field")
     }
 
     expect post_sweep(ada, [gloves("south", "acme", "bolt", "101")]).status() == 400
@@ -580,7 +461,7 @@ fn with_bolt_syringes(scene: fn(TestClient)) {
 }
 
 fn syringes_to_bolt(hospital: Str) -> Text {
-  proposing([gloves(hospital, "acme", "bolt").replace("glove", "syringe")])
+  bodies.proposal([gloves(hospital, "acme", "bolt").replace("glove", "syringe")])
 }
 
 test "the members' rebate falls when an affiliate buys less of its products" {
@@ -628,41 +509,6 @@ test "a group with no members gets no rebate, in a trial or in a sweep" {
   })
 }
 
-fn try_switch(buyer: TestClient, key: Int) -> Reply {
-  buyer.with_header("idempotency-key", "key-{key}").post("/trials", sample.south_to_bolt)
-}
-
-test "a retry gets its trial even if the switch can no longer be priced" {
-  with_server(() => {
-    ada = log_in("ada")
-    enter_sample(ada)
-    first = try_switch(ada, 1)
-    expect ada.delete("/catalog/contracts/bolt-gloves").status() == 204
-    expect try_switch(ada, 1).body == first.body
-
-    refused = try_switch(ada, 2)
-    expect refused.status() == 422 and refused.text_at("field") == "switches[0].to"
-  })
-}
-
-test "whatever fails, an acknowledged trial is kept and a retry doesn't save it twice" {
-  set_time_limit(120s)
-  with_server(() => {
-    ada = log_in("ada")
-    enter_sample(ada)
-    replies = simulate(() => tasks.map_index(3, i => try_switch(ada, i)))
-    for reply in replies {
-      if reply.end is :status(201) {
-        expect ada.get("/trials/{reply.text_at("id")}").body == reply.body
-      }
-    }
-
-    retries = tasks.map_index(3, i => try_switch(ada, i))
-    expect retries.all(reply => reply.status() == 201)
-    expect ada.get("/trials").int_at("items.size") == 3
-  })
-}
-
 test "neither a stranger nor someone who has left can tell anything about a price" {
   set_time_limit(5m)
   two_worlds.run(with_server, worlds => {
@@ -706,7 +552,8 @@ fn enter_bundle(manager: TestClient) {
 fn set_up_people(name: Str) -> Customer {
   (admin, manager, buyer) = (log_in("ada"), hire("{name}-m", "manager"), hire("{name}-b", "buyer"))
   enter_sample(manager)
-  expect buyer.post("/trials", sample.south_to_bolt.replace("Cheaper", name)).status() == 201
+  proposal = bodies.proposal([gloves("south", "acme", "bolt")], name: "{name} gloves")
+  expect buyer.post("/trials", proposal).status() == 201
   enter_bundle(manager)
   expect manager.put("/catalog/hospitals/spare", `{"name":"Spare"}`).status() == 201
   expect manager.delete("/catalog/hospitals/spare").status() == 204

@@ -1,6 +1,7 @@
 // The group in README.md's example, entered through the routes, and some changes to it.
 import json
-import server/scenarios { TestClient }
+import server/scenarios { Reply, TestClient }
+import ../bodies
 import ../main { with_server }
 import ./steps { add, change_contract, log_in, stored_contract }
 
@@ -82,4 +83,9 @@ pub fn split_off_syringes(manager: TestClient) {
   })
 
   add(manager, "/catalog/contracts/acme-syringes", json.encode(syringes))
+}
+
+// Tries moving some of South's gloves to Bolt.
+pub fn try_percent(buyer: TestClient, percent: Str) -> Reply {
+  buyer.post("/trials", bodies.proposal([bodies.gloves("south", "acme", "bolt", percent)]))
 }

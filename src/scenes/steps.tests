@@ -1,6 +1,7 @@
 // The steps that scenes share.
 import json
 import server/scenarios { Reply, TestClient, anonymous, as_user }
+import ../bodies
 import ../contract { Contract }
 import ../sample
 
@@ -54,4 +55,13 @@ pub fn change_contract(manager: TestClient, id: Str, make_edit: fn(edit Contract
   var terms = stored_contract(manager, id)
   make_edit(edit terms)
   change(manager, "/catalog/contracts/{id}", json.encode(terms))
+}
+
+pub fn set_demand(buyer: TestClient, hospital: Str, units: [(Str, Int)]) {
+  change(buyer, "/demand/{hospital}", bodies.demand(units))
+}
+
+// The ids of the contracts in a trial's report.
+pub fn contracts_in(trial: Reply) -> List<Text> {
+  json.decode<Map<Text, json.RawJson>>(trial.json_at("report.contracts")).keys()
 }
