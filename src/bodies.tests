@@ -1,6 +1,10 @@
 // The JSON of requests, for tests that vary it.
 import json
 
+pub fn item(category: Str) -> Text {
+  json.object().put("name", "Item").put("category", category).finish()
+}
+
 pub fn product(item: Str, supplier: Str, pack_size: Int, usable_units: Int) -> Text {
   json.object()
     .put("name", "Product")

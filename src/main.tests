@@ -6,14 +6,13 @@ import server/request_search
 import server/scenarios { Reply, TestClient, anonymous, as_user, checkpoint, kill, start }
 import server/two_worlds
 import ./bodies { gloves }
-import ./contract { Contract, Share }
-import ./demand { Demand }
 import ./sample
 import ./scenes/readme_example {
   bulk, loyalty, try_percent, with_readme_example, with_three_suppliers,
 }
 import ./scenes/steps {
-  change, change_contract, contracts_in, enter_sample, hire, log_in, set_demand,
+  change, change_contract, contracts_in, enter_sample, expect_advice, hire, log_in, net_changes,
+  post_sweep, set_demand,
 }
 import ./sweep
 
@@ -23,182 +22,7 @@ pub fn with_server(scene: fn()) {
   scenarios.run(main, settings: ["ADMIN_NAME=ada", "ADMIN_PASSWORD=a long password"], scene)
 }
 
-fn expect_trial(
-  buyer: TestClient,
-  net_change: Str,
-  hospitals: Str = "[]",
-  items: Str = "[]",
-  by_hospital: Str = `{}`,
-  proposal: Str = sample.south_to_bolt,
-) {
-  reply = buyer.post("/trials", proposal)
-  expect reply.json_at("net_change") == net_change
-  expect reply.json_at("report.missing_demand")
-    == `{"hospitals":`
-      + hospitals
-      + `,"items":`
-      + items
-      + `,"by_hospital":`
-      + by_hospital
-      + `,"categories":[]}`
-}
-
-test "a hospital that left out an item is warned of, until it gives a figure, even of 0" {
-  with_readme_example(ada => {
-    expect_trial(ada, "10106.00")
-
-    set_demand(ada, "north", [("acme-glove", 700_000)])
-    expect_trial(ada, "5106.00", by_hospital: `{"north":{"count":1,"items":["syringe"]}}`)
-
-    proposal = sample.south_to_bolt.replace("]}", `],"demand":{"north":{"acme-syringe":0}}}`)
-    expect_trial(ada, "5106.00", proposal: proposal)
-
-    set_demand(ada, "north", [("acme-glove", 700_000), ("acme-syringe", 0)])
-    expect_trial(ada, "5106.00")
-  })
-}
-
-test "a figure for any product of an item will do" {
-  with_readme_example(ada => {
-    set_demand(ada, "north", [("acme-syringe", 250_000)])
-    expect_trial(ada, "106.00", by_hospital: `{"north":{"count":1,"items":["glove"]}}`)
-
-    set_demand(ada, "north", [("acme-syringe", 250_000), ("bolt-glove", 190)])
-    expect_trial(ada, "106.00")
-  })
-}
-
-test "a hospital with no demand is only warned of once" {
-  with_readme_example(ada => {
-    expect ada.delete("/demand/north").status() == 204
-    expect_trial(ada, "-4894.00", hospitals: `["north"]`)
-  })
-}
-
-test "an item that nobody needs isn't listed under any hospital" {
-  with_readme_example(ada => {
-    set_demand(ada, "north", [("acme-glove", 700_000)])
-    set_demand(ada, "south", [("acme-glove", 300_000)])
-    expect_trial(ada, "2106.00", items: `["syringe"]`)
-  })
-}
-
-// Adds an item, and an Acme product of it that has no contract.
-fn add_item_at_south(manager: TestClient, id: Str, category: Str, units: Int) {
-  item = json.object().put("name", id).put("category", category).finish()
-  expect manager.put("/catalog/items/{id}", item).status() == 201
-
-  product = manager.get("/catalog/products/acme-glove").body.replace("glove", id)
-  expect manager.put("/catalog/products/acme-{id}", product).status() == 201
-
-  var expected = json.decode<Demand>(manager.get("/demand/south").body)
-  expected.units["acme-{id}"] = units
-  change(manager, "/demand/south", json.encode(expected))
-}
-
-test "an item is only missed if an affected contract prices or measures its category" {
-  with_readme_example(ada => {
-    expect ada.put("/catalog/categories/masks", `{"name":"Masks"}`).status() == 201
-    add_item_at_south(ada, "mask", "masks", 1_000)
-    expect_trial(ada, "10106.00")
-
-    change_contract(ada, "acme", terms => {
-      terms.rebates[0].conditions.push(:share(Share { category: "masks", min_percent: 50 }))
-    })
-
-    expect_trial(ada, "10106.00", by_hospital: `{"north":{"count":1,"items":["mask"]}}`)
-  })
-}
-
-test "a hospital's entry lists the 20 items that the group needs most, and counts them all" {
-  with_readme_example(ada => {
-    ids = List.filled_by(25, at => "g{(at + 1).zero_pad(2)}")
-    for id in ids {
-      add_item_at_south(ada, id, "gloves", if id == "g25" { 2 } else { 1 })
-    }
-
-    entry = json.object().put("count", 25).put("items", ids[24..] + ids[..19])
-    expect_trial(ada, "10106.00", by_hospital: json.object().object("north", entry).finish())
-  })
-}
-
-fn add_exam_gloves(manager: TestClient) {
-  expect manager.put("/catalog/categories/exam-gloves", `{"name":"Exam gloves"}`).status() == 201
-}
-
-fn move_glove_to_exam_gloves(manager: TestClient) {
-  expect manager.put("/catalog/items/glove", `{"name":"Glove","category":"exam-gloves"}`).status()
-    == 200
-}
-
-// The trial has this net change, and both it and the sweep list these categories.
-fn expect_categories(buyer: TestClient, net_change: Str, categories: Str) {
-  reply = buyer.post("/trials", sample.south_to_bolt)
-  expect reply.json_at("net_change") == net_change
-  expect reply.json_at("report.missing_demand.categories") == categories
-  expect buyer.post("/sweeps", sample.south_to_bolt).json_at("missing_demand.categories")
-    == categories
-}
-
-test "a category with no item is warned of, while a contract measures a share of it" {
-  with_readme_example(ada => {
-    first = ada.post("/trials", sample.south_to_bolt)
-    expect_categories(ada, "10106.00", "[]")
-
-    add_exam_gloves(ada)
-    expect_categories(ada, "10106.00", "[]")
-
-    move_glove_to_exam_gloves(ada)
-    expect_categories(ada, "2106.00", `["gloves"]`)
-    expect ada.get("/trials/{first.text_at("id")}").body == first.body
-
-    change_contract(ada, "acme", terms => {
-      terms.rebates[0].conditions = [:share(Share { category: "exam-gloves", min_percent: 80 })]
-    })
-
-    expect_categories(ada, "10106.00", "[]")
-  })
-}
-
-test "an empty category is warned of even if the switch doesn't affect its contract" {
-  with_readme_example(ada => {
-    readme_example.split_off_syringes(ada)
-    expect_categories(ada, "10106.00", "[]")
-
-    add_exam_gloves(ada)
-    move_glove_to_exam_gloves(ada)
-    expect_categories(ada, "2106.00", `["gloves"]`)
-    expect contracts_in(ada.post("/trials", sample.south_to_bolt)) == ["acme", "bolt"]
-  })
-}
-
-test "a category that has any item left isn't warned of" {
-  with_readme_example(ada => {
-    expect ada.put("/catalog/items/mitt", `{"name":"Mitt","category":"gloves"}`).status() == 201
-    add_exam_gloves(ada)
-    move_glove_to_exam_gloves(ada)
-    expect_categories(ada, "2106.00", "[]")
-
-    expect ada.delete("/catalog/items/mitt").status() == 204
-    expect_categories(ada, "2106.00", `["gloves"]`)
-  })
-}
-
-fn post_sweep(buyer: TestClient, switches: [Text]) -> Reply {
-  buyer.post("/sweeps", bodies.proposal(switches))
-}
-
 fn steps_of(swept: Reply) -> List<sweep.Step> { json.decode<sweep.Sweep>(swept.body).steps }
-
-fn net_changes(swept: Reply, percents: [Int]) -> Text {
-  percents.map(percent => swept.json_at("steps.{percent}.net_change")).join(" ")
-}
-
-fn expect_advice(swept: Reply, cheapest: Str, safe: Str, first_lost: Str) {
-  expect swept.status() == 200
-  expect swept.json_at("cheapest_percent") == cheapest and swept.json_at("safe_percent") == safe
-  expect swept.json_at("first_lost") == "[{first_lost}]"
-}
 
 test "a buyer's sweep finds how much South can move, and saves nothing" {
   with_three_suppliers(ada => {
@@ -210,60 +34,6 @@ test "a buyer's sweep finds how much South can move, and saves nothing" {
     expect steps_of(swept).map(step => step.lost_count) == List.filled(67, 0) + List.filled(34, 2)
     expect ada.get("/trials").int_at("items.size") == 0
     expect anonymous().post("/sweeps", sample.south_to_bolt).status() == 401
-  })
-}
-
-test "a sweep warns of missing demand, and counts a hospital with only zeros as having none" {
-  with_three_suppliers(ada => {
-    set_demand(ada, "north", [("acme-glove", 700_000)])
-    swept = ada.post("/sweeps", sample.south_to_bolt)
-    expect net_changes(swept, [100]) == "5106.00"
-    expect swept.json_at("missing_demand.by_hospital")
-      == `{"north":{"count":1,"items":["syringe"]}}`
-
-    set_demand(ada, "north", [("acme-glove", 0), ("acme-syringe", 0)])
-    expect ada.post("/sweeps", sample.south_to_bolt).json_at("missing_demand.hospitals")
-      == `["north"]`
-  })
-}
-
-// East's switch undoes South's, so step 100 is the only one that leaves Acme's share as it was.
-fn with_opposite_switches(scene: fn(TestClient, Text)) {
-  with_readme_example(ada => {
-    readme_example.split_off_syringes(ada)
-    var terms = json.decode<Contract>(ada.get("/catalog/contracts/acme").body)
-    terms.tiers = [terms.tiers[0]]
-    expect ada.put("/catalog/contracts/acme", json.encode(terms)).status() == 200
-    expect ada.put("/catalog/hospitals/east", `{"name":"East"}`).status() == 201
-
-    set_demand(ada, "north", [("acme-glove", 700_000)])
-    set_demand(ada, "south", [("acme-glove", 190_000)])
-    expect ada.put("/demand/east", `{"units":{"bolt-glove":190000}}`).status() == 201
-    scene(ada, bodies.proposal([
-      gloves("south", "acme", "bolt", "100"),
-      gloves("east", "bolt", "acme"),
-    ]))
-  })
-}
-
-test "a sweep warns of an item that nobody needs, even if step 100 doesn't depend on it" {
-  with_opposite_switches((ada, body) => {
-    swept = ada.post("/sweeps", body)
-    expect swept.int_at("cheapest_percent") == 0 and net_changes(swept, [0]) == "-5000.00"
-    expect swept.json_at("missing_demand.items") == `["syringe"]`
-    expect ada.post("/trials", body).json_at("report.missing_demand.items") == "[]"
-  })
-}
-
-test "a sweep warns of a hospital that left out an item, even if step 100 doesn't depend on it" {
-  with_opposite_switches((ada, body) => {
-    set_demand(ada, "north", [("acme-glove", 700_000), ("acme-syringe", 400_000)])
-    swept = ada.post("/sweeps", body)
-    expect swept.int_at("cheapest_percent") == 87
-    expect net_changes(swept, [0, 87]) == "3000.00 -650.00"
-    expect swept.json_at("missing_demand.items") == "[]"
-    expect swept.json_at("missing_demand.by_hospital")
-      == `{"east":{"count":1,"items":["syringe"]},"south":{"count":1,"items":["syringe"]}}`
   })
 }
 

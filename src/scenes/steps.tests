@@ -65,3 +65,17 @@ pub fn set_demand(buyer: TestClient, hospital: Str, units: [(Str, Int)]) {
 pub fn contracts_in(trial: Reply) -> List<Text> {
   json.decode<Map<Text, json.RawJson>>(trial.json_at("report.contracts")).keys()
 }
+
+pub fn post_sweep(buyer: TestClient, switches: [Text]) -> Reply {
+  buyer.post("/sweeps", bodies.proposal(switches))
+}
+
+pub fn net_changes(swept: Reply, percents: [Int]) -> Text {
+  percents.map(percent => swept.json_at("steps.{percent}.net_change")).join(" ")
+}
+
+pub fn expect_advice(swept: Reply, cheapest: Str, safe: Str, first_lost: Str) {
+  expect swept.status() == 200
+  expect swept.json_at("cheapest_percent") == cheapest and swept.json_at("safe_percent") == safe
+  expect swept.json_at("first_lost") == "[{first_lost}]"
+}
