@@ -1,16 +1,10 @@
+import ./bodies
+
 fn needs_of(text: Str) -> Needs { json.decode<Needs>(text) }
 
 fn proposing(switches: [(Str, Str)]) -> Proposal {
-  listed = switches.map(
-    ((from, to)) => json.object()
-      .put("hospitals", ["north"])
-      .put("from", from)
-      .put("to", to)
-      .finish()
-  )
-  json.decode<Proposal>(
-    `{"name":"T","demand":{"north":{"a":5,"c":0}},"switches":[` + listed.join(",") + "]}"
-  )
+  listed = switches.map(((from, to)) => bodies.switch(["north"], from, to))
+  json.decode<Proposal>(bodies.proposal(listed, submitted: `{"north":{"a":5,"c":0}}`))
 }
 
 test "submitted demand replaces only the figures that it names" {

@@ -1,5 +1,6 @@
 import error
 import json
+import ./bodies
 import ./sample
 
 // Returns the field for which a sample contract is refused, once its JSON has been edited.
@@ -71,47 +72,47 @@ test "a product is priced by one contract, but may count toward another" {
   expect refused_field("acme-gloves", `["acme-glove"]`, `["acme-syringe"]`) is none
 }
 
-fn refusal_of(group: State, text: Str, replacement: Str) -> Text? {
-  check_proposal(
-    group,
-    json.decode<Proposal>(sample.south_to_bolt.replace(text, replacement)),
-  ) catch error.Error(e) {
-    return e.public_message()
-  }
-
+fn refusal_of(group: State, switches: [Text], submitted: Str? = none) -> Text? {
+  proposed = json.decode<Proposal>(bodies.proposal(switches, submitted))
+  check_proposal(group, proposed) catch error.Error(e) { return e.public_message() }
   none
+}
+
+fn to_bolt(hospitals: [Text], percent: Str? = none) -> Text {
+  bodies.switch(hospitals, "acme-glove", "bolt-glove", percent)
 }
 
 test "a switch is between two priced products of one item, at hospitals of the group" {
   var group = sample.group()
-  expect refusal_of(group, "south", "north") is none
-  expect refusal_of(group, "south", "east") == "switches[0].hospitals.east: isn't in the catalog"
-  expect refusal_of(group, "acme-glove", "mask") == "switches[0].from: isn't in the catalog"
-  expect refusal_of(group, "bolt-glove", each("acme-syringe", "acme-glove"))
-    == "switches[0].to: must be another product of the same item"
+  expect refusal_of(group, [to_bolt(["north"])]) is none
+  expect refusal_of(group, [to_bolt(["east"])])
+    == "switches[0].hospitals.east: isn't in the catalog"
+  expect refusal_of(group, [bodies.switch(["south"], "mask", "bolt-glove")])
+    == "switches[0].from: isn't in the catalog"
+
+  unlike = bodies.switch(["south"], "acme-glove", each("acme-syringe", "acme-glove"))
+  expect refusal_of(group, [unlike]) == "switches[0].to: must be another product of the same item"
 
   group.contracts.remove("bolt-gloves")
-  expect refusal_of(group, "south", "north") == "switches[0].to: isn't priced by any contract"
+  expect refusal_of(group, [to_bolt(["north"])]) == "switches[0].to: isn't priced by any contract"
 }
 
 test "a hospital can't switch the same product twice" {
-  again = `},{"hospitals":["west","south"],"from":"acme-glove","to":"bolt-glove"}]`
-  expect refusal_of(sample.group(), "}]", again)
+  expect refusal_of(sample.group(), [to_bolt(["south"]), to_bolt(["west", "south"])])
     == "switches[1].hospitals.south: already switches from that product"
 }
 
 test "a hospital's percents of one product add up to at most 100" {
-  group = sample.group()
-  again = `,"percent":60},{"hospitals":["west","south"],"from":"acme-glove","to":"bolt-glove",`
-  expect refusal_of(group, "}]", again + `"percent":40}]`) is none
-  expect refusal_of(group, "}]", again.replace(`,"south"`, "") + `"percent":100}]`) is none
-  expect refusal_of(group, "}]", again + `"percent":40.01}]`)
+  (group, first) = (sample.group(), to_bolt(["south"], "60"))
+  expect refusal_of(group, [first, to_bolt(["west", "south"], "40")]) is none
+  expect refusal_of(group, [first, to_bolt(["west"], "100")]) is none
+  expect refusal_of(group, [first, to_bolt(["west", "south"], "40.01")])
     == "switches[1].hospitals.south: would switch over 100% of that product"
 }
 
 test "submitted demand is for hospitals and products in the catalog" {
-  group = sample.group()
-  expect refusal_of(group, "]}", `],"demand":{"east":{}}}`) == "demand.east: isn't in the catalog"
-  expect refusal_of(group, "]}", `],"demand":{"west":{"mask":1}}}`)
+  (group, switch) = (sample.group(), to_bolt(["south"]))
+  expect refusal_of(group, [switch], `{"east":{}}`) == "demand.east: isn't in the catalog"
+  expect refusal_of(group, [switch], `{"west":{"mask":1}}`)
     == "demand.west.mask: isn't in the catalog"
 }

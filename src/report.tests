@@ -1,5 +1,6 @@
 import error
 import random
+import ./bodies { gloves }
 import ./catalog { Hospital, Item }
 import ./contract { Condition, Contract, Percentage }
 import ./demand { Demand }
@@ -14,6 +15,10 @@ fn full_report(group: State, proposed: Proposal) -> Report {
 }
 
 fn report_on(body: Str) -> Report { full_report(sample.group(), json.decode<Proposal>(body)) }
+
+fn south_to_bolt_with(submitted: Str) -> Text {
+  bodies.proposal([gloves("south", "acme", "bolt")], submitted)
+}
 
 fn change(before: Money, after: Money) -> Compared<Money> { Compared { before, after } }
 
@@ -34,11 +39,11 @@ test "a cheaper glove saves one hospital money, and costs the group more" {
 
 // West pays 527 * 15.00 in place of 1,000 * 9.00.
 test "a switch that stays within the margins saves money" {
-  expect report_on(sample.south_to_bolt.replace("south", "west")).total.net_change == -1_095
+  expect report_on(bodies.proposal([gloves("west", "acme", "bolt")])).total.net_change == -1_095
 }
 
 test "submitted demand counts on both sides of the switch" {
-  body = sample.south_to_bolt.replace("]}", `],"demand":{"north":{"acme-glove":2000000}}}`)
+  body = south_to_bolt_with(`{"north":{"acme-glove":2000000}}`)
   expect report_on(body).total
     == Costs { spend: change(316_000, 312_685), rebates: change(8_000, 8_000), net_change: -3_315 }
 }
@@ -75,7 +80,7 @@ test "a lost rebate isn't passed off as free when its demand was never entered" 
   var group = sample.group()
   group.demands.clear()
   group.items.put("mask", Item { name: "Unrelated", category: "masks" })
-  body = sample.south_to_bolt.replace("]}", `],"demand":{"south":{"acme-glove":300000}}}`)
+  body = south_to_bolt_with(`{"south":{"acme-glove":300000}}`)
   expect full_report(group, json.decode<Proposal>(body)).missing_demand == MissingDemand {
     hospitals: ["north", "west"],
     items: ["syringe"],
@@ -135,7 +140,7 @@ test "a product with no contract counts toward a share, and adds nothing to the 
   group.products.put("loose-glove", error.found(group.products.get("bolt-glove")))
 
   // With these, Acme has 1,000,000 of 1,250,040 gloves, which is just short of 80%.
-  body = sample.south_to_bolt.replace("]}", `],"demand":{"west":{"loose-glove":250001}}}`)
+  body = south_to_bolt_with(`{"west":{"loose-glove":250001}}`)
   total = full_report(group, json.decode<Proposal>(body)).total
   expect total.spend.before == 190_000 and total.rebates.before == 0
 }

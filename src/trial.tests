@@ -1,5 +1,6 @@
 import error
 import json
+import ./bodies { gloves }
 import ./demand { Demand }
 import ./sample
 
@@ -40,7 +41,7 @@ test "a switch between two rivals can forfeit a rebate, just by rounding up to w
     "west",
     json.decode<Demand>(`{"units":{"acme-glove":4400,"bolt-glove":226100}}`),
   )
-  body = `{"name":"T","switches":[{"hospitals":["west"],"from":"bolt-glove","to":"cox-glove"}]}`
+  body = bodies.proposal([gloves("west", "bolt", "cox")])
   syringes = run(group, json.decode<Proposal>(body)).contracts[0]
   expect syringes.id == "acme-syringes"
   expect syringes.before.payouts[0].amount == 7_000 and syringes.after.payouts[0].amount == 0
@@ -53,7 +54,8 @@ test "a switch that would move nothing is refused" {
     group.demands.put("south", json.decode<Demand>(`{"units":{"acme-glove":0}}`))
   }
 
-  expect refusal_of(group, sample.south_to_bolt.replace("}]", each("}]", `,"percent":0}]`)))
+  switch = each(gloves("south", "acme", "bolt"), gloves("south", "acme", "bolt", "0"))
+  expect refusal_of(group, bodies.proposal([switch]))
     == "switches[0].from: isn't needed by any of these hospitals"
 }
 
