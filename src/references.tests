@@ -1,75 +1,97 @@
 import error
 import json
 import ./bodies
+import ./contract { Percent, Rebate, Share, Tier, Volume }
 import ./sample
 
-// Returns the field for which a sample contract is refused, once its JSON has been edited.
-fn refused_field(id: Str, text: Str, replacement: Str) -> Text? {
+// Returns the field for which a sample contract is refused, once it has been edited.
+fn refused_field(id: Str, make_edit: fn(edit Contract)) -> Text? {
   group = sample.group()
-  saved = json.encode(error.found(group.contracts.get(id)))
-  expect saved.contains(text)
-  check_contract(
-    group,
-    id,
-    json.decode<Contract>(saved.replace(text, replacement)),
-  ) catch error.Error(e) {
-    return error.field_of(e)
-  }
-
+  var terms = error.found(group.contracts.get(id))
+  make_edit(edit terms)
+  check_contract(group, id, terms) catch error.Error(e) { return error.field_of(e) }
   none
 }
 
+fn just(product: Code) -> Set<Code> { Set.of([product]) }
+
+fn volume_of(product: Code) -> Condition {
+  :volume(Volume { products: just(product), min_units: 1 })
+}
+
+fn share_of(category: Code) -> Condition { :share(Share { category, min_percent: 1 }) }
+
+fn syringe_rebate(name: Str, percent: Percent) -> Rebate {
+  Rebate { name, conditions: [], percent, products: just("acme-syringe") }
+}
+
+// Makes it a contract for just this product.
+fn price_only(edit terms: Contract, product: Code) {
+  for edit tier in terms.tiers { tier.prices = Map.of_pairs([(product, 10)]) }
+  for edit offer in terms.rebates { offer.products = just(product) }
+}
+
 test "a contract can be saved again" {
-  expect refused_field(each("acme-gloves", "acme-syringes", "bolt-gloves"), "List", "Base") is none
+  id = each("acme-gloves", "acme-syringes", "bolt-gloves")
+  expect refused_field(id, terms => terms.tiers[0].name = "Base") is none
 }
 
 test "tiers start with no conditions, price the same products and never get dearer" {
-  always = `[{"type":"share","category":"gloves","min_percent":1}]`
-  expect refused_field("bolt-gloves", `"conditions":[]`, `"conditions":` + always)
+  expect refused_field("bolt-gloves", terms => terms.tiers[0].conditions = [share_of("gloves")])
     == "tiers[0].conditions"
-  expect refused_field("acme-gloves", "9.00", "10.00") is none
-  expect refused_field("acme-gloves", "9.00", "10.01") == "tiers[1].prices.acme-glove"
-  expect refused_field("acme-gloves", `"acme-glove":9.00`, "") == "tiers[1].prices.acme-glove"
-  expect refused_field("acme-gloves", "9.00", `9,"extra":1`) == "tiers[1].prices.extra"
+  expect refused_field("acme-gloves", terms => terms.tiers[1].prices["acme-glove"] = 10) is none
+  expect refused_field("acme-gloves", terms => terms.tiers[1].prices["acme-glove"] = 10.01)
+    == "tiers[1].prices.acme-glove"
+  expect refused_field("acme-gloves", terms => terms.tiers[1].prices = Map())
+    == "tiers[1].prices.acme-glove"
+  expect refused_field("acme-gloves", terms => terms.tiers[1].prices["extra"] = 1)
+    == "tiers[1].prices.extra"
 }
 
 test "a rebate is on the contract's own products, and gives back no more than they cost" {
-  expect refused_field("acme-syringes", `["acme-syringe"]}`, `["acme-glove"]}`)
+  id = "acme-syringes"
+  expect refused_field(id, terms => terms.rebates[0].products = just("acme-glove"))
     == "rebates[0].products.acme-glove"
 
-  another =
-    `"rebates":[{"name":"More","conditions":[],"percent":92.01,"products":["acme-syringe"]},`
-  expect refused_field("acme-syringes", `"rebates":[`, another)
+  // Loyalty is 8%.
+  expect refused_field(id, terms => terms.rebates.insert(0, syringe_rebate("More", 92.01)))
     == "rebates[1].products.acme-syringe"
-  expect refused_field("acme-syringes", `"rebates":[`, another.replace(".01", "")) is none
+  expect refused_field(id, terms => terms.rebates.insert(0, syringe_rebate("More", 92))) is none
 }
 
 test "the first name that repeats is refused, before anything else about the contract" {
-  rebate = `{"name":"Loyalty","conditions":[],"percent":60,"products":["acme-syringe"]},`
-  other = rebate.replace("Loyalty", "Other")
-  expect refused_field("acme-syringes", `"rebates":[`, `"rebates":[` + rebate + other + other)
+  (loyalty, other) = (syringe_rebate("Loyalty", 60), syringe_rebate("Other", 60))
+  expect refused_field("acme-syringes", terms => terms.rebates = [loyalty, other, other, loyalty])
     == "rebates[2].name"
 
-  repeats_both = `"rebates":[` + rebate + rebate + `{"name"`
-  tier = `{"name":"List","conditions":[],"prices":{}}`
-  expect refused_field("acme-syringes", `],"rebates":[{"name"`, ",{tier}],{repeats_both}")
-    == "tiers[1].name"
+  field = refused_field("acme-syringes", terms => {
+    terms.tiers.push(Tier { name: "List", conditions: [], prices: Map() })
+    terms.rebates = [loyalty, loyalty, loyalty]
+  })
+
+  expect field == "tiers[1].name"
 }
 
-test "a contract names only what's in the catalog, and only its supplier's products" {
-  expect refused_field("bolt-gloves", `"bolt"`, `"cox"`) == "supplier"
-  expect refused_field("bolt-gloves", `"bolt"`, `"acme"`) == "tiers[0].prices.bolt-glove"
-  expect refused_field("bolt-gloves", "bolt-glove", "mask") == "tiers[0].prices.mask"
-  expect refused_field("acme-gloves", `["acme-glove"]`, `["bolt-glove"]`)
-    == "tiers[1].conditions[0].products.bolt-glove"
-  expect refused_field("acme-syringes", `"gloves"`, `"masks"`)
+test "a contract mentions only what's in the catalog, and only its supplier's products" {
+  expect refused_field("bolt-gloves", terms => terms.supplier = "cox") == "supplier"
+  expect refused_field("bolt-gloves", terms => terms.supplier = "acme")
+    == "tiers[0].prices.bolt-glove"
+  expect refused_field("bolt-gloves", terms => price_only(edit terms, "mask"))
+    == "tiers[0].prices.mask"
+  expect refused_field(
+    "acme-gloves",
+    terms => terms.tiers[1].conditions[0] = volume_of("bolt-glove"),
+  ) == "tiers[1].conditions[0].products.bolt-glove"
+  expect refused_field("acme-syringes", terms => terms.rebates[0].conditions[0] = share_of("masks"))
     == "rebates[0].conditions[0].category"
 }
 
 test "a product is priced by one contract, but may count toward another" {
-  expect refused_field("acme-syringes", "acme-syringe", "acme-glove")
+  expect refused_field("acme-syringes", terms => price_only(edit terms, "acme-glove"))
     == "tiers[0].prices.acme-glove"
-  expect refused_field("acme-gloves", `["acme-glove"]`, `["acme-syringe"]`) is none
+
+  linked = volume_of("acme-syringe")
+  expect refused_field("acme-gloves", terms => terms.tiers[1].conditions[0] = linked) is none
 }
 
 fn refusal_of(group: State, switches: [Text], submitted: Str? = none) -> Text? {
