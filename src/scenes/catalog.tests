@@ -5,7 +5,7 @@ import server/scenarios { anonymous, kill, start }
 import ../bodies
 import ../main { with_server }
 import ./readme_example { south_to_bolt, with_readme_example }
-import ./steps { change_contract, enter_sample, hire, log_in, stored_contract }
+import ./steps { change_contract, enter_sample, hire, log_in, set_demand, stored_contract }
 
 with scenarios
 
@@ -129,5 +129,14 @@ test "a buyer keeps a hospital's expected demand" {
 
     expect bo.delete("/demand/west").status() == 204
     expect ada.delete("/catalog/hospitals/west").status() == 204
+  })
+}
+
+test "a PUT replaces all of a hospital's demand, so one buyer's edit can undo another's" {
+  with_readme_example(ada => {
+    bo = hire("bo", "buyer")
+    set_demand(ada, "north", [("acme-glove", 700_000), ("acme-syringe", 500_000)])
+    set_demand(bo, "north", [("acme-glove", 700_100)])
+    expect ada.get("/demand/north").body == `{"units":{"acme-glove":700100}}`
   })
 }

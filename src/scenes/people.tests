@@ -1,9 +1,29 @@
 // Signing in, roles, and replacing an admin.
-import server/scenarios { Reply, TestClient, anonymous, as_user, checkpoint, start }
+import server/scenarios { TestClient, anonymous, as_user, checkpoint, start }
 import ../main { with_server }
-import ./steps { add_person, enter_sample, hire, log_in, remove_person }
+import ./readme_example { south_to_bolt, with_readme_example }
+import ./steps { add_person, enter_sample, hire, log_in, remove_person, try_log_in, usual_password }
 
 with scenarios
+
+data Colleague { name: Text, is_admin: Bool, client: TestClient }
+
+// Restarts the server, and returns whether it said that no admin has the name.
+fn restart_warns(name: Str, password: Str = usual_password) -> Bool {
+  since = checkpoint()
+  start(["ADMIN_NAME={name}", "ADMIN_PASSWORD={password}"])
+  since.was_logged("no working admin")
+}
+
+fn start_with_admin(name: Str) -> TestClient {
+  expect not restart_warns(name)
+  log_in(name)
+}
+
+fn expect_shut_out(leaver: Colleague) {
+  expect leaver.client.get("/catalog/contracts").status() == 401
+  expect try_log_in(leaver.name).status() == 401
+}
 
 test "only the admin adds people, and a buyer can't change the catalog" {
   with_server(() => {
@@ -30,18 +50,6 @@ test "a new password ends the old sessions, and so does being removed" {
     expect ada.delete("/people/{people.text_at("items.1.id")}").status() == 204
     expect renewed.get("/people").status() == 401
   })
-}
-
-// Restarts the server, and returns whether it said that no admin has the name.
-fn restart_warns(name: Str) -> Bool {
-  since = checkpoint()
-  start(["ADMIN_NAME={name}", "ADMIN_PASSWORD=a long password"])
-  since.was_logged("no working admin")
-}
-
-fn start_with_admin(name: Str) -> TestClient {
-  expect not restart_warns(name)
-  log_in(name)
 }
 
 test "an admin who has left is shut out by the one who replaces them" {
@@ -81,6 +89,46 @@ test "a restart knows an admin's name in any spelling that signs them in" {
   })
 }
 
+test "someone who is removed and added again isn't the author of their earlier trials" {
+  with_readme_example(ada => {
+    path = "/trials/{hire("bea", "buyer").post("/trials", south_to_bolt).text_at("id")}"
+    expect remove_person(ada, "bea", ada.get("/people")) == 204
+
+    bea = hire("bea", "buyer")
+    expect bea.get(path).text_at("author_name") == "bea"
+    refused = bea.delete(path)
+    expect refused.status() == 403 and refused.text_at("error") == "not_your_trial"
+    expect ada.delete(path).status() == 204
+  })
+}
+
+test "a removed buyer's or manager's name makes a new admin" {
+  with_server(() => {
+    (ada, role) = (log_in("ada"), each("buyer", "manager"))
+    for _ in 0..2 {
+      expect add_person(ada, "bea", role).status() == 201
+      expect remove_person(ada, "bea", ada.get("/people")) == 204
+    }
+
+    expect not restart_warns("bea", "another long password")
+    expect try_log_in("bea").status() == 401
+    people = as_user("bea").with_login(try_log_in("bea", "another long password")).get("/people")
+    expect people.text_at("items.1.name") == "bea" and people.text_at("items.1.role") == "admin"
+  })
+}
+
+test "a removed buyer's or manager's name adds nobody if the server was once started with it" {
+  with_server(() => {
+    ada = log_in("ada")
+    expect add_person(ada, "bea", each("buyer", "manager")).status() == 201
+    expect restart_warns("bea")
+    expect remove_person(ada, "bea", ada.get("/people")) == 204
+
+    expect restart_warns("bea") and try_log_in("bea").status() == 401
+    expect ada.get("/people").int_at("items.size") == 1
+  })
+}
+
 // `restart` gives the name of someone who is still here, or of an admin who was removed. `remove`
 // is sent by one of the people who are still here, about another or about themselves.
 type StaffChange =
@@ -91,13 +139,6 @@ type StaffChange =
   | remove(by: u8, whom: u8)
 
 type StaffChanges = List<StaffChange> where it.size <= 8
-data Colleague { name: Text, is_admin: Bool, client: TestClient }
-
-fn expect_shut_out(leaver: Colleague) {
-  expect leaver.client.get("/catalog/contracts").status() == 401
-  expect anonymous().post("/login", "name={leaver.name}&password=a+long+password", :form).status()
-    == 401
-}
 
 test "whoever comes and goes, the newest admin can shut out everyone else" (changes: StaffChanges) {
   set_time_limit(5m)

@@ -5,13 +5,16 @@ import ../bodies
 import ../contract { Contract }
 import ../sample
 
-pub fn log_in(name: Str) -> TestClient {
-  as_user(name)
-    .with_login(anonymous().post("/login", "name={name}&password=a+long+password", :form))
+pub const usual_password = "a long password"
+
+pub fn try_log_in(name: Str, password: Str = usual_password) -> Reply {
+  anonymous().post("/login", "name={name}&password={password.percent_encode()}", :form)
 }
 
+pub fn log_in(name: Str) -> TestClient { as_user(name).with_login(try_log_in(name)) }
+
 pub fn add_person(by: TestClient, name: Str, role: Str) -> Reply {
-  person = json.object().put("name", name).put("password", "a long password").put("role", role)
+  person = json.object().put("name", name).put("password", usual_password).put("role", role)
   by.post("/people", person.finish())
 }
 

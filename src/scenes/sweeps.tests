@@ -3,9 +3,12 @@ import json
 import tasks
 import server/scenarios { Reply, TestClient, anonymous }
 import ../bodies { gloves }
+import ../contract { Tier, Volume }
 import ../sweep
-import ./readme_example { bulk, loyalty, south_to_bolt, with_three_suppliers }
-import ./steps { expect_advice, hire, net_changes, post_sweep, set_demand, stored_contract }
+import ./readme_example { bulk, loyalty, south_to_bolt, with_readme_example, with_three_suppliers }
+import ./steps {
+  change_contract, expect_advice, hire, net_changes, post_sweep, set_demand, stored_contract,
+}
 
 with scenarios
 
@@ -32,6 +35,18 @@ test "a buyer's sweep finds how much South can move, and saves nothing" {
     expect steps_of(swept).map(step => step.lost_count) == List.filled(67, 0) + List.filled(34, 2)
     expect ada.get("/trials").int_at("items.size") == 0
     expect anonymous().post("/sweeps", south_to_bolt).status() == 401
+  })
+}
+
+test "a sweep doesn't use up its idempotency key" {
+  with_readme_example(ada => {
+    keyed = ada.with_header("idempotency-key", "key-1")
+    expect net_changes(keyed.post("/sweeps", south_to_bolt), [100]) == "10106.00"
+
+    change_contract(ada, "bolt", terms => terms.tiers[0].prices["bolt-glove"] = 4)
+    expect net_changes(keyed.post("/sweeps", south_to_bolt), [100]) == "-5684.00"
+    reply = keyed.post("/trials", south_to_bolt)
+    expect reply.status() == 201 and reply.json_at("net_change") == "-5684.00"
   })
 }
 
@@ -68,6 +83,27 @@ test "a step isn't safe if a lower one loses something" {
     expect_advice(swept, cheapest: "95", safe: "0", first_lost: loyalty)
     expect percents_that_lose_nothing(swept) == [0, 19, 38, 57, 76, 95]
     expect net_changes(swept, [1, 95]) == "7994.00 -1200.00"
+  })
+}
+
+test "a step isn't safe if it loses a tier, even one that isn't in force" {
+  syringes = Volume { products: Set.of(["acme-syringe"]), min_units: 400_000 }
+  bundle = Tier {
+    name: "Bundle",
+    conditions: [:volume(syringes)],
+    prices: Map.of_pairs([("acme-glove", 8), ("acme-syringe", 12.50)]),
+  }
+
+  with_readme_example(ada => {
+    change_contract(ada, "acme", terms => {
+      terms.rebates = []
+      terms.tiers.push(bundle)
+    })
+
+    reply = ada.post("/trials", south_to_bolt)
+    expect reply.json_at("net_change") == "-1894.00" and reply.json_at("report.lost") == "[{bulk}]"
+    expect reply.json_at("report.contracts.acme.tier") == `{"before":"Bundle","after":"Bundle"}`
+    expect_advice(ada.post("/sweeps", south_to_bolt), cheapest: "100", safe: "66", first_lost: bulk)
   })
 }
 

@@ -2,10 +2,12 @@
 import tasks
 import server/scenarios { Reply, TestClient }
 import ../bodies { gloves }
+import ../contract { Condition, Rebate, Share }
 import ../main { with_server }
 import ../sample
 import ./readme_example {
-  bulk, loyalty, south_to_bolt, try_percent, with_readme_example, with_three_suppliers,
+  bulk, loyalty, south_to_bolt, split_off_syringes, try_percent, with_readme_example,
+  with_three_suppliers,
 }
 import ./steps { change_contract, contracts_in, enter_sample, hire, log_in, set_demand }
 
@@ -26,6 +28,29 @@ test "README's trial gets a full report" {
     expect reply.json_at("report.shortened") == "false"
     expect reply.int_at("report.contracts.acme.rebates.0.thresholds.0.after.margin_units")
       == -100_008
+  })
+}
+
+// Acme pays 4% on syringes from a 60% share of gloves, or 8% from 80%.
+test "rebates add together, so one that steps up is entered as the difference" {
+  with_readme_example(ada => {
+    change_contract(ada, "acme", terms => {
+      from_60: Condition = :share(Share { category: "gloves", min_percent: 60 })
+      terms.rebates.push(Rebate {
+        ..terms.rebates[0],
+        name: "Base",
+        percent: 4,
+        conditions: [from_60],
+      })
+    })
+
+    expect ada.post("/trials", south_to_bolt).json_at("net_change") == "10106.00"
+
+    change_contract(ada, "acme", terms => terms.rebates[0].percent = 4)
+    reply = ada.post("/trials", south_to_bolt)
+    expect reply.json_at("net_change") == "6106.00"
+    expect reply.json_at("report.total.rebates") == `{"before":8000.00,"after":4000.00}`
+    expect reply.json_at("report.lost") == "[{bulk},{loyalty}]"
   })
 }
 
@@ -65,6 +90,22 @@ test "a switch moves just its percent of the demand" {
       expect reply.json_at("net_change") == net_change and reply.json_at("report.lost") == lost
       expect contracts_in(reply) == ["acme", "bolt"]
     }
+  })
+}
+
+test "a contract is in the report if just a margin moves, but not if nothing does" {
+  with_readme_example(ada => {
+    split_off_syringes(ada)
+    half = try_percent(ada, "50")
+    expect half.json_at("net_change") == "-2440.00"
+
+    syringes = "report.contracts.acme-syringes"
+    expect half.json_at("{syringes}.costs.net_change") == "0.00"
+    expect half.text_at("{syringes}.rebates.0.status") == "kept"
+    expect half.int_at("{syringes}.rebates.0.thresholds.0.before.margin_units") == 200_000
+    expect half.int_at("{syringes}.rebates.0.thresholds.0.after.margin_units") == 49_920
+
+    expect contracts_in(try_percent(ada, "0")) == ["acme", "bolt"]
   })
 }
 

@@ -2,7 +2,8 @@
 import json
 import server/scenarios { TestClient }
 import ../bodies { gloves }
-import ../contract { Share }
+import ../catalog { Code }
+import ../contract { Share, Volume }
 import ../demand { Demand }
 import ./readme_example {
   south_to_bolt, split_off_syringes, with_readme_example, with_three_suppliers,
@@ -122,6 +123,31 @@ test "an item is only missed if an affected contract prices or measures its cate
     })
 
     expect_warnings(ada, "10106.00", by_hospital: `{"north":{"count":1,"items":["mask"]}}`)
+  })
+}
+
+fn have_bulk_count(manager: TestClient, products: [Code]) {
+  volume = Volume { products: Set.of(products), min_units: 800_000 }
+  change_contract(manager, "acme", terms => terms.tiers[1].conditions = [:volume(volume)])
+}
+
+test "a product that a contract only counts is warned of, and is kept with its supplier" {
+  with_readme_example(ada => {
+    add_category(ada, "masks")
+    add_item(ada, "mask", "masks")
+    expect_warnings(ada, "10106.00")
+
+    have_bulk_count(ada, ["acme-glove", "acme-mask"])
+    expect_warnings(ada, "10106.00", items: `["mask"]`)
+
+    path = "/catalog/products/acme-mask"
+    expect ada.delete(path).status() == 409
+    refused = ada.put(path, bodies.product("mask", "bolt", 100, 100))
+    expect refused.status() == 422 and refused.text_at("error") == "wrong_supplier"
+    expect refused.text_at("field") == "supplier"
+
+    have_bulk_count(ada, ["acme-glove"])
+    expect ada.delete(path).status() == 204
   })
 }
 
