@@ -1,7 +1,8 @@
 // What all of a sweep's steps share, so that a step only works out what its switches change.
 part proofs/baseline
 
-import ./contract { Condition, Contract, Money }
+import ./contract { Contract, Money }
+import ./mentions
 import ./proposal { Proposal }
 import ./purchases { Goods, Needs, Purchases }
 import ./refusal
@@ -126,12 +127,9 @@ fn categories_of(products: Set<Text>, goods: Goods) -> Set<Text> {
 }
 
 fn is_in_reach(terms: Contract, products: Set<Text>, categories: Set<Text>) -> Bool {
-  terms.products().any(id => products.has(id)) or terms.conditions().any(condition => {
-    match condition {
-      :volume(volume) => volume.products.any(id => products.has(id))
-      :share(share) => categories.has(share.category)
-    }
-  })
+  mentioned = mentions.of(terms)
+  mentioned.products.any(id => products.has(id))
+    or mentioned.categories.any(id => categories.has(id))
 }
 
 fn outcomes_of(contracts: [(Text, Contract)], summed: Totals) -> List<Outcome> {

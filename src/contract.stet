@@ -46,10 +46,6 @@ pub fn Contract.conditions(self) -> List<Condition> {
   @tiers.flat_map(tier => tier.conditions) + @rebates.flat_map(rebate => rebate.conditions)
 }
 
-pub spec fn Contract.measures_share_of(self, category: Text) -> Bool {
-  any condition in @conditions() { condition is :share(share) and share.category == category }
-}
-
 // What the proofs of pricing rely on: some tier always applies, and a rebate is only paid on the
 // contract's own products.
 pub spec fn Contract.is_sound(self) -> Bool {

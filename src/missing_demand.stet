@@ -3,6 +3,7 @@
 part proofs/missing_demand
 
 import ./contract { Contract }
+import ./mentions
 import ./purchases { Purchases }
 import ./state { State }
 
@@ -69,7 +70,7 @@ pub spec fn names_empty_categories(listed: [Text], state: State) -> Bool {
   every category: Text {
     has_item = any id: Text { state.items.row(id)?.category == category }
     is_measured = any id: Text {
-      state.contracts.row(id) is some(terms) and terms.measures_share_of(category)
+      state.contracts.row(id) is some(terms) and mentions.has_category(terms, category)
     }
 
     listed.has(category)
@@ -295,18 +296,21 @@ fn categories_at_stake(state: State, affected: [Text]) -> Set<Text> {
   for at, id in affected {
     invariant every key: Text {
       products.has(key) == any done in affected[..at] {
-        state.contracts.row(done) is some(terms) and names(terms, key)
+        state.contracts.row(done) is some(terms) and mentions.has_product(terms, key)
       }
     }
 
     invariant every key: Text {
       categories.has(key) == any done in affected[..at] {
-        state.contracts.row(done) is some(terms) and terms.measures_share_of(key)
+        state.contracts.row(done) is some(terms) and mentions.has_category(terms, key)
       }
     }
 
-    state.contracts.read(id, terms => add_named(terms, edit categories, edit products))
-      else panic("the id came from this table")
+    state.contracts.read(id, terms => {
+      mentioned = mentions.of(terms)
+      for product in mentioned.products { products.add(product) }
+      for category in mentioned.categories { categories.add(category) }
+    }) else panic("the id came from this table")
   }
 
   spec measured = categories
@@ -324,52 +328,4 @@ fn categories_at_stake(state: State, affected: [Text]) -> Set<Text> {
   }
 
   categories
-}
-
-fn add_named(terms: Contract, edit categories: Set<Text>, edit products: Set<Text>) {
-  claim every id: Text {
-    products.has(id) == ((old products).has(id) or names(terms, id))
-  }
-
-  claim every id: Text {
-    categories.has(id) == ((old categories).has(id) or terms.measures_share_of(id))
-  }
-
-  for at, product in terms.products() {
-    invariant every id: Text {
-      products.has(id)
-        == ((old products).has(id) or any done in terms.products()[..at] { done == id })
-    }
-
-    products.add(product)
-  }
-
-  for at, condition in terms.conditions() {
-    spec done = terms.conditions()[..at]
-
-    invariant every id: Text {
-      products.has(id)
-        == ((old products).has(id) or terms.tiers[0].prices.has(id) or counts(done, id))
-    }
-
-    invariant every id: Text {
-      categories.has(id)
-        == ((old categories).has(id)
-          or any other in done { other is :share(share) and share.category == id })
-    }
-
-    match condition {
-      :volume(volume) => {
-        spec was = products
-        for product in volume.products {
-          invariant every id: Text {
-            products.has(id) == (was.has(id) or (volume.products.has(id) and not _rest.has(id)))
-          }
-
-          products.add(product)
-        }
-      }
-      :share(share) => categories.add(share.category)
-    }
-  }
 }

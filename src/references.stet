@@ -15,7 +15,7 @@ pub fn check_product(state: State, id: Str, product: Product) {
   if not state.suppliers.has(product.supplier) { fail refusal.unknown("supplier") }
 
   changes_supplier = state.products.get(id) is some(saved) and saved.supplier != product.supplier
-  if changes_supplier and state.contracts.count_by(it => it.named, id) > 0 {
+  if changes_supplier and state.contracts.count_by(it => it.product, id) > 0 {
     fail refusal.at("supplier", "wrong_supplier", "can't change while a contract names the product")
   }
 }

@@ -6,6 +6,7 @@ import ./access
 import ./catalog { Hospital, Item, Named, Product }
 import ./contract { Contract, Money }
 import ./demand { Demand }
+import ./mentions
 
 pub data TrialSummary is Json {
   name: Text,
@@ -46,7 +47,7 @@ pub fn State.has_item_in(self, category: Str) -> Bool {
 // Whether some contract measures a share of the category.
 pub fn State.is_measured(self, category: Str) -> Bool {
   claim result == any id: Text {
-    @contracts.row(id) is some(terms) and terms.measures_share_of(category)
+    @contracts.row(id) is some(terms) and mentions.has_category(terms, category)
   }
 
   @contracts.count_by(it => it.category, category) > 0
@@ -86,54 +87,31 @@ pub ProductIndexes is store.Indexes<Text, Product> {
   }
 }
 
-// `priced` has the products that a contract prices, and `named` also has those in its conditions.
+// `priced` has the products that a contract prices. `product` and `category` have all that it
+// mentions.
 pub data ContractIndexes {
   supplier: store.Index<Text>,
   priced: store.Index<Text>,
-  named: store.Index<Text>,
+  product: store.Index<Text>,
   category: store.Index<Text>,
 }
 
 pub ContractIndexes is store.Indexes<Text, Contract> {
   fn add_keys(edit self, _id: Text, terms: Contract) {
-    claim every product: Text {
-      @priced.has(product) == ((old @priced).has(product) or terms.tiers[0].prices.has(product))
+    claim every id: Text {
+      @priced.has(id) == ((old @priced).has(id) or terms.tiers[0].prices.has(id))
     }
 
-    claim every category: Text {
-      @category.has(category)
-        == ((old @category).has(category) or terms.measures_share_of(category))
+    claim every id: Text {
+      @category.has(id) == ((old @category).has(id) or mentions.has_category(terms, id))
     }
 
     @supplier.add(terms.supplier)
-    spec products = terms.products()
-    spec var count = 0
-    for product in terms.products() {
-      invariant every key: Text {
-        @priced.has(key)
-          == ((old @priced).has(key) or any done in products[..count] { done == key })
-      }
+    for id, _ in terms.tiers[0].prices { @priced.add_unique(id) }
 
-      spec count += 1
-      @priced.add_unique(product)
-      @named.add(product)
-    }
-
-    spec var at = 0
-    for condition in terms.conditions() {
-      invariant every key: Text {
-        @category.has(key)
-          == ((old @category).has(key) or any done in terms.conditions()[..at] {
-            done is :share(share) and share.category == key
-          })
-      }
-
-      spec at += 1
-      match condition {
-        :volume(volume) => for product in volume.products { @named.add(product) }
-        :share(share) => @category.add(share.category)
-      }
-    }
+    mentioned = mentions.of(terms)
+    for id in mentioned.products { @product.add(id) }
+    for id in mentioned.categories { @category.add(id) }
   }
 }
 
@@ -255,5 +233,5 @@ fn State.uses_product(self, id: Str) -> Bool {
     if row.value().units.has(id) { return true }
   }
 
-  @contracts.count_by(it => it.named, id) > 0
+  @contracts.count_by(it => it.product, id) > 0
 }

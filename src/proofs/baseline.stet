@@ -56,18 +56,13 @@ spec fn Effect.covers(self, contracts: [(Text, Contract)], bought: Compared<Purc
     and @lost.size == contracts.sum(row => Status.lost.count_in(row.1, bought))
 }
 
-spec fn measures(condition: Condition, switches: [proposal.Switch], goods: Goods) -> Bool {
-  match condition {
-    :volume(volume) => any id in volume.products { proposal.is_switched(id, switches) }
-    :share(share) => any id: Text {
-      proposal.is_switched(id, switches) and goods.is_in(:category(share.category), id)
-    }
-  }
-}
-
 spec fn reaches(terms: Contract, switches: [proposal.Switch], goods: Goods) -> Bool {
-  (any id in terms.products() { proposal.is_switched(id, switches) })
-    or any condition in terms.conditions() { measures(condition, switches, goods) }
+  any id: Text {
+    proposal.is_switched(id, switches)
+      and (mentions.has_product(terms, id) or any category: Text {
+        mentions.has_category(terms, category) and goods.is_in(:category(category), id)
+      })
+  }
 }
 
 spec fn are_in_reach(

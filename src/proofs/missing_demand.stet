@@ -55,18 +55,8 @@ spec fn is_at_stake(category: Text, state: State, affected: [Text]) -> Bool {
 }
 
 spec fn prices_or_measures(terms: Contract, category: Text, state: State) -> Bool {
-  terms.measures_share_of(category)
-    or any product: Text { names(terms, product) and is_in(category, product, state) }
-}
-
-// The contract prices the product, or counts it toward a volume.
-spec fn names(terms: Contract, product: Text) -> Bool {
-  terms.tiers[0].prices.has(product) or counts(terms.conditions(), product)
-}
-
-spec fn counts(conditions: [contract.Condition], product: Text) -> Bool {
-  any condition in conditions {
-    condition is :volume(volume) and volume.products.has(product)
+  mentions.has_category(terms, category) or any product: Text {
+    mentions.has_product(terms, product) and is_in(category, product, state)
   }
 }
 
