@@ -1,6 +1,8 @@
 // What all of a sweep's steps share, so that a step only works out what its switches change.
 part proofs/baseline
 
+import ./buying
+import ./compared { Compared }
 import ./contract { Contract, Money }
 import ./mentions
 import ./proposal { Proposal }
@@ -11,7 +13,7 @@ import ./report_size
 import ./standing { Status }
 import ./state { State }
 import ./totals { Outcome, Packs, Totals }
-import ./trial { Compared }
+import ./trial
 
 // A hospital's needs before any switch, and which of the proposal's switches name it.
 data Hospital { id: Text, needs: Needs, is_named: List<Bool> }
@@ -28,7 +30,7 @@ pub type Baseline {
   pub readonly state: ProofOnly<State>,
   pub readonly proposed: ProofOnly<Proposal>,
 }
-  claim trial.is_catalog(@goods, @state)
+  claim buying.is_catalog(@goods, @state)
   claim are_hospitals_of(@hospitals, @state, @proposed)
   claim @has_members == @state.has_members()
   claim every id: Text {
@@ -46,7 +48,7 @@ pub fn Baseline.new(state: State, proposed: Proposal) -> Baseline {
     identical(result.state, state) and identical(result.proposed, proposed)
   }
 
-  (hospitals, goods) = (hospitals_in(state, proposed), trial.goods_in(state))
+  (hospitals, goods) = (hospitals_in(state, proposed), buying.goods_in(state))
   var packs: Packs = Map()
   for hospital in hospitals { totals.add_hospital(edit packs, hospital.needs, goods) }
 
@@ -164,7 +166,7 @@ pub fn Baseline.effect_of(self, step: Proposal) -> Effect {
   proved require step.is_like(@proposed)
   claim if succeeds and @state.has_sound_contracts() {
     every bought: Compared<Purchases> {
-      if trial.is_bought_for(bought, @state, step) {
+      if buying.is_bought_for(bought, @state, step) {
         is_whole_change(result.net_change, result.gained.size, result.lost.size, @state, bought)
       }
     }
@@ -174,7 +176,7 @@ pub fn Baseline.effect_of(self, step: Proposal) -> Effect {
   after = outcomes_of(@contracts, summed)
   effect = difference(@contracts, @outcomes, after)
   prove every bought: Compared<Purchases> {
-    if @state.has_sound_contracts() and trial.is_bought_for(bought, @state, step) {
+    if @state.has_sound_contracts() and buying.is_bought_for(bought, @state, step) {
       is_whole_change(effect.net_change, effect.gained.size, effect.lost.size, @state, bought)
     }
   } by {

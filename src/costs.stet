@@ -1,7 +1,8 @@
 // What's paid and what comes back, before and after a switch.
+import ./compared { Compared }
 import ./contract { Money }
 import ./pricing { Bill }
-import ./trial { Compared, Repriced }
+import ./trial { Repriced }
 
 // `net_change` is above 0 if the switch costs money.
 pub data Costs { spend: Compared<Money>, rebates: Compared<Money>, net_change: Money }

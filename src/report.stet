@@ -1,17 +1,18 @@
 // A trial's result, in the form that a buyer is sent.
 import format { Flat }
 import json { Json, RawJson }
+import ./compared { Compared }
 import ./contract { Money }
 import ./costs { Costs }
 import ./missing_demand { MissingDemand }
+import ./pricing
 import ./proposal { Proposal }
 import ./purchases { Purchases }
 import ./rebate { Payout }
 import ./report_size
 import ./standing { Standing, Status }
 import ./state { State }
-import ./trial { Compared, Repriced, Trial }
-import ./pricing
+import ./trial { Repriced, Trial }
 
 // Every amount covers the affected contracts alone. The maps are keyed by id.
 pub data Report is Json {

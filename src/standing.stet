@@ -1,10 +1,10 @@
 // Where the group stands against a tier's or a rebate's conditions, before and after a switch.
 import ./catalog { Code }
+import ./compared { Compared }
 import ./contract { Condition, Contract, Percentage }
 import ./pricing
 import ./purchases { Purchases }
 import ./threshold { Volumes, all_hold, holds_after_losing }
-import ./trial { Compared }
 
 pub type Status = kept | gained | lost | unmet
 

@@ -3,6 +3,8 @@ part proofs/sweep
 
 import json { Json }
 import ./baseline { Baseline }
+import ./buying
+import ./compared { Compared }
 import ./contract { Money }
 import ./missing_demand { MissingDemand }
 import ./proposal { Proposal, WholePercent }
@@ -12,7 +14,7 @@ import ./report { Term }
 import ./report_size
 import ./standing { Status }
 import ./state { State }
-import ./trial { Compared }
+import ./trial
 
 pub data Step { percent: WholePercent, net_change: Money, gained_count: Size, lost_count: Size }
 
@@ -30,7 +32,7 @@ pub Sweep is Json { writes_null = true }
 // It's what the switches change at its percent, under all of the group's contracts.
 spec fn Step.is_right(self, state: State, proposed: Proposal) -> Bool {
   every bought: Compared<Purchases> {
-    if trial.is_bought_for(bought, state, proposed.at_percent(@percent)) {
+    if buying.is_bought_for(bought, state, proposed.at_percent(@percent)) {
       baseline.is_whole_change(@net_change, @gained_count, @lost_count, state, bought)
     }
   }

@@ -1,14 +1,14 @@
 import random
+import ./buying
 import ./model
 import ./proposal
 import ./random_group
-import ./trial
 
 test "the group's totals price every contract as the plain model does" (seed: Int) {
   var rng = random.new(seed)
   for _ in 0..10 {
     (group, proposed) = (random_group.group(edit rng), random_group.proposal(edit rng))
-    goods = trial.goods_in(group)
+    goods = buying.goods_in(group)
     var packs: Packs = Map()
     for id in group.hospitals.all().keys() {
       needs = proposed.needs_before(id, group.demands.get(id)?.units else Map())

@@ -2,19 +2,18 @@
 // the difference affects.
 part proofs/trial
 
-import ./catalog { Product }
+import ./buying
+import ./compared { Compared }
 import ./contract { Contract }
 import ./pricing { Bill }
 import ./proposal { Proposal, Switch }
-import ./purchases { Goods, Purchases }
+import ./purchases { Purchases }
 import ./references
 import ./refusal
 import ./report_size
 import ./standing { Status }
 import ./state { State }
 import ./threshold
-
-pub data Compared<T> { before: T, after: T }
 
 pub data Repriced { id: Text, terms: Contract, before: Bill, after: Bill }
 
@@ -58,11 +57,6 @@ pub spec fn whole_count(status: Status, state: State, bought: Compared<Purchases
   state.contracts.entries().sum(row => status.count_in(row.1, bought))
 }
 
-// What all of the group's hospitals buy, before and after the proposal's switches.
-pub spec fn is_bought_for(bought: Compared<Purchases>, state: State, proposed: Proposal) -> Bool {
-  follows_demand(bought, state, state.hospitals.entries().map(row => row.0), proposed)
-}
-
 // The contract prices a switched product, or the switches move one of its conditions.
 pub spec fn is_touched(
   id: Text,
@@ -83,21 +77,11 @@ pub spec fn has_moved_condition(terms: Contract, bought: Compared<Purchases>) ->
 
 pub fn run(state: State, proposed: Proposal) -> Trial {
   claim if succeeds {
-    every id: Text {
-      result.hospitals.has(id) == (state.hospitals.row(id) is not none)
-    }
-  }
-
-  claim if succeeds {
     result.hospitals == state.hospitals.entries().map(row => row.0)
   }
 
   claim if succeeds { references.are_sound(proposed.switches, state) }
-  claim if succeeds {
-    follows_demand(result.bought, state, result.hospitals, proposed)
-      and is_bought_for(result.bought, state, proposed)
-  }
-
+  claim if succeeds { buying.is_bought_for(result.bought, state, proposed) }
   claim if succeeds {
     every repriced in result.contracts {
       identical(state.contracts.row(repriced.id), some(repriced.terms))
@@ -123,7 +107,7 @@ pub fn run(state: State, proposed: Proposal) -> Trial {
 
   references.check_proposal(state, proposed)
   hospitals = state.hospitals.all().keys()
-  bought = buy(state, hospitals, proposed)
+  bought = buying.buy(state, proposed)
   for at, switch in proposed.switches {
     if not bought.before.orders_of(switch.from)
         .any(order => order.packs > 0 and switch.hospitals.has(hospitals[order.hospital])) {
@@ -135,7 +119,7 @@ pub fn run(state: State, proposed: Proposal) -> Trial {
   prove every product: Text {
     if not switched.has(product) { bought.before.has_same_packs(bought.after, product) }
   } by {
-    unswitched_stays(bought, state, hospitals, proposed, product)
+    buying.unswitched_stays(bought, state, proposed, product)
   }
 
   affected = affected_contracts(state, switched, bought)
@@ -158,83 +142,9 @@ fn reprice(id: Str, terms: Contract, bought: Compared<Purchases>) -> Repriced {
   }
 }
 
-// Both sides buy from the catalog as it stands. The first buys what each hospital expects to use,
-// and the second what the switches make of that. On both, the hospitals are marked as they're
-// stored.
-pub spec fn follows_demand(
-  bought: Compared<Purchases>,
-  state: State,
-  hospitals: [Text],
-  proposed: Proposal,
-) -> Bool {
-  is_catalog(bought.before.goods, state)
-    and identical(bought.after.goods, bought.before.goods)
-    and bought.before.needs.size == hospitals.size
-    and bought.after.needs.size == hospitals.size
-    and bought.before.is_member == hospitals.map(id => state.hospitals.row(id)?.affiliate == false)
-    and bought.after.is_member == bought.before.is_member
-    and every at, hospital in hospitals {
-      proposed.expects(
-        hospital,
-        state.demands.row(hospital)?.units else Map(),
-        bought.before.needs[at],
-      ) and proposed.moves(hospital, bought.before.needs[at], bought.after.needs[at])
-    }
-}
-
-pub spec fn is_catalog(goods: Goods, state: State) -> Bool {
-  every id: Text {
-    goods.products.get(id) == state.products.row(id)
-      and goods.categories_by_item.get(id) == state.items.row(id)?.category
-  }
-}
-
-fn buy(state: State, hospitals: [Text], proposed: Proposal) -> Compared<Purchases> {
-  claim follows_demand(result, state, hospitals, proposed)
-
-  goods = goods_in(state)
-  var before = Purchases(goods), after = Purchases(goods)
-  for at, hospital in hospitals {
-    invariant follows_demand(Compared { before, after }, state, hospitals[..at], proposed)
-
-    needs = proposed.needs_before(hospital, state.demands.get(hospital)?.units else Map())
-    is_member = state.is_member(hospital)
-    before.add_hospital(is_member, needs, goods)
-    after.add_hospital(is_member, proposed.needs_after(hospital, needs), goods)
-  }
-
-  Compared { before, after }
-}
-
-pub fn goods_in(state: State) -> Goods {
-  claim is_catalog(result, state)
-
-  var categories_by_item = Map<Text, Text>()
-  for row in state.items.all() { categories_by_item[row.key()] = row.value().category }
-  Goods { products: state.products.all().to_map(), categories_by_item }
-}
-
 spec fn differs_only_in(switched: Set<Text>, bought: Compared<Purchases>) -> Bool {
   bought.before.is_member == bought.after.is_member and every product: Text {
     switched.has(product) or bought.before.has_same_packs(bought.after, product)
-  }
-}
-
-pub proof fn unswitched_stays(
-  bought: Compared<Purchases>,
-  state: State,
-  hospitals: [Text],
-  proposed: Proposal,
-  product: Text,
-) {
-  require follows_demand(bought, state, hospitals, proposed)
-  require not proposal.is_switched(product, proposed.switches)
-  claim bought.before.has_same_packs(bought.after, product)
-
-  prove every at in 0..hospitals.size {
-    (bought.after.needs[at].get(product) else 0) == (bought.before.needs[at].get(product) else 0)
-  } by {
-    proposal.other_demand_stays(product, bought.before.needs[at], proposed.switches, hospitals[at])
   }
 }
 

@@ -1,6 +1,7 @@
 import error
 import json
 import ./bodies { gloves }
+import ./catalog { Product }
 import ./demand { Demand }
 import ./sample
 

@@ -1,8 +1,8 @@
 // Why a step that's worked out from the baseline has the same effect as its trial.
 part of baseline
 
-import ../threshold
 import ../pricing
+import ../threshold
 
 spec fn are_hospitals_of(hospitals: [Hospital], state: State, proposed: Proposal) -> Bool {
   hospitals.size == state.hospitals.entries().size and every at, hospital in hospitals {
@@ -84,7 +84,7 @@ proof fn buys_what_a_trial_does(
   bought: Compared<Purchases>,
 ) {
   require step.is_like(start.proposed), start.is_shifted(summed, step)
-  require trial.is_bought_for(bought, start.state, step)
+  require buying.is_bought_for(bought, start.state, step)
   claim are_totals_of(start.has_members, start.packs, start.goods, bought.before)
     and summed.sums_up(bought.after)
 
@@ -99,7 +99,7 @@ proof fn buys_what_a_trial_does(
 }
 
 proof fn buys_the_same_of(id: Text, start: Baseline, step: Proposal, bought: Compared<Purchases>) {
-  require step.is_like(start.proposed), trial.is_bought_for(bought, start.state, step)
+  require step.is_like(start.proposed), buying.is_bought_for(bought, start.state, step)
   claim packs_before(id, start.hospitals, start.goods) == bought.before.packs_needed(id)
   claim packs_before(id, start.hospitals, start.goods)
       + extra_packs(id, start.hospitals, step, start.goods)
@@ -143,7 +143,7 @@ proof fn other_volume_stays(
   step: Proposal,
   bought: Compared<Purchases>,
 ) {
-  require trial.is_bought_for(bought, state, step)
+  require buying.is_bought_for(bought, state, step)
   require every id: Text {
     not (bought.before.goods.is_in(scope, id) and proposal.is_switched(id, step.switches))
   }
@@ -158,7 +158,7 @@ proof fn other_volume_stays(
       bought.before.packs_needed(id) == bought.after.packs_needed(id)
     }
   } by {
-    trial.unswitched_stays(bought, state, state.hospitals.entries().map(row => row.0), step, id)
+    buying.unswitched_stays(bought, state, step, id)
     purchases.orders_meet_needs(bought.before, id)
     purchases.orders_meet_needs(bought.after, id)
   }
@@ -170,7 +170,7 @@ proof fn out_of_reach_is_untouched(
   step: Proposal,
   bought: Compared<Purchases>,
 ) {
-  require step.is_like(start.proposed), trial.is_bought_for(bought, start.state, step)
+  require step.is_like(start.proposed), buying.is_bought_for(bought, start.state, step)
   require not reaches(terms, start.proposed.switches, start.goods)
   claim pricing.is_untouched(terms, bought.before, bought.after)
   claim not trial.has_moved_condition(terms, bought)
@@ -180,13 +180,7 @@ proof fn out_of_reach_is_untouched(
   }
 
   prove every id in terms.products() { bought.before.has_same_packs(bought.after, id) } by {
-    trial.unswitched_stays(
-      bought,
-      start.state,
-      start.state.hospitals.entries().map(row => row.0),
-      step,
-      id,
-    )
+    buying.unswitched_stays(bought, start.state, step, id)
   }
 
   prove every condition in terms.conditions() {
@@ -215,7 +209,7 @@ proof fn out_of_reach_is_untouched(
 }
 
 proof fn reach_is_enough(start: Baseline, step: Proposal, bought: Compared<Purchases>) {
-  require step.is_like(start.proposed), trial.is_bought_for(bought, start.state, step)
+  require step.is_like(start.proposed), buying.is_bought_for(bought, start.state, step)
   require start.state.has_sound_contracts()
   claim start.contracts.sum(row => trial.change_cents(row.1, bought))
     == trial.whole_change_cents(start.state, bought)
@@ -248,7 +242,7 @@ pub proof fn has_what_a_step_touches(
   bought: Compared<Purchases>,
   id: Text,
 ) {
-  require step.is_like(start.proposed), trial.is_bought_for(bought, start.state, step)
+  require step.is_like(start.proposed), buying.is_bought_for(bought, start.state, step)
   require trial.is_touched(id, start.state, step, bought)
   claim start.has_contract(id)
 

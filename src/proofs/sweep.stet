@@ -36,7 +36,7 @@ spec fn warns_for(
 spec fn warns_for_every_step(missing: MissingDemand, state: State, proposed: Proposal) -> Bool {
   every step: Proposal {
     every bought: Compared<Purchases> {
-      if step.is_like(proposed) and trial.is_bought_for(bought, state, step) {
+      if step.is_like(proposed) and buying.is_bought_for(bought, state, step) {
         warns_for(missing, state, step, bought)
       }
     }
@@ -60,7 +60,7 @@ proof fn reach_warns_for_every_step(
 
   prove every step: Proposal {
     every bought: Compared<Purchases> {
-      if step.is_like(start.proposed) and trial.is_bought_for(bought, start.state, step) {
+      if step.is_like(start.proposed) and buying.is_bought_for(bought, start.state, step) {
         warns_for(missing, start.state, step, bought)
       }
     }

@@ -1,8 +1,8 @@
 // Why marking hospitals as affiliates changes nothing in a trial but the rebates.
 part of trial
 
-import ../contract { Condition }
 import ../catalog { Code }
+import ../contract { Condition }
 
 // Each hospital orders the same packs. Any contract then has the same tier and the same spend at
 // each hospital, and any condition has the same margin.
@@ -40,8 +40,7 @@ pub proof fn marks_change_only_rebates(state: State, marked: State, proposed: Pr
 
   if run(state, proposed) returns was {
     if run(marked, proposed) returns now {
-      spec hospitals = state.hospitals.entries().map(row => row.0)
-      marks_change_no_needs(was.bought, now.bought, state, marked, hospitals, proposed)
+      marks_change_no_needs(was.bought, now.bought, state, marked, proposed)
       same_needs_differ_only_in_rebates(was.bought.before, now.bought.before)
 
       // The same goes for what's bought after the switches.
@@ -55,14 +54,15 @@ proof fn marks_change_no_needs(
   now: Compared<Purchases>,
   state: State,
   marked: State,
-  hospitals: [Text],
   proposed: Proposal,
 ) {
   require identical(marked, State { ..state, hospitals: marked.hospitals })
-  require follows_demand(was, state, hospitals, proposed)
-  require follows_demand(now, marked, hospitals, proposed)
+  require marked.hospitals.entries().map(row => row.0)
+    == state.hospitals.entries().map(row => row.0)
+  require buying.is_bought_for(was, state, proposed), buying.is_bought_for(now, marked, proposed)
   claim was.before.has_same_needs(now.before) and was.after.has_same_needs(now.after)
 
+  spec hospitals = state.hospitals.entries().map(row => row.0)
   prove every at in 0..hospitals.size {
     every id: Text { was.before.needs[at].get(id) == now.before.needs[at].get(id) }
   }
