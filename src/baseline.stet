@@ -7,9 +7,8 @@ import ./contract { Contract, Money }
 import ./mentions
 import ./proposal { Proposal }
 import ./purchases { Goods, Needs, Purchases }
-import ./refusal
 import ./report { Term, TermKind }
-import ./report_size
+import ./size_limits
 import ./standing { Status }
 import ./state { State }
 import ./totals { Outcome, Packs, Totals }
@@ -85,9 +84,6 @@ fn hospitals_in(state: State, proposed: Proposal) -> List<Hospital> {
   })
 }
 
-// Every step tests each of these lines again, which can take 20 seconds in all.
-const max_lines = 1_000_000
-
 // The trial at 100 percent can't say which these are. Packs round up differently at each step, so a
 // share may move at one step and not at the last.
 fn contracts_in_reach(state: State, proposed: Proposal, goods: Goods) -> List<(Text, Contract)> {
@@ -107,11 +103,8 @@ fn contracts_in_reach(state: State, proposed: Proposal, goods: Goods) -> List<(T
     prove is_reached == reaches(terms, proposed.switches, goods)
     if not is_reached { continue }
 
-    line_count += report_size.lines_of(terms)
-    if line_count > max_lines {
-      fail refusal.at("switches", "too_large", "could affect over {max_lines} lines of contracts")
-    }
-
+    line_count += size_limits.lines_in_terms(terms)
+    size_limits.check_sweep_lines(line_count)
     reached.push((id, terms))
   }
 
@@ -141,7 +134,7 @@ fn outcomes_of(contracts: [(Text, Contract)], summed: Totals) -> List<Outcome> {
     }
   }
 
-  trial.check_spend(contracts, product => summed.packs.get(product) else 0)
+  size_limits.check_spend(contracts, product => summed.packs.get(product) else 0)
   contracts.map(((_, terms)) => summed.outcome_of(terms))
 }
 

@@ -31,7 +31,7 @@ fn add_routes(edit router: http.Router<Text>) {
 
   // The longest sweep takes about 45 seconds, and shouldn't fail on a slow or busy machine. With a
   // `time_limit`, `cpu` only limits each stretch of work that holds up other requests.
-  // The memory is for the longest trial that report_size allows, which takes nearly 900 MiB.
+  // The memory is for the longest trial that size_limits allows, which takes nearly 900 MiB.
   for_trials = http.Options { max_body: 1 << 20, time_limit: 5m, cpu: 30s, memory: 1 << 30 }
   router.with(for_trials, group => trial_routes.add_routes(edit group))
 

@@ -9,7 +9,7 @@ import ./pricing
 import ./proposal { Proposal }
 import ./purchases { Purchases }
 import ./rebate { Payout }
-import ./report_size
+import ./size_limits
 import ./standing { Standing, Status }
 import ./state { State }
 import ./trial { Repriced, Trial }
@@ -51,6 +51,33 @@ pub data RebateReport {
 spec fn RebateReport.adds_up(self) -> Bool {
   @shares.values().sum(share => share.before.units) == @amount.before.units
     and @shares.values().sum(share => share.after.units) == @amount.after.units
+}
+
+// A trial that isn't too large to report. `line_count` is the length of its full report.
+pub type CheckedTrial { pub readonly tried: Trial, line_count: Int }
+
+// Every refusal of a trial's body comes from here, so a sweep calls it too.
+pub fn checked_trial(state: State, proposed: Proposal) -> CheckedTrial {
+  tried = trial.run(state, proposed)
+  line_count = tried.contracts.sum(repriced => lines_in_report(tried, repriced))
+  size_limits.check_report_lines(line_count)
+  CheckedTrial { tried, line_count }
+}
+
+// The report is already JSON, so that other writers don't wait for it to be encoded.
+pub data Answer { net_change: Money, report: RawJson }
+
+pub fn answer_to(state: State, proposed: Proposal) -> Answer {
+  // The figure that a buyer acts on is the change under every one of the group's contracts.
+  claim if succeeds and state.has_sound_contracts() {
+    if trial.run(state, proposed) returns priced {
+      result.net_change.units == trial.whole_change_cents(state, priced.bought)
+    }
+  }
+
+  checked = checked_trial(state, proposed)
+  short = in_short(state, checked.tried)
+  Answer { net_change: short.total.net_change, report: longest_that_fits(short, checked) }
 }
 
 pub fn in_short(state: State, tried: Trial) -> Report {
@@ -128,12 +155,10 @@ pub proof fn affiliates_get_no_share(state: State, proposed: Proposal, id: Text)
   }
 }
 
-pub fn longest_that_fits(short: Report, tried: Trial) -> RawJson {
-  lines = line_count(tried)
-  report_size.check_lines(lines)
-  if lines <= report_size.max_full_lines {
-    full = json.encode_raw(in_full(short, tried))
-    if full.text().size <= report_size.max_full_bytes { return full }
+fn longest_that_fits(short: Report, checked: CheckedTrial) -> RawJson {
+  if checked.line_count <= size_limits.max_full_lines {
+    full = json.encode_raw(in_full(short, checked.tried))
+    if full.text().size <= size_limits.max_full_bytes { return full }
   }
 
   json.encode_raw(short)
@@ -186,13 +211,9 @@ fn costs_by_hospital(tried: Trial) -> Map<Text, Costs> {
   hospitals
 }
 
-pub fn line_count(tried: Trial) -> Int {
-  tried.contracts.sum(repriced => lines_of(tried, repriced))
-}
-
-fn lines_of(tried: Trial, repriced: Repriced) -> Int {
+fn lines_in_report(tried: Trial, repriced: Repriced) -> Int {
   terms = repriced.terms
-  report_size.lines_of(terms)
+  size_limits.lines_in_terms(terms)
     + List.filled_by(terms.rebates.size, at => shares_of(tried, repriced, at).size).sum()
     + terms.products().sum(product => changed_orders(tried, product).size)
 }

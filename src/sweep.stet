@@ -11,7 +11,6 @@ import ./proposal { Proposal, WholePercent }
 import ./purchases { Purchases }
 import ./refusal
 import ./report { Term }
-import ./report_size
 import ./standing { Status }
 import ./state { State }
 import ./trial
@@ -96,9 +95,8 @@ fn check_as_trial(state: State, proposed: Proposal) -> (List<Text>, Purchases) {
     every at, id in result.0 { not result.0[..at].has(id) }
   }
 
-  tried = trial.run(state, proposed)
-  report_size.check_lines(report.line_count(tried))
-  (tried.hospitals, tried.bought.before)
+  checked = report.checked_trial(state, proposed)
+  (checked.tried.hospitals, checked.tried.bought.before)
 }
 
 // No step is cheaper, and each lower one is dearer.

@@ -10,7 +10,7 @@ import ./proposal { Proposal, Switch }
 import ./purchases { Purchases }
 import ./references
 import ./refusal
-import ./report_size
+import ./size_limits
 import ./standing { Status }
 import ./state { State }
 import ./threshold
@@ -123,8 +123,8 @@ pub fn run(state: State, proposed: Proposal) -> Trial {
   }
 
   affected = affected_contracts(state, switched, bought)
-  check_spend(affected, product => bought.before.total_packs(product))
-  check_spend(affected, product => bought.after.total_packs(product))
+  size_limits.check_spend(affected, product => bought.before.total_packs(product))
+  size_limits.check_spend(affected, product => bought.after.total_packs(product))
   Trial { hospitals, bought, contracts: affected.map(((id, terms)) => reprice(id, terms, bought)) }
 }
 
@@ -194,8 +194,8 @@ fn affected_contracts(
     if not is_affected(terms, switched, bought) { continue }
 
     // The limit is tested as they're found, since copies of them all may not fit in memory.
-    line_count += report_size.lines_of(terms)
-    report_size.check_lines(line_count)
+    line_count += size_limits.lines_in_terms(terms)
+    size_limits.check_report_lines(line_count)
     affected.push((id, terms))
   }
 
@@ -224,19 +224,4 @@ fn is_affected(terms: Contract, switched: Set<Text>, bought: Compared<Purchases>
     threshold.measure(condition, terms.supplier, bought.before.volumes)
       != threshold.measure(condition, terms.supplier, bought.after.volumes)
   })
-}
-
-// Up to this, an amount has at most 15 digits, so no JSON reader rounds its cents.
-const max_spend_cents = 100_000_000_000_000
-
-// No tier is dearer than the first, so this bounds every amount in the trial.
-pub fn check_spend(affected: [(Text, Contract)], packs_of: fn(Str) -> Int) {
-  var cents: i128 = 0
-  for (_, terms) in affected {
-    for product, price in terms.tiers[0].prices { cents += i128(price.units) * packs_of(product) }
-  }
-
-  if cents > max_spend_cents {
-    fail refusal.at("switches", "too_large", "affect over a trillion of spend at first-tier prices")
-  }
 }

@@ -6,13 +6,11 @@ import server/http { Request, Response }
 import server/saved_state { Tx }
 import server/verbs { Verbs }
 import ./access { Buyer }
-import ./contract { Money }
 import ./paging { Wanted }
 import ./proposal { Proposal }
-import ./report
+import ./report { Answer }
 import ./state { database, State, TrialSummary }
 import ./sweep { Sweep }
-import ./trial
 
 pub fn add_routes(edit router: http.Router<Text>) {
   router.write("POST /trials", create)
@@ -25,9 +23,6 @@ pub fn add_routes(edit router: http.Router<Text>) {
   router.write("POST /sweeps", run_sweep)
 }
 
-// The report is already JSON, so that other writers don't wait for it to be encoded.
-data Answer { net_change: Money, report: RawJson }
-
 data SavedTrial is Json {
   id: Text,
   summary: Flat<TrialSummary>,
@@ -37,25 +32,12 @@ data SavedTrial is Json {
 
 // The pricing is a read of one moment's data, so a long trial doesn't hold up anyone's changes.
 fn create(buyer: Buyer, request: Request, proposed: Proposal) -> Response {
-  answer = database.read(request, state => answer_to(state, proposed)) catch e {
+  answer = database.read(request, state => report.answer_to(state, proposed)) catch e {
     // A retry of a trial that was saved gets its first response, even if it would now be refused.
     return database.write(request, buyer, (_, _) => fail e)
   }
 
   database.write(request, buyer, (state, tx) => save(edit state, edit tx, proposed, answer))
-}
-
-fn answer_to(state: State, proposed: Proposal) -> Answer {
-  // The figure that a buyer acts on is the change under every one of the group's contracts.
-  claim if succeeds and state.has_sound_contracts() {
-    if trial.run(state, proposed) returns priced {
-      result.net_change.units == trial.whole_change_cents(state, priced.bought)
-    }
-  }
-
-  tried = trial.run(state, proposed)
-  short = report.in_short(state, tried)
-  Answer { net_change: short.total.net_change, report: report.longest_that_fits(short, tried) }
 }
 
 fn save(edit state: State, edit tx: Tx, proposed: Proposal, answer: Answer) -> Response {

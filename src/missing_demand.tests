@@ -1,8 +1,10 @@
-// These tests read a report as a buyer does, from its JSON.
+import json { RawJson }
 import random
 import ./model
 import ./random_group
+import ./report
 
+// It reads the report as a buyer does, from its JSON.
 test "a report warns of all the demand that's missing, and of no other" (seed: Int) {
   var rng = random.new(seed)
   for _ in 0..5 {
@@ -10,7 +12,7 @@ test "a report warns of all the demand that's missing, and of no other" (seed: I
     random_group.add_half_entered_items(edit rng, edit group, edit proposed)
     random_group.move_items(edit rng, edit group)
 
-    sent = json.parse(answer_to(group, proposed).report.text())
+    sent = json.parse(report.answer_to(group, proposed).report.text())
     affected = sent.at("contracts").decode<Map<Text, RawJson>>().keys()
     expect sent.at("missing_demand").decode<model.Warnings>()
       == model.warnings(group, proposed, affected)
