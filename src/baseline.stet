@@ -13,17 +13,17 @@ import ./standing { Status }
 import ./state { State }
 import ./totals { Outcome, Packs, Totals }
 import ./trial
+import ./whole_change
 
 // A hospital's needs before any switch, and which of the proposal's switches name it.
 data Hospital { id: Text, needs: Needs, is_named: List<Bool> }
 
-// `packs` is what the hospitals buy before any switch. `contracts` has each one that some step
-// might affect, and `outcomes` is how each of those stands before any switch.
+// `before` is what the group buys before any switch. `contracts` has each one that the sweep could
+// affect, and `outcomes` is how each of those stands before any switch.
 pub type Baseline {
   goods: Goods,
   hospitals: List<Hospital>,
-  has_members: Bool,
-  packs: Packs,
+  before: Totals,
   contracts: List<(Text, Contract)>,
   outcomes: List<Outcome>,
   pub readonly state: ProofOnly<State>,
@@ -31,15 +31,13 @@ pub type Baseline {
 }
   claim buying.is_catalog(@goods, @state)
   claim are_hospitals_of(@hospitals, @state, @proposed)
-  claim @has_members == @state.has_members()
+  claim identical(@before.goods, @goods) and @before.has_members == @state.has_members()
   claim every id: Text {
-    (@packs.get(id) else 0) == packs_before(id, @hospitals, @goods)
+    (@before.packs.get(id) else 0) == packs_before(id, @hospitals, @goods)
   }
   claim are_in_reach(@contracts, @state, @proposed, @goods)
   claim every bought: Purchases {
-    if are_totals_of(@has_members, @packs, @goods, bought) {
-      are_outcomes_of(@outcomes, @contracts, bought)
-    }
+    if @before.sums_up(bought) { are_outcomes_of(@outcomes, @contracts, bought) }
   }
 
 pub fn Baseline.new(state: State, proposed: Proposal) -> Baseline {
@@ -51,14 +49,13 @@ pub fn Baseline.new(state: State, proposed: Proposal) -> Baseline {
   var packs: Packs = Map()
   for hospital in hospitals { totals.add_hospital(edit packs, hospital.needs, goods) }
 
-  has_members = hospitals.any(hospital => state.is_member(hospital.id))
+  before = Totals(hospitals.any(hospital => state.is_member(hospital.id)), packs, goods)
   contracts = contracts_in_reach(state, proposed, goods)
-  outcomes = outcomes_of(contracts, Totals(has_members, packs, goods))
+  outcomes = outcomes_of(contracts, before)
   Baseline {
     goods,
     hospitals,
-    has_members,
-    packs,
+    before,
     contracts,
     outcomes,
     state: proof_only(state),
@@ -141,26 +138,15 @@ fn outcomes_of(contracts: [(Text, Contract)], summed: Totals) -> List<Outcome> {
 // What some switches change for the whole group, as a trial would report it.
 pub data Effect { net_change: Money = 0, gained: List<Term> = [], lost: List<Term> = [] }
 
-// It's the whole change, under every one of the group's contracts.
-pub spec fn is_whole_change(
-  net_change: Money,
-  gained_count: Int,
-  lost_count: Int,
-  state: State,
-  bought: Compared<Purchases>,
-) -> Bool {
-  net_change.units == trial.whole_change_cents(state, bought)
-    and gained_count == trial.whole_count(:gained, state, bought)
-    and lost_count == trial.whole_count(:lost, state, bought)
-}
-
 // The step's percents can't be higher than the proposal's, which are the ones that were checked.
 pub fn Baseline.effect_of(self, step: Proposal) -> Effect {
   proved require step.is_like(@proposed)
   claim if succeeds and @state.has_sound_contracts() {
     every bought: Compared<Purchases> {
       if buying.is_bought_for(bought, @state, step) {
-        is_whole_change(result.net_change, result.gained.size, result.lost.size, @state, bought)
+        whole_change.matches(
+          result.net_change, result.gained.size, result.lost.size, @state, bought,
+        )
       }
     }
   }
@@ -170,7 +156,7 @@ pub fn Baseline.effect_of(self, step: Proposal) -> Effect {
   effect = difference(@contracts, @outcomes, after)
   prove every bought: Compared<Purchases> {
     if @state.has_sound_contracts() and buying.is_bought_for(bought, @state, step) {
-      is_whole_change(effect.net_change, effect.gained.size, effect.lost.size, @state, bought)
+      whole_change.matches(effect.net_change, effect.gained.size, effect.lost.size, @state, bought)
     }
   } by {
     buys_what_a_trial_does(self, step, summed, bought)
@@ -207,24 +193,24 @@ fn Baseline.totals_after(self, step: Proposal) -> Totals {
   proved require step.is_like(@proposed)
   claim @is_shifted(result, step)
 
-  var packs = @packs
+  var packs = @before.packs
   for at, hospital in @hospitals {
     invariant every id: Text {
       (packs.get(id) else 0)
-        == (@packs.get(id) else 0) + extra_packs(id, @hospitals[..at], step, @goods)
+        == (@before.packs.get(id) else 0) + extra_packs(id, @hospitals[..at], step, @goods)
     }
 
     shifts = proposal.shifts_at(step.switches, hospital.id, hospital.is_named, hospital.needs)
     totals.shift_hospital(edit packs, hospital.needs, shifts, @goods)
   }
 
-  Totals(@has_members, packs, @goods)
+  Totals(@before.has_members, packs, @goods)
 }
 
 fn Effect.add_contract(edit self, id: Str, terms: Contract, before: Outcome, after: Outcome) {
   claim every bought: Compared<Purchases> {
     if before.is_right(terms, bought.before) and after.is_right(terms, bought.after) {
-      @net_change.units == old @net_change.units + trial.change_cents(terms, bought)
+      @net_change.units == old @net_change.units + whole_change.cents_under(terms, bought)
         and @gained.size == old @gained.size + Status.gained.count_in(terms, bought)
         and @lost.size == old @lost.size + Status.lost.count_in(terms, bought)
     }

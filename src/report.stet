@@ -13,6 +13,7 @@ import ./size_limits
 import ./standing { Standing, Status }
 import ./state { State }
 import ./trial { Repriced, Trial }
+import ./whole_change
 
 // Every amount covers the affected contracts alone. The maps are keyed by id.
 pub data Report is Json {
@@ -71,7 +72,7 @@ pub fn answer_to(state: State, proposed: Proposal) -> Answer {
   // The figure that a buyer acts on is the change under every one of the group's contracts.
   claim if succeeds and state.has_sound_contracts() {
     if trial.run(state, proposed) returns priced {
-      result.net_change.units == trial.whole_change_cents(state, priced.bought)
+      result.net_change.units == whole_change.cents(state, priced.bought)
     }
   }
 

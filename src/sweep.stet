@@ -14,6 +14,7 @@ import ./report { Term }
 import ./standing { Status }
 import ./state { State }
 import ./trial
+import ./whole_change
 
 pub data Step { percent: WholePercent, net_change: Money, gained_count: Size, lost_count: Size }
 
@@ -32,7 +33,7 @@ pub Sweep is Json { writes_null = true }
 spec fn Step.is_right(self, state: State, proposed: Proposal) -> Bool {
   every bought: Compared<Purchases> {
     if buying.is_bought_for(bought, state, proposed.at_percent(@percent)) {
-      baseline.is_whole_change(@net_change, @gained_count, @lost_count, state, bought)
+      whole_change.matches(@net_change, @gained_count, @lost_count, state, bought)
     }
   }
 }

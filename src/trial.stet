@@ -14,6 +14,7 @@ import ./size_limits
 import ./standing { Status }
 import ./state { State }
 import ./threshold
+import ./whole_change
 
 pub data Repriced { id: Text, terms: Contract, before: Bill, after: Bill }
 
@@ -41,21 +42,6 @@ pub spec fn Repriced.change_cents_of(self, hospital: Int) -> Int {
 }
 
 pub spec fn Repriced.change_cents(self) -> Int { @after.net_cents() - @before.net_cents() }
-
-// How much more the group pays under one contract.
-pub spec fn change_cents(terms: Contract, bought: Compared<Purchases>) -> Int {
-  pricing.net_cents(terms, bought.after) - pricing.net_cents(terms, bought.before)
-}
-
-// The same for all of the group's contracts, whether or not they seem to be affected.
-pub spec fn whole_change_cents(state: State, bought: Compared<Purchases>) -> Int {
-  state.contracts.entries().sum(row => change_cents(row.1, bought))
-}
-
-// How many tiers and rebates have this status, under all of the group's contracts.
-pub spec fn whole_count(status: Status, state: State, bought: Compared<Purchases>) -> Int {
-  state.contracts.entries().sum(row => status.count_in(row.1, bought))
-}
 
 // The contract prices a switched product, or the switches move one of its conditions.
 pub spec fn is_touched(
@@ -92,7 +78,7 @@ pub fn run(state: State, proposed: Proposal) -> Trial {
   // The contracts that are repriced account for the change under all of the group's contracts.
   claim if succeeds and state.has_sound_contracts() {
     result.contracts.sum(repriced => repriced.change_cents())
-      == whole_change_cents(state, result.bought)
+      == whole_change.cents(state, result.bought)
   }
 
   // They also account for every tier and rebate that's gained or lost.
@@ -100,7 +86,7 @@ pub fn run(state: State, proposed: Proposal) -> Trial {
     every status: Status {
       if status is :gained | :lost {
         result.contracts.sum(repriced => status.count_in(repriced.terms, result.bought))
-          == whole_count(status, state, result.bought)
+          == whole_change.count(status, state, result.bought)
       }
     }
   }
@@ -130,7 +116,7 @@ pub fn run(state: State, proposed: Proposal) -> Trial {
 
 fn reprice(id: Str, terms: Contract, bought: Compared<Purchases>) -> Repriced {
   claim result.id == id and identical(result.terms, terms) and result.is_right(bought)
-  claim result.change_cents() == change_cents(terms, bought)
+  claim result.change_cents() == whole_change.cents_under(terms, bought)
   claim result.before.spends.size == bought.before.hospital_count
   claim result.after.spends.size == bought.after.hospital_count
 
@@ -165,13 +151,14 @@ fn affected_contracts(
   }
 
   claim if succeeds and state.has_sound_contracts() {
-    result.sum(row => change_cents(row.1, bought)) == whole_change_cents(state, bought)
+    result.sum(row => whole_change.cents_under(row.1, bought)) == whole_change.cents(state, bought)
   }
 
   claim if succeeds {
     every status: Status {
       if status is :gained | :lost {
-        result.sum(row => status.count_in(row.1, bought)) == whole_count(status, state, bought)
+        result.sum(row => status.count_in(row.1, bought))
+          == whole_change.count(status, state, bought)
       }
     }
   }
@@ -179,8 +166,8 @@ fn affected_contracts(
   var affected = List<(Text, Contract)>(), line_count = 0
   for at, id in state.contracts.all().keys() {
     invariant if state.has_sound_contracts() {
-      affected.sum(row => change_cents(row.1, bought))
-        == state.contracts.entries()[..at].sum(row => change_cents(row.1, bought))
+      affected.sum(row => whole_change.cents_under(row.1, bought))
+        == state.contracts.entries()[..at].sum(row => whole_change.cents_under(row.1, bought))
     }
 
     invariant every status: Status {
@@ -210,7 +197,7 @@ fn is_affected(terms: Contract, switched: Set<Text>, bought: Compared<Purchases>
     (any id in terms.products() { switched.has(id) }) or has_moved_condition(terms, bought)
   }
 
-  claim if not result and terms.is_sound() { change_cents(terms, bought) == 0 } by {
+  claim if not result and terms.is_sound() { whole_change.cents_under(terms, bought) == 0 } by {
     pricing.untouched_costs_the_same(terms, bought.before, bought.after)
   }
 

@@ -29,16 +29,10 @@ spec fn extra_packs(id: Text, hospitals: [Hospital], step: Proposal, goods: Good
 }
 
 spec fn Baseline.is_shifted(self, summed: Totals, step: Proposal) -> Bool {
-  identical(summed.goods, @goods) and summed.has_members == @has_members and every id: Text {
+  identical(summed.goods, @goods) and summed.has_members == @before.has_members and every id: Text {
     (summed.packs.get(id) else 0)
-      == (@packs.get(id) else 0) + extra_packs(id, @hospitals, step, @goods)
+      == (@before.packs.get(id) else 0) + extra_packs(id, @hospitals, step, @goods)
   }
-}
-
-spec fn are_totals_of(has_members: Bool, packs: Packs, goods: Goods, bought: Purchases) -> Bool {
-  goods.agrees_with(bought.goods)
-    and has_members == bought.has_members()
-    and every id: Text { (packs.get(id) else 0) == bought.packs_needed(id) }
 }
 
 spec fn are_outcomes_of(
@@ -51,7 +45,7 @@ spec fn are_outcomes_of(
 }
 
 spec fn Effect.covers(self, contracts: [(Text, Contract)], bought: Compared<Purchases>) -> Bool {
-  @net_change.units == contracts.sum(row => trial.change_cents(row.1, bought))
+  @net_change.units == contracts.sum(row => whole_change.cents_under(row.1, bought))
     and @gained.size == contracts.sum(row => Status.gained.count_in(row.1, bought))
     and @lost.size == contracts.sum(row => Status.lost.count_in(row.1, bought))
 }
@@ -85,8 +79,7 @@ proof fn buys_what_a_trial_does(
 ) {
   require step.is_like(start.proposed), start.is_shifted(summed, step)
   require buying.is_bought_for(bought, start.state, step)
-  claim are_totals_of(start.has_members, start.packs, start.goods, bought.before)
-    and summed.sums_up(bought.after)
+  claim start.before.sums_up(bought.before) and summed.sums_up(bought.after)
 
   prove every id: Text {
     packs_before(id, start.hospitals, start.goods) == bought.before.packs_needed(id)
@@ -211,16 +204,16 @@ proof fn out_of_reach_is_untouched(
 proof fn reach_is_enough(start: Baseline, step: Proposal, bought: Compared<Purchases>) {
   require step.is_like(start.proposed), buying.is_bought_for(bought, start.state, step)
   require start.state.has_sound_contracts()
-  claim start.contracts.sum(row => trial.change_cents(row.1, bought))
-    == trial.whole_change_cents(start.state, bought)
+  claim start.contracts.sum(row => whole_change.cents_under(row.1, bought))
+    == whole_change.cents(start.state, bought)
   claim start.contracts.sum(row => Status.gained.count_in(row.1, bought))
-    == trial.whole_count(:gained, start.state, bought)
+    == whole_change.count(:gained, start.state, bought)
   claim start.contracts.sum(row => Status.lost.count_in(row.1, bought))
-    == trial.whole_count(:lost, start.state, bought)
+    == whole_change.count(:lost, start.state, bought)
 
   prove every row in start.state.contracts.entries() {
     if not reaches(row.1, start.proposed.switches, start.goods) {
-      trial.change_cents(row.1, bought) == 0
+      whole_change.cents_under(row.1, bought) == 0
         and Status.gained.count_in(row.1, bought) == 0
         and Status.lost.count_in(row.1, bought) == 0
     }
