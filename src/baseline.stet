@@ -1,10 +1,10 @@
 // What all of a sweep's steps share, so that a step only works out what its switches change.
 part proofs/baseline
 
+import ./affected_contracts { could_be_affected }
 import ./buying
 import ./compared { Compared }
 import ./contract { Contract, Money }
-import ./mentions
 import ./proposal { Proposal }
 import ./purchases { Goods, Needs, Purchases }
 import ./report { Term, TermKind }
@@ -35,7 +35,10 @@ pub type Baseline {
   claim every id: Text {
     (@before.packs.get(id) else 0) == packs_before(id, @hospitals, @goods)
   }
-  claim are_in_reach(@contracts, @state, @proposed, @goods)
+  claim identical(
+    @contracts,
+    @state.contracts.entries().filter(row => could_be_affected(row.1, @proposed.switches, @goods)),
+  )
   claim every bought: Purchases {
     if @before.sums_up(bought) { are_outcomes_of(@outcomes, @contracts, bought) }
   }
@@ -50,7 +53,7 @@ pub fn Baseline.new(state: State, proposed: Proposal) -> Baseline {
   for hospital in hospitals { totals.add_hospital(edit packs, hospital.needs, goods) }
 
   before = Totals(hospitals.any(hospital => state.is_member(hospital.id)), packs, goods)
-  contracts = contracts_in_reach(state, proposed, goods)
+  contracts = affected_contracts.of_sweep(state, proposed, goods)
   outcomes = outcomes_of(contracts, before)
   Baseline {
     goods,
@@ -79,49 +82,6 @@ fn hospitals_in(state: State, proposed: Proposal) -> List<Hospital> {
     needs: proposed.needs_before(id, state.demands.get(id)?.units else Map()),
     is_named: proposed.switches_naming(id),
   })
-}
-
-// The trial at 100 percent can't say which these are. Packs round up differently at each step, so a
-// share may move at one step and not at the last.
-fn contracts_in_reach(state: State, proposed: Proposal, goods: Goods) -> List<(Text, Contract)> {
-  claim if succeeds { are_in_reach(result, state, proposed, goods) }
-
-  switched = proposed.switched_products()
-  categories = categories_of(switched, goods)
-  var reached = List<(Text, Contract)>(), line_count = 0
-  for at, id in state.contracts.all().keys() {
-    invariant identical(
-      reached,
-      state.contracts.entries()[..at].filter(row => reaches(row.1, proposed.switches, goods)),
-    )
-
-    terms = state.contracts.get(id) else panic("the id came from this table")
-    is_reached = is_in_reach(terms, switched, categories)
-    prove is_reached == reaches(terms, proposed.switches, goods)
-    if not is_reached { continue }
-
-    line_count += size_limits.lines_in_terms(terms)
-    size_limits.check_sweep_lines(line_count)
-    reached.push((id, terms))
-  }
-
-  reached
-}
-
-fn categories_of(products: Set<Text>, goods: Goods) -> Set<Text> {
-  claim every category: Text {
-    result.has(category) == any id in products { goods.is_in(:category(category), id) }
-  }
-
-  var categories = Set<Text>()
-  for id in products { categories.add(goods.category_of(goods.product(id))) }
-  categories
-}
-
-fn is_in_reach(terms: Contract, products: Set<Text>, categories: Set<Text>) -> Bool {
-  mentioned = mentions.of(terms)
-  mentioned.products.any(id => products.has(id))
-    or mentioned.categories.any(id => categories.has(id))
 }
 
 fn outcomes_of(contracts: [(Text, Contract)], summed: Totals) -> List<Outcome> {
@@ -160,7 +120,7 @@ pub fn Baseline.effect_of(self, step: Proposal) -> Effect {
     }
   } by {
     buys_what_a_trial_does(self, step, summed, bought)
-    reach_is_enough(self, step, bought)
+    its_contracts_are_enough(self, step, bought)
   }
 
   effect

@@ -306,11 +306,9 @@ fn categories_at_stake(state: State, affected: [Text]) -> Set<Text> {
       }
     }
 
-    state.contracts.read(id, terms => {
-      mentioned = mentions.of(terms)
-      for product in mentioned.products { products.add(product) }
-      for category in mentioned.categories { categories.add(category) }
-    }) else panic("the id came from this table")
+    mentioned = state.contracts.read(id, mentions.of) else panic("the id came from this table")
+    products.extend(mentioned.products)
+    categories.extend(mentioned.categories)
   }
 
   spec measured = categories

@@ -154,6 +154,17 @@ pub proof fn affiliates_get_no_share(state: State, proposed: Proposal, id: Text)
       }
     }
   }
+
+  if trial.run(state, proposed) returns tried {
+    spec hospital = tried.hospitals.find(id) else 0
+    prove tried.hospitals[hospital] == id and not tried.bought.before.is_member[hospital]
+    prove every repriced in tried.contracts {
+      every at in 0..repriced.terms.rebates.size {
+        repriced.before.payouts[at].shares[hospital] == 0
+          and repriced.after.payouts[at].shares[hospital] == 0
+      }
+    }
+  }
 }
 
 fn longest_that_fits(short: Report, checked: CheckedTrial) -> RawJson {

@@ -82,8 +82,8 @@ fn share_percent(condition: Condition, units: Size, volumes: Volumes) -> Percent
   Percentage(100).mul_div(units, total, :down)
 }
 
-pub proof fn untouched_keeps_its_terms(terms: Contract, bought: Compared<Purchases>) {
-  require pricing.is_untouched(terms, bought.before, bought.after)
+pub proof fn same_footing_keeps_its_terms(terms: Contract, bought: Compared<Purchases>) {
+  require pricing.has_same_footing(terms, bought.before, bought.after)
   claim Status.gained.count_in(terms, bought) == 0 and Status.lost.count_in(terms, bought) == 0
 
   prove every tier in terms.tiers {

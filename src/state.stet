@@ -111,7 +111,13 @@ pub ContractIndexes is store.Indexes<Text, Contract> {
 
     mentioned = mentions.of(terms)
     for id in mentioned.products { @product.add(id) }
-    for id in mentioned.categories { @category.add(id) }
+    for at, category in mentioned.categories {
+      invariant every id: Text {
+        @category.has(id) == ((old @category).has(id) or mentioned.categories[..at].has(id))
+      }
+
+      @category.add(category)
+    }
   }
 }
 

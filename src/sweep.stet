@@ -2,6 +2,7 @@
 part proofs/sweep
 
 import json { Json }
+import ./affected_contracts
 import ./baseline { Baseline }
 import ./buying
 import ./compared { Compared }
@@ -63,9 +64,9 @@ pub fn run(state: State, proposed: Proposal) -> Sweep {
   }
 
   start = Baseline(state, proposed)
-  reached = start.contract_ids()
-  missing = missing_demand.of(state, hospitals, bought, reached)
-  proof reach_warns_for_every_step(missing, start, hospitals, bought, reached)
+  contract_ids = start.contract_ids()
+  missing = missing_demand.of(state, hospitals, bought, contract_ids)
+  proof baseline_warns_for_every_step(missing, start, hospitals, bought, contract_ids)
   var steps = List<Step>(), first_lost = List<Term>()
   for percent in 0..101 {
     effect = start.effect_of(proposed.at_percent(percent))

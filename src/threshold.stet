@@ -40,24 +40,24 @@ pub spec fn all_hold(conditions: [Condition], supplier: Code, volumes: Volumes) 
   every condition in conditions { holds_after_losing(condition, supplier, volumes, 0) }
 }
 
-// The switch changes none of the volumes that the condition is measured by.
+// As many units count toward the condition after the switch, and it has the same margin.
 pub spec fn is_unmoved(
   condition: Condition,
   supplier: Code,
   before: Volumes,
   after: Volumes,
 ) -> Bool {
+  units_toward(condition, supplier, before) == units_toward(condition, supplier, after)
+    and every lost: Int {
+      holds_after_losing(condition, supplier, before, lost)
+        == holds_after_losing(condition, supplier, after, lost)
+    }
+}
+
+spec fn units_toward(condition: Condition, supplier: Code, volumes: Volumes) -> Int {
   match condition {
-    :volume(volume) => every id in volume.products.keys() {
-      (before.by_product.get(id) else 0) == (after.by_product.get(id) else 0)
-    }
-    :share(share) => {
-      key = (share.category, supplier)
-      (before.by_category.get(share.category) else 0)
-          == (after.by_category.get(share.category) else 0)
-        and (before.by_category_and_supplier.get(key) else 0)
-          == (after.by_category_and_supplier.get(key) else 0)
-    }
+    :volume(volume) => volume.products.keys().sum(product => volumes.by_product.get(product) else 0)
+    :share(share) => volumes.by_category_and_supplier.get((share.category, supplier)) else 0
   }
 }
 
@@ -102,6 +102,12 @@ fn Volumes.of_products(self, products: Set<Code>) -> Size {
 
 fn units_for_share(percent: Percent, total: Size) -> Size {
   max(total.mul_div(percent.units, 10_000, :ceiling) else never, 1)
+}
+
+pub fn has_moved(condition: Condition, supplier: Code, before: Volumes, after: Volumes) -> Bool {
+  claim result == not is_unmoved(condition, supplier, before, after)
+
+  measure(condition, supplier, before) != measure(condition, supplier, after)
 }
 
 pub fn are_met(conditions: [Condition], supplier: Code, volumes: Volumes) -> Bool {

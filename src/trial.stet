@@ -1,12 +1,12 @@
-// Works out what the whole group buys before and after a switch, and reprices the contracts that
-// the difference affects.
+// Tries a proposal, by repricing each contract that it affects.
 part proofs/trial
 
+import ./affected_contracts { is_affected }
 import ./buying
 import ./compared { Compared }
 import ./contract { Contract }
 import ./pricing { Bill }
-import ./proposal { Proposal, Switch }
+import ./proposal { Proposal }
 import ./purchases { Purchases }
 import ./references
 import ./refusal
@@ -43,24 +43,6 @@ pub spec fn Repriced.change_cents_of(self, hospital: Int) -> Int {
 
 pub spec fn Repriced.change_cents(self) -> Int { @after.net_cents() - @before.net_cents() }
 
-// The contract prices a switched product, or the switches move one of its conditions.
-pub spec fn is_touched(
-  id: Text,
-  state: State,
-  proposed: Proposal,
-  bought: Compared<Purchases>,
-) -> Bool {
-  terms = state.contracts.row(id) else return false
-  has_moved_condition(terms, bought)
-    or any product in terms.products() { proposal.is_switched(product, proposed.switches) }
-}
-
-pub spec fn has_moved_condition(terms: Contract, bought: Compared<Purchases>) -> Bool {
-  any condition in terms.conditions() {
-    not threshold.is_unmoved(condition, terms.supplier, bought.before.volumes, bought.after.volumes)
-  }
-}
-
 pub fn run(state: State, proposed: Proposal) -> Trial {
   claim if succeeds {
     result.hospitals == state.hospitals.entries().map(row => row.0)
@@ -71,7 +53,15 @@ pub fn run(state: State, proposed: Proposal) -> Trial {
   claim if succeeds {
     every repriced in result.contracts {
       identical(state.contracts.row(repriced.id), some(repriced.terms))
-        and is_touched(repriced.id, state, proposed, result.bought)
+        and is_affected(repriced.terms, proposed.switches, result.bought)
+    }
+  }
+
+  claim if succeeds {
+    every (id, terms) in state.contracts.entries() {
+      if is_affected(terms, proposed.switches, result.bought) {
+        any repriced in result.contracts { repriced.id == id }
+      }
     }
   }
 
@@ -101,17 +91,19 @@ pub fn run(state: State, proposed: Proposal) -> Trial {
     }
   }
 
-  switched = proposed.switched_products()
-  prove every product: Text {
-    if not switched.has(product) { bought.before.has_same_packs(bought.after, product) }
-  } by {
-    buying.unswitched_stays(bought, state, proposed, product)
-  }
-
-  affected = affected_contracts(state, switched, bought)
+  affected = affected_contracts.of_trial(state, proposed, bought)
+  proof affected_contracts.affected_make_the_whole_change(affected, state, proposed, bought)
   size_limits.check_spend(affected, product => bought.before.total_packs(product))
   size_limits.check_spend(affected, product => bought.after.total_packs(product))
-  Trial { hospitals, bought, contracts: affected.map(((id, terms)) => reprice(id, terms, bought)) }
+  contracts = affected.map(((id, terms)) => reprice(id, terms, bought))
+  prove contracts.sum(repriced => repriced.change_cents())
+    == affected.sum(row => whole_change.cents_under(row.1, bought))
+  prove every status: Status {
+    contracts.sum(repriced => status.count_in(repriced.terms, bought))
+      == affected.sum(row => status.count_in(row.1, bought))
+  }
+
+  Trial { hospitals, bought, contracts }
 }
 
 fn reprice(id: Str, terms: Contract, bought: Compared<Purchases>) -> Repriced {
@@ -126,89 +118,4 @@ fn reprice(id: Str, terms: Contract, bought: Compared<Purchases>) -> Repriced {
     before: pricing.bill(terms, bought.before),
     after: pricing.bill(terms, bought.after),
   }
-}
-
-spec fn differs_only_in(switched: Set<Text>, bought: Compared<Purchases>) -> Bool {
-  bought.before.is_member == bought.after.is_member and every product: Text {
-    switched.has(product) or bought.before.has_same_packs(bought.after, product)
-  }
-}
-
-fn affected_contracts(
-  state: State,
-  switched: Set<Text>,
-  bought: Compared<Purchases>,
-) -> List<(Text, Contract)> {
-  proved require differs_only_in(switched, bought)
-  claim if succeeds {
-    every (id, terms) in result { identical(state.contracts.row(id), some(terms)) }
-  }
-
-  claim if succeeds {
-    every (_, terms) in result {
-      (any id in terms.products() { switched.has(id) }) or has_moved_condition(terms, bought)
-    }
-  }
-
-  claim if succeeds and state.has_sound_contracts() {
-    result.sum(row => whole_change.cents_under(row.1, bought)) == whole_change.cents(state, bought)
-  }
-
-  claim if succeeds {
-    every status: Status {
-      if status is :gained | :lost {
-        result.sum(row => status.count_in(row.1, bought))
-          == whole_change.count(status, state, bought)
-      }
-    }
-  }
-
-  var affected = List<(Text, Contract)>(), line_count = 0
-  for at, id in state.contracts.all().keys() {
-    invariant if state.has_sound_contracts() {
-      affected.sum(row => whole_change.cents_under(row.1, bought))
-        == state.contracts.entries()[..at].sum(row => whole_change.cents_under(row.1, bought))
-    }
-
-    invariant every status: Status {
-      if status is :gained | :lost {
-        affected.sum(row => status.count_in(row.1, bought))
-          == state.contracts.entries()[..at].sum(row => status.count_in(row.1, bought))
-      }
-    }
-
-    terms = state.contracts.get(id) else panic("the id came from this table")
-    if not is_affected(terms, switched, bought) { continue }
-
-    // The limit is tested as they're found, since copies of them all may not fit in memory.
-    line_count += size_limits.lines_in_terms(terms)
-    size_limits.check_report_lines(line_count)
-    affected.push((id, terms))
-  }
-
-  affected
-}
-
-// Comparing the readings also catches a switch between two rivals that changes this supplier's
-// share, as it does when their packs round up differently.
-fn is_affected(terms: Contract, switched: Set<Text>, bought: Compared<Purchases>) -> Bool {
-  proved require differs_only_in(switched, bought)
-  claim if result {
-    (any id in terms.products() { switched.has(id) }) or has_moved_condition(terms, bought)
-  }
-
-  claim if not result and terms.is_sound() { whole_change.cents_under(terms, bought) == 0 } by {
-    pricing.untouched_costs_the_same(terms, bought.before, bought.after)
-  }
-
-  claim if not result {
-    Status.gained.count_in(terms, bought) == 0 and Status.lost.count_in(terms, bought) == 0
-  } by {
-    standing.untouched_keeps_its_terms(terms, bought)
-  }
-
-  terms.products().any(product => switched.has(product)) or terms.conditions().any(condition => {
-    threshold.measure(condition, terms.supplier, bought.before.volumes)
-      != threshold.measure(condition, terms.supplier, bought.after.volumes)
-  })
 }

@@ -14,7 +14,7 @@ fn refusal_of(group: State, body: Str) -> Text? {
   none
 }
 
-test "a contract is affected only if the switch touches its products or its conditions" {
+test "a contract is affected only if it prices a switched product, or one of its conditions moves" {
   var group = sample.group()
   expect affected_by(group, sample.south_to_bolt) == ["acme-gloves", "acme-syringes", "bolt-gloves"]
 

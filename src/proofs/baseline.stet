@@ -1,9 +1,6 @@
 // Why a step that's worked out from the baseline has the same effect as its trial.
 part of baseline
 
-import ../pricing
-import ../threshold
-
 spec fn are_hospitals_of(hospitals: [Hospital], state: State, proposed: Proposal) -> Bool {
   hospitals.size == state.hospitals.entries().size and every at, hospital in hospitals {
     hospital.id == state.hospitals.entries()[at].0
@@ -48,27 +45,6 @@ spec fn Effect.covers(self, contracts: [(Text, Contract)], bought: Compared<Purc
   @net_change.units == contracts.sum(row => whole_change.cents_under(row.1, bought))
     and @gained.size == contracts.sum(row => Status.gained.count_in(row.1, bought))
     and @lost.size == contracts.sum(row => Status.lost.count_in(row.1, bought))
-}
-
-spec fn reaches(terms: Contract, switches: [proposal.Switch], goods: Goods) -> Bool {
-  any id: Text {
-    proposal.is_switched(id, switches)
-      and (mentions.has_product(terms, id) or any category: Text {
-        mentions.has_category(terms, category) and goods.is_in(:category(category), id)
-      })
-  }
-}
-
-spec fn are_in_reach(
-  contracts: [(Text, Contract)],
-  state: State,
-  proposed: Proposal,
-  goods: Goods,
-) -> Bool {
-  identical(
-    contracts,
-    state.contracts.entries().filter(row => reaches(row.1, proposed.switches, goods)),
-  )
 }
 
 proof fn buys_what_a_trial_does(
@@ -129,79 +105,7 @@ proof fn buys_the_same_of(id: Text, start: Baseline, step: Proposal, bought: Com
   ) == bought.after.needs.map(needs => bought.after.goods.packs_for(id, needs.get(id) else 0))
 }
 
-// A volume stays the same unless a switched product counts toward it.
-proof fn other_volume_stays(
-  scope: purchases.Scope,
-  state: State,
-  step: Proposal,
-  bought: Compared<Purchases>,
-) {
-  require buying.is_bought_for(bought, state, step)
-  require every id: Text {
-    not (bought.before.goods.is_in(scope, id) and proposal.is_switched(id, step.switches))
-  }
-
-  claim purchases.volume_of(scope, bought.before.volumes)
-    == purchases.volume_of(scope, bought.after.volumes)
-
-  purchases.volume_by_product(bought.before, scope)
-  purchases.volume_by_product(bought.after, scope)
-  prove every id: Text {
-    if bought.before.goods.is_in(scope, id) {
-      bought.before.packs_needed(id) == bought.after.packs_needed(id)
-    }
-  } by {
-    buying.unswitched_stays(bought, state, step, id)
-    purchases.orders_meet_needs(bought.before, id)
-    purchases.orders_meet_needs(bought.after, id)
-  }
-}
-
-proof fn out_of_reach_is_untouched(
-  terms: Contract,
-  start: Baseline,
-  step: Proposal,
-  bought: Compared<Purchases>,
-) {
-  require step.is_like(start.proposed), buying.is_bought_for(bought, start.state, step)
-  require not reaches(terms, start.proposed.switches, start.goods)
-  claim pricing.is_untouched(terms, bought.before, bought.after)
-  claim not trial.has_moved_condition(terms, bought)
-
-  prove every id: Text {
-    if proposal.is_switched(id, step.switches) { proposal.is_switched(id, start.proposed.switches) }
-  }
-
-  prove every id in terms.products() { bought.before.has_same_packs(bought.after, id) } by {
-    buying.unswitched_stays(bought, start.state, step, id)
-  }
-
-  prove every condition in terms.conditions() {
-    threshold.is_unmoved(condition, terms.supplier, bought.before.volumes, bought.after.volumes)
-      and threshold.holds_after_losing(condition, terms.supplier, bought.before.volumes, 0)
-        == threshold.holds_after_losing(condition, terms.supplier, bought.after.volumes, 0)
-  } by {
-    match condition {
-      :volume(volume) => prove every id in volume.products.keys() {
-        (bought.before.volumes.by_product.get(id) else 0)
-          == (bought.after.volumes.by_product.get(id) else 0)
-      } by {
-        other_volume_stays(:product(id), start.state, step, bought)
-      }
-      :share(share) => {
-        other_volume_stays(:category(share.category), start.state, step, bought)
-        other_volume_stays(
-          :category_and_supplier(share.category, terms.supplier),
-          start.state,
-          step,
-          bought,
-        )
-      }
-    }
-  }
-}
-
-proof fn reach_is_enough(start: Baseline, step: Proposal, bought: Compared<Purchases>) {
+proof fn its_contracts_are_enough(start: Baseline, step: Proposal, bought: Compared<Purchases>) {
   require step.is_like(start.proposed), buying.is_bought_for(bought, start.state, step)
   require start.state.has_sound_contracts()
   claim start.contracts.sum(row => whole_change.cents_under(row.1, bought))
@@ -212,15 +116,16 @@ proof fn reach_is_enough(start: Baseline, step: Proposal, bought: Compared<Purch
     == whole_change.count(:lost, start.state, bought)
 
   prove every row in start.state.contracts.entries() {
-    if not reaches(row.1, start.proposed.switches, start.goods) {
+    if not could_be_affected(row.1, start.proposed.switches, start.goods) {
       whole_change.cents_under(row.1, bought) == 0
         and Status.gained.count_in(row.1, bought) == 0
         and Status.lost.count_in(row.1, bought) == 0
     }
   } by {
-    out_of_reach_is_untouched(row.1, start, step, bought)
-    pricing.untouched_costs_the_same(row.1, bought.before, bought.after)
-    standing.untouched_keeps_its_terms(row.1, bought)
+    affected_contracts.step_affects_no_other(
+      row.1, start.state, start.proposed, start.goods, step, bought,
+    )
+    affected_contracts.unaffected_changes_nothing(row.1, start.state, step, bought)
   }
 }
 
@@ -228,20 +133,23 @@ pub spec fn Baseline.has_contract(self, id: Text) -> Bool {
   any row in @contracts { row.0 == id }
 }
 
-// Whatever a step's percents, the baseline has each contract that it touches.
-pub proof fn has_what_a_step_touches(
+// Whatever a step's percents, the baseline has each contract that it affects.
+pub proof fn has_what_a_step_affects(
   start: Baseline,
   step: Proposal,
   bought: Compared<Purchases>,
   id: Text,
 ) {
   require step.is_like(start.proposed), buying.is_bought_for(bought, start.state, step)
-  require trial.is_touched(id, start.state, step, bought)
+  require start.state.contracts.row(id) is some(terms)
+    and affected_contracts.is_affected(terms, step.switches, bought)
   claim start.has_contract(id)
 
   if start.state.contracts.row(id) is some(terms) {
-    if not reaches(terms, start.proposed.switches, start.goods) {
-      out_of_reach_is_untouched(terms, start, step, bought)
+    if not could_be_affected(terms, start.proposed.switches, start.goods) {
+      affected_contracts.step_affects_no_other(
+        terms, start.state, start.proposed, start.goods, step, bought,
+      )
     }
   }
 }

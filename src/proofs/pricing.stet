@@ -17,7 +17,7 @@ pub proof fn hospitals_make_up_a_bill(billed: Bill) {
 }
 
 // The same packs are bought under the contract, and the same conditions hold.
-pub spec fn is_untouched(terms: Contract, before: Purchases, after: Purchases) -> Bool {
+pub spec fn has_same_footing(terms: Contract, before: Purchases, after: Purchases) -> Bool {
   before.hospital_count == after.hospital_count
     and before.has_members() == after.has_members()
     and (every product in terms.products() { before.has_same_packs(after, product) })
@@ -27,8 +27,8 @@ pub spec fn is_untouched(terms: Contract, before: Purchases, after: Purchases) -
     }
 }
 
-pub proof fn untouched_costs_the_same(terms: Contract, before: Purchases, after: Purchases) {
-  require terms.is_sound(), is_untouched(terms, before, after)
+pub proof fn same_footing_costs_the_same(terms: Contract, before: Purchases, after: Purchases) {
+  require terms.is_sound(), has_same_footing(terms, before, after)
   claim net_cents(terms, before) == net_cents(terms, after)
 
   prove every tier in terms.tiers {

@@ -1,4 +1,4 @@
-// Why warnings for the contracts in a sweep's reach are enough for the trial at any step.
+// Why warnings for the contracts that a sweep could affect are enough for the trial at any step.
 part of sweep
 
 // These are the group's hospitals, and what they buy before any switch.
@@ -15,6 +15,18 @@ spec fn is_expected(
     }
 }
 
+spec fn are_affected(
+  ids: [Text],
+  state: State,
+  step: Proposal,
+  bought: Compared<Purchases>,
+) -> Bool {
+  every id in ids {
+    state.contracts.row(id) is some(terms)
+      and affected_contracts.is_affected(terms, step.switches, bought)
+  }
+}
+
 spec fn warns_for(
   missing: MissingDemand,
   state: State,
@@ -22,7 +34,7 @@ spec fn warns_for(
   bought: Compared<Purchases>,
 ) -> Bool {
   every affected: List<Text> {
-    if every id in affected { trial.is_touched(id, state, step, bought) } {
+    if are_affected(affected, state, step, bought) {
       missing.warns_of_all(
         state,
         state.hospitals.entries().map(row => row.0),
@@ -43,19 +55,19 @@ spec fn warns_for_every_step(missing: MissingDemand, state: State, proposed: Pro
   }
 }
 
-proof fn reach_warns_for_every_step(
+proof fn baseline_warns_for_every_step(
   missing: MissingDemand,
   start: Baseline,
   hospitals: [Text],
   expected: Purchases,
-  reached: [Text],
+  ids: [Text],
 ) {
   require is_expected(hospitals, expected, start.state, start.proposed)
   require every id: Text {
-    if start.has_contract(id) { reached.has(id) }
+    if start.has_contract(id) { ids.has(id) }
   }
 
-  require missing.warns_of_all(start.state, hospitals, expected, reached)
+  require missing.warns_of_all(start.state, hospitals, expected, ids)
   claim warns_for_every_step(missing, start.state, start.proposed)
 
   prove every step: Proposal {
@@ -66,16 +78,16 @@ proof fn reach_warns_for_every_step(
     }
   } by {
     prove every affected: List<Text> {
-      if every id in affected { trial.is_touched(id, start.state, step, bought) } {
+      if are_affected(affected, start.state, step, bought) {
         missing.warns_of_all(start.state, hospitals, bought.before, affected)
       }
     } by {
-      prove every id in affected { reached.has(id) } by {
-        baseline.has_what_a_step_touches(start, step, bought, id)
+      prove every id in affected { ids.has(id) } by {
+        baseline.has_what_a_step_affects(start, step, bought, id)
       }
 
       missing_demand.fewer_contracts_need_no_more(
-        missing, start.state, hospitals, expected, reached, bought.before, affected,
+        missing, start.state, hospitals, expected, ids, bought.before, affected,
       )
     }
   }
