@@ -1,4 +1,6 @@
 // What the whole group buys before and after a proposal's switches.
+part proofs/buying
+
 import ./compared { Compared }
 import ./proposal { Proposal }
 import ./purchases { Goods, Purchases }
@@ -63,22 +65,4 @@ pub fn goods_in(state: State) -> Goods {
   var categories_by_item = Map<Text, Text>()
   for row in state.items.all() { categories_by_item[row.key()] = row.value().category }
   Goods { products: state.products.all().to_map(), categories_by_item }
-}
-
-pub proof fn unswitched_stays(
-  bought: Compared<Purchases>,
-  state: State,
-  proposed: Proposal,
-  product: Text,
-) {
-  require is_bought_for(bought, state, proposed)
-  require not proposal.is_switched(product, proposed.switches)
-  claim bought.before.has_same_packs(bought.after, product)
-
-  spec hospitals = state.hospitals.entries().map(row => row.0)
-  prove every at in 0..hospitals.size {
-    (bought.after.needs[at].get(product) else 0) == (bought.before.needs[at].get(product) else 0)
-  } by {
-    proposal.other_demand_stays(product, bought.before.needs[at], proposed.switches, hospitals[at])
-  }
 }

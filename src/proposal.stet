@@ -1,4 +1,6 @@
 // A switch of suppliers that a buyer wants to try.
+part proofs/proposal
+
 import json { Json }
 import ./catalog { Code, Name }
 import ./contract { Percentage }
@@ -189,29 +191,6 @@ pub fn shifts_at(
 
 fn part_of(units: Size, percent: Percentage) -> Int { (units * percent.units).floor_div(10_000) }
 
-// A switch takes from its `from` what it gives to its `to`, and changes nothing else.
-proof fn one_more_switch(switches: [Switch], at: Size, hospital: Str, before: Needs) {
-  require at < switches.size
-
-  spec switch = switches[at]
-  spec units = units_moved(switch, switches[..at], hospital, before)
-  claim every product: Text {
-    shift_of(product, switches[..at + 1], hospital, before)
-      == shift_of(product, switches[..at], hospital, before)
-        + (if product == switch.to { units } else { 0 })
-        - (if product == switch.from { units } else { 0 })
-  }
-}
-
-// A hospital's demand for a product stays as it is, unless a switch names both.
-pub proof fn other_demand_stays(product: Text, needs: Needs, switches: [Switch], hospital: Str) {
-  require every switch in switches {
-    not switch.hospitals.has(hospital) or (switch.from != product and switch.to != product)
-  }
-
-  claim shift_of(product, switches, hospital, needs) == 0
-}
-
 // They differ at most in their switches' percents.
 pub spec fn Proposal.is_like(self, other: Proposal) -> Bool {
   identical(@demand, other.demand)
@@ -237,23 +216,6 @@ pub fn Proposal.at_percent(self, percent: WholePercent) -> Proposal {
 
 pub spec fn is_switched(product: Text, switches: [Switch]) -> Bool {
   any switch in switches { switch.from == product or switch.to == product }
-}
-
-// Only the figures matter, and not the order that they're in.
-pub proof fn same_needs_shift_alike(
-  product: Text,
-  switches: [Switch],
-  hospital: Str,
-  ours: Needs,
-  theirs: Needs,
-) {
-  require every id: Text { ours.get(id) == theirs.get(id) }
-  claim shift_of(product, switches, hospital, ours) == shift_of(product, switches, hospital, theirs)
-
-  prove every count in 0..=switches.size {
-    units_arriving(product, switches[..count], hospital, ours)
-      == units_arriving(product, switches[..count], hospital, theirs)
-  }
 }
 
 pub fn Proposal.switched_products(self) -> Set<Text> {

@@ -1,8 +1,9 @@
 // Where the group stands against a tier's or a rebate's conditions, before and after a switch.
+part proofs/standing
+
 import ./catalog { Code }
 import ./compared { Compared }
 import ./contract { Condition, Contract, Percentage }
-import ./pricing
 import ./purchases { Purchases }
 import ./threshold { Volumes, all_hold, holds_after_losing }
 
@@ -80,19 +81,4 @@ fn share_percent(condition: Condition, units: Size, volumes: Volumes) -> Percent
   :share(share) = condition else return none
   total = try volumes.by_category.get(share.category)
   Percentage(100).mul_div(units, total, :down)
-}
-
-pub proof fn same_footing_keeps_its_terms(terms: Contract, bought: Compared<Purchases>) {
-  require pricing.has_same_footing(terms, bought.before, bought.after)
-  claim Status.gained.count_in(terms, bought) == 0 and Status.lost.count_in(terms, bought) == 0
-
-  prove every tier in terms.tiers {
-    all_hold(tier.conditions, terms.supplier, bought.before.volumes)
-      == all_hold(tier.conditions, terms.supplier, bought.after.volumes)
-  }
-
-  prove every offer in terms.rebates {
-    all_hold(offer.conditions, terms.supplier, bought.before.volumes)
-      == all_hold(offer.conditions, terms.supplier, bought.after.volumes)
-  }
 }

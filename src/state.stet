@@ -1,4 +1,6 @@
 // The stored data, and the rules that every change to it follows.
+part proofs/state
+
 import json { Json }
 import server/saved_state { Tx }
 import server/store
@@ -68,9 +70,6 @@ pub spec fn State.has_price_for(self, product: Text) -> Bool {
     @contracts.row(id) is some(terms) and terms.tiers[0].prices.has(product)
   }
 }
-
-// `State.rules` proves that every change keeps it true.
-pub proof fn starts_with_sound_contracts() { claim State {}.has_sound_contracts() }
 
 pub data ItemIndexes { category: store.Index<Text> }
 

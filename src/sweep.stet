@@ -12,9 +12,7 @@ import ./proposal { Proposal, WholePercent }
 import ./purchases { Purchases }
 import ./refusal
 import ./report { Term }
-import ./standing { Status }
 import ./state { State }
-import ./trial
 import ./whole_change
 
 pub data Step { percent: WholePercent, net_change: Money, gained_count: Size, lost_count: Size }
@@ -130,57 +128,4 @@ fn last_safe(steps: [Step]) -> Int? {
 
   safe_count = steps.find_where(step => step.lost_count > 0) else steps.size
   if safe_count == 0 { none } else { safe_count - 1 }
-}
-
-// Each step has the net change of the trial at its percent, and as many gains and losses.
-pub proof fn each_step_is_its_trial(state: State, proposed: Proposal, percent: WholePercent) {
-  require state.has_sound_contracts()
-  claim if run(state, proposed) returns swept {
-    if trial.run(state, proposed.at_percent(percent)) returns tried {
-      if report.in_short(state, tried) returns found {
-        swept.steps[percent].net_change == found.total.net_change
-          and swept.steps[percent].gained_count == found.gained.size
-          and swept.steps[percent].lost_count == found.lost.size
-      }
-    }
-  }
-}
-
-// Up to `safe_percent`, no contract of the group's loses a tier or a rebate.
-pub proof fn safe_steps_lose_nothing(state: State, proposed: Proposal, percent: WholePercent) {
-  require state.has_sound_contracts()
-  claim if run(state, proposed) returns swept {
-    if trial.run(state, proposed.at_percent(percent)) returns tried {
-      if swept.safe_percent is some(safe) and percent <= safe {
-        every row in state.contracts.entries() { Status.lost.count_in(row.1, tried.bought) == 0 }
-      }
-    }
-  }
-
-  if run(state, proposed) returns swept {
-    if trial.run(state, proposed.at_percent(percent)) returns tried {
-      if swept.safe_percent is some(safe) and percent <= safe {
-        prove swept.steps[percent].is_right(state, proposed)
-        prove every row in state.contracts.entries() {
-          Status.lost.count_in(row.1, tried.bought) >= 0
-        }
-      }
-    }
-  }
-}
-
-// If the trial at any step warns about a hospital, or about an item that nobody needs, so does the
-// sweep.
-pub proof fn warns_of_all_that_a_step_does(
-  state: State,
-  proposed: Proposal,
-  percent: WholePercent,
-) {
-  claim if run(state, proposed) returns swept {
-    if trial.run(state, proposed.at_percent(percent)) returns tried {
-      if report.in_short(state, tried) returns found {
-        swept.missing_demand.includes(found.missing_demand)
-      }
-    }
-  }
 }

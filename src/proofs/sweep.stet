@@ -1,5 +1,61 @@
-// Why warnings for the contracts that a sweep could affect are enough for the trial at any step.
+// Why a sweep agrees with the trial at each step, and warns of all that any of them does.
 part of sweep
+
+import ../standing { Status }
+import ../trial
+
+// Each step has the net change of the trial at its percent, and as many gains and losses.
+pub proof fn each_step_is_its_trial(state: State, proposed: Proposal, percent: WholePercent) {
+  require state.has_sound_contracts()
+  claim if run(state, proposed) returns swept {
+    if trial.run(state, proposed.at_percent(percent)) returns tried {
+      if report.in_short(state, tried) returns found {
+        swept.steps[percent].net_change == found.total.net_change
+          and swept.steps[percent].gained_count == found.gained.size
+          and swept.steps[percent].lost_count == found.lost.size
+      }
+    }
+  }
+}
+
+// Up to `safe_percent`, no contract of the group's loses a tier or a rebate.
+pub proof fn safe_steps_lose_nothing(state: State, proposed: Proposal, percent: WholePercent) {
+  require state.has_sound_contracts()
+  claim if run(state, proposed) returns swept {
+    if trial.run(state, proposed.at_percent(percent)) returns tried {
+      if swept.safe_percent is some(safe) and percent <= safe {
+        every row in state.contracts.entries() { Status.lost.count_in(row.1, tried.bought) == 0 }
+      }
+    }
+  }
+
+  if run(state, proposed) returns swept {
+    if trial.run(state, proposed.at_percent(percent)) returns tried {
+      if swept.safe_percent is some(safe) and percent <= safe {
+        prove swept.steps[percent].is_right(state, proposed)
+        prove every row in state.contracts.entries() {
+          Status.lost.count_in(row.1, tried.bought) >= 0
+        }
+      }
+    }
+  }
+}
+
+// If the trial at any step warns about a hospital, or about an item that nobody needs, so does the
+// sweep.
+pub proof fn warns_of_all_that_a_step_does(
+  state: State,
+  proposed: Proposal,
+  percent: WholePercent,
+) {
+  claim if run(state, proposed) returns swept {
+    if trial.run(state, proposed.at_percent(percent)) returns tried {
+      if report.in_short(state, tried) returns found {
+        swept.missing_demand.includes(found.missing_demand)
+      }
+    }
+  }
+}
 
 // These are the group's hospitals, and what they buy before any switch.
 spec fn is_expected(
