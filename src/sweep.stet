@@ -37,6 +37,46 @@ spec fn Step.is_right(self, state: State, proposed: Proposal) -> Bool {
   }
 }
 
+spec fn are_affected(
+  ids: [Text],
+  state: State,
+  step: Proposal,
+  bought: Compared<Purchases>,
+) -> Bool {
+  every id in ids {
+    state.contracts.row(id) is some(terms)
+      and affected_contracts.is_affected(terms, step.switches, bought)
+  }
+}
+
+spec fn warns_for(
+  missing: MissingDemand,
+  state: State,
+  step: Proposal,
+  bought: Compared<Purchases>,
+) -> Bool {
+  every affected: List<Text> {
+    if are_affected(affected, state, step, bought) {
+      missing.warns_of_all(
+        state,
+        state.hospitals.entries().map(row => row.0),
+        bought.before,
+        affected,
+      )
+    }
+  }
+}
+
+spec fn warns_for_every_step(missing: MissingDemand, state: State, proposed: Proposal) -> Bool {
+  every step: Proposal {
+    every bought: Compared<Purchases> {
+      if step.is_like(proposed) and buying.is_bought_for(bought, state, step) {
+        warns_for(missing, state, step, bought)
+      }
+    }
+  }
+}
+
 pub fn run(state: State, proposed: Proposal) -> Sweep {
   claim if succeeds {
     result.steps.size == 101 and every at, step in result.steps { step.percent == at }
@@ -85,6 +125,20 @@ pub fn run(state: State, proposed: Proposal) -> Sweep {
     first_lost,
     missing_demand: missing,
   }
+}
+
+// These are the group's hospitals, and what they buy before any switch.
+spec fn is_expected(
+  hospitals: [Text],
+  bought: Purchases,
+  state: State,
+  proposed: Proposal,
+) -> Bool {
+  hospitals == state.hospitals.entries().map(row => row.0)
+    and bought.needs.size == hospitals.size
+    and every at, id in hospitals {
+      proposed.expects(id, state.demands.row(id)?.units else Map(), bought.needs[at])
+    }
 }
 
 // Fails as a trial with the same body would. It returns just the hospitals and what they buy before

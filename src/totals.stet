@@ -120,6 +120,20 @@ spec fn Outcome.has_right_terms(self, terms: Contract, volumes: Volumes) -> Bool
       == terms.rebates.map(offer => all_hold(offer.conditions, terms.supplier, volumes))
 }
 
+spec fn Totals.spend_on(self, products: [Code], tier: Tier) -> Int {
+  products.sum(product => (tier.prices.get(product)?.units else 0) * (@packs.get(product) else 0))
+}
+
+spec fn Totals.back_from(self, offer: contract.Rebate, supplier: Code, tier: Tier) -> Int {
+  rebate.cents_due(offer, supplier, @volumes, @spend_on(offer.products.keys(), tier), @has_members)
+}
+
+spec fn Totals.net_cents(self, terms: Contract) -> Int {
+  tier = terms.tiers[pricing.best_tier(terms, @volumes, terms.tiers.size - 1)]
+  @spend_on(terms.products(), tier)
+    - terms.rebates.sum(offer => @back_from(offer, terms.supplier, tier))
+}
+
 pub fn Totals.outcome_of(self, terms: Contract) -> Outcome {
   claim every bought: Purchases {
     if @sums_up(bought) { result.is_right(terms, bought) }

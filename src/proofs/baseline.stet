@@ -1,52 +1,6 @@
 // Why a step that's worked out from the baseline has the same effect as its trial.
 part of baseline
 
-spec fn are_hospitals_of(hospitals: [Hospital], state: State, proposed: Proposal) -> Bool {
-  hospitals.size == state.hospitals.entries().size and every at, hospital in hospitals {
-    hospital.id == state.hospitals.entries()[at].0
-      and proposed.expects(
-        hospital.id,
-        state.demands.row(hospital.id)?.units else Map(),
-        hospital.needs,
-      )
-      and proposal.marks(hospital.is_named, proposed.switches, hospital.id)
-  }
-}
-
-spec fn packs_before(id: Text, hospitals: [Hospital], goods: Goods) -> Int {
-  hospitals.sum(hospital => goods.packs_for(id, hospital.needs.get(id) else 0))
-}
-
-spec fn Hospital.extra_packs(self, id: Text, step: Proposal, goods: Goods) -> Int {
-  totals.extra_packs(id, @needs, proposal.shift_of(id, step.switches, @id, @needs), goods)
-}
-
-spec fn extra_packs(id: Text, hospitals: [Hospital], step: Proposal, goods: Goods) -> Int {
-  hospitals.sum(hospital => hospital.extra_packs(id, step, goods))
-}
-
-spec fn Baseline.is_shifted(self, summed: Totals, step: Proposal) -> Bool {
-  identical(summed.goods, @goods) and summed.has_members == @before.has_members and every id: Text {
-    (summed.packs.get(id) else 0)
-      == (@before.packs.get(id) else 0) + extra_packs(id, @hospitals, step, @goods)
-  }
-}
-
-spec fn are_outcomes_of(
-  outcomes: [Outcome],
-  contracts: [(Text, Contract)],
-  bought: Purchases,
-) -> Bool {
-  outcomes.size == contracts.size
-    and every at, outcome in outcomes { outcome.is_right(contracts[at].1, bought) }
-}
-
-spec fn Effect.covers(self, contracts: [(Text, Contract)], bought: Compared<Purchases>) -> Bool {
-  @net_change.units == contracts.sum(row => whole_change.cents_under(row.1, bought))
-    and @gained.size == contracts.sum(row => Status.gained.count_in(row.1, bought))
-    and @lost.size == contracts.sum(row => Status.lost.count_in(row.1, bought))
-}
-
 proof fn buys_what_a_trial_does(
   start: Baseline,
   step: Proposal,
@@ -127,10 +81,6 @@ proof fn its_contracts_are_enough(start: Baseline, step: Proposal, bought: Compa
     )
     affected_contracts.unaffected_changes_nothing(row.1, start.state, step, bought)
   }
-}
-
-pub spec fn Baseline.has_contract(self, id: Text) -> Bool {
-  any row in @contracts { row.0 == id }
 }
 
 // Whatever a step's percents, the baseline has each contract that it affects.

@@ -57,60 +57,6 @@ pub proof fn warns_of_all_that_a_step_does(
   }
 }
 
-// These are the group's hospitals, and what they buy before any switch.
-spec fn is_expected(
-  hospitals: [Text],
-  bought: Purchases,
-  state: State,
-  proposed: Proposal,
-) -> Bool {
-  hospitals == state.hospitals.entries().map(row => row.0)
-    and bought.needs.size == hospitals.size
-    and every at, id in hospitals {
-      proposed.expects(id, state.demands.row(id)?.units else Map(), bought.needs[at])
-    }
-}
-
-spec fn are_affected(
-  ids: [Text],
-  state: State,
-  step: Proposal,
-  bought: Compared<Purchases>,
-) -> Bool {
-  every id in ids {
-    state.contracts.row(id) is some(terms)
-      and affected_contracts.is_affected(terms, step.switches, bought)
-  }
-}
-
-spec fn warns_for(
-  missing: MissingDemand,
-  state: State,
-  step: Proposal,
-  bought: Compared<Purchases>,
-) -> Bool {
-  every affected: List<Text> {
-    if are_affected(affected, state, step, bought) {
-      missing.warns_of_all(
-        state,
-        state.hospitals.entries().map(row => row.0),
-        bought.before,
-        affected,
-      )
-    }
-  }
-}
-
-spec fn warns_for_every_step(missing: MissingDemand, state: State, proposed: Proposal) -> Bool {
-  every step: Proposal {
-    every bought: Compared<Purchases> {
-      if step.is_like(proposed) and buying.is_bought_for(bought, state, step) {
-        warns_for(missing, state, step, bought)
-      }
-    }
-  }
-}
-
 proof fn baseline_warns_for_every_step(
   missing: MissingDemand,
   start: Baseline,

@@ -1,20 +1,6 @@
 // Why the group's totals give the same outcome as each hospital's orders do.
 part of totals
 
-spec fn Totals.spend_on(self, products: [Code], tier: Tier) -> Int {
-  products.sum(product => (tier.prices.get(product)?.units else 0) * (@packs.get(product) else 0))
-}
-
-spec fn Totals.back_from(self, offer: contract.Rebate, supplier: Code, tier: Tier) -> Int {
-  rebate.cents_due(offer, supplier, @volumes, @spend_on(offer.products.keys(), tier), @has_members)
-}
-
-spec fn Totals.net_cents(self, terms: Contract) -> Int {
-  tier = terms.tiers[pricing.best_tier(terms, @volumes, terms.tiers.size - 1)]
-  @spend_on(terms.products(), tier)
-    - terms.rebates.sum(offer => @back_from(offer, terms.supplier, tier))
-}
-
 proof fn totals_have_the_same_volume(summed: Totals, bought: Purchases, scope: Scope) {
   require summed.sums_up(bought)
   claim volume_of(scope, summed.volumes) == volume_of(scope, bought.volumes)
