@@ -5,7 +5,7 @@ import server/members
 import server/saved_state { Tx }
 import server/verbs
 
-// Each role includes those before it. A member's rank is saved, so don't renumber them. An admin's
+// Each role includes those before it. A person's rank is saved, so don't renumber them. An admin's
 // may be higher than the one here.
 pub table Role | rank: Int {
   buyer        | 0
@@ -20,14 +20,14 @@ pub type Manager = verbs.HasRole<Text, manager_rank>
 pub type Admin = http.Staff<Text>
 
 pub fn role_of(rank: Int) -> Role {
-  Role.all.last_where(role => role.rank <= rank) else panic("no member ranks below a buyer")
+  Role.all.last_where(role => role.rank <= rank) else panic("nobody ranks below a buyer")
 }
 
 // A person can only be removed by someone who outranks them. So a new admin outranks everyone, and
-// can remove an admin who has left, who can't remove them in turn. `named` is whoever already has
-// the name that the server was started with, and keeps their rank if they're an admin.
-pub fn rank_for_admin(named: members.Member?, people: [members.Member]) -> Int {
-  if named is some(member) and role_of(member.role) is :admin { return member.role }
+// can remove an admin who has left, who can't remove them in turn. `name_holder` is whoever already
+// has the name that the server was started with, and keeps their rank if they're an admin.
+pub fn rank_for_admin(name_holder: members.Member?, people: [members.Member]) -> Int {
+  if name_holder is some(holder) and role_of(holder.role) is :admin { return holder.role }
 
   max(Role.admin.rank, (people.map(person => person.role).max() else 0) + 1)
 }

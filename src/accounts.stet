@@ -1,4 +1,5 @@
-// The group's people. Nobody can sign up, since every member sees the group's prices.
+// The group's people. Nobody can sign up, since each of them sees the group's prices. The library
+// calls a person's account a member, but in our own code a member is always a hospital.
 import json { Json }
 import server/account { Password }
 import server/http { Anyone, NoLimit, Request, Response, SignedIn }
@@ -32,8 +33,8 @@ fn log_out(caller: SignedIn<Text>, request: Request) -> Response {
 data Person is Json { id: Text, name: Text, role: Role }
 data People is Json { items: List<Person> }
 
-fn person(member: members.Member) -> Person {
-  Person { id: member.id, name: member.name, role: access.role_of(member.role) }
+fn person(account: members.Member) -> Person {
+  Person { id: account.id, name: account.name, role: access.role_of(account.role) }
 }
 
 fn list_people(_: Admin) -> People {
@@ -47,9 +48,9 @@ data NewPerson is Json { name: Text, password: Text, role: GivenRole }
 fn add_person(admin: Admin, request: Request, new: NewPerson) -> Response {
   password = members.hash_password(new.password, database)
   database.write(request, admin, (_, tx) => {
-    member = members.add_account(edit tx, new.name, password, database)
-    members.set_role(edit tx, member.id, new.role.rank, members.as_staff(admin), database)
-    http.json_of(201, Person { id: member.id, name: member.name, role: new.role })
+    account = members.add_account(edit tx, new.name, password, database)
+    members.set_role(edit tx, account.id, new.role.rank, members.as_staff(admin), database)
+    http.json_of(201, Person { id: account.id, name: account.name, role: new.role })
   })
 }
 
@@ -64,7 +65,7 @@ fn remove_person(admin: Admin, request: Request, id: Str) -> Response {
 data NewPassword is Json { old_password: Password, password: Password }
 
 fn change_password(caller: SignedIn<Text>, request: Request, new: NewPassword) -> Response {
-  members.new_password(request, caller, new.old_password, new.password, database, (_, member) => {
-    http.json_of(200, person(member))
+  members.new_password(request, caller, new.old_password, new.password, database, (_, account) => {
+    http.json_of(200, person(account))
   })
 }

@@ -15,14 +15,14 @@ import ./totals { Outcome, Packs, Totals }
 import ./trial
 import ./whole_change
 
-// A hospital's needs before any switch, and which of the proposal's switches name it.
-data Hospital { id: Text, needs: Needs, is_named: List<Bool> }
+// A hospital's needs before any switch, and which of the proposal's switches apply to it.
+data HospitalNeeds { id: Text, needs: Needs, applies: List<Bool> }
 
 // `before` is what the group buys before any switch. `contracts` has each one that the sweep could
 // affect, and `outcomes` is how each of those stands before any switch.
 pub type Baseline {
   goods: Goods,
-  hospitals: List<Hospital>,
+  hospitals: List<HospitalNeeds>,
   before: Totals,
   contracts: List<(Text, Contract)>,
   outcomes: List<Outcome>,
@@ -43,7 +43,7 @@ pub type Baseline {
     if @before.sums_up(bought) { are_outcomes_of(@outcomes, @contracts, bought) }
   }
 
-spec fn are_hospitals_of(hospitals: [Hospital], state: State, proposed: Proposal) -> Bool {
+spec fn are_hospitals_of(hospitals: [HospitalNeeds], state: State, proposed: Proposal) -> Bool {
   hospitals.size == state.hospitals.entries().size and every at, hospital in hospitals {
     hospital.id == state.hospitals.entries()[at].0
       and proposed.expects(
@@ -51,11 +51,11 @@ spec fn are_hospitals_of(hospitals: [Hospital], state: State, proposed: Proposal
         state.demands.row(hospital.id)?.units else Map(),
         hospital.needs,
       )
-      and proposal.marks(hospital.is_named, proposed.switches, hospital.id)
+      and proposal.says_which_apply(hospital.applies, proposed.switches, hospital.id)
   }
 }
 
-spec fn packs_before(id: Text, hospitals: [Hospital], goods: Goods) -> Int {
+spec fn packs_before(id: Text, hospitals: [HospitalNeeds], goods: Goods) -> Int {
   hospitals.sum(hospital => goods.packs_for(id, hospital.needs.get(id) else 0))
 }
 
@@ -103,13 +103,13 @@ pub fn Baseline.contract_ids(self) -> List<Text> {
   @contracts.map(row => row.0)
 }
 
-fn hospitals_in(state: State, proposed: Proposal) -> List<Hospital> {
+fn hospitals_in(state: State, proposed: Proposal) -> List<HospitalNeeds> {
   claim are_hospitals_of(result, state, proposed)
 
-  state.hospitals.all().keys().map(id => Hospital {
+  state.hospitals.all().keys().map(id => HospitalNeeds {
     id,
     needs: proposed.needs_before(id, state.demands.get(id)?.units else Map()),
-    is_named: proposed.switches_naming(id),
+    applies: proposed.which_switches_apply(id),
   })
 }
 
@@ -184,11 +184,11 @@ fn difference(contracts: [(Text, Contract)], before: [Outcome], after: [Outcome]
   effect
 }
 
-spec fn Hospital.extra_packs(self, id: Text, step: Proposal, goods: Goods) -> Int {
+spec fn HospitalNeeds.extra_packs(self, id: Text, step: Proposal, goods: Goods) -> Int {
   totals.extra_packs(id, @needs, proposal.shift_of(id, step.switches, @id, @needs), goods)
 }
 
-spec fn extra_packs(id: Text, hospitals: [Hospital], step: Proposal, goods: Goods) -> Int {
+spec fn extra_packs(id: Text, hospitals: [HospitalNeeds], step: Proposal, goods: Goods) -> Int {
   hospitals.sum(hospital => hospital.extra_packs(id, step, goods))
 }
 
@@ -210,7 +210,7 @@ fn Baseline.totals_after(self, step: Proposal) -> Totals {
         == (@before.packs.get(id) else 0) + extra_packs(id, @hospitals[..at], step, @goods)
     }
 
-    shifts = proposal.shifts_at(step.switches, hospital.id, hospital.is_named, hospital.needs)
+    shifts = proposal.shifts_at(step.switches, hospital.id, hospital.applies, hospital.needs)
     totals.shift_hospital(edit packs, hospital.needs, shifts, @goods)
   }
 

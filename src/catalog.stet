@@ -16,8 +16,10 @@ pub type Name = Text where 1 <= it.size <= 200
 // is a member.
 pub data Hospital is Json { name: Name, affiliate: Bool = false }
 
-// A supplier or a category. A supplier's share is measured over a category.
-pub data Named is Json { name: Name }
+pub data Supplier is Json { name: Name }
+
+// A supplier's share is measured over a category.
+pub data Category is Json { name: Name }
 
 // Something that hospitals need, such as a medium exam glove. Its products are equivalent: a usable
 // unit of one does the job of a usable unit of any other.

@@ -5,7 +5,7 @@ import server/http { Request, Response }
 import server/store
 import server/verbs { Verbs }
 import ./access { Buyer, Manager }
-import ./catalog { Code, Hospital, Item, Named, Product }
+import ./catalog { Category, Code, Hospital, Item, Product, Supplier }
 import ./contract { Contract }
 import ./paging { Wanted }
 import ./references
@@ -65,11 +65,11 @@ fn put_hospital(manager: Manager, request: Request, id: Str, hospital: Hospital)
   change(manager, request, state => put(edit state.hospitals, id, hospital))
 }
 
-fn put_supplier(manager: Manager, request: Request, id: Str, supplier: Named) -> Response {
+fn put_supplier(manager: Manager, request: Request, id: Str, supplier: Supplier) -> Response {
   change(manager, request, state => put(edit state.suppliers, id, supplier))
 }
 
-fn put_category(manager: Manager, request: Request, id: Str, category: Named) -> Response {
+fn put_category(manager: Manager, request: Request, id: Str, category: Category) -> Response {
   change(manager, request, state => put(edit state.categories, id, category))
 }
 

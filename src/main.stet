@@ -45,8 +45,8 @@ fn sign_in(request: http.SignInRequest) -> auth.SignIn<Text> {
 // The library adds nobody if the name is taken, and warns unless its owner has the rank it's given.
 fn add_admin() {
   people = database.members()
-  named = settings.text("ADMIN_NAME").map(name => people.by_name(name)) else none
-  rank = access.rank_for_admin(named, people.list().items)
+  name_holder = settings.text("ADMIN_NAME").map(name => people.by_name(name)) else none
+  rank = access.rank_for_admin(name_holder, people.list().items)
   members.add_admin_from_env("ADMIN_NAME", "ADMIN_PASSWORD", database, rank)
 }
 

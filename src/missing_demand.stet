@@ -66,7 +66,7 @@ pub spec fn MissingDemand.warns_of_no_other(
 }
 
 // Of the catalog's categories, it has just those that have no item and that a contract measures.
-pub spec fn names_empty_categories(listed: [Text], state: State) -> Bool {
+pub spec fn lists_empty_categories(listed: [Text], state: State) -> Bool {
   every category: Text {
     has_item = any id: Text { state.items.row(id)?.category == category }
     is_measured = any id: Text {
@@ -162,7 +162,7 @@ pub fn of(state: State, hospitals: [Text], bought: Purchases, affected: [Text]) 
     }
   }
 
-  claim names_empty_categories(result.categories, state)
+  claim lists_empty_categories(result.categories, state)
 
   (needed, unneeded) = related_demand(state, bought, affected)
   var missing = MissingDemand {
@@ -199,7 +199,7 @@ pub fn of(state: State, hospitals: [Text], bought: Purchases, affected: [Text]) 
 
 // No switch can move a share of an empty category, so this looks past the affected contracts.
 fn empty_categories(state: State) -> List<Text> {
-  claim names_empty_categories(result, state)
+  claim lists_empty_categories(result, state)
 
   state.categories.all().keys().filter(id => state.is_measured(id) and not state.has_item_in(id))
 }

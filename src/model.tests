@@ -260,15 +260,15 @@ fn related_items(state: State, contracts: [Text]) -> List<Text> {
   for (id, terms) in state.contracts.all().to_list() {
     if not contracts.has(id) { continue }
 
-    var named = terms.tiers.flat_map(tier => tier.prices.keys())
+    var mentioned = terms.tiers.flat_map(tier => tier.prices.keys())
     for condition in conditions_of(terms) {
       match condition {
-        :volume(volume) => named += volume.products.keys()
+        :volume(volume) => mentioned += volume.products.keys()
         :share(share) => categories.add(share.category)
       }
     }
 
-    for product in named { categories.add(items[products[product].item].category) }
+    for product in mentioned { categories.add(items[products[product].item].category) }
   }
 
   items.keys().filter(id => categories.has(items[id].category))

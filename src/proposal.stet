@@ -117,7 +117,7 @@ pub fn Proposal.needs_after(self, hospital: Str, before: Needs) -> Needs {
   claim @moves(hospital, before, result)
   claim result.values().sum() == before.values().sum()
 
-  shifts = shifts_at(@switches, hospital, @switches_naming(hospital), before)
+  shifts = shifts_at(@switches, hospital, @which_switches_apply(hospital), before)
   var after = before
   for product, units in shifts {
     spec done = shifts.entry_list()[..shifts.size - _rest.size()]
@@ -134,27 +134,27 @@ pub fn Proposal.needs_after(self, hospital: Str, before: Needs) -> Needs {
   after
 }
 
-// `is_named` says which of the switches name the hospital.
-pub spec fn marks(is_named: [Bool], switches: [Switch], hospital: Str) -> Bool {
-  is_named.size == switches.size
-    and every at, switch in switches { is_named[at] == switch.hospitals.has(hospital) }
+// `applies` says which of the switches apply to the hospital.
+pub spec fn says_which_apply(applies: [Bool], switches: [Switch], hospital: Str) -> Bool {
+  applies.size == switches.size
+    and every at, switch in switches { applies[at] == switch.hospitals.has(hospital) }
 }
 
-pub fn Proposal.switches_naming(self, hospital: Str) -> List<Bool> {
-  claim marks(result, @switches, hospital)
+pub fn Proposal.which_switches_apply(self, hospital: Str) -> List<Bool> {
+  claim says_which_apply(result, @switches, hospital)
 
   @switches.map(switch => switch.hospitals.has(hospital))
 }
 
 // How many more units a hospital needs of each product that it switches, or if below 0, how many
-// fewer. It's given `is_named` so that a sweep needn't search every switch again at each step.
+// fewer. It's given `applies` so that a sweep needn't search every switch again at each step.
 pub fn shifts_at(
   switches: [Switch],
   hospital: Str,
-  is_named: [Bool],
+  applies: [Bool],
   before: Needs,
 ) -> Map<Text, Int> {
-  proved require marks(is_named, switches, hospital)
+  proved require says_which_apply(applies, switches, hospital)
   claim every product: Text {
     (result.get(product) else 0) == shift_of(product, switches, hospital, before)
   }
@@ -175,7 +175,7 @@ pub fn shifts_at(
     }
 
     proof one_more_switch(switches, at, hospital, before)
-    if not is_named[at] { continue }
+    if not applies[at] { continue }
 
     needed = before.get(switch.from) else 0
     edit so_far = switched.get_or_insert(switch.from, 0)

@@ -1,7 +1,7 @@
 // Makes up small groups and switches. The numbers are small so that switches often cross a
 // threshold, or land right on one.
 import random { Rng }
-import ./catalog { Code, Hospital, Item, Named, Product }
+import ./catalog { Category, Code, Hospital, Item, Product }
 import ./contract { Condition, Contract, Money, PackPrice, Percentage, Rebate, Share, Tier, Volume }
 import ./demand { Demand, Units }
 import ./proposal { Portion, Proposal, Switch }
@@ -22,7 +22,7 @@ fn product_id(supplier: Int, item: Int) -> Code { "s{supplier}-i{item}" }
 
 pub fn group(edit rng: Rng) -> State {
   var state = State {}
-  for at in 0..category_count { state.categories.put("c{at}", Named { name: "Category" }) }
+  for at in 0..category_count { state.categories.put("c{at}", Category { name: "Category" }) }
   for item in 0..item_count {
     state.items.put("i{item}", Item { name: "Item", category: "c{item % 2}" })
     for supplier in 0..3 {
@@ -116,7 +116,7 @@ pub fn add_half_entered_items(edit rng: Rng, edit state: State, edit proposed: P
 pub fn add_linked_contracts(edit rng: Rng, edit state: State, edit proposed: Proposal) {
   for supplier in 0..3 {
     id: Code = "linked-{supplier}"
-    state.categories.put(id, Named { name: "Category" })
+    state.categories.put(id, Category { name: "Category" })
     state.items.put(id, Item { name: "Item", category: id })
     state.products.put(id, Product { ..some_product(edit rng, supplier, 0), item: id })
     state.contracts.put(id, terms(edit rng, supplier, [id]))

@@ -99,7 +99,7 @@ pub fn in_short(state: State, tried: Trial) -> Report {
     tried.bought.before,
     tried.contracts.map(repriced => repriced.id),
   )
-  claim missing_demand.names_empty_categories(result.missing_demand.categories, state)
+  claim missing_demand.lists_empty_categories(result.missing_demand.categories, state)
   claim result.gained.size == count_with(:gained, tried)
     and result.lost.size == count_with(:lost, tried)
 

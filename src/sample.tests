@@ -1,6 +1,6 @@
 // A small group for tests. Acme sells it gloves and syringes, and Bolt offers a cheaper glove.
 import json
-import ./catalog { Hospital, Item, Named, Product }
+import ./catalog { Category, Hospital, Item, Product, Supplier }
 import ./contract { Contract }
 import ./demand { Demand }
 import ./state { State }
@@ -66,8 +66,8 @@ pub fn group() -> State {
   for (kind, id, row) in rows {
     match kind {
       "hospitals" => state.hospitals.put(id, json.decode<Hospital>(row))
-      "suppliers" => state.suppliers.put(id, json.decode<Named>(row))
-      "categories" => state.categories.put(id, json.decode<Named>(row))
+      "suppliers" => state.suppliers.put(id, json.decode<Supplier>(row))
+      "categories" => state.categories.put(id, json.decode<Category>(row))
       "items" => state.items.put(id, json.decode<Item>(row))
       "products" => state.products.put(id, json.decode<Product>(row))
       "contracts" => state.contracts.put(id, json.decode<Contract>(row))

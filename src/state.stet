@@ -5,7 +5,7 @@ import json { Json }
 import server/saved_state { Tx }
 import server/store
 import ./access
-import ./catalog { Hospital, Item, Named, Product }
+import ./catalog { Category, Hospital, Item, Product, Supplier }
 import ./contract { Contract, Money }
 import ./demand { Demand }
 import ./mentions
@@ -21,8 +21,8 @@ pub data TrialSummary is Json {
 // A catalog row's key is the Code that a manager gave it.
 pub type State {
   pub hospitals: store.Table<Text, Hospital> = store.Table(max_rows: 200),
-  pub suppliers: store.Table<Text, Named> = store.Table(max_rows: 20_000),
-  pub categories: store.Table<Text, Named> = store.Table(max_rows: 20_000),
+  pub suppliers: store.Table<Text, Supplier> = store.Table(max_rows: 20_000),
+  pub categories: store.Table<Text, Category> = store.Table(max_rows: 20_000),
   pub items: store.Table<Text, Item, store.InMemory, ItemIndexes> = store.Table(max_rows: 20_000),
   pub products: store.Table<Text, Product, store.InMemory, ProductIndexes> =
     store.Table(max_rows: 20_000),
@@ -36,6 +36,7 @@ pub type State {
 
 pub State is store.Tables
 
+// Whether the hospital is one of the group's own, and not an affiliate.
 pub fn State.is_member(self, hospital: Str) -> Bool {
   @hospitals.get(hospital) is some(found) and not found.affiliate
 }
@@ -129,7 +130,7 @@ pub TrialIndexes is store.Indexes<Text, TrialSummary> {
 pub const database = saved_state.Database<State>.new()
 
 pub State is saved_state.Stored {
-  keeps_members = true
+  keeps_members = true  // This is the library's word for people's accounts.
 
   fn rules(before: State, after: State, edit tx: Tx) {
     // A new table won't compile until it's listed here. Give it a rule, or write `name: _`.
@@ -184,7 +185,7 @@ pub State is saved_state.Stored {
     proved require kept_bodies
 
     tx.guard_rule(
-      "a member has at most 1,000 trials",
+      "a person has at most 1,000 trials",
       trials.count_by(it => it.author_id, tx.user_id) <= 1_000,
       message: "You have 1,000 saved trials, so remove one first.",
     )

@@ -73,7 +73,7 @@ test "a saved trial never changes, and only its author or a manager removes it" 
   expect not is_allowed(saved, :buyer, state => state.trial_bodies.remove("bo1"))
 }
 
-test "a member has at most 1,000 trials" {
+test "a person has at most 1,000 trials" {
   count = each(1_000, 1_001)
   allowed =
     is_allowed(State {}, :buyer, state => for i in 0..count { add_trial(edit state, "ann", i) })

@@ -93,7 +93,7 @@ pub fn run(state: State, proposed: Proposal) -> Sweep {
 
   claim if succeeds { warns_for_every_step(result.missing_demand, state, proposed) }
   claim if succeeds {
-    missing_demand.names_empty_categories(result.missing_demand.categories, state)
+    missing_demand.lists_empty_categories(result.missing_demand.categories, state)
   }
 
   (hospitals, bought) = check_as_trial(state, proposed)

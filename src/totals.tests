@@ -13,7 +13,7 @@ test "the group's totals price every contract as the plain model does" (seed: In
     for id in group.hospitals.all().keys() {
       needs = proposed.needs_before(id, group.demands.get(id)?.units else Map())
       add_hospital(edit packs, needs, goods)
-      shifts = proposal.shifts_at(proposed.switches, id, proposed.switches_naming(id), needs)
+      shifts = proposal.shifts_at(proposed.switches, id, proposed.which_switches_apply(id), needs)
       shift_hospital(edit packs, needs, shifts, goods)
     }
 

@@ -42,7 +42,7 @@ fn create(buyer: Buyer, request: Request, proposed: Proposal) -> Response {
 
 fn save(edit state: State, edit tx: Tx, proposed: Proposal, answer: Answer) -> Response {
   id = tx.new_id()
-  author = tx.members.get(tx.user_id) else panic("a removed member's write doesn't run")
+  author = tx.members.get(tx.user_id) else panic("a removed person's write doesn't run")
   summary = TrialSummary {
     name: proposed.name,
     author_id: tx.user_id,
