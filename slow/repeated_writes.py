@@ -9,7 +9,7 @@ import sys
 from pathlib import Path
 
 sys.path.insert(0, str(Path(__file__).parent.parent / "test"))
-from built_server import call
+from support.server import call
 from history import HOSPITALS, UNPRICED, check_repeating, save_trial
 
 

@@ -9,7 +9,7 @@ from dataclasses import replace
 from pathlib import Path
 
 sys.path.insert(0, str(Path(__file__).parent.parent / "test"))
-from built_server import running
+from support.server import running
 from largest_reports import (
     CONTRACTS, HOSPITALS, PACKS, PRODUCTS, QUARTERS, SOLE_SUPPLIER, UNMET, Shape, fill, try_switch,
 )

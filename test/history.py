@@ -4,7 +4,8 @@ import json
 import tempfile
 from uuid import uuid4
 
-from built_server import call, code, put_all, running
+from support.rows import code
+from support.server import call, put_all, running
 
 # The store uses up to half of this for a moment, when large writes come without a pause.
 MEMORY = 512 << 20

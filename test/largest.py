@@ -5,7 +5,8 @@ import time
 from concurrent.futures import ThreadPoolExecutor
 from decimal import Decimal
 
-from built_server import call, code, put_all, running, sweep
+from support.rows import code
+from support.server import call, put_all, running, sweep
 
 HOSPITALS, ITEMS, NEEDED_ITEMS, ITEMS_PER_CONTRACT = 200, 10_000, 5_000, 10
 

@@ -5,7 +5,8 @@ import time
 from dataclasses import dataclass
 from decimal import Decimal
 
-from built_server import call, code, nth_name, put_all, running, sweep
+from support.rows import code, nth_name
+from support.server import call, put_all, running, sweep
 
 HOSPITALS, CONTRACTS, PACKS = 200, 1_999, 1_000
 PRODUCTS = [code("acme", i) for i in range(CONTRACTS * 10)]

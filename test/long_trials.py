@@ -5,7 +5,7 @@ from decimal import Decimal
 from itertools import islice
 from tempfile import TemporaryDirectory
 
-from built_server import call, put_all, running
+from support.server import call, put_all, running
 
 NAMED = {"name": "N"}
 PORTFOLIO = [str(n) for n in range(2_000)]

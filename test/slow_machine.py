@@ -7,7 +7,7 @@ import signal
 import time
 from concurrent.futures import ThreadPoolExecutor
 
-from built_server import put_all, running, sweep
+from support.server import put_all, running, sweep
 from long_trials import contract, fill, try_switches
 
 HOSPITALS, ITEMS = [f"h{h}" for h in range(200)], [f"i{i}" for i in range(2_500)]

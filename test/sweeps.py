@@ -3,7 +3,7 @@
 from itertools import islice
 from tempfile import TemporaryDirectory
 
-from built_server import call, put_all, running, sweep
+from support.server import call, put_all, running, sweep
 from long_trials import PORTFOLIO, contract, fill, fill_portfolio, rebated
 
 

@@ -1,4 +1,4 @@
-"""Starts the built server and calls it, for the scripts in this folder."""
+"""Starts the built server and calls it, for the scripts in test/ and slow/."""
 import http.client
 import json
 import os
@@ -7,6 +7,7 @@ import time
 from concurrent.futures import ThreadPoolExecutor
 from contextlib import contextmanager
 from decimal import Decimal
+from tempfile import TemporaryDirectory
 
 LOGIN = {"name": "ann", "password": "a long password"}
 headers = {"Content-Type": "application/json"}
@@ -28,23 +29,32 @@ def put_all(prefix, rows, status=201):
         list(pool.map(lambda row: len(call("PUT", f"{prefix}/{row[0]}", row[1], status)), rows))
 
 
-def sweep(switches, status=200, max_seconds=30):
-    began = time.monotonic()
-    text = call("POST", "/sweeps", {"name": "Sweep", "switches": switches}, status)
-    seconds = time.monotonic() - began
-    print(f"a sweep of {len(switches)} switches: {len(text)} bytes in {seconds:.1f} s")
-    assert seconds < max_seconds
+def read_json(text):
+    """Reads amounts exactly."""
     return json.loads(text, parse_float=Decimal)
 
 
-def code(kind, number):
-    return f"{kind}-{number}-".ljust(64, "x")
+def propose(path, switches, status):
+    """Returns the reply, and how many seconds it took."""
+    began = time.monotonic()
+    text = call("POST", path, {"name": "Proposal", "switches": switches}, status)
+    seconds = time.monotonic() - began
+    print(f"{path} with {len(switches)} switches: {len(text)} bytes in {seconds:.1f} s")
+    return read_json(text), seconds
 
 
-def nth_name(name, number):
-    """Makes a long name distinct, by swapping one character for another that's as long in JSON."""
-    twin = {"n": "m", '"': "\\", "\x01": "\x02"}[name[number]]
-    return name[:number] + twin + name[number + 1:]
+def trial(switches, status=201):
+    return propose("/trials", switches, status)[0]
+
+
+def sweep(switches, status=200, max_seconds=30):
+    swept, seconds = propose("/sweeps", switches, status)
+    assert seconds < max_seconds
+    return swept
+
+
+def saved_trial(tried):
+    return read_json(call("GET", f"/trials/{tried['id']}", status=200))
 
 
 @contextmanager
@@ -60,3 +70,10 @@ def running(**settings):
             yield server
         finally:
             server.kill()
+
+
+@contextmanager
+def new_server():
+    """Runs the server on an empty folder."""
+    with TemporaryDirectory() as data, running(DATA=data) as server:
+        yield server
