@@ -54,8 +54,9 @@ def contract(supplier, tiers, rebates=(), name="N"):
     return {"name": name, "supplier": supplier, "tiers": tiers, "rebates": rebates}
 
 
-def one_tier_contract(supplier, products, price, rebates=(), name="N"):
-    return contract(supplier, [tier(name, dict.fromkeys(products, price))], rebates, name)
+def one_tier_contract(supplier, products, price, rebates=(), name=None):
+    """A `name` is given to both the contract and its tier."""
+    return contract(supplier, [tier(name or "List", dict.fromkeys(products, price))], rebates, name or "N")
 
 
 def switches(hospitals, pairs):
