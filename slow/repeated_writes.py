@@ -4,18 +4,17 @@
 It takes a minute, so the gate leaves it out. Run `stet build`, and then:
     PROGRAM=tmp/main PORT=8099 slow/repeated_writes.py
 """
-import json
 import sys
 from pathlib import Path
 
 sys.path.insert(0, str(Path(__file__).parent.parent / "test"))
-from support.server import call
-from history import HOSPITALS, UNPRICED, check_repeating, save_trial
+from support.large_replies import HOSPITALS, UNPRICED, check_repeating, save_trial
+from support.server import call, read_json
 
 
 def save_and_remove_trial(key):
     reply = save_trial(key)
-    call("DELETE", f"/trials/{json.loads(reply)['id']}", status=204)
+    call("DELETE", f"/trials/{read_json(reply)['id']}", status=204)
     return reply
 
 

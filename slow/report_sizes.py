@@ -2,27 +2,27 @@
 """Grows a report in each way that it can grow, to just under each limit and then past them.
 
 It takes a few minutes, so the gate leaves it out. Run `stet build`, and then:
-    PROGRAM=tmp/main PORT=8099 DATA=$(mktemp -d) slow/report_sizes.py
+    PROGRAM=tmp/main PORT=8099 slow/report_sizes.py
 """
 import sys
 from dataclasses import replace
 from pathlib import Path
 
 sys.path.insert(0, str(Path(__file__).parent.parent / "test"))
-from support.server import running
-from largest_reports import (
-    CONTRACTS, HOSPITALS, PACKS, PRODUCTS, QUARTERS, SOLE_SUPPLIER, UNMET, Shape, fill, try_switch,
+from support.linked_contracts import (
+    CONTRACTS, MOST_NAMES, PRODUCTS, SOLE_SUPPLIER, UNMET, Shape, packs_of, put_linked_contracts_group, try_shape,
 )
+from support.rows import volume
+from support.server import new_server
 
-PORTFOLIO = {"type": "volume", "products": PRODUCTS[:4_999], "min_units": 1}
-MOST_NAMES = Shape(CONTRACTS, tiers=10, rebates=10, rebate_conditions=(SOLE_SUPPLIER, UNMET))
+WIDE_VOLUME = volume(PRODUCTS[:4_999], 1)
 
 # Every tier and rebate that can be lost is, so no shortened report is much longer than this.
 MOST_LOSSES = Shape(CONTRACTS, tiers=10, rebates=10, rebated_products=1, name="\x01" * 200)
 
 
 def volumes(product_count):
-    return ({**PORTFOLIO, "products": PRODUCTS[:product_count]},) * 9
+    return (volume(PRODUCTS[:product_count], 1),) * 9
 
 
 def most_thresholds(product_count):
@@ -39,9 +39,9 @@ CASES = [
     ("shares", "full", Shape(49, rebates=10)),
     ("shares", "shortened", Shape(989, rebates=10)),
     ("shares", "refused", Shape(CONTRACTS, rebates=10)),
-    ("products", "full", Shape(6, tiers=4, tier_conditions=(SOLE_SUPPLIER, PORTFOLIO))),
-    ("products", "shortened", Shape(133, tiers=4, tier_conditions=(PORTFOLIO, SOLE_SUPPLIER))),
-    ("products", "refused", Shape(600, tiers=4, tier_conditions=(SOLE_SUPPLIER, PORTFOLIO))),
+    ("products", "full", Shape(6, tiers=4, tier_conditions=(SOLE_SUPPLIER, WIDE_VOLUME))),
+    ("products", "shortened", Shape(133, tiers=4, tier_conditions=(WIDE_VOLUME, SOLE_SUPPLIER))),
+    ("products", "refused", Shape(600, tiers=4, tier_conditions=(SOLE_SUPPLIER, WIDE_VOLUME))),
     # In JSON, a quote takes two bytes and a control character takes six.
     ("names", "full", replace(MOST_NAMES, name='"' * 200)),
     ("names", "shortened", replace(MOST_NAMES, name="\x01" * 200)),
@@ -55,10 +55,6 @@ def earned_rebates(shape):
     return 0 if UNMET in shape.rebate_conditions else shape.rebates
 
 
-def packs_of(products):
-    return sum(len(set(products).intersection(QUARTERS[h % 4])) * PACKS for h in range(HOSPITALS))
-
-
 def check_answer(trial, shape):
     """The switch loses every tier but the first, and every rebate that was earned."""
     priced = PRODUCTS[:shape.count * 10]
@@ -70,14 +66,14 @@ def check_answer(trial, shape):
     assert len(trial["report"]["contracts"]) == shape.count + 1
 
 
-with running():
-    fill()
+with new_server():
+    put_linked_contracts_group()
     for kind, outcome, shape in CASES:
         print(kind, outcome)
         if outcome == "refused":
-            assert try_switch(shape, 422)["error"] == "too_large"
+            assert try_shape(shape, 422)["error"] == "too_large"
             continue
 
-        trial = try_switch(shape, 201)
+        trial = try_shape(shape)
         check_answer(trial, shape)
         assert trial["report"]["shortened"] is (outcome == "shortened")
