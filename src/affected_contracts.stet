@@ -85,7 +85,7 @@ pub fn of_sweep(state: State, proposed: Proposal, goods: Goods) -> List<(Text, C
   }
 
   switched = proposed.switched_products()
-  categories = categories_of(switched, goods)
+  wanted = mentioning(state, switched, categories_of(switched, goods))
   var found = List<(Text, Contract)>(), line_count = 0
   for at, id in state.contracts.all().keys() {
     invariant identical(
@@ -95,9 +95,8 @@ pub fn of_sweep(state: State, proposed: Proposal, goods: Goods) -> List<(Text, C
     )
 
     terms = state.contracts.get(id) else panic("the id came from this table")
-    is_wanted = could_affect(terms, switched, categories)
-    prove is_wanted == could_be_affected(terms, proposed.switches, goods)
-    if not is_wanted { continue }
+    prove wanted.has(id) == could_be_affected(terms, proposed.switches, goods)
+    if not wanted.has(id) { continue }
 
     line_count += size_limits.lines_in_terms(terms)
     size_limits.check_sweep_lines(line_count)
@@ -107,10 +106,19 @@ pub fn of_sweep(state: State, proposed: Proposal, goods: Goods) -> List<(Text, C
   found
 }
 
-fn could_affect(terms: Contract, switched: Set<Text>, categories: Set<Text>) -> Bool {
-  mentioned = mentions.of(terms)
-  mentioned.products.any(id => switched.has(id))
-    or mentioned.categories.any(id => categories.has(id))
+// The ids of the contracts that mention any of these.
+fn mentioning(state: State, products: Set<Text>, categories: Set<Text>) -> Set<Text> {
+  claim every id: Text {
+    result.has(id)
+      == (state.contracts.row(id) is some(terms)
+        and ((any product in products { mentions.has_product(terms, product) })
+          or any category in categories { mentions.has_category(terms, category) }))
+  }
+
+  var ids = Set<Text>()
+  for product in products { ids.extend(state.contracts_with_product(product)) }
+  for category in categories { ids.extend(state.contracts_with_category(category)) }
+  ids
 }
 
 fn categories_of(products: Set<Text>, goods: Goods) -> Set<Text> {

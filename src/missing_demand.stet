@@ -359,19 +359,20 @@ fn categories_at_stake(state: State, affected: [Text]) -> Set<Text> {
   for at, id in affected {
     invariant every key: Text {
       products.has(key) == any done in affected[..at] {
-        state.contracts.row(done) is some(terms) and mentions.has_product(terms, key)
+        state.contracts.row(done) is some(row) and mentions.has_product(row, key)
       }
     }
 
     invariant every key: Text {
       categories.has(key) == any done in affected[..at] {
-        state.contracts.row(done) is some(terms) and mentions.has_category(terms, key)
+        state.contracts.row(done) is some(row) and mentions.has_category(row, key)
       }
     }
 
-    mentioned = state.contracts.read(id, mentions.of) else panic("the id came from this table")
-    products.extend(mentioned.products)
-    categories.extend(mentioned.categories)
+    terms = state.contracts.get(id) else panic("the id came from this table")
+    mentioned = mentions.of(terms)
+    add_each(edit products, mentioned.products)
+    add_each(edit categories, mentioned.categories)
   }
 
   spec measured = categories
@@ -389,4 +390,10 @@ fn categories_at_stake(state: State, affected: [Text]) -> Set<Text> {
   }
 
   categories
+}
+
+fn add_each(edit ids: Set<Text>, added: [Str]) {
+  claim every id: Text { ids.has(id) == ((old ids).has(id) or added.has(id)) }
+
+  for id in added { ids.add(id) }
 }

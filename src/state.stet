@@ -47,6 +47,23 @@ pub fn State.has_item_in(self, category: Str) -> Bool {
   @items.count_by(it => it.category, category) > 0
 }
 
+// The ids of the contracts that mention it.
+pub fn State.contracts_with_product(self, product: Str) -> List<Text> {
+  claim every id: Text {
+    result.has(id) == (@contracts.row(id) is some(terms) and mentions.has_product(terms, product))
+  }
+
+  @contracts.all_with_key(it => it.product, product).keys()
+}
+
+pub fn State.contracts_with_category(self, category: Str) -> List<Text> {
+  claim every id: Text {
+    result.has(id) == (@contracts.row(id) is some(terms) and mentions.has_category(terms, category))
+  }
+
+  @contracts.all_with_key(it => it.category, category).keys()
+}
+
 // Whether some contract measures a share of the category.
 pub fn State.is_measured(self, category: Str) -> Bool {
   claim result == any id: Text {
@@ -103,6 +120,10 @@ pub ContractIndexes is store.Indexes<Text, Contract> {
     }
 
     claim every id: Text {
+      @product.has(id) == ((old @product).has(id) or mentions.has_product(terms, id))
+    }
+
+    claim every id: Text {
       @category.has(id) == ((old @category).has(id) or mentions.has_category(terms, id))
     }
 
@@ -110,14 +131,20 @@ pub ContractIndexes is store.Indexes<Text, Contract> {
     for id, _ in terms.tiers[0].prices { @priced.add_unique(id) }
 
     mentioned = mentions.of(terms)
-    for id in mentioned.products { @product.add(id) }
-    for at, category in mentioned.categories {
-      invariant every id: Text {
-        @category.has(id) == ((old @category).has(id) or mentioned.categories[..at].has(id))
-      }
+    add_each(edit @product, mentioned.products)
+    add_each(edit @category, mentioned.categories)
+  }
+}
 
-      @category.add(category)
+fn add_each(edit index: store.Index<Text>, keys: [Str]) {
+  claim every key: Text { index.has(key) == ((old index).has(key) or keys.has(key)) }
+
+  for at, added in keys {
+    invariant every key: Text {
+      index.has(key) == ((old index).has(key) or keys[..at].has(key))
     }
+
+    index.add(added)
   }
 }
 

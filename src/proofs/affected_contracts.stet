@@ -79,6 +79,13 @@ pub proof fn step_affects_no_other(
   }
 
   prove every condition in terms.conditions() {
+    match condition {
+      :volume(volume) => every id in volume.products { mentions.has_product(terms, id) }
+      :share(share) => mentions.has_category(terms, share.category)
+    }
+  }
+
+  prove every condition in terms.conditions() {
     threshold.is_unmoved(condition, terms.supplier, bought.before.volumes, bought.after.volumes)
   } by {
     match condition {
