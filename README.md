@@ -1,26 +1,35 @@
 # Supply Contract Rebate Trials
 
-An HTTP service that shows what switching suppliers really costs a hospital group, once volume
-tiers, share commitments and linked rebates are recalculated. Contract managers store products and
-contracts. Buyers enter expected demand and try a switch for some hospitals. Each *trial* gives the
-net change, the tiers and rebates gained or lost, and the margin at each threshold. A *sweep* finds
-how much of the demand to move.
+This HTTP service shows what switching suppliers really costs a hospital group. A cheaper glove can
+cost the group money, if buying it forfeits a volume price or a rebate on syringes.
+
+Contract managers store the products and the contracts, and buyers enter each hospital's expected
+demand. A buyer then runs a *trial*, which moves some hospitals to another product and reprices
+every contract that this affects. It gives the net change, the tiers and rebates that are gained or
+lost, and the margin at each threshold. A *sweep* tries every whole percent of a switch, to find how
+much of the demand to move.
 
 ## Running it
 
-Build it with `stet build`, and start it with the name and password of its first admin:
+Build the server, and start it with the name and password of its first admin:
 
 ```sh
+stet build
 ADMIN_NAME=ada ADMIN_PASSWORD='a long password' tmp/main
 ```
 
-It listens on `HOST` and `PORT` (127.0.0.1:8080), and keeps its data in the folder `DATA` (data/).
+It listens on `HOST` and `PORT`, which are 127.0.0.1 and 8080 unless you set them. It keeps its data
+in the folder `DATA`, which is data/ unless you set it. To back that folder up with a plain copy,
+stop the server first, since a copy that's made during a write may not open.
+
 Saved trials stay on disk and the rest is held in memory, of which a large group needs 1 GiB or more.
 The longest trials and sweeps each take up to another 1 GiB while they run.
 
-## A cheaper glove that costs more
+## Running a trial
 
-Acme gives 8% back on syringes, as long as it supplies 80% of the gloves. Bolt's glove is cheaper.
+In this example, Acme gives 8% back on syringes as long as it supplies 80% of the gloves, and Bolt's
+glove is cheaper. Run these commands in a second terminal. They sign in, enter two hospitals with
+their contracts and demand, and try moving South's gloves to Bolt.
 
 ```sh
 send() { curl -s -X "$1" "127.0.0.1:8080$2" -H "Authorization: Bearer $token" --json "$3"; echo; }
@@ -60,12 +69,13 @@ send POST /trials '{"name": "South tries Bolt",
 ```
 
 South pays 4,894.00 less for gloves, but the reply's `net_change` is 10106.00: that's how much
-*more* the group would pay. Its `report` says why.
+*more* the group would pay. The reply's `report` says why. It covers the *affected* contracts, which
+are those that price a switched product, or have a threshold whose figures the switch changes.
 
 | In `report` | What it gives |
 |-|-|
 | `total`, `hospitals` | `spend` and `rebates` on the affected contracts, before and after, and the `net_change`, for the group and for each hospital |
-| `gained`, `lost` | The tiers and rebates whose conditions start or stop holding. Here Bulk and Loyalty are lost |
+| `gained`, `lost` | The tiers and rebates whose conditions start or stop holding, even a tier that isn't in force. Here Bulk and Loyalty are lost |
 | `missing_demand` | Demand that may not have been entered. Check it first, since it's priced as zero, and a lost rebate then looks free |
 | `contracts` | For each affected contract: its `name`, its `costs`, the `tier` in force, the `changed_orders` in packs, and its `tiers` and `rebates`. A rebate has its `amount` and the members' `shares` |
 | `shortened` | `true` if the full report would pass 100,000 lines or 60 MiB. Every affected contract is still there, but with only its `name`, `costs` and `tier`. The rest of the report is complete |
@@ -81,11 +91,34 @@ the switch to be sure. Loyalty's threshold is:
  "after": {"units": 700000, "needed_units": 800008, "margin_units": -100008, "share_percent": 69.99}}
 ```
 
+## Entering contracts and demand
+
+An *item* is something that hospitals need, and each supplier's *product* of it is equivalent, usable
+unit for usable unit. Demand and thresholds are in usable units, and prices are for a pack.
+
+A contract lists its tiers from dearest to cheapest, and the last one whose conditions all hold is in
+force. Rebates don't replace one another in that way. They add together, so enter one that steps up
+as the difference. If Acme pays 4% from a 60% share of gloves, or 8% from 80%, its rebates are:
+
+```json
+[{"name": "Base", "percent": 4, "products": ["acme-syringe"],
+  "conditions": [{"type": "share", "category": "gloves", "min_percent": 60}]},
+ {"name": "Loyalty", "percent": 4, "products": ["acme-syringe"],
+  "conditions": [{"type": "share", "category": "gloves", "min_percent": 80}]}]
+```
+
+The trial then gives 6106.00. With Loyalty left at 8%, Acme would seem to pay 12%, and the trial
+would give 10106.00.
+
 A report tells tiers and rebates apart by name, so a contract in which two tiers, or two rebates,
 have the same name is refused with 422 `bad_terms`.
 
 A product with no contract can't be switched from or to, since its price is unknown. Have a manager
 enter its price as a contract with one tier, as Bolt's is above.
+
+A `PUT` replaces the whole row, such as a contract or all of a hospital's demand, and the last one
+wins. So if two buyers read North's demand and each stores a change, the second undoes the first,
+with no warning. Read a row again just before you change it.
 
 ## Moving part of the demand
 
@@ -186,54 +219,75 @@ is at fault, a `field`. NOTES.md has the finer rules and the limits.
 
 ## What's proved, and what's only tested
 
-The numbers are those of the rules in NOTES.md. Gaps that several rules share follow the table.
+The compiler proves the statements below for every trial and sweep that's answered. It takes Stet's
+store and server library at their word. The proofs stop at the server's own figures, so writing a
+reply as JSON, saving it and sending it are only tested. It's also only tested that a valid request
+is accepted, and which refusal an invalid one gets.
 
-| Rule | Proved | Only tested |
-|-|-|-|
-| 1. Whole packs | Before and after a switch, each hospital orders the fewest packs that cover its demand, whether stored or submitted. Thresholds count the usable units in those packs | |
-| 2. Conditions | The tier in force is the last whose conditions all hold, and each hospital pays that tier's prices. A rebate pays only if all of its conditions hold and the group has a member. It then pays its percentage of the whole group's spend on its products, with half a cent rounded up | |
-| 3. Shares | Members share a rebate by what each spends on its products, or equally if none spends anything. Each share is less than a cent from exact, and the shares in a report add up to their rebate | Who gets a spare cent |
-| 4. Net change | It's the change in cost under all of the stored contracts, even those that the report leaves out. Each hospital is given its own change, and those add up to the group's | That the contracts' changes add up to it too |
-| 5. Margins | Each margin is exact for the units bought, as long as the category's total stays the same. Each `status` is right for its conditions | The other figures in a threshold |
-| 6. Switches | A switch moves demand from its `from` to its `to`, at the hospitals that it names, and no other demand moves. Both products have a price and are of the same item. No unit is lost or added | |
-| 7. Access | Every route but `POST /login` and `GET /healthz` needs a sign-in. No route changes the catalog for a buyer | Signing in, giving each person the right role, and who may add and remove people. That no reply to a stranger, or to someone who has left, depends on a price |
-| 8. Missing demand | If a hospital has no figure for a related item that another needs, a trial warns about that hospital, in `hospitals` or `by_hospital`. So it does if the hospital needs nothing, and it warns about no other. No item is listed under a hospital that has a figure for it, whether stored or submitted. `items` has just the related items that nobody needs | Which of the two lists a hospital is in. Each entry's `count`, and its choice and order of items |
-| 9. Shortening | Shortening leaves out only each contract's `tiers`, `rebates` and `changed_orders`. `gained` and `lost` still have every tier and rebate that's gained or lost, under any stored contract | When a report is shortened, and that `gained` and `lost` list nothing else |
-| 10. Partial switches | A hospital's percents of a product add up to at most 100. Together they move that much of its demand, rounded down, so 100 leaves nothing behind. What each switch moves is less than one unit from its exact percentage | |
-| 11. Steps | A sweep has 101 steps, in order. Each has the same net change as the trial at its percent, and the same number of gains and of losses | `first_lost` |
-| 12. Advice | No step is cheaper than `cheapest_percent`, and no lower one is as cheap. No step up to `safe_percent` loses a tier or a rebate, and the next step, if there is one, does. This is for whole percents only: 71.5 can lose a tier that 71 and 72 both keep | |
-| 13. Affiliates' rebates | A hospital that's stored as an affiliate is given no share of any rebate. In the report's `hospitals`, its `rebates` are 0.00 before and after, and its net change is the change in its spend | Storing the mark and showing it |
-| 14. Marking | Marking an affiliate changes no hospital's packs, before or after a switch. Nor does it change any contract's tier, any hospital's spend on a contract, or any margin | That the report lists the same contracts, and that the group's totals stay the same so long as it has a member |
-| 15. Empty categories | Of the catalog's categories, a trial and a sweep each list just those that have no item, and that some stored contract measures a share of | That each appears once, in order of id |
-| 16. A sweep's warnings | If the trial at any step warns about a hospital, or lists an item that nobody needs, so does the sweep | That it warns of nothing beyond the contracts that it could affect, and what it lists under each hospital |
-| 17. Names | No route saves a new or changed contract in which two tiers, or two rebates, have the same name | The refusal and its `field`, and that a contract that's already stored with a repeat is priced as before |
+**Demand and packs.** It's proved that a switch moves demand only at the hospitals that it names,
+between two priced products of the same item, and that no unit is lost or added. A hospital's
+switches from one product add up to at most 100 percent, and together move that much of its demand,
+rounded down. What each one moves is less than a unit from its exact percentage. Before and after,
+each hospital orders the fewest packs that cover its demand, and thresholds count the usable units
+in those packs. Listing the `changed_orders` is only tested.
 
-It's also proved that no route edits a saved trial, or lets a buyer remove someone else's. These
-two, and the rule on changing the catalog, are checked on every change as well. The compiler checks
-that a sweep only reads the store.
+**Prices and rebates.** It's proved that each hospital pays the prices of the last tier whose
+conditions all hold. A rebate pays only if all of its conditions hold and the group has a member,
+and it then pays its percentage of the whole group's spend, with half a cent rounded up. Members
+share it by what each spends on its products, or equally if none spends anything. Each share is less
+than a cent from exact, and the shares in a report add up to their rebate. Who gets a spare cent is
+only tested, and so is copying the tiers and amounts into the report's `contracts`.
 
-Where the proofs stop:
+**The net change.** It's proved to be the change in cost under all of the stored contracts, even
+those that the report leaves out. Each hospital is given its own change, and those add up to the
+group's. The report has every affected contract, and `gained` and `lost` have every tier and rebate
+that's gained or lost, under any contract. It's only tested that these list nothing else, that the
+contracts' changes add up to the group's, and that `total` has the right `spend` and `rebates`.
 
-- They cover the trials and sweeps that are answered. That a valid request is accepted, and each
-  refusal, are only tested.
-- They cover how packs, tiers, amounts, shares and margins are worked out. Copying those into the
-  report's `contracts` is only tested, and that includes keeping an affiliate out of a rebate's
-  `shares` there. So are the `spend` and `rebates` in `total`, and putting rule 8's warnings
-  into `missing_demand`.
-- A report is proved to cover each contract whose cost changes, or that gains or loses a tier or a
-  rebate. Finding the other affected contracts, such as one whose margins alone move, is only
-  tested. Rule 8 is proved for the contracts that were found.
-- Writing a report or a sweep as JSON, saving it and sending it are only tested.
-- Rules 2, 4, 11 and 12 need each contract's first tier to have no conditions, and its rebates to be
-  on its own products. It's proved that no route saves a contract that breaks either. The other
-  checks on a contract, such as that its products are its supplier's, are only tested.
-- They take Stet's store and its server library at their word.
+**Margins.** Each margin is proved to be exact for the units bought, as long as the category's total
+stays the same, and each `status` to be right for its conditions. A threshold's other figures are
+only tested, and so is copying the margins and statuses into the report.
 
-The tests compare reports on random groups with a plain model that prices every contract: the
-costs, the tiers, each hospital's shares, the margins, the changed orders and the missing demand.
-They compare whole sweeps with their 101 trials. Races, crashes, restarts with each person's name as
-the admin's, a slow machine and the largest sizes are tested too, and the scripts in slow/, which
-are run by hand, try more of those.
+**Shortened reports.** It's proved that shortening leaves out only each contract's `tiers`, `rebates`
+and `changed_orders`. When a report is shortened is only tested.
 
-Only checked at run time, on every change: a row that's in use isn't removed, no product is priced
-by two contracts, and a person has at most 1,000 trials.
+**Sweeps.** It's proved that a sweep has 101 steps in order, and that each has the net change of the
+trial at its percent, with as many gains and losses. No step is cheaper than `cheapest_percent`, and
+no lower one is as cheap. No step up to `safe_percent` loses a tier or a rebate, and the next one, if
+there is one, does. That's for whole percents only, since 71.5 can lose a tier that 71 and 72 both
+keep. The compiler also checks that a sweep saves nothing. `first_lost` is only tested.
+
+**Affiliates.** It's proved that an affiliate is given no share of any rebate, so its net change is
+the change in its spend. Marking one changes no hospital's packs or spend, and no tier or margin.
+It's only tested that the mark is stored and shown, that a rebate's `shares` in the report leave an
+affiliate out, and that marking one changes neither the report's list of contracts nor the group's
+totals, so long as a member is left.
+
+**Missing demand.** Working out a trial's warnings is proved. They name just the hospitals that need
+nothing, or have no figure for a related item that another needs, and just the related items that
+nobody needs. No item is listed under a hospital that has a figure for it. Copying those into the
+report is only tested, as are which list a hospital is in, each `count`, and the choice and order of
+a hospital's items.
+
+It's also proved that a sweep warns of every hospital and unneeded item that the trial at any step
+does, and that both list just the catalog's empty categories that a contract measures. It's only
+tested that a sweep warns of nothing more than it should, what it lists under each hospital, and
+that each category appears once, in order.
+
+**Access.** It's proved that every route but `POST /login` and `GET /healthz` needs a sign-in. No
+route changes the catalog for a buyer, edits a saved trial, or lets a buyer remove someone else's.
+Signing in, giving each person the right role, and who may add and remove people are only tested. So
+is the rule that no reply to a stranger, or to someone who has left, depends on a price.
+
+**Stored contracts.** It's proved that no route saves a contract whose first tier has conditions, or
+whose rebate is on a product that it doesn't price, and the proofs of prices, net changes and sweeps
+rely on that. Nor does a route save a new or changed contract that repeats a tier's or a rebate's
+name. The other checks on a contract, such as that its products are its supplier's, are only tested.
+
+Three rules aren't proved, but are checked on every change to the data. A row that's in use isn't
+removed, no product is priced by two contracts, and a person has at most 1,000 trials.
+
+The tests compare reports on random groups with a plain model that prices every contract, and whole
+sweeps with their 101 trials. They also try races, crashes, restarts, a slow machine and the largest
+sizes. To run the proofs and the tests, use `stet prove` and `stet test --scripts`. The scripts in
+slow/ try more of the largest sizes, and each says how to run it by hand.

@@ -1,5 +1,5 @@
 // Shows a hospital group what a switch of suppliers would cost, once its contracts are repriced.
-// NOTES.md lists the rules that must always hold, and README.md says what checks each of them.
+// NOTES.md lists the rules that must always hold, and README.md says what's proved of them.
 
 import cores
 import settings
