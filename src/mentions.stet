@@ -51,9 +51,7 @@ fn Mentions.add(edit self, conditions: [Condition]) {
 
   claim @adds(old self, conditions)
 
-  for at, condition in conditions {
-    invariant @adds(old self, conditions[..at])
-
+  for condition in conditions {
     match condition {
       :volume(volume) => for id in volume.products { @products.push(id) }
       :share(share) => @categories.push(share.category)

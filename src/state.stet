@@ -139,13 +139,7 @@ pub ContractIndexes is store.Indexes<Text, Contract> {
 fn add_each(edit index: store.Index<Text>, keys: [Str]) {
   claim every key: Text { index.has(key) == ((old index).has(key) or keys.has(key)) }
 
-  for at, added in keys {
-    invariant every key: Text {
-      index.has(key) == ((old index).has(key) or keys[..at].has(key))
-    }
-
-    index.add(added)
-  }
+  for added in keys { index.add(added) }
 }
 
 pub data TrialIndexes { author_id: store.Index<Text> }
