@@ -45,7 +45,8 @@ These are the ones that neither SPEC.md nor README.md gives.
   thresholds. So does demand for a product with no contract.
 - A supplier's share is measured in the usable units of the packs that the whole group buys, and
   never in money.
-- A threshold that's reached exactly is met. No share of a category is met if nothing is bought in it.
+- A threshold that's reached exactly is met. No share of a category is met if nothing is bought in
+  it.
 - A rebate is a percentage of the spend at the tier's prices. A product's rebates add up to at most
   100%. Each is rounded alone, even where together they then pass the spend by a few cents.
 - Spare cents go to the shares that rounding took most from, and in a tie to the first member by id.

@@ -93,8 +93,9 @@ the switch to be sure. Loyalty's threshold is:
 
 ## Entering contracts and demand
 
-An *item* is something that hospitals need, and each supplier's *product* of it is equivalent, usable
-unit for usable unit. Demand and thresholds are in usable units, and prices are for a pack.
+An *item* is something that hospitals need, and suppliers sell *products* of it. A usable unit of
+one product does the job of any other's. Demand and thresholds are in usable units, and a price is
+for a pack.
 
 A contract lists its tiers from dearest to cheapest, and the last one whose conditions all hold is in
 force. Rebates don't replace one another in that way. They add together, so enter one that steps up

@@ -2,7 +2,6 @@
 // share one list, of those that it *could affect*, which includes all that any step affects.
 part proofs/affected_contracts
 
-import ./buying
 import ./compared { Compared }
 import ./contract { Contract }
 import ./mentions

@@ -12,7 +12,6 @@ import ./size_limits
 import ./standing { Status }
 import ./state { State }
 import ./totals { Outcome, Packs, Totals }
-import ./trial
 import ./whole_change
 
 // A hospital's needs before any switch, and which of the proposal's switches apply to it.

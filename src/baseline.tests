@@ -1,6 +1,7 @@
 import random
 import ./random_group
 import ./report
+import ./trial
 
 test "switches have the same effect on a baseline as in a trial" (seed: Int) {
   var rng = random.new(seed)

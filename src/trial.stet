@@ -13,7 +13,6 @@ import ./refusal
 import ./size_limits
 import ./standing { Status }
 import ./state { State }
-import ./threshold
 import ./whole_change
 
 pub data Repriced { id: Text, terms: Contract, before: Bill, after: Bill }

@@ -1,6 +1,7 @@
 // Why the contracts that are left out change nothing, in a trial or at any step of a sweep.
 part of affected_contracts
 
+import ../buying
 import ../pricing
 import ../standing { Status }
 import ../whole_change

@@ -3,6 +3,7 @@ part of trial
 
 import ../catalog { Code }
 import ../contract { Condition }
+import ../threshold
 
 // Each hospital orders the same packs. Any contract then has the same tier and the same spend at
 // each hospital, and any condition has the same margin.
