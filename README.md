@@ -153,7 +153,7 @@ It also has limits of its own, on the contracts that it could affect. Those are 
 or count a switched product, or measure a share of its category. It gets `too_large` if together
 they have over 1,000,000 tiers, rebates, thresholds and products in thresholds, or if at any step
 their spend at first-tier prices is over a trillion. On the largest group, a sweep of 10 products at
-200 hospitals takes a second or two, and one at the limits 25 to 45 seconds, or longer on a slow or
+200 hospitals takes a second or two, and one at the limits 15 to 45 seconds, or longer on a slow or
 busy machine. The server gives a trial or a sweep five minutes, so have your client and any proxy
 wait that long.
 
